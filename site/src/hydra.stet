@@ -1,0 +1,139 @@
+// The hydra, and the only two ways in which it changes: the pen adds to it, and the sword cuts it.
+import ./neck {
+  Neck, Pose, Stroke, count_necks, differ_only_at, find_forks, forks_at, graft, is_route,
+  is_same_line, size_of,
+}
+
+// A hydra can grow faster than any browser can draw, so the paper holds only so much.
+pub const most_necks = 500
+
+pub type Refusal = no_such_neck | paper_is_full
+
+pub type Hydra { pub readonly body: Stroke, pub readonly necks: List<Neck> = [] }
+  claim @necks.sum(size_of) <= most_necks
+
+pub fn Hydra.new(take body: Stroke) -> Hydra { Hydra { body } }
+
+// Replaces what grows from a joint, if the result fits on the paper.
+fn Hydra.regrow(edit self, joint: [Int], take forks: List<Neck>) {
+  spec size =
+    old @necks.sum(size_of) - forks_at(old @necks, joint).sum(size_of) + (old forks).sum(size_of)
+  claim succeeds == (is_route(old @necks, joint) and size <= most_necks)
+  claim if fails { identical(self, old self) }
+  claim if succeeds {
+    forks_at(@necks, joint) == forks and differ_only_at(old @necks, @necks, joint)
+  }
+
+  claim @body == old @body
+
+  before = find_forks(@necks, joint) else fail Refusal.no_such_neck
+  if count_necks(@necks) - count_necks(before) + count_necks(forks) > most_necks {
+    fail Refusal.paper_is_full
+  }
+
+  graft(edit @necks, joint, forks)
+}
+
+// Adds a neck to the body, or to a joint.
+pub fn Hydra.sprout(edit self, joint: [Int], take neck: Neck) {
+  claim if succeeds {
+    forks_at(@necks, joint) == forks_at(old @necks, joint) + [neck]
+  }
+
+  claim if succeeds { differ_only_at(old @necks, @necks, joint) } else { identical(self, old self) }
+
+  var forks = find_forks(@necks, joint) else fail Refusal.no_such_neck
+  forks.push(neck)
+  @regrow(joint, forks)
+}
+
+// Whether the neck at this index ends in a head.
+spec fn has_head(necks: [Neck], index: Int) -> Bool {
+  0 <= index < necks.size and necks[index].forks.is_empty()
+}
+
+// Cuts off a head, with its neck. Unless it grew on the body, what's left of the branch that it
+// grew from is then copied once for each pose, onto the joint that the branch grows from.
+pub fn Hydra.slash(edit self, head: [Int], poses: [Pose]) {
+  require head.size >= 1
+
+  claim if fails { identical(self, old self) }
+  claim @body == old @body
+
+  // A head on the body can always be cut off, and nothing grows back.
+  claim if head.size == 1 { succeeds == has_head(old @necks, head[0]) }
+  claim if head.size == 1 and succeeds { @necks == (old @necks).without(head[0]) }
+
+  // Any other head makes its branch regrow one joint nearer the body, and changes nothing else.
+  claim if head.size > 1 {
+    joint = head[..head.size - 2]
+    (branch, fork) = (head[head.size - 2], head[head.size - 1])
+    before = forks_at(old @necks, joint)
+    is_head = is_route(old @necks, joint)
+      and 0 <= branch < before.size
+      and has_head(before[branch].forks, fork)
+    if is_head {
+      size = old @necks.sum(size_of) - 1 + poses.size * (size_of(before[branch]) - 1)
+      succeeds == (size <= most_necks)
+        and if succeeds {
+          is_regrown(before, forks_at(@necks, joint), branch, fork, poses)
+            and differ_only_at(old @necks, @necks, joint)
+        }
+    } else {
+      fails
+    }
+  }
+
+  if head.size == 1 { return @regrow([], without_head(@necks, head[0])) }
+
+  joint = head[..head.size - 2]
+  necks = find_forks(@necks, joint) else fail Refusal.no_such_neck
+  @regrow(joint, regrown(necks, head[head.size - 2], head[head.size - 1], poses))
+}
+
+fn without_head(necks: [Neck], index: Int) -> List<Neck> {
+  claim succeeds == has_head(necks, index)
+  claim if succeeds { result == necks.without(index) }
+  claim if succeeds { result.sum(size_of) == necks.sum(size_of) - 1 }
+
+  neck = necks.get(index) else fail Refusal.no_such_neck
+  if not neck.forks.is_empty() { fail Refusal.no_such_neck }
+  var rest = necks.list()
+  _ = rest.remove(index)
+  rest
+}
+
+// The rule of regrowth, as seen from the joint where the copies appear. The wounded branch loses
+// one fork and its neighbors stay. Each copy has that branch's stroke, opinion and remaining forks,
+// down to the last dot, and differs from it only in its pose.
+spec fn is_regrown(before: [Neck], after: [Neck], branch: Int, fork: Int, poses: [Pose]) -> Bool {
+  require 0 <= branch < before.size and 0 <= fork < before[branch].forks.size
+
+  wounded = before[branch]
+  remaining = wounded.forks.without(fork)
+  after.size == before.size + poses.size
+    and (every i in 0..before.size { i == branch or after[i] == before[i] })
+    and is_same_line(after[branch], wounded)
+    and after[branch].forks == remaining
+    and every i in before.size..after.size {
+      after[i].stroke == wounded.stroke
+        and after[i].lunch == wounded.lunch
+        and after[i].forks == remaining
+        and after[i].pose == poses[i - before.size]
+    }
+}
+
+fn regrown(necks: [Neck], branch: Int, fork: Int, poses: [Pose]) -> List<Neck> {
+  claim succeeds == (0 <= branch < necks.size and has_head(necks[branch].forks, fork))
+  claim if succeeds { is_regrown(necks, result, branch, fork, poses) }
+  claim if succeeds {
+    result.sum(size_of) == necks.sum(size_of) - 1 + poses.size * (size_of(necks[branch]) - 1)
+  }
+
+  wounded = necks.get(branch) else fail Refusal.no_such_neck
+  stump = Neck { ..wounded, forks: without_head(wounded.forks, fork) }
+  var grown = necks.list()
+  grown[branch] = stump
+  for pose in poses { grown.push(Neck { ..stump, pose }) }
+  grown
+}
