@@ -1,0 +1,23 @@
+// A hydra, and the story of the fight so far.
+import ./hydra { Hydra }
+import ./neck { Pose, forks_at }
+import ./room
+
+pub type Copies = Int where 1 <= it <= 3
+
+pub data Battle { hydra: Hydra, slashes: u32 = 0 }
+
+// Cuts off a head, and lets the copies take the roomiest directions.
+pub fn Battle.slash(edit self, head: [Int], copies: Copies) {
+  require head.size >= 1
+  claim if fails { identical(self, old self) } else { @slashes == old @slashes + 1 }
+  claim if succeeds and head.size == 1 { @hydra.necks == (old @hydra.necks).without(head[0]) }
+  claim if succeeds and head.size > 1 {
+    joint = head[..head.size - 2]
+    forks_at(@hydra.necks, joint).size == forks_at(old @hydra.necks, joint).size + copies
+  }
+
+  poses = if head.size > 1 { room.poses_for_copies(@hydra, head, copies) } else { List<Pose>() }
+  @hydra.slash(head, poses)
+  @slashes += 1
+}

@@ -1,0 +1,91 @@
+import ./geometry { Point }
+import ./neck { Dot, Neck }
+import ./skeleton { Figure, head_radius }
+import ./specimens { brackets_of, hydra_of, kinked, square_body }
+
+// A trunk whose tip is at (0, -400), far above the pond, with these necks on it.
+fn on_a_tall_trunk(take forks: List<Neck>) -> Battle {
+  var hydra = Hydra(square_body())
+  stroke = List.filled_by(18, i => Dot { y: -20 * i })
+  hydra.sprout([], Neck { stroke, lunch: :cake, pose: Pose { root: Dot { y: -60 } }, forks })
+  Battle { hydra }
+}
+
+fn heads_of(battle: Battle) -> List<Point> {
+  figure = Figure.at_rest(battle.hydra)
+  figure.heads().map(i => figure.tip(i))
+}
+
+test "a copy takes the one gap in a ring of necks" {
+  for gap in [-120, -90, -30, 60, 90, 120] {
+    turns = List.filled_by(11, i => i * 30 - 150).filter(turn => (turn - gap).abs() > 30)
+    var ring = turns.map(turn => kinked(:salad, turn: turn))
+    ring[0].forks.push(kinked(:pizza))
+    var battle = on_a_tall_trunk(ring)
+    battle.slash([0, 0, 0], 1)
+    sprout = heads_of(battle).last() else panic("it has heads")
+    degrees_from_up =
+      sprout.minus(Point(0.0, -400.0)).turned(90.0.to_radians()).angle().to_degrees()
+    expect (degrees_from_up - F64(gap)).abs() <= 20.0
+  }
+}
+
+test "copies avoid each other, the body and the pond" {
+  for brackets in ["(o)", "(oo)", "(ooo)o", "(oo)(oo)"] {
+    var battle = Battle { hydra: hydra_of(brackets) }
+    before = heads_of(battle).size - if brackets == "(o)" { 0 } else { 1 }
+    battle.slash([0, 0], 3)
+    heads = heads_of(battle)
+    for i in before..heads.size {
+      expect heads[..i].all(other => other.distance(heads[i]) > 2.0 * head_radius)
+      expect heads[i].y < 60.0 and max(heads[i].x.abs(), heads[i].y.abs()) > 60.0 + head_radius
+    }
+  }
+}
+
+test "a copy bends round what's in its way" {
+  var battle = on_a_tall_trunk([kinked(:salad, [kinked(:pizza), kinked(:hero, turn: 60)])])
+  battle.slash([0, 0, 0], 3)
+  expect battle.hydra.necks[0].forks.any(neck => neck.pose.bend != 0)
+}
+
+// The model works on the brackets as text, and knows nothing of routes or trees.
+fn slashed_text(brackets: Str, which: Int, copies: Int) -> Text {
+  at = List.filled_by(brackets.size, i => i).filter(i => brackets[i] == 'o')[which]
+  rest = "{brackets[..at]}{brackets[at + 1..]}"
+  start = bracket_round(rest, at - 1, -1) else return rest
+  end = (bracket_round(rest, at, 1) else panic("brackets come in pairs")) + 1
+  stump = rest[start..end].replace("()", "o")
+  joint_end = bracket_round(rest, end, 1) else rest.size
+  "{rest[..start]}{stump}{rest[end..joint_end]}{stump.repeat(copies)}{rest[joint_end..]}"
+}
+
+fn bracket_round(text: Str, from: Int, step: Int) -> Int? {
+  var at = from, depth = 0
+  while 0 <= at < text.size {
+    depth += match text[at] {
+      '(' => step
+      ')' => -step
+      else => 0
+    }
+
+    if depth < 0 { return at }
+    at += step
+  }
+
+  none
+}
+
+test "any five slashes match a model that edits text" (slashes: [(u8, Copies); 5]) {
+  set_time_limit(120s)
+  var model = "((oo)o)o(((o)o))", battle = Battle { hydra: hydra_of(model) }
+  for (choice, copies) in slashes {
+    figure = Figure.at_rest(battle.hydra)
+    which = Int(choice) % figure.heads().size
+    battle.slash(figure.bones[figure.heads()[which]].route, copies) catch :paper_is_full { return }
+    model = slashed_text(model, which, copies)
+    expect brackets_of(battle.hydra.necks) == model
+  }
+
+  expect battle.slashes == 5
+}

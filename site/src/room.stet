@@ -1,0 +1,188 @@
+// Finds the roomiest direction for each copy of a branch.
+import ./geometry { Bounds, Frame, Point }
+import ./hydra { Hydra, Refusal }
+import ./neck { Dot, Neck, Percent, Pose, find_forks }
+import ./skeleton {
+  Figure, Sway, bones_of, curve_of, dot_near, head_radius, limbs_of, point_of, radians,
+}
+
+const direction_step = 10
+const bends = [0, -45, 45]
+const neck_radius = 8.0
+const most_feelers = 24
+
+// A round part of a branch, which needs room: a head, or a spot along a neck.
+data Feeler { at: Point, radius: F64 }
+
+// Everything that a copy has to stay clear of.
+data Surroundings { heads: List<Point>, neck_spots: List<Point>, body: List<Point>, waterline: F64 }
+
+// A branch that's about to sprout, and where. `crown` is its forks, as seen from its own tip.
+data Shoot { stroke: List<Dot>, crown: List<Feeler>, joint: Frame, around: Surroundings }
+
+// Chooses a pose for each copy that cutting off this head will make. Each copy has to find its room
+// among the ones before it.
+pub fn poses_for_copies(hydra: Hydra, head: [Int], copies: Size) -> List<Pose> {
+  require head.size >= 2
+  claim if succeeds { result.size == copies }
+
+  joint = head[..head.size - 2]
+  var draft = copy hydra, poses = List<Pose>()
+  draft.slash(head, [])
+  necks = find_forks(draft.necks, joint) else fail Refusal.no_such_neck
+  stump = necks[head[head.size - 2]]
+  for count in 0..copies {
+    figure = Figure.at_rest(draft)
+    shoot = shoot_of(stump, figure, joint)
+    stretch = stretch_among(necks.size + count, stump.stroke)
+    pose = roomiest(shoot, choices(shoot, stretch, is_on_body: joint.is_empty()))
+    draft.sprout(joint, Neck { ..stump, pose })
+    poses.push(pose)
+  }
+
+  poses
+}
+
+fn roomiest(shoot: Shoot, poses: [Pose]) -> Pose {
+  require not poses.is_empty()
+  claim poses.has(result)
+  claim every other in poses { room(shoot, other) <= room(shoot, result) }
+
+  rooms = poses.map(pose => room(shoot, pose))
+  var best = 0
+  for i in 1..rooms.size {
+    if rooms[i] > rooms[best] { best = i }
+  }
+
+  poses[best]
+}
+
+// Every direction round the joint, both straight and bent to each side.
+fn choices(shoot: Shoot, stretch: Percent, is_on_body: Bool) -> List<Pose> {
+  var poses = List<Pose>()
+  for bend in bends {
+    curve = curve_of(shoot.stroke, Pose { bend })
+    unturned = shoot.joint.angle + curve[curve.size - 1].angle()
+    for degrees in 0..360 by direction_step {
+      direction = F64(degrees).to_radians()
+      root = if is_on_body { root_on(shoot.around.body, direction) } else { Dot {} }
+      turn = (direction - unturned).to_degrees().round().to_int_clamped().floor_mod(360)
+      poses.push(Pose { root, turn, bend, stretch })
+    }
+  }
+
+  poses
+}
+
+// A neck on the body starts just inside the part of the outline that faces its way.
+fn root_on(body: [Point], direction: F64) -> Dot {
+  middle = Bounds.around(body).middle()
+  edge = body.max_by(point => (point.minus(middle).angle() - direction).cos()) else middle
+  dot_near(edge.minus(Point.toward(direction).times(neck_radius)))
+}
+
+// Only so many heads fit on one circle, so later copies reach further out, as sunflower seeds do.
+fn stretch_among(neighbors: Int, stroke: [Dot]) -> Percent {
+  reach = stroke.map(dot => point_of(dot).distance(point_of(stroke[0]))).max() else 0.0
+  wanted = 1.9 * head_radius * F64(neighbors).sqrt()
+  (100.0 * wanted / max(reach, 1.0)).to_int_clamped(100, 2000)
+}
+
+// How much clear paper the branch would have round it, in thousandths of a unit. It's a harmonic
+// mean, so that one collision isn't made up for by a lot of space somewhere else.
+fn room(shoot: Shoot, pose: Pose) -> Int {
+  feelers = feelers_of(shoot, pose)
+  var crowding = 0.0
+  for feeler in feelers {
+    crowding += 1.0 / (head_radius + shoot.around.clearance(feeler))
+  }
+
+  (1000.0 * F64(feelers.size) / crowding).to_int_clamped()
+}
+
+// It's negative where the feeler overlaps something, and it's never as low as -head_radius.
+fn Surroundings.clearance(self, feeler: Feeler) -> F64 {
+  to_head = nearest(feeler.at, @heads) - head_radius
+  to_neck = nearest(feeler.at, @neck_spots) - neck_radius
+  gap = if feeler.at.is_inside(@body) {
+    -feeler.radius
+  } else {
+    min(to_head, to_neck) - feeler.radius
+  }
+
+  on_land = max(gap, -0.8 * head_radius)
+
+  // The pond counts as crowded, or else the beast would grow downward first.
+  height = @waterline - feeler.at.y - feeler.radius
+  if height > 0.0 {
+    min(on_land, height)
+  } else {
+    min(on_land, head_radius) / 10.0 - 0.9 * head_radius
+  }
+}
+
+fn nearest(from: Point, points: [Point]) -> F64 {
+  var least = F64.infinity()
+  for point in points {
+    squared = from.squared_distance(point)
+    if squared < least { least = squared }
+  }
+
+  least.sqrt()
+}
+
+fn feelers_of(shoot: Shoot, pose: Pose) -> List<Feeler> {
+  curve = curve_of(shoot.stroke, pose)
+  base = Frame {
+    origin: shoot.joint.place(point_of(pose.root)),
+    angle: shoot.joint.angle + radians(pose.turn),
+  }
+
+  tip = Frame { origin: base.place(curve[curve.size - 1]), angle: base.angle + radians(pose.bend) }
+  trunk = spread(curve, 3).map(spot => Feeler { at: base.place(spot), radius: neck_radius })
+  trunk + shoot.crown.map(feeler => Feeler { ..feeler, at: tip.place(feeler.at) })
+}
+
+fn shoot_of(stump: Neck, figure: Figure, joint: [Int]) -> Shoot {
+  Shoot {
+    stroke: stump.stroke,
+    crown: crown_of(stump),
+    joint: figure.joint(joint),
+    around: surroundings_of(figure),
+  }
+}
+
+fn crown_of(stump: Neck) -> List<Feeler> {
+  if stump.forks.is_empty() { return [Feeler { at: Point {}, radius: head_radius }] }
+
+  bones = bones_of(stump.forks)
+  figure = Figure { limbs: limbs_of(bones, _ => Sway {}), bones }
+  var feelers = List<Feeler>()
+  for i, bone in figure.bones {
+    line = figure.line(i)
+    feelers.push(Feeler { at: line[line.size / 2], radius: neck_radius })
+    feelers.push(Feeler {
+      at: figure.tip(i),
+      radius: if bone.is_head { head_radius } else { neck_radius },
+    })
+  }
+
+  spread(feelers, most_feelers)
+}
+
+fn surroundings_of(figure: Figure) -> Surroundings {
+  var neck_spots = copy figure.body
+  for i in 0..figure.bones.size { neck_spots.append(spread(figure.line(i), 5)) }
+  Surroundings {
+    heads: figure.heads().map(i => figure.tip(i)),
+    neck_spots,
+    body: figure.body,
+    waterline: Bounds.around(figure.body).bottom,
+  }
+}
+
+// At most `count` of the items, evenly spaced and ending with the last.
+fn spread<T: Copy>(items: [T], count: Int) -> List<T> {
+  kept = min(count, items.size)
+  List.filled_by(kept, i => items[(i + 1) * items.size / kept - 1])
+}
