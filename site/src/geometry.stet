@@ -48,6 +48,31 @@ pub fn Point.is_inside(self, outline: [Point]) -> Bool {
   is_inside
 }
 
+pub fn length_of(line: [Point]) -> F64 {
+  var length = 0.0
+  for i in 1..line.size { length += line[i].distance(line[i - 1]) }
+  length
+}
+
+// Returns `count` points at even steps along a line, from one end of it to the other.
+pub fn evenly_along(line: [Point], count: Int) -> List<Point> {
+  require line.size >= 2 and count >= 2
+
+  step = length_of(line) / F64(count - 1)
+  var points: List<Point> = [line[0]], passed = 0.0
+  for i in 1..line.size {
+    length = line[i].distance(line[i - 1])
+    while points.size < count - 1 and F64(points.size) * step < passed + length {
+      points.push(line[i - 1].mix(line[i], (F64(points.size) * step - passed) / length))
+    }
+
+    passed += length
+  }
+
+  while points.size < count { points.push(line[line.size - 1]) }
+  points
+}
+
 pub data Bounds { left: F64, top: F64, right: F64, bottom: F64 }
 
 // With no points, these are the bounds of the origin.

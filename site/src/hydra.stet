@@ -47,6 +47,16 @@ pub fn Hydra.sprout(edit self, joint: [Int], take neck: Neck) {
   @regrow(joint, forks)
 }
 
+// Puts another neck in the place of one, as when the pen gives it a new joint.
+pub fn Hydra.redraw(edit self, joint: [Int], index: Int, take neck: Neck) {
+  claim if succeeds { differ_only_at(old @necks, @necks, joint) } else { identical(self, old self) }
+
+  var forks = find_forks(@necks, joint) else fail Refusal.no_such_neck
+  if not 0 <= index < forks.size { fail Refusal.no_such_neck }
+  forks[index] = neck
+  @regrow(joint, forks)
+}
+
 // Whether the neck at this index ends in a head.
 spec fn has_head(necks: [Neck], index: Int) -> Bool {
   0 <= index < necks.size and necks[index].forks.is_empty()

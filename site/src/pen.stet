@@ -1,0 +1,153 @@
+// Turns the trail of a pointer into a body, or into a neck that's joined to the beast.
+import ./geometry { Bounds, Frame, Point, evenly_along, length_of }
+import ./hydra { Hydra, Refusal }
+import ./lunch { Lunch }
+import ./neck { Neck, Pose, Stroke, find_forks, most_dots }
+import ./skeleton { Bone, Figure, dot_near, head_radius }
+
+const dot_spacing = 11.0
+const shortest_neck = 30.0
+const smallest_body_area = 2000.0
+
+// JSON can't be nested without limit, and the hydra has to be saved.
+pub const most_joints = 24
+
+// Why a stroke wasn't kept.
+pub type Smudge = body_too_thin | not_attached | too_short | too_many_joints
+
+// What a stroke starts from. `along` is a dot partway up a neck, which will become a joint.
+pub type Anchor = body | tip(bone: Int) | along(bone: Int, dot: Int)
+
+// The outline is closed for whoever didn't quite close it.
+pub fn body_from(trail: [Point]) -> Stroke {
+  if trail.size < 3 or area_of(trail) < smallest_body_area { fail Smudge.body_too_thin }
+  evenly_along(trail.list() + [trail[0]], most_dots + 1)[..most_dots].map(dot_near)
+}
+
+// It's measured in wedges from the middle, so that the loops of a figure 8 don't cancel out.
+fn area_of(outline: [Point]) -> F64 {
+  middle = Bounds.around(outline).middle()
+  var area = 0.0
+  for i in 1..outline.size {
+    area += outline[i - 1].minus(middle).cross(outline[i].minus(middle)).abs() / 2.0
+  }
+
+  area
+}
+
+// `slack` is how far the pointer may miss by.
+pub fn anchor_at(figure: Figure, point: Point, slack: F64) -> Anchor? {
+  if figure.limbs.find_min_by(limb => limb.tip.origin.distance(point).to_int_clamped())
+      is some(bone) {
+    reach = if figure.bones[bone].is_head { max(head_radius, slack) } else { slack }
+    if figure.tip(bone).distance(point) <= reach { return :tip(bone) }
+  }
+
+  if point.is_inside(figure.body) { return :body }
+
+  var nearest: Anchor? = none, least = slack
+  for bone in 0..figure.bones.size {
+    line = figure.line(bone)
+    for dot in 1..line.size - 1 {
+      distance =
+        point.distance_to_line(line[dot].mix(line[dot - 1], 0.5), line[dot].mix(line[dot + 1], 0.5))
+      if distance < least { (nearest, least) = (some(Anchor.along(bone, dot)), distance) }
+    }
+  }
+
+  if nearest_edge(figure.body, point).distance(point) < least { :body } else { nearest }
+}
+
+fn nearest_edge(outline: [Point], point: Point) -> Point {
+  var nearest = point, least = F64.infinity()
+  for i, from in outline {
+    to = outline[(i + 1) % outline.size]
+    on_edge = from.mix(to, point.share_along(from, to))
+    if on_edge.distance(point) < least { (nearest, least) = (on_edge, on_edge.distance(point)) }
+  }
+
+  nearest
+}
+
+// Where a stroke that starts at `point` will be joined on.
+pub fn Anchor.place(self, figure: Figure, point: Point) -> Point {
+  match self {
+    :body => if point.is_inside(figure.body) { point } else { nearest_edge(figure.body, point) }
+    :tip(bone) => figure.tip(bone)
+    :along(bone, dot) => figure.line(bone)[dot]
+  }
+}
+
+// Adds a neck, which may be drawn from either end. `figure` is the hydra as it's shown.
+pub fn draw_neck(edit hydra: Hydra, figure: Figure, trail: [Point], slack: F64, lunch: Lunch) {
+  (anchor, line) = attached(figure, trail, slack)
+    else attached(figure, trail.reversed(), slack)
+    else fail Smudge.not_attached
+  if length_of(line) < shortest_neck { fail Smudge.too_short }
+
+  var drawn = copy hydra
+  match anchor {
+    :body => {
+      pose = Pose { root: dot_near(line[0]) }
+      drawn.sprout([], Neck { stroke: stroke_in(Frame {}, line), lunch, pose })
+    }
+    :tip(bone) => {
+      stroke = stroke_in(figure.limbs[bone].tip, line)
+      drawn.sprout(figure.bones[bone].route, Neck { stroke, lunch })
+    }
+    :along(bone, dot) => {
+      stroke = stroke_in(figure.limbs[bone].base, line)
+      fork_at(edit drawn, figure.bones[bone], dot, Neck { stroke, lunch })
+    }
+  }
+
+  if depth_of(drawn.necks) > most_joints { fail Smudge.too_many_joints }
+  hydra = drawn
+}
+
+// The trail's anchor, and the trail as it runs from there.
+fn attached(figure: Figure, trail: [Point], slack: F64) -> (Anchor, List<Point>)? {
+  start = try trail.first()
+  anchor = try anchor_at(figure, start, slack)
+  if anchor is :body and start.is_inside(figure.body) {
+    // The part that's inside the body would be hidden.
+    outside = trail.find_where(point => not point.is_inside(figure.body)) else return (anchor, [])
+    edge = nearest_edge(figure.body, trail[outside - 1].mix(trail[outside], 0.5))
+    return (anchor, [edge] + trail[outside..].list())
+  }
+
+  joint = anchor.place(figure, start)
+  clear = trail.find_where(point => point.distance(joint) > start.distance(joint) + 4.0)
+  (anchor, [joint] + trail[clear else trail.size..].list())
+}
+
+// The line from its own start, as seen by someone who faces the way that the frame does.
+fn stroke_in(frame: Frame, line: [Point]) -> Stroke {
+  count = (length_of(line) / dot_spacing).to_int_clamped(4, most_dots)
+  evenly_along(line, count).map(point => dot_near(point.minus(line[0]).turned(-frame.angle)))
+}
+
+// Makes a joint partway up a neck, and adds a fork there. The neck stays where it was on the paper.
+fn fork_at(edit hydra: Hydra, bone: Bone, dot: Int, take fork: Neck) {
+  (joint, index) = (bone.route[..bone.route.size - 1], bone.route[bone.route.size - 1])
+  necks = find_forks(hydra.necks, joint) else fail Refusal.no_such_neck
+  whole = necks[index]
+  upper = Neck {
+    ..whole,
+    stroke: bone.curve[dot..].map(
+      point => dot_near(point.minus(bone.curve[dot]).turned(-bone.bend))
+    ),
+    pose: Pose { turn: whole.pose.bend },
+  }
+
+  lower = Neck {
+    stroke: bone.curve[..dot + 1].map(dot_near),
+    lunch: fork.lunch,
+    pose: Pose { root: whole.pose.root, turn: whole.pose.turn },
+    forks: [upper, fork],
+  }
+
+  hydra.redraw(joint, index, lower)
+}
+
+fn depth_of(necks: [Neck]) -> Int { necks.map(neck => 1 + depth_of(neck.forks)).max() else 0 }

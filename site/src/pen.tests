@@ -1,0 +1,93 @@
+import ./neck { Dot }
+import ./specimens { brackets_of, kinked, square_body }
+
+fn trail_of(corners: [(Int, Int)]) -> List<Point> {
+  evenly_along(corners.map(((x, y)) => Point(F64(x), F64(y))), 50)
+}
+
+fn draw(edit hydra: Hydra, corners: [(Int, Int)]) {
+  draw_neck(edit hydra, Figure.at_rest(hydra), trail_of(corners), 16.0, :pizza)
+}
+
+fn has_head_near(hydra: Hydra, x: Int, y: Int) -> Bool {
+  figure = Figure.at_rest(hydra)
+  figure.heads().any(i => figure.tip(i).distance(Point(F64(x), F64(y))) < 2.0)
+}
+
+test "a body is closed, and a line or a speck isn't one" {
+  body = body_from(trail_of([(0, 0), (100, 0), (100, 100), (0, 100), (0, 30)]))
+  expect body.size == 40 and body[39] == Dot { y: 10 }
+  expect body_from(trail_of([(0, 0), (100, 100), (100, 0), (0, 100), (0, 0)])).size == 40
+  expect body_from(trail_of([(0, 0), (300, 300)])) fails Smudge.body_too_thin
+  expect body_from(trail_of([(0, 0), (20, 0), (20, 20), (0, 20)])) fails Smudge.body_too_thin
+  expect body_from([]) fails Smudge.body_too_thin
+}
+
+test "a neck starts at the body's edge, and ends where the pen did" {
+  var hydra = Hydra(square_body())
+  draw(edit hydra, [(0, 0), (0, -200)])
+  draw(edit hydra, [(70, 20), (200, 20)])
+  expect hydra.necks.map(neck => neck.pose.root) == [Dot { y: -60 }, Dot { x: 60, y: 20 }]
+  expect has_head_near(hydra, 0, -200) and has_head_near(hydra, 200, 20)
+}
+
+test "necks fork from a head, a joint or the middle of a neck" {
+  var hydra = Hydra(square_body())
+  draw(edit hydra, [(0, 0), (0, -200)])
+  draw(edit hydra, [(5, -205), (-100, -300)])
+  expect brackets_of(hydra.necks) == "(o)"
+  draw(edit hydra, [(3, -198), (100, -300)])
+  expect brackets_of(hydra.necks) == "(oo)"
+  draw(edit hydra, [(4, -130), (150, -130)])
+  expect brackets_of(hydra.necks) == "((oo)o)"
+  expect has_head_near(hydra, -100, -300) and has_head_near(hydra, 100, -300)
+  expect has_head_near(hydra, 150, -130)
+}
+
+test "a new joint in a bent and stretched copy moves none of its heads" {
+  var hydra = Hydra(square_body())
+  pose = Pose { root: Dot { x: 60 }, turn: 70, bend: 45, stretch: 200 }
+  hydra.sprout([], Neck { ..kinked(:cake, [kinked(:hero, turn: -30)]), pose })
+  figure = Figure.at_rest(hydra)
+  (middle, head) = (dot_near(figure.line(0)[1]), dot_near(figure.tip(1)))
+  draw(edit hydra, [(middle.x, middle.y), (150, -200)])
+  expect brackets_of(hydra.necks) == "((o)o)"
+  expect has_head_near(hydra, head.x, head.y) and has_head_near(hydra, 150, -200)
+}
+
+test "a neck can be drawn toward the beast" {
+  var hydra = Hydra(square_body())
+  draw(edit hydra, [(0, -200), (0, 0)])
+  expect has_head_near(hydra, 0, -200)
+}
+
+test "a stroke that's loose, tiny or all inside the body is refused" {
+  var hydra = Hydra(square_body())
+  expect draw(edit hydra, [(200, 0), (300, 0)]) fails Smudge.not_attached
+  expect draw(edit hydra, [(0, -50), (0, -70)]) fails Smudge.too_short
+  expect draw(edit hydra, [(-40, 0), (40, 0)]) fails Smudge.too_short
+  expect hydra.necks.is_empty()
+}
+
+test "a neck has at most 24 joints" {
+  var hydra = Hydra(square_body())
+  for i in 1..=24 { draw(edit hydra, [(60 * i, 0), (60 * i + 60, 0)]) }
+  expect draw(edit hydra, [(1500, 0), (1560, 0)]) fails Smudge.too_many_joints
+  expect draw(edit hydra, [(90, 0), (90, -90)]) fails Smudge.too_many_joints
+  expect depth_of(hydra.necks) == 24
+}
+
+test "no scribble breaks the pen" (scribbles: [[(i8, i8)]]) {
+  var hydra = Hydra(square_body())
+  for scribble in scribbles {
+    trail = scribble.map(((x, y)) => Point(F64(x), F64(y)))
+    figure = Figure.at_rest(hydra)
+    _ = body_from(trail) catch _ { square_body() }
+    draw_neck(edit hydra, figure, trail, 16.0, :sushi) catch Smudge(_) {
+      expect Figure.at_rest(hydra) == figure
+      continue
+    }
+
+    expect Figure.at_rest(hydra).bones.size > figure.bones.size
+  }
+}
