@@ -1,0 +1,131 @@
+// Draws the beast in its pond, for both the paper and the poster. Whatever the poster needs is
+// styled by attributes, so that the saved file looks the same without the page's style sheet.
+import ./faces { Face, ScaredFace, ink }
+import ./geometry { Bounds, Frame, Point }
+import ./shapes { neck_outline, neck_radius, smooth_line, smooth_loop, transform }
+import ./lunch { Lunch }
+import ./skeleton { Bone, Limb }
+
+const skin = "#6fb08a"
+const dark_skin = "#478a69"
+const pale_skin = "#d9ecc0"
+const water = "#cfe4e0"
+const ripple = "#7fb0b0"
+
+// `name` keeps one picture's ids apart from another's.
+pub view Beast(name: Literal, body: [Point], bones: [Bone], limbs: [Limb], scared: Int? = none) {
+  live around = Bounds.around(body)
+
+  <defs>
+    for lunch in Lunch.all {
+      <g id="face-{name}-{lunch.name}"><Face lunch={lunch}/></g>
+    }
+  </defs>
+  <g stroke={ink} stroke-linecap="round" stroke-linejoin="round">
+    <Pond around={@around}/>
+
+    // The outer necks come first, so that each one is tucked under the joint that it grows from.
+    for i in reverse 0..bones.size {
+      <g class="neck" transform={transform(limbs[i].base)}><NeckShape bone={bones[i]}/></g>
+    }
+    <Body name={name} outline={body} around={@around}/>
+  </g>
+  <g>
+    for i, bone in bones if bone.is_head key i {
+      <g
+        class="head"
+        data-lunch={bone.lunch.name}
+        transform={transform(face_frame(bone, limbs[i]))}
+      >
+        if scared == i {
+          <g class="scared"><ScaredFace lunch={bone.lunch}/></g>
+        } else {
+          <use href="#face-{name}-{bone.lunch.name}"/>
+        }
+      </g>
+    }
+  </g>
+}
+
+// A face tilts a little with its neck, but is never upside down.
+pub fn face_frame(bone: Bone, limb: Limb) -> Frame {
+  Frame { ..limb.tip, angle: 0.35 * (limb.base.angle + bone.tip().angle()).cos() }
+}
+
+view NeckShape(bone: Bone) {
+  live radius = neck_radius(bone.route.size + 1)
+
+  <path d={neck_outline(bone)} fill={skin} stroke-width="5" paint-order="stroke"/>
+  <path
+    d={smooth_line(bone.curve)}
+    fill="none"
+    stroke={pale_skin}
+    stroke-width={0.55 * @radius}
+    stroke-dasharray="2 11"
+  />
+  if not bone.is_head {
+    <circle
+      cx={bone.tip().x}
+      cy={bone.tip().y}
+      r={@radius + 3.0}
+      fill={dark_skin}
+      stroke-width="2.5"
+    />
+  }
+}
+
+// A frame in which any body is about 200 units wide, with the origin under its middle.
+fn waterline(around: Bounds) -> Frame {
+  Frame { origin: Point(around.middle().x, around.bottom), scale: around.width() / 200.0 }
+}
+
+// How much paper the pond covers.
+pub fn pond_bounds(around: Bounds) -> Bounds {
+  Bounds.around(
+    [Point(-235.0, -75.0), Point(235.0, 42.0)].map(point => waterline(around).place(point))
+  )
+}
+
+view Pond(around: Bounds) {
+  <g transform={transform(waterline(around))} fill="none" stroke-width="2.5">
+    <path
+      d="M-225 0c5-30 110-40 225-40s228 12 228 42s-110 38-230 38s-228-12-223-40z"
+      fill={water}
+      stroke="none"
+    />
+    <path
+      d="M-120 8q50 16 120 14t118-16M-190 12q20 8 40 8M150 22q25-2 42-10M-50 31h60"
+      stroke={ripple}
+    />
+    <path d="M177-52l26-20l-2 33z" fill={dark_skin}/>
+    <path d="M134 0c-2-36 36-22 50-50l8 6c-10 30-36 20-34 44q-12 5-24 0z" fill={skin}/>
+    <path d="M124 4q22 10 46-1" stroke={ripple}/>
+    <path d="M-196-2q-2-28-10-44M-186 0q2-36 0-58M-177-2q4-20 16-30" stroke={dark_skin}/>
+    <path d="M-203-39l-5-13M-186-48v-16" stroke="#8a5a3a" stroke-width="7"/>
+  </g>
+}
+
+view Body(name: Literal, outline: [Point], around: Bounds) {
+  live shape = smooth_loop(outline)
+
+  <clipPath id="body-{name}"><path d={@shape}/></clipPath>
+  <path class="body" d={@shape} fill={skin} stroke="none"/>
+  <g clip-path="url(#body-{name})">
+    // The markings are drawn in a square from 0 to 100, which is stretched over the body.
+    <g transform="translate({around.left} {around.top}) scale({around.width() / 100.0} {around.height() / 100.0})">
+      <ellipse cx="50" cy="92" rx="30" ry="52" fill={pale_skin} stroke="none"/>
+      <path
+        d="M32 54q18 7 36 0M26 68q24 8 48 0M23 83q27 8 54 0"
+        fill="none"
+        stroke={skin}
+        stroke-width="1.6"
+      />
+      <path
+        d="M20 36h1M12 54h.1M31 22h.1M76 30h2M87 52h.1M64 18h.1"
+        stroke={dark_skin}
+        stroke-width="5"
+      />
+    </g>
+  </g>
+  <path d={@shape} fill="none" stroke-width="3.2"/>
+}

@@ -1,0 +1,55 @@
+// Writes shapes as SVG's path data and transforms.
+import math { pi }
+import ./geometry { Bounds, Frame, Point }
+import ./skeleton { Bone }
+
+fn pair(point: Point) -> Text { "{point.x.to_fixed(1)} {point.y.to_fixed(1)}" }
+
+// A smooth line from the first point to the last, which rounds off the corners in between.
+pub fn smooth_line(points: [Point]) -> Text {
+  first = points.first() else return ""
+  var path = "M{pair(first)}"
+  for i in 1..points.size - 1 {
+    path += "Q{pair(points[i])} {pair(points[i].mix(points[i + 1], 0.5))}"
+  }
+
+  path + "L{pair(points[points.size - 1])}"
+}
+
+pub fn smooth_loop(points: [Point]) -> Text {
+  [first, .., last] = points else return ""
+  seam = last.mix(first, 0.5)
+  smooth_line([seam] + points.list() + [seam]) + "Z"
+}
+
+// Necks get thinner at each joint.
+pub fn neck_radius(depth: Int) -> F64 { 4.0 + 12.0 / F64(depth) }
+
+// The outline of a neck, which tapers from its joint to its tip.
+pub fn neck_outline(bone: Bone) -> Text {
+  (thick, thin) = (neck_radius(bone.route.size), neck_radius(bone.route.size + 1))
+  last = bone.curve.size - 1
+  var left = List<Point>(), right = List<Point>()
+  for i, point in bone.curve {
+    heading = bone.curve[min(i + 1, last)].minus(bone.curve[max(i - 1, 0)]).angle()
+    radius = thick + (thin - thick) * F64(i) / F64(last)
+    if i == 0 {
+      left.push(point.minus(Point.toward(heading).times(1.3 * radius)))
+    }
+
+    side = Point.toward(heading + pi / 2.0).times(radius)
+    left.push(point.minus(side))
+    right.push(point.plus(side))
+  }
+
+  smooth_loop(left + right.reversed())
+}
+
+pub fn transform(frame: Frame) -> Text {
+  degrees = frame.angle.to_degrees().to_fixed(2)
+  "translate({pair(frame.origin)}) rotate({degrees}) scale({frame.scale.to_fixed(2)})"
+}
+
+pub fn view_box(bounds: Bounds) -> Text {
+  "{pair(Point(bounds.left, bounds.top))} {pair(Point(bounds.width(), bounds.height()))}"
+}
