@@ -98,3 +98,17 @@ pub fn graft(edit necks: List<Neck>, joint: [Int], take forks: List<Neck>) {
     necks = forks
   }
 }
+
+// What a route becomes once the head at `cut` has gone, or none if it was that head's.
+pub fn route_after_cut(route: [Int], cut: [Int]) -> List<Int>? {
+  require cut.size >= 1
+
+  if route == cut { return none }
+  last = cut.size - 1
+  var moved = route.list()
+  if route.size > last and route.starts_with(cut[..last]) and route[last] > cut[last] {
+    moved[last] -= 1
+  }
+
+  moved
+}
