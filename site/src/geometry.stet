@@ -95,6 +95,8 @@ pub fn Bounds.width(self) -> F64 { @right - @left }
 pub fn Bounds.height(self) -> F64 { @bottom - @top }
 pub fn Bounds.middle(self) -> Point { Point((@left + @right) / 2.0, (@top + @bottom) / 2.0) }
 
+pub fn Bounds.corners(self) -> List<Point> { [Point(@left, @top), Point(@right, @bottom)] }
+
 pub fn Bounds.padded(self, margin: F64) -> Bounds {
   Bounds {
     left: @left - margin,

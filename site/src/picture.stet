@@ -2,7 +2,7 @@
 // styled by attributes, so that the saved file looks the same without the page's style sheet.
 import ./faces { Face, ScaredFace, ink }
 import ./geometry { Bounds, Frame, Point }
-import ./shapes { neck_outline, neck_radius, smooth_line, smooth_loop, transform }
+import ./shapes { neck_outline, neck_radius, smooth_line, smooth_loop, transform, waterline }
 import ./lunch { Lunch }
 import ./skeleton { Bone, Limb }
 
@@ -72,18 +72,6 @@ view NeckShape(bone: Bone) {
       stroke-width="2.5"
     />
   }
-}
-
-// A frame in which any body is about 200 units wide, with the origin under its middle.
-fn waterline(around: Bounds) -> Frame {
-  Frame { origin: Point(around.middle().x, around.bottom), scale: around.width() / 200.0 }
-}
-
-// How much paper the pond covers.
-pub fn pond_bounds(around: Bounds) -> Bounds {
-  Bounds.around(
-    [Point(-235.0, -75.0), Point(235.0, 42.0)].map(point => waterline(around).place(point))
-  )
 }
 
 view Pond(around: Bounds) {

@@ -53,3 +53,15 @@ pub fn transform(frame: Frame) -> Text {
 pub fn view_box(bounds: Bounds) -> Text {
   "{pair(Point(bounds.left, bounds.top))} {pair(Point(bounds.width(), bounds.height()))}"
 }
+
+// A frame in which any body is about 200 units wide, with the origin under its middle.
+pub fn waterline(around: Bounds) -> Frame {
+  Frame { origin: Point(around.middle().x, around.bottom), scale: around.width() / 200.0 }
+}
+
+// How much paper the pond covers.
+pub fn pond_bounds(around: Bounds) -> Bounds {
+  Bounds.around(
+    [Point(-235.0, -75.0), Point(235.0, 42.0)].map(point => waterline(around).place(point))
+  )
+}
