@@ -1,15 +1,39 @@
-import ./picture { Beast }
-import ./shapes { view_box }
-import ./skeleton { Figure }
-import ./stock
-
-var figure = Figure.at_rest(stock.hydra_from(1))
+import ./game
+import ./paper { Paper }
 
 view Page() {
-  <main>
-    <h1>"The Hydra Pen"</h1>
-    <svg id="paper" viewBox={view_box(@figure.bounds().padded(120.0))} height="700">
-      <Beast name="paper" body={@figure.body} bones={@figure.bones} limbs={@figure.limbs}/>
-    </svg>
-  </main>
+  <div class="app light">
+    <header>
+      <hgroup>
+        <h1>"The Hydra Pen"</h1>
+        <p>"Doodle a beast. Cut off a head. Regret it."</p>
+      </hgroup>
+    </header>
+    <main>
+      <section class="sheet" aria-label="The beast">
+        <div class="tools"><CopiesPicker/></div>
+        <Paper/>
+        <p class="news" class.alarming={game.news?.is_warning else false} role="status">
+          {game.news?.text else "Swipe through a head, or tap one, and see what grows back."}
+        </p>
+      </section>
+    </main>
+  </div>
+}
+
+view CopiesPicker() {
+  <div class="copies" role="group" aria-label="Copies for each slash">
+    <span>"Copies"</span>
+    <div class="segmented">
+      for count in 1..=3 {
+        <button
+          aria-label={count.with_noun("copy", "copies")}
+          aria-pressed={game.copies == count}
+          on.click={game.set_copies(count)}
+        >
+          "{count}"
+        </button>
+      }
+    </div>
+  </div>
 }

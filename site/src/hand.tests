@@ -1,0 +1,71 @@
+// The first beast is (oo)(o(ooo)o)o, in the brackets of specimens.tests.
+import test_tabs { css, wait }
+import ./player {
+  count_heads, drag_through, head_place, news, open_page, paper, point_to, settle, stroke, tap_head,
+}
+
+with test_tabs
+
+test "a head on the body is gone for good" {
+  tab = open_page()
+  tap_head(tab, 7)
+  expect count_heads(tab) == 7
+  expect news(tab) == "Snick! That head was on the body, so it's gone for good. 8 heads became 7."
+}
+
+test "a deeper head is answered with as many copies as were chosen" {
+  tab = open_page()
+  tap_head(tab, 3)
+  expect count_heads(tab) == 11
+  expect news(tab) == "Snick! 2 copies of its branch sprouted one joint lower. 8 heads became 11."
+  tab.click("1 copy")
+  tap_head(tab, 0)
+  expect count_heads(tab) == 11 and tab.count(css("#paper .neck")) == 17
+  expect news(tab) == "Snick! 1 copy of its branch sprouted from the body. 11 heads became 11."
+}
+
+test "one swipe cuts each head in its way, and spares what sprouts meanwhile" {
+  tab = open_page()
+  (first, second) = (head_place(tab, 0), head_place(tab, 1))
+  drag_through(tab, [first.mix(second, -0.3), second.mix(first, -0.3)])
+  settle()
+
+  // (oo) became (o)(o)(o), and then the first of those became ooo.
+  expect count_heads(tab) == 6 + 2 + 3
+  point_to(tab, head_place(tab, 0))
+  tab.pointer_up()
+  expect count_heads(tab) == 11
+}
+
+test "a swipe or a tap that misses does nothing" {
+  tab = open_page()
+  stroke(tab, [Point(-150.0, 60.0), Point(150.0, 60.0)])
+  stroke(tab, [Point(0.0, 0.0)])
+  expect count_heads(tab) == 8
+}
+
+test "two fingers zoom and cut nothing, and the whole beast can be shown again" {
+  tab = open_page()
+  (whole, head) = (tab.attribute(paper(), "viewBox"), head_place(tab, 3))
+  tab.finger_down(paper(), head.x, head.y)
+  tab.finger_down(paper(), 0.0, -100.0, finger: 2)
+  tab.finger_move(paper(), 0.0, 50.0, finger: 2)
+  tab.finger_up(finger: 2)
+  tab.finger_up()
+  settle()
+  expect count_heads(tab) == 8 and tab.attribute(paper(), "viewBox") != whole
+  tab.click("Show all")
+  settle()
+  expect tab.attribute(paper(), "viewBox") == whole
+}
+
+test "a touch that's interrupted isn't a tap" {
+  tab = open_page()
+  head = head_place(tab, 7)
+  tab.finger_down(paper(), head.x, head.y)
+  tab.cancel_touch()
+  expect count_heads(tab) == 8
+  tab.finger_down(paper(), head.x, head.y)
+  tab.finger_up()
+  expect count_heads(tab) == 7
+}

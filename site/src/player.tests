@@ -1,0 +1,52 @@
+// Steps that the page tests share. They find things by reading the drawing, as a person would.
+import test_tabs { BrowserTab, css, open_tab, wait }
+import ./geometry { Point }
+
+pub fn paper() -> Text { css("#paper") }
+
+// Opens the page, and waits for the first beast to hatch.
+pub fn open_page() -> BrowserTab {
+  tab = open_tab("/")
+  tab.set_frame_rate(10)
+  settle()
+  tab
+}
+
+pub fn settle() { wait(3.5s) }
+
+pub fn count_heads(tab: BrowserTab) -> Int { tab.count(css("#paper .head")) }
+
+pub fn news(tab: BrowserTab) -> Text { tab.texts(css(".news")).join("") }
+
+// Heads are numbered from 0, a branch at a time, in the order that they grew.
+pub fn head_place(tab: BrowserTab, number: Int) -> Point {
+  transform = tab.attribute(css("#paper .head:nth-child({number + 1})"), "transform") else ""
+  numbers = transform.replace("translate(", "")
+    .cut(')').0
+    .words()
+    .list()
+    .filter_map(word => word.to_float())
+  Point(numbers[0], numbers[1])
+}
+
+pub fn point_to(tab: BrowserTab, point: Point) { tab.point_at(paper(), point.x, point.y) }
+
+pub fn tap_head(tab: BrowserTab, number: Int) {
+  point_to(tab, head_place(tab, number))
+  tab.pointer_down()
+  tab.pointer_up()
+  settle()
+}
+
+// Presses at the first point and drags through the others, but doesn't let go.
+pub fn drag_through(tab: BrowserTab, points: [Point]) {
+  point_to(tab, points[0])
+  tab.pointer_down()
+  for point in points[1..] { point_to(tab, point) }
+}
+
+pub fn stroke(tab: BrowserTab, points: [Point]) {
+  drag_through(tab, points)
+  tab.pointer_up()
+  settle()
+}
