@@ -1,3 +1,4 @@
+import ./ballot_box { BallotBox }
 import ./game
 import ./paper { Paper }
 
@@ -17,6 +18,7 @@ view Page() {
           {game.news?.text else "Swipe through a head, or tap one, and see what grows back."}
         </p>
       </section>
+      <BallotBox/>
     </main>
   </div>
 }

@@ -18,6 +18,12 @@ var jostle = Jostle.hatching(@at_rest.bones)
 pub live limbs = @jostle.limbs(@at_rest.bones)
 pub live heads = if @battle is some(battle) { vote.count_heads(battle.hydra.necks) } else { 0 }
 
+pub live standings = if @battle is some(battle) {
+  vote.standings(battle.hydra.necks)
+} else {
+  vote.standings([])
+}
+
 // The beast as it's drawn at this moment.
 pub fn figure() -> Figure {
   Figure { body: @at_rest.body, bones: @at_rest.bones, limbs: @limbs }
