@@ -32,6 +32,9 @@ body { background: var(--desk) }
 .app > header p { color: var(--faded-ink); font: italic 1.1rem var(--font-heading) }
 h1 { font-size: 2.1rem; letter-spacing: -0.02em }
 
+.app > header button { border: 2px solid var(--ink); font-weight: 600 }
+.app > header button:not(.primary, :hover) { background: var(--paper) }
+
 main { display: grid; grid-template: minmax(0, 1fr) / minmax(0, 1fr) 19rem; gap: 1.25rem }
 
 .sheet {

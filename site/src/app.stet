@@ -1,6 +1,11 @@
+import icons { Icon }
 import ./ballot_box { BallotBox }
+import ./commands { run }
 import ./game
+import ./hand
+import ./narrator
 import ./paper { Paper }
+import ./toolbar { Toolbar }
 
 view Page() {
   <div class="app light">
@@ -9,33 +14,23 @@ view Page() {
         <h1>"The Hydra Pen"</h1>
         <p>"Doodle a beast. Cut off a head. Regret it."</p>
       </hgroup>
+      <button class="primary" on.click={run(:draw_own)}>
+        <Icon name={icons.signature}/>"Draw your own"
+      </button>
+      <button on.click={run(:surprise)}><Icon name={icons.dices}/>"Surprise me"</button>
     </header>
     <main>
       <section class="sheet" aria-label="The beast">
-        <div class="tools"><CopiesPicker/></div>
+        <Toolbar/>
         <Paper/>
         <p class="news" class.alarming={game.news?.is_warning else false} role="status">
-          {game.news?.text else "Swipe through a head, or tap one, and see what grows back."}
+          {
+            game.news?.text
+              else narrator.advice(game.battle is not none, game.heads, hand.tool is :pen)
+          }
         </p>
       </section>
       <BallotBox/>
     </main>
-  </div>
-}
-
-view CopiesPicker() {
-  <div class="copies" role="group" aria-label="Copies for each slash">
-    <span>"Copies"</span>
-    <div class="segmented">
-      for count in 1..=3 {
-        <button
-          aria-label={count.with_noun("copy", "copies")}
-          aria-pressed={game.copies == count}
-          on.click={game.set_copies(count)}
-        >
-          "{count}"
-        </button>
-      }
-    </div>
   </div>
 }

@@ -18,7 +18,7 @@ hgroup p, dt {
   text-transform: uppercase;
 }
 
-h2 { font-size: 1.6rem; line-height: 1.15 }
+h2 { font: 700 1.7rem / 1.15 var(--font-heading) }
 
 ol { display: grid; flex: 1; align-content: space-evenly; gap: 0.3rem; margin: 0; padding: 0; list-style: none }
 

@@ -1,7 +1,11 @@
 // The beast that's on the paper, and everything that changes it.
 import ./battle { Battle, Copies }
+import ./geometry { Point }
+import ./hydra { Hydra }
 import ./jostle { Jostle }
+import ./lunch { Lunch }
 import ./narrator { News, Outcome }
+import ./pen { Smudge }
 import ./skeleton { Figure }
 import ./stock
 import ./vote
@@ -44,6 +48,57 @@ task animate {
 }
 
 pub fn set_copies(copies: Copies) { @copies = copies }
+
+pub fn forget_news() { @news = none }
+
+pub fn clear_paper() { begin(none) }
+
+pub fn hatch_surprise() {
+  begin(Battle { hydra: stock.hydra_from(Random.below(1_000_000_000)) })
+}
+
+fn begin(take battle: Battle?) {
+  @battle = battle
+  @jostle = Jostle.hatching(@at_rest.bones)
+  @news = none
+}
+
+// The first stroke is the body, and the rest are necks.
+pub fn draw(trail: [Point], slack: F64) {
+  // A new head picks one of the three least popular dishes, which keeps the vote lively.
+  lunch = @standings[@standings.size - 1 - Random.below(3)].lunch
+  next = with_stroke(trail, slack, lunch) catch problem {
+    @news = if problem is Smudge(smudge) {
+      narrator.smudged(smudge)
+    } else {
+      narrator.paper_is_full()
+    }
+
+    return
+  }
+
+  redraw(next)
+  @news = none
+}
+
+fn with_stroke(trail: [Point], slack: F64, lunch: Lunch) -> Battle {
+  var next = @battle else return Battle { hydra: Hydra(pen.body_from(trail)) }
+  pen.draw_neck(edit next.hydra, figure(), trail, slack, lunch)
+  next
+}
+
+pub fn change_mind(head: [Int]) {
+  var next = @battle else return
+  lunch = pen.change_mind(edit next.hydra, head) catch _ { panic("a new opinion takes no room") }
+  redraw(next)
+  @news = narrator.changed_mind(lunch)
+}
+
+fn redraw(take battle: Battle) {
+  bones_before = copy @at_rest.bones
+  @battle = battle
+  @jostle = @jostle.after_drawing(bones_before, @at_rest.bones)
+}
 
 // Returns false if the head stayed on.
 pub fn slash(head: [Int]) -> Bool {

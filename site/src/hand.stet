@@ -14,12 +14,25 @@ const blade_length = 9
 // it would mow down the copies as they sprouted.
 data Swipe { trail: List<Point>, targets: List<List<Int>> }
 
-type Gesture = idle | slashing(Swipe)
+type Gesture = idle | drawing(List<Point>) | slashing(Swipe)
 
+pub type Tool = pen | sword
+
+var chosen_tool = Tool.sword
 var pointers = gestures.Pointers.new()
 var gesture = Gesture.idle
 
+// Blank paper has nothing to cut.
+pub live tool = if game.battle is none { Tool.pen } else { @chosen_tool }
+pub live pen_trail: List<Point> = if @gesture is :drawing(trail) { trail } else { [] }
 pub live blade_trail: List<Point> = if @gesture is :slashing(swipe) { swipe.trail } else { [] }
+
+pub fn pick_up(tool: Tool) {
+  interrupt()
+  @chosen_tool = tool
+  game.forget_news()
+  viewpoint.make_room_to_draw(tool is :pen)
+}
 
 fn screen_of(event: PointerEvent) -> Screen { Screen { width: event.width, height: event.height } }
 
@@ -35,27 +48,42 @@ pub fn press(event: PointerEvent) {
   @pointers.press(event)
   viewpoint.hold(true)
   if @pointers.count() > 1 or event.button != 0 { return interrupt() }
+  trail: List<Point> = [point_of(event)]
   targets = game.at_rest.heads().map(i => game.at_rest.bones[i].route)
-  @gesture = :slashing(Swipe { trail: [point_of(event)], targets })
+  @gesture = if @tool is :pen { :drawing(trail) } else { :slashing(Swipe { trail, targets }) }
 }
 
 pub fn move(event: PointerEvent) {
   motion = @pointers.move(event) else return
   match @gesture {
     :idle => viewpoint.follow(motion, screen_of(event))
+    :drawing(trail) => @gesture = :drawing(trail + [point_of(event)])
     :slashing(swipe) => @gesture = :slashing(swept(swipe, point_of(event)))
   }
 }
 
 pub fn lift(event: PointerEvent) {
   is_tap = @pointers.lift(event)
-  if is_tap and @gesture is :slashing(_) {
-    if blade.head_at(game.figure(), point_of(event), slack_at(event)) is some(head) {
-      _ = game.slash(copy game.at_rest.bones[head].route)
-    }
+  tapped = if is_tap { head_under(event) } else { none }
+  match (@gesture, tapped) {
+    (:slashing(_), some(head)) => _ = game.slash(head)
+    (:drawing(_), some(head)) => game.change_mind(head)
+    (:drawing(trail), none) if not is_tap => finish_stroke(trail, event)
+    else => {}
   }
 
   end_gesture()
+}
+
+fn head_under(event: PointerEvent) -> List<Int>? {
+  game.at_rest.bones[try blade.head_at(game.figure(), point_of(event), slack_at(event))].route
+}
+
+// The paper stays where it is between strokes, unless one has run off its edge.
+fn finish_stroke(trail: [Point], event: PointerEvent) {
+  viewpoint.stay()
+  game.draw(trail, slack_at(event))
+  if not (0.0 < event.x < event.width and 0.0 < event.y < event.height) { viewpoint.show_all() }
 }
 
 pub fn cancel(event: PointerEvent) {

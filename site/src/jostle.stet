@@ -31,6 +31,13 @@ pub fn Jostle.hatching(bones: [Bone]) -> Jostle {
 
 pub fn Jostle.new(bones: [Bone]) -> Jostle { Jostle { swings: bones.map(_ => Swing {}) } }
 
+// The necks keep their leans while the pen adds to them, so that nothing jumps.
+pub fn Jostle.after_drawing(self, before: [Bone], after: [Bone]) -> Jostle {
+  var kept = Map<List<Int>, Swing>()
+  for i, bone in before { kept[bone.route] = @swings[i] }
+  Jostle { swings: after.map(bone => kept.get(bone.route) else Swing {}) }
+}
+
 // The old necks go on as they were. Each copy starts small beside its original, and peels away.
 pub fn Jostle.after_cut(self, before: [Bone], after: [Bone], cut: [Int]) -> Jostle {
   var kept = Map<List<Int>, Swing>()

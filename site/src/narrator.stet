@@ -1,5 +1,7 @@
 // The sentences under the paper.
 import ./hydra { most_necks }
+import ./lunch { Lunch }
+import ./pen { Smudge, most_joints }
 
 pub data News { text: Text, is_warning: Bool = false }
 
@@ -27,4 +29,27 @@ pub fn paper_is_full() -> News {
     text: "The beast has outgrown the paper, which holds {most_necks} necks. It's time for a poster!",
     is_warning: true,
   }
+}
+
+pub fn smudged(smudge: Smudge) -> News {
+  text: Text = match smudge {
+    :body_too_thin => "That's too thin to hold a lunch. Draw a bigger, rounder loop."
+    :not_attached => "A neck has to start on the body, or on another neck."
+    :too_short => "That's too short for a neck. Draw it further out."
+    :too_many_joints => "A neck can only have {most_joints} joints. Start nearer the body."
+  }
+
+  News { text, is_warning: true }
+}
+
+pub fn changed_mind(lunch: Lunch) -> News { News { text: "On second thought: {lunch.label}." } }
+
+// What to do next, for when there's no news.
+pub table advice(has_body: Bool, heads: Int, has_pen: Bool) -> Str {
+  false | _     | _     => "Draw a big loop for the body."
+  true  | 0     | true  => "Now draw a neck, from the body outward."
+  true  | 0     | false => "It has no heads to slash. Take the pen, and draw some necks."
+  true  | 1..=3 | true  => "Start a stroke partway up a neck to fork it. Forks are what regrow."
+  true  | _     | true  => "Fork some more, tap a face to change its mind, or take up the sword."
+  true  | _     | false => "Swipe through a head, or tap one, and see what grows back."
 }

@@ -8,10 +8,12 @@
   display: block;
   width: 100%;
   height: 100%;
-  cursor: crosshair;
   touch-action: none;
   user-select: none;
 }
+
+.with-pen { cursor: url(/pen.svg) 3 29, crosshair }
+.with-sword { cursor: url(/sword.svg) 3 3, crosshair }
 
 /* The paper itself hears every pointer, so none is lost when the head that it pressed is cut off. */
 #paper > :global(*) { pointer-events: none }
@@ -23,3 +25,8 @@
   stroke-linecap: round;
   vector-effect: non-scaling-stroke;
 }
+
+.wet-ink { fill: none; stroke: var(--ink); stroke-width: 4; stroke-linecap: round; stroke-linejoin: round }
+
+.guide path { fill: none; stroke: #b5a580; stroke-width: 3; stroke-linecap: round; stroke-dasharray: 3 11 }
+.guide text { fill: var(--faded-ink); font: italic 21px var(--font-heading); text-anchor: middle }

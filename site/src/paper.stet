@@ -10,9 +10,16 @@ pub view Paper() {
   <div class="paper">
     <svg
       id="paper"
+      class="with-{hand.tool.name}"
       viewBox={view_box(viewpoint.shown)}
       role="img"
-      aria-label="A hydra with {game.heads.with_noun("head", "heads")}"
+      aria-label={
+        if game.battle is none {
+          "Blank paper"
+        } else {
+          "A hydra with {game.heads.with_noun("head", "heads")}"
+        }
+      }
       on.pointerdown={hand.press(event)}
       on.pointermove={hand.move(event)}
       on.pointerup={hand.lift(event)}
@@ -22,7 +29,10 @@ pub view Paper() {
     >
       if game.battle is not none {
         <Beast name="paper" body={game.at_rest.body} bones={game.at_rest.bones} limbs={game.limbs}/>
+      } else if hand.pen_trail.is_empty() {
+        <BodyGuide/>
       }
+      <path class="wet-ink" d={smooth_line(hand.pen_trail)}/>
       <path class="blade" d={smooth_line(hand.blade_trail)}/>
     </svg>
     <zoom.Buttons
@@ -31,4 +41,11 @@ pub view Paper() {
       on.zoom={if value == 0.0 { viewpoint.show_all() } else { viewpoint.zoom(value) }}
     />
   </div>
+}
+
+view BodyGuide() {
+  <g class="guide">
+    <path d="M0-60c70-4 112 40 108 84s-58 62-112 60s-108-22-104-66s40-76 96-78"/>
+    <text y="22">"a body goes here"</text>
+  </g>
 }

@@ -150,4 +150,13 @@ fn fork_at(edit hydra: Hydra, bone: Bone, dot: Int, take fork: Neck) {
   hydra.redraw(joint, index, lower)
 }
 
+// The head wants the next dish on the menu instead, which is returned.
+pub fn change_mind(edit hydra: Hydra, head: [Int]) -> Lunch {
+  (joint, index) = (head[..head.size - 1], head[head.size - 1])
+  necks = find_forks(hydra.necks, joint) else fail Refusal.no_such_neck
+  lunch = Lunch.all[(Int(necks[index].lunch) + 1) % Lunch.all.size]
+  hydra.redraw(joint, index, Neck { ..necks[index], lunch })
+  lunch
+}
+
 fn depth_of(necks: [Neck]) -> Int { necks.map(neck => 1 + depth_of(neck.forks)).max() else 0 }

@@ -50,3 +50,19 @@ pub fn stroke(tab: BrowserTab, points: [Point]) {
   tab.pointer_up()
   settle()
 }
+
+pub fn points(pairs: [(Int, Int)]) -> List<Point> { pairs.map(((x, y)) => Point(F64(x), F64(y))) }
+
+// Clears the paper, and draws a body round the origin.
+pub fn draw_body(tab: BrowserTab) {
+  tab.click("Draw your own")
+  settle()
+  stroke(tab, points([(0, -60), (70, -45), (100, 10), (70, 70), (-70, 70), (-100, 10), (-70, -45)]))
+}
+
+// Draws a neck up to (0, -300), and forks it at (0, -180) toward (120, -280).
+pub fn draw_forked_beast(tab: BrowserTab) {
+  draw_body(tab)
+  stroke(tab, points([(0, 0), (12, -110), (0, -180), (-14, -240), (0, -300)]))
+  stroke(tab, points([(0, -180), (70, -210), (120, -280)]))
+}

@@ -4,17 +4,20 @@ import ./camera { Screen }
 import ./game
 import ./geometry { Bounds }
 
+const fighting_margin = 45.0
+const drawing_margin = 120.0
+
 var chosen: Bounds? = none
 var is_held = false
+var margin = fighting_margin
 
 live whole_beast = if game.battle is none {
   camera.blank_view
 } else {
-  camera.view_of(game.at_rest, 45.0)
+  camera.view_of(game.at_rest, @margin)
 }
 
 live wanted = @chosen else @whole_beast
-pub live is_zoomed = @chosen is not none
 
 pub var shown = @whole_beast
 
@@ -40,4 +43,11 @@ pub fn follow(motion: Motion, screen: Screen) {
 
 pub fn zoom(factor: F64) { @chosen = camera.zoomed(@wanted, factor) }
 
+pub fn stay() { @chosen = @shown }
+
 pub fn show_all() { @chosen = none }
+
+pub fn make_room_to_draw(is_drawing: Bool) {
+  @margin = if is_drawing { drawing_margin } else { fighting_margin }
+  show_all()
+}

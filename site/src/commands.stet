@@ -1,0 +1,21 @@
+// Everything that a button does.
+import ./game
+import ./hand
+
+pub type Command = take_pen | take_sword | draw_own | surprise
+
+pub fn run(command: Command) {
+  hand.interrupt()
+  match command {
+    :take_pen => hand.pick_up(:pen)
+    :take_sword => hand.pick_up(:sword)
+    :draw_own => {
+      game.clear_paper()
+      hand.pick_up(:pen)
+    }
+    :surprise => {
+      game.hatch_surprise()
+      hand.pick_up(:sword)
+    }
+  }
+}

@@ -1,0 +1,88 @@
+import test_tabs { css }
+import ./geometry { Point }
+import ./player {
+  count_heads, drag_through, draw_body, draw_forked_beast, head_place, news, open_page, paper,
+  points, settle, stroke, tap_head,
+}
+
+with test_tabs
+
+test "each free end gets a face, where the pen left it" {
+  tab = open_page()
+  draw_forked_beast(tab)
+  expect count_heads(tab) == 2 and tab.count(css("#paper .neck")) == 3
+  expect head_place(tab, 0).distance(Point(0.0, -300.0)) < 3.0
+  expect head_place(tab, 1).distance(Point(120.0, -280.0)) < 3.0
+  expect tab.texts(css("#votes")) == ["2"]
+}
+
+test "copies are drawn with the strokes of their original" {
+  tab = open_page()
+  draw_forked_beast(tab)
+  tab.click("Sword")
+  settle()
+  tap_head(tab, 1)
+
+  // The necks are drawn in reverse, so each of the three branches is a fork and then its trunk.
+  shapes = List.filled_by(
+    6,
+    i => tab.attribute(css("#paper .neck:nth-child({i + 2}) > :first-child"), "d"),
+  )
+  expect count_heads(tab) == 3 and tab.count(css("#paper .neck")) == 6
+  expect shapes[0] == shapes[4] and shapes[2] == shapes[4] and shapes[4] != shapes[5]
+}
+
+test "the page leads a doodler through it, and explains each slip" {
+  tab = open_page()
+  tab.click("Draw your own")
+  settle()
+  expect news(tab) == "Draw a big loop for the body." and tab.is_disabled("Sword")
+  stroke(tab, points([(-100, 0), (0, 0), (100, 0)]))
+  expect news(tab) == "That's too thin to hold a lunch. Draw a bigger, rounder loop."
+  draw_body(tab)
+  expect news(tab) == "Now draw a neck, from the body outward."
+  stroke(tab, points([(200, -200), (250, -300)]))
+  expect news(tab) == "A neck has to start on the body, or on another neck."
+  stroke(tab, points([(-30, 0), (30, 0)]))
+  expect news(tab) == "That's too short for a neck. Draw it further out."
+  stroke(tab, points([(0, 0), (0, -200)]))
+  expect news(tab).starts_with("Start a stroke partway up a neck") and count_heads(tab) == 1
+  tab.click("Sword")
+  settle()
+  tap_head(tab, 0)
+  expect news(tab) == "That was the last head. Hercules lunches alone."
+  expect tab.texts(css(".ballot-box h2")) == ["Lunch is off"]
+}
+
+test "tapping a face with the pen changes its vote" {
+  tab = open_page()
+  tab.click("Pen")
+  settle()
+  tap_head(tab, 3)
+  expect news(tab) == "On second thought: Salad." and count_heads(tab) == 8
+  expect tab.texts(css(".ballot-box li")).has("Salad 2")
+}
+
+test "a stroke that's interrupted leaves no neck" {
+  tab = open_page()
+  draw_body(tab)
+  tab.finger_down(paper(), 0.0, 0.0)
+  tab.finger_move(paper(), 0.0, -200.0)
+  expect tab.attribute(css(".wet-ink"), "d") != ""
+  tab.cancel_touch()
+  expect count_heads(tab) == 0 and tab.attribute(css(".wet-ink"), "d") == ""
+
+  drag_through(tab, points([(0, 0), (0, -200)]))
+  tab.press_in("Sword", "enter")
+  tab.pointer_up()
+  expect count_heads(tab) == 0
+}
+
+test "the paper holds still between strokes" {
+  tab = open_page()
+  tab.click("Draw your own")
+  settle()
+  blank = tab.attribute(paper(), "viewBox")
+  draw_forked_beast(tab)
+  expect tab.attribute(paper(), "viewBox") == blank
+}

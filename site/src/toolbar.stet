@@ -1,0 +1,40 @@
+// The controls along the top of the paper.
+import icons { Icon }
+import ./commands { run }
+import ./game
+import ./hand
+
+pub view Toolbar() {
+  <div class="tools">
+    <div class="segmented" role="group" aria-label="Tool">
+      <button aria-pressed={hand.tool is :pen} on.click={run(:take_pen)}>
+        <Icon name={icons.pencil}/>"Pen"
+      </button>
+      <button
+        aria-pressed={hand.tool is :sword}
+        disabled={game.battle is none}
+        on.click={run(:take_sword)}
+      >
+        <Icon name={icons.sword}/>"Sword"
+      </button>
+    </div>
+    <CopiesPicker/>
+  </div>
+}
+
+view CopiesPicker() {
+  <div class="copies" role="group" aria-label="Copies for each slash">
+    <span>"Copies"</span>
+    <div class="segmented">
+      for count in 1..=3 {
+        <button
+          aria-label={count.with_noun("copy", "copies")}
+          aria-pressed={game.copies == count}
+          on.click={game.set_copies(count)}
+        >
+          "{count}"
+        </button>
+      }
+    </div>
+  </div>
+}
