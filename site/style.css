@@ -56,6 +56,7 @@ main { display: grid; grid-template: minmax(0, 1fr) / minmax(0, 1fr) 19rem; gap:
   border-bottom: 1px dashed var(--rule);
 }
 
+.history { display: flex; margin-left: auto }
 .copies { display: flex; align-items: center; gap: 0.5rem; color: var(--faded-ink) }
 .tools .segmented { background: var(--desk) }
 .tools .segmented [aria-pressed="true"] { background: var(--ink); color: var(--paper) }

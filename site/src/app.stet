@@ -1,4 +1,5 @@
 import icons { Icon }
+import widgets/tooltips { Tooltips }
 import ./ballot_box { BallotBox }
 import ./commands { run }
 import ./game
@@ -32,5 +33,6 @@ view Page() {
       </section>
       <BallotBox/>
     </main>
+    <Tooltips/>
   </div>
 }

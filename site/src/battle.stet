@@ -1,4 +1,5 @@
 // A hydra, and the story of the fight so far.
+import json { Json }
 import ./hydra { Hydra }
 import ./neck { Pose, forks_at }
 import ./room
@@ -6,6 +7,7 @@ import ./room
 pub type Copies = Int where 1 <= it <= 3
 
 pub data Battle { hydra: Hydra, slashes: u32 = 0 }
+pub Battle is Json
 
 // Cuts off a head, and lets the copies take the roomiest directions.
 pub fn Battle.slash(edit self, head: [Int], copies: Copies) {

@@ -2,7 +2,7 @@
 import ./game
 import ./hand
 
-pub type Command = take_pen | take_sword | draw_own | surprise
+pub type Command = take_pen | take_sword | draw_own | surprise | undo | redo
 
 pub fn run(command: Command) {
   hand.interrupt()
@@ -17,5 +17,7 @@ pub fn run(command: Command) {
       game.hatch_surprise()
       hand.pick_up(:sword)
     }
+    :undo => game.step_back()
+    :redo => game.step_forward()
   }
 }

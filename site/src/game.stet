@@ -1,4 +1,7 @@
 // The beast that's on the paper, and everything that changes it.
+import json { Json }
+import storage
+import extra/undo
 import ./battle { Battle, Copies }
 import ./geometry { Point }
 import ./hydra { Hydra }
@@ -11,9 +14,28 @@ import ./stock
 import ./vote
 
 const first_seed = 1
+const most_undo_steps = 100
+
+data Saved { battle: Battle? = none }
+Saved is Json
+
+fn text_of(saved: Saved) -> Text {
+  json.encode_deep(saved) catch _ { panic("the pen limits how deep a hydra is") }
+}
+
+live saved = storage.slot(
+  "hydra-pen",
+  Saved { battle: Battle { hydra: stock.hydra_from(first_seed) } },
+  to_text: text_of,
+  on.outside_change: follow_other_tab(),
+)
 
 // It's none while the paper is blank.
-pub var battle: Battle? = Battle { hydra: stock.hydra_from(first_seed) }
+pub var battle: Battle? = @saved.value.battle
+var history = undo.History<Battle?>.new(max_steps: most_undo_steps)
+pub live can_undo = @history.can_undo()
+pub live can_redo = @history.can_redo()
+
 pub var copies: Copies = 2
 pub var news: News? = none
 
@@ -57,8 +79,39 @@ pub fn hatch_surprise() {
   begin(Battle { hydra: stock.hydra_from(Random.below(1_000_000_000)) })
 }
 
-fn begin(take battle: Battle?) {
+// Every change to the beast comes through here, apart from undoing and redoing.
+fn commit(take battle: Battle?, is_new_step: Bool = true) {
+  if is_new_step and battle != @battle { @history.record(@battle) }
   @battle = battle
+  save()
+}
+
+fn save() { @saved.set(Saved { battle: @battle }) }
+
+pub fn step_back() {
+  if @history.undo(edit @battle) { jump() }
+  save()
+}
+
+pub fn step_forward() {
+  if @history.redo(edit @battle) { jump() }
+  save()
+}
+
+// Undo would erase the other tab's work, so the history goes.
+fn follow_other_tab() {
+  @battle = @saved.value.battle
+  @history.clear()
+  jump()
+}
+
+fn jump() {
+  @jostle = Jostle(@at_rest.bones)
+  @news = none
+}
+
+fn begin(take battle: Battle?) {
+  commit(battle)
   @jostle = Jostle.hatching(@at_rest.bones)
   @news = none
 }
@@ -96,12 +149,13 @@ pub fn change_mind(head: [Int]) {
 
 fn redraw(take battle: Battle) {
   bones_before = copy @at_rest.bones
-  @battle = battle
+  commit(battle)
   @jostle = @jostle.after_drawing(bones_before, @at_rest.bones)
 }
 
-// Returns false if the head stayed on.
-pub fn slash(head: [Int]) -> Bool {
+// Returns false if the head stayed on. The later cuts of a swipe aren't new steps, so that one Undo
+// takes all of it back.
+pub fn slash(head: [Int], is_new_step: Bool = true) -> Bool {
   var next = @battle else return false
   next.slash(head, @copies) catch refusal {
     if refusal is :paper_is_full { @news = narrator.paper_is_full() }
@@ -109,7 +163,7 @@ pub fn slash(head: [Int]) -> Bool {
   }
 
   (bones_before, heads_before) = (copy @at_rest.bones, @heads)
-  @battle = next
+  commit(next, is_new_step: is_new_step)
   @jostle = @jostle.after_cut(bones_before, @at_rest.bones, head)
   @news = Outcome { depth: head.size, copies: @copies, heads_before, heads_after: @heads }.report()
   true

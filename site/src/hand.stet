@@ -12,13 +12,13 @@ const blade_length = 9
 
 // A swipe can only cut the heads that were there when it began, which are its `targets`. Otherwise
 // it would mow down the copies as they sprouted.
-data Swipe { trail: List<Point>, targets: List<List<Int>> }
+data Swipe { trail: List<Point>, targets: List<List<Int>>, has_cut: Bool = false }
 
 type Gesture = idle | drawing(List<Point>) | slashing(Swipe)
 
 pub type Tool = pen | sword
 
-var chosen_tool = Tool.sword
+var chosen_tool = if game.heads == 0 { Tool.pen } else { Tool.sword }
 var pointers = gestures.Pointers.new()
 var gesture = Gesture.idle
 
@@ -81,6 +81,7 @@ fn head_under(event: PointerEvent) -> List<Int>? {
 
 // The paper stays where it is between strokes, unless one has run off its edge.
 fn finish_stroke(trail: [Point], event: PointerEvent) {
+  @chosen_tool = :pen
   viewpoint.stay()
   game.draw(trail, slack_at(event))
   if not (0.0 < event.x < event.width and 0.0 < event.y < event.height) { viewpoint.show_all() }
@@ -114,12 +115,14 @@ fn swept(take swipe: Swipe, to: Point) -> Swipe {
     .map(i => figure.bones[i].route)
     .filter(route => swipe.targets.has(route))
   var targets = swipe.targets.filter(route => not struck.has(route))
+  var has_cut = swipe.has_cut
   while not struck.is_empty() {
     head = struck.remove(0)
-    if not game.slash(head) { continue }
+    if not game.slash(head, is_new_step: not has_cut) { continue }
+    has_cut = true
     struck = struck.filter_map(route => route_after_cut(route, head))
     targets = targets.filter_map(route => route_after_cut(route, head))
   }
 
-  Swipe { trail: swipe.trail.last_items(blade_length).list() + [to], targets }
+  Swipe { trail: swipe.trail.last_items(blade_length).list() + [to], targets, has_cut }
 }

@@ -1,4 +1,5 @@
 // The hydra, and the only two ways in which it changes: the pen adds to it, and the sword cuts it.
+import json { Json }
 import ./neck {
   Neck, Pose, Stroke, count_necks, differ_only_at, find_forks, forks_at, graft, is_route,
   is_same_line, size_of,
@@ -11,6 +12,8 @@ pub type Refusal = no_such_neck | paper_is_full
 
 pub type Hydra { pub readonly body: Stroke, pub readonly necks: List<Neck> = [] }
   claim @necks.sum(size_of) <= most_necks
+
+pub Hydra is Json
 
 pub fn Hydra.new(take body: Stroke) -> Hydra { Hydra { body } }
 

@@ -1,0 +1,85 @@
+import test_tabs { css, open_blank_tab }
+import ./player {
+  count_heads, draw_forked_beast, head_place, news, open_page, settle, stroke, tap_head,
+}
+import ./specimens { hydra_of }
+
+with test_tabs
+
+test "one Undo takes back a whole swipe, and Redo cuts again" {
+  tab = open_page()
+  expect tab.is_disabled("Undo")
+  (first, second) = (head_place(tab, 0), head_place(tab, 1))
+  stroke(tab, [first.mix(second, -0.3), first.mix(second, 0.5), second.mix(first, -0.3)])
+  expect tab.texts(css("#heads, #slashes")) == ["11", "2"]
+  tab.click("Undo")
+  expect tab.texts(css("#heads, #slashes")) == ["8", "0"] and tab.is_disabled("Undo")
+  tab.click("Redo")
+  expect count_heads(tab) == 11 and tab.is_disabled("Redo")
+}
+
+test "a beast that was cleared away by mistake can be had back" {
+  tab = open_page()
+  tap_head(tab, 3)
+  tab.click("Draw your own")
+  tab.click("Draw your own")
+  expect count_heads(tab) == 0
+  tab.click("Undo")
+  expect count_heads(tab) == 11
+  tab.click("Surprise me")
+  expect count_heads(tab) > 0 and tab.texts(css("#slashes")) == ["0"]
+  tab.click("Undo")
+  expect tab.texts(css("#heads, #slashes")) == ["11", "1"]
+}
+
+test "the beast is still there after a reload" {
+  tab = open_page()
+  draw_forked_beast(tab)
+  before = head_place(tab, 1)
+  tab.reload()
+  settle()
+  expect count_heads(tab) == 2 and head_place(tab, 1).distance(before) < 1.0
+}
+
+test "blank paper stays blank after a reload, with the pen ready for the body and its necks" {
+  tab = open_page()
+  tab.click("Draw your own")
+  tab.reload()
+  expect count_heads(tab) == 0 and news(tab) == "Draw a big loop for the body."
+  stroke(tab, player.points([(0, -60), (100, 10), (70, 70), (-70, 70), (-100, 10)]))
+  expect news(tab) == "Now draw a neck, from the body outward."
+}
+
+test "a second tab follows the first, and can't undo its work" {
+  (first, second) = (open_page(), open_page())
+  tap_head(second, 7)
+  tap_head(first, 3)
+  expect count_heads(first) == 10 and count_heads(second) == 10 and second.is_disabled("Undo")
+}
+
+test "a save that can't be read gives the first beast" {
+  tab = open_blank_tab()
+  tab.store(:local, "hydra-pen", `{"battle":{"hydra":{"body":[]}}}`)
+  tab.visit("/")
+  expect count_heads(tab) == 8
+}
+
+test "the deepest beast that the pen allows can be read back" {
+  hydra = hydra_of("(".repeat(pen.most_joints - 1) + "o" + ")".repeat(pen.most_joints - 1))
+  tab = open_blank_tab()
+  tab.store(:local, "hydra-pen", text_of(Saved { battle: Battle { hydra } }))
+  tab.visit("/")
+  expect tab.count(css("#paper .neck")) == 24
+}
+
+test "a slash that would overflow the paper is refused, and the page says why" {
+  tab = open_blank_tab()
+  hydra = hydra_of("(o)(" + "o".repeat(497) + ")")
+  tab.store(:local, "hydra-pen", text_of(Saved { battle: Battle { hydra } }))
+  tab.set_reduced_motion(true)
+  tab.visit("/")
+  settle()
+  tap_head(tab, 0)
+  expect news(tab).starts_with("The beast has outgrown the paper")
+  expect tab.texts(css("#heads, #slashes")) == ["498", "0"] and tab.is_disabled("Undo")
+}
