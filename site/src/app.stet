@@ -1,10 +1,11 @@
 import icons { Icon }
 import widgets/tooltips { Tooltips }
+import ./aim
 import ./ballot_box { BallotBox }
 import ./commands { run }
 import ./game
 import ./hand
-import ./narrator
+import ./narrator { News }
 import ./paper { Paper }
 import ./toolbar { Toolbar }
 
@@ -24,15 +25,21 @@ view Page() {
       <section class="sheet" aria-label="The beast">
         <Toolbar/>
         <Paper/>
-        <p class="news" class.alarming={game.news?.is_warning else false} role="status">
-          {
-            game.news?.text
-              else narrator.advice(game.battle is not none, game.heads, hand.tool is :pen)
-          }
-        </p>
+        <NewsLine/>
       </section>
       <BallotBox/>
     </main>
     <Tooltips/>
   </div>
+}
+
+view NewsLine() {
+  live advice = News {
+    text: narrator.advice(game.battle is not none, game.heads, hand.tool is :pen),
+  }
+
+  live forecast = if hand.tool is :sword { aim.forecast } else { none }
+  live news = @forecast else game.news else @advice
+
+  <p class="news" class.alarming={@news.is_warning} role="status">{@news.text}</p>
 }

@@ -3,6 +3,7 @@ import json { Json }
 import ./hydra { Hydra }
 import ./neck { Pose, forks_at }
 import ./room
+import ./vote
 
 pub type Copies = Int where 1 <= it <= 3
 
@@ -22,4 +23,14 @@ pub fn Battle.slash(edit self, head: [Int], copies: Copies) {
   poses = if head.size > 1 { room.poses_for_copies(@hydra, head, copies) } else { List<Pose>() }
   @hydra.slash(head, poses)
   @slashes += 1
+}
+
+// How many heads a slash would leave, or none if it would be refused. The copies' poses make no
+// difference to that, so this doesn't look for room.
+pub fn Battle.heads_after_slash(self, head: [Int], copies: Copies) -> Int? {
+  require head.size >= 1
+
+  var draft = copy @hydra
+  draft.slash(head, List.filled(copies, Pose {})) catch _ { return none }
+  vote.count_heads(draft.necks)
 }

@@ -6,6 +6,7 @@ pub type Command = take_pen | take_sword | draw_own | surprise | undo | redo
 
 pub fn run(command: Command) {
   hand.interrupt()
+  hand.leave()
   match command {
     :take_pen => hand.pick_up(:pen)
     :take_sword => hand.pick_up(:sword)

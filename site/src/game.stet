@@ -42,6 +42,7 @@ pub var news: News? = none
 pub live at_rest = if @battle is some(battle) { Figure.at_rest(battle.hydra) } else { Figure {} }
 var jostle = Jostle.hatching(@at_rest.bones)
 pub live limbs = @jostle.limbs(@at_rest.bones)
+pub live are_fresh = List.filled_by(@at_rest.bones.size, i => @jostle.is_fresh(i))
 pub live heads = if @battle is some(battle) { vote.count_heads(battle.hydra.necks) } else { 0 }
 
 pub live standings = if @battle is some(battle) {
@@ -60,11 +61,11 @@ pub fn wants_stillness() -> Bool { Window.matches_media("(prefers-reduced-motion
 task animate {
   run while @jostle.is_moving()
 
-  if wants_stillness() { @jostle.settle(@at_rest.bones) }
   var last_frame = await Window.next_frame()
   loop {
     now = await Window.next_frame()
-    @jostle.advance(@at_rest.bones, (now - last_frame).clamp(1.0, 100.0) / 1000.0)
+    @jostle.advance(@at_rest.bones, (now - last_frame).clamp(1.0, 250.0) / 1000.0)
+    if wants_stillness() { @jostle.settle(@at_rest.bones) }
     last_frame = now
   }
 }

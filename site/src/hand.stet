@@ -1,10 +1,12 @@
 // What the pointer is doing on the paper.
 import extra/gestures
+import ./aim
 import ./blade
 import ./camera { Screen }
 import ./game
 import ./geometry { Point }
 import ./neck { route_after_cut }
+import ./pen
 import ./viewpoint
 
 const slack_pixels = 16.0
@@ -19,6 +21,9 @@ type Gesture = idle | drawing(List<Point>) | slashing(Swipe)
 pub type Tool = pen | sword
 
 var chosen_tool = if game.heads == 0 { Tool.pen } else { Tool.sword }
+
+// Where a neck would be joined on, if the pen came down now.
+pub var nib: Point? = none
 var pointers = gestures.Pointers.new()
 var gesture = Gesture.idle
 
@@ -46,6 +51,7 @@ fn slack_at(event: PointerEvent) -> F64 {
 
 pub fn press(event: PointerEvent) {
   @pointers.press(event)
+  leave()
   viewpoint.hold(true)
   if @pointers.count() > 1 or event.button != 0 { return interrupt() }
   trail: List<Point> = [point_of(event)]
@@ -54,6 +60,7 @@ pub fn press(event: PointerEvent) {
 }
 
 pub fn move(event: PointerEvent) {
+  if @pointers.count() == 0 { return hover(event) }
   motion = @pointers.move(event) else return
   match @gesture {
     :idle => viewpoint.follow(motion, screen_of(event))
@@ -62,12 +69,39 @@ pub fn move(event: PointerEvent) {
   }
 }
 
+fn hover(event: PointerEvent) {
+  if @tool is :sword { return aim.at(head_under(event)) }
+  (figure, point) = (game.figure(), point_of(event))
+  @nib = pen.anchor_at(figure, point, slack_at(event)).map(anchor => anchor.place(figure, point))
+}
+
+pub fn leave() {
+  aim.at(none)
+  @nib = none
+}
+
+// The arrow keys go from head to head, and Enter does what a tap would.
+pub fn press_key(event: KeyEvent) {
+  if @gesture is not :idle or event.ctrl or event.meta or event.alt { return }
+  match event.key {
+    "ArrowRight" | "ArrowDown" => aim.move_by(1)
+    "ArrowLeft" | "ArrowUp" => aim.move_by(-1)
+    "Enter" | " " => if aim.head is some(head) { tap(copy game.at_rest.bones[head].route) }
+    else => return
+  }
+
+  event.prevent_default()
+}
+
+fn tap(head: [Int]) {
+  if @tool is :pen { game.change_mind(head) } else if game.slash(head) { aim.at(none) }
+}
+
 pub fn lift(event: PointerEvent) {
   is_tap = @pointers.lift(event)
   tapped = if is_tap { head_under(event) } else { none }
   match (@gesture, tapped) {
-    (:slashing(_), some(head)) => _ = game.slash(head)
-    (:drawing(_), some(head)) => game.change_mind(head)
+    (:slashing(_) | :drawing(_), some(head)) => tap(head)
     (:drawing(trail), none) if not is_tap => finish_stroke(trail, event)
     else => {}
   }

@@ -13,7 +13,7 @@ const shove = 260.0
 const elbow_room = 2.0 * head_radius + 6.0
 
 // A neck with a negative age is waiting for its turn to sprout.
-data Swing { lean: F64 = 0.0, spin: F64 = 0.0, age: F64 = growing_seconds }
+data Swing { lean: F64 = 0.0, spin: F64 = 0.0, age: F64 = growing_seconds, is_copy: Bool = false }
 
 // It overshoots a little, as if the neck were elastic.
 fn Swing.growth(self) -> F64 {
@@ -45,17 +45,21 @@ pub fn Jostle.after_cut(self, before: [Bone], after: [Bone], cut: [Int]) -> Jost
     if route_after_cut(bone.route, cut) is some(route) { kept[route] = @swings[i] }
   }
 
-  stump = after.first_where(bone => bone.route == cut[..cut.size - 1])
+  stump: read Bone? = after.first_where(bone => bone.route == cut[..cut.size - 1])
   var swings = List<Swing>(), copies = 0
   for bone in after {
     if kept.get(bone.route) is some(swing) {
       recoil = if bone.route == cut[..cut.size - 1] { 1.2 } else { 0.0 }
-      swings.push(Swing { ..swing, spin: swing.spin + recoil })
+      swings.push(Swing { ..swing, spin: swing.spin + recoil, is_copy: false })
     } else if stump is some(original) and bone.route.size == original.route.size {
       copies += 1
-      swings.push(Swing { lean: lean_toward(bone, original), age: -0.12 * F64(copies) })
+      swings.push(Swing {
+        lean: lean_toward(bone, original),
+        age: -0.12 * F64(copies),
+        is_copy: true,
+      })
     } else {
-      swings.push(Swing {})
+      swings.push(Swing { is_copy: true })
     }
   }
 
@@ -68,6 +72,9 @@ fn lean_toward(bone: Bone, other: Bone) -> F64 {
 }
 
 pub fn Jostle.is_moving(self) -> Bool { @seconds_left > 0.0 }
+
+// Whether a bone is part of a copy that has only just sprouted.
+pub fn Jostle.is_fresh(self, bone: Int) -> Bool { @swings[bone].is_copy and @seconds_left > 1.5 }
 
 pub fn Jostle.limbs(self, bones: [Bone]) -> List<Limb> {
   limbs_of(bones, i => Sway { lean: @swings[i].lean, growth: @swings[i].growth() })

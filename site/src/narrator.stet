@@ -24,6 +24,17 @@ pub fn Outcome.report(self) -> News {
   }
 }
 
+pub fn Outcome.forecast(self) -> News {
+  copies = @copies.with_noun("copy", "copies")
+  regrowth = match @depth {
+    1 => "This head is right on the body, so nothing will grow back."
+    2 => "{copies} of the golden branch will sprout from the body."
+    else => "{copies} of the golden branch will sprout from the ringed joint."
+  }
+
+  News { text: "{regrowth} {@heads_before.with_noun("head", "heads")} will become {@heads_after}." }
+}
+
 pub fn paper_is_full() -> News {
   News {
     text: "The beast has outgrown the paper, which holds {most_necks} necks. It's time for a poster!",

@@ -30,3 +30,11 @@
 
 .guide path { fill: none; stroke: #b5a580; stroke-width: 3; stroke-linecap: round; stroke-dasharray: 3 11 }
 .guide text { fill: var(--faded-ink); font: italic 21px var(--font-heading); text-anchor: middle }
+
+.target { fill: none; stroke: var(--blood); stroke-width: 2.5; stroke-dasharray: 7 7 }
+.sprouting { fill: #ffdf5e66; stroke: var(--blood); stroke-width: 4 }
+.nib { fill: var(--highlighter); stroke: var(--ink); stroke-width: 2.5 }
+
+#paper :global(.skin) { transition: fill 0.5s }
+#paper :global(.golden .skin) { fill: #f3bd3c; transition: none }
+#paper:focus-visible { outline-offset: -4px }

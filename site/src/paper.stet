@@ -1,18 +1,25 @@
 // The sheet of paper, where the beast is drawn and fought.
 import extra/zoomable/buttons as zoom
+import ./aim
 import ./game
+import ./geometry { Point }
 import ./hand
 import ./picture { Beast }
 import ./shapes { smooth_line, view_box }
 import ./viewpoint
 
 pub view Paper() {
+  live is_armed = hand.tool is :sword
+  live are_golden =
+    List.filled_by(game.are_fresh.size, i => game.are_fresh[i] or (@is_armed and aim.would_copy(i)))
+
   <div class="paper">
     <svg
       id="paper"
       class="with-{hand.tool.name}"
       viewBox={view_box(viewpoint.shown)}
-      role="img"
+      role="application"
+      tabindex="0"
       aria-label={
         if game.battle is none {
           "Blank paper"
@@ -24,11 +31,22 @@ pub view Paper() {
       on.pointermove={hand.move(event)}
       on.pointerup={hand.lift(event)}
       on.pointercancel={hand.cancel(event)}
+      on.pointerleave={hand.leave()}
+      on.keydown={hand.press_key(event)}
+      on.blur={hand.leave()}
       on.wheel={hand.turn_wheel(event)}
       on.contextmenu.prevent={}
     >
       if game.battle is not none {
-        <Beast name="paper" body={game.at_rest.body} bones={game.at_rest.bones} limbs={game.limbs}/>
+        <Beast
+          name="paper"
+          body={game.at_rest.body}
+          bones={game.at_rest.bones}
+          limbs={game.limbs}
+          are_golden={@are_golden}
+          scared={if @is_armed { aim.head } else { none }}
+        />
+        <Marks/>
       } else if hand.pen_trail.is_empty() {
         <BodyGuide/>
       }
@@ -42,6 +60,19 @@ pub view Paper() {
     />
   </div>
 }
+
+// What the tool is about to do.
+view Marks() {
+  if aim.head is some(head) {
+    <Ring class="target" at={game.limbs[head].tip.origin} radius={36.0}/>
+  }
+  if hand.tool is :sword and aim.sprouting_joint is some(joint) {
+    <Ring class="sprouting" at={game.limbs[joint].tip.origin} radius={22.0}/>
+  }
+  if hand.nib is some(nib) { <Ring class="nib" at={nib} radius={9.0}/> }
+}
+
+view Ring(at: Point, radius: F64, ...circle) {<circle cx={at.x} cy={at.y} r={radius} .../>}
 
 view BodyGuide() {
   <g class="guide">

@@ -13,7 +13,14 @@ const water = "#cfe4e0"
 const ripple = "#7fb0b0"
 
 // `name` keeps one picture's ids apart from another's.
-pub view Beast(name: Literal, body: [Point], bones: [Bone], limbs: [Limb], scared: Int? = none) {
+pub view Beast(
+  name: Literal,
+  body: [Point],
+  bones: [Bone],
+  limbs: [Limb],
+  are_golden: [Bool] = [],
+  scared: Int? = none,
+) {
   live around = Bounds.around(body)
 
   <defs>
@@ -26,7 +33,9 @@ pub view Beast(name: Literal, body: [Point], bones: [Bone], limbs: [Limb], scare
 
     // The outer necks come first, so that each one is tucked under the joint that it grows from.
     for i in reverse 0..bones.size {
-      <g class="neck" transform={transform(limbs[i].base)}><NeckShape bone={bones[i]}/></g>
+      <g class="neck" class.golden={are_golden.get(i) == true} transform={transform(limbs[i].base)}>
+        <NeckShape bone={bones[i]}/>
+      </g>
     }
     <Body name={name} outline={body} around={@around}/>
   </g>
@@ -55,7 +64,7 @@ pub fn face_frame(bone: Bone, limb: Limb) -> Frame {
 view NeckShape(bone: Bone) {
   live radius = neck_radius(bone.route.size + 1)
 
-  <path d={neck_outline(bone)} fill={skin} stroke-width="5" paint-order="stroke"/>
+  <path class="skin" d={neck_outline(bone)} fill={skin} stroke-width="5" paint-order="stroke"/>
   <path
     d={smooth_line(bone.curve)}
     fill="none"

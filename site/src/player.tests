@@ -7,7 +7,7 @@ pub fn paper() -> Text { css("#paper") }
 // Opens the page, and waits for the first beast to hatch.
 pub fn open_page() -> BrowserTab {
   tab = open_tab("/")
-  tab.set_frame_rate(10)
+  tab.set_frame_rate(4)
   settle()
   tab
 }

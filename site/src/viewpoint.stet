@@ -24,11 +24,11 @@ pub var shown = @whole_beast
 task glide {
   run while @shown != @wanted and not @is_held
 
-  if game.wants_stillness() { @shown = @wanted }
   var last_frame = await Window.next_frame()
   loop {
     now = await Window.next_frame()
-    @shown = camera.glided(@shown, @wanted, 1.0 - (-(now - last_frame) / 160.0).exp())
+    share = if game.wants_stillness() { 1.0 } else { 1.0 - ((last_frame - now) / 160.0).exp() }
+    @shown = camera.glided(@shown, @wanted, share)
     last_frame = now
   }
 }

@@ -1,0 +1,49 @@
+// The head that the pointer or the arrow keys have picked out, and what cutting it would do.
+import ./game
+import ./narrator { News, Outcome }
+
+// It's a route and not an index, since the beast may change in another tab.
+var route: List<Int>? = none
+
+pub live head: Int? = if @route is some(route) {
+  game.at_rest.bones.find_where(bone => bone.is_head and bone.route == route)
+} else {
+  none
+}
+
+// It's none if the copies would sprout from the body, or if there wouldn't be any.
+pub live sprouting_joint = if @head is some(head) { parent_of(parent_of(head)) } else { none }
+
+pub live forecast = if @head is some(head) {
+  forecast_for(game.at_rest.bones[head].route)
+} else {
+  none
+}
+
+fn parent_of(bone: Int?) -> Int? { game.at_rest.bones[try bone].parent }
+
+fn forecast_for(head: [Int]) -> News? {
+  battle = try game.battle
+  heads_after = battle.heads_after_slash(head, game.copies) else return narrator.paper_is_full()
+  Outcome {
+    depth: head.size,
+    copies: game.copies,
+    heads_before: game.heads,
+    heads_after,
+  }.forecast()
+}
+
+pub fn would_copy(bone: Int) -> Bool {
+  branch = parent_of(@head) else return false
+  @head != bone and game.at_rest.bones[bone].route.starts_with(game.at_rest.bones[branch].route)
+}
+
+pub fn at(take route: List<Int>?) { @route = route }
+
+// Goes to a neighboring head, from left to right and round again.
+pub fn move_by(step: Int) {
+  heads = game.at_rest.heads().sorted_by(i => game.at_rest.tip(i).x.to_int_clamped())
+  if heads.is_empty() { return }
+  from = heads.find_where(i => @head == i) else (if step > 0 { -1 } else { 0 })
+  @route = game.at_rest.bones[heads[(from + step).floor_mod(heads.size)]].route
+}

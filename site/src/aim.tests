@@ -1,0 +1,55 @@
+import test_tabs { css }
+import ./geometry { Point }
+import ./player { count_heads, head_place, news, open_page, paper, point_to, settle }
+
+with test_tabs
+
+test "pointing at a head shows what will be copied, and that comes true" {
+  tab = open_page()
+  point_to(tab, head_place(tab, 3))
+  expect news(tab)
+    == "2 copies of the golden branch will sprout from the ringed joint. 8 heads will become 11."
+  expect tab.count(css(".neck.golden")) == 3 and tab.count(css(".sprouting")) == 1
+  expect tab.count(css(".head:nth-child(4) .scared")) == 1
+  tab.pointer_down()
+  tab.pointer_up()
+  expect count_heads(tab) == 11 and tab.count(css(".neck.golden")) == 6
+  settle()
+  expect tab.count(css(".neck.golden, .sprouting, .scared")) == 0
+}
+
+test "nothing is marked for a head on the body, or once the pointer moves off" {
+  tab = open_page()
+  point_to(tab, head_place(tab, 7))
+  expect news(tab)
+    == "This head is right on the body, so nothing will grow back. 8 heads will become 7."
+  expect tab.count(css(".neck.golden, .sprouting")) == 0 and tab.count(css(".scared")) == 1
+  point_to(tab, Point(0.0, 0.0))
+  expect tab.count(css(".scared")) == 0
+}
+
+test "the beast can be fought with the keyboard" {
+  tab = open_page()
+  tab.press_in(paper(), "enter")
+  expect count_heads(tab) == 8
+  tab.press("left")
+  expect news(tab).starts_with("This head is right on the body")
+  tab.press("right")
+  expect news(tab)
+    == "2 copies of the golden branch will sprout from the body. 8 heads will become 9."
+  tab.press("enter")
+  tab.press("enter")
+  expect tab.texts(css("#heads, #slashes")) == ["9", "1"]
+}
+
+test "the pen shows where a neck would be joined on" {
+  tab = open_page()
+  tab.click("Pen")
+  settle()
+  face = head_place(tab, 7)
+  point_to(tab, face.plus(Point(10.0, 10.0)))
+  expect tab.attribute(css(".nib"), "cx").map(x => (x.to_float() else 0.0).round())
+    == face.x.round()
+  point_to(tab, Point(250.0, -400.0))
+  expect tab.count(css(".nib")) == 0
+}
