@@ -6,9 +6,10 @@ import ./battle { Battle, Copies }
 import ./geometry { Point }
 import ./hydra { Hydra }
 import ./jostle { Jostle }
-import ./lunch { Lunch }
 import ./narrator { News, Outcome }
 import ./pen { Smudge }
+import ./severed
+import ./shapes { face_frame }
 import ./skeleton { Figure }
 import ./stock
 import ./vote
@@ -37,6 +38,7 @@ pub live can_undo = @history.can_undo()
 pub live can_redo = @history.can_redo()
 
 pub var copies: Copies = 2
+pub var newest_head: List<Int>? = none
 pub var news: News? = none
 
 pub live at_rest = if @battle is some(battle) { Figure.at_rest(battle.hydra) } else { Figure {} }
@@ -84,6 +86,7 @@ pub fn hatch_surprise() {
 fn commit(take battle: Battle?, is_new_step: Bool = true) {
   if is_new_step and battle != @battle { @history.record(@battle) }
   @battle = battle
+  @newest_head = none
   save()
 }
 
@@ -107,6 +110,7 @@ fn follow_other_tab() {
 }
 
 fn jump() {
+  @newest_head = none
   @jostle = Jostle(@at_rest.bones)
   @news = none
 }
@@ -119,32 +123,31 @@ fn begin(take battle: Battle?) {
 
 // The first stroke is the body, and the rest are necks.
 pub fn draw(trail: [Point], slack: F64) {
-  // A new head picks one of the three least popular dishes, which keeps the vote lively.
-  lunch = @standings[@standings.size - 1 - Random.below(3)].lunch
-  next = with_stroke(trail, slack, lunch) catch problem {
+  @news = none
+  add_stroke(trail, slack) catch problem {
     @news = if problem is Smudge(smudge) {
       narrator.smudged(smudge)
     } else {
       narrator.paper_is_full()
     }
-
-    return
   }
-
-  redraw(next)
-  @news = none
 }
 
-fn with_stroke(trail: [Point], slack: F64, lunch: Lunch) -> Battle {
-  var next = @battle else return Battle { hydra: Hydra(pen.body_from(trail)) }
-  pen.draw_neck(edit next.hydra, figure(), trail, slack, lunch)
-  next
+fn add_stroke(trail: [Point], slack: F64) {
+  var next = @battle else return redraw(Battle { hydra: Hydra(pen.body_from(trail)) })
+
+  // A new head picks one of the three least popular dishes, which keeps the vote lively.
+  lunch = @standings[@standings.size - 1 - Random.below(3)].lunch
+  head = pen.draw_neck(edit next.hydra, figure(), trail, slack, lunch)
+  redraw(next)
+  @newest_head = head
 }
 
 pub fn change_mind(head: [Int]) {
   var next = @battle else return
   lunch = pen.change_mind(edit next.hydra, head) catch _ { panic("a new opinion takes no room") }
   redraw(next)
+  @newest_head = head.list()
   @news = narrator.changed_mind(lunch)
 }
 
@@ -161,6 +164,10 @@ pub fn slash(head: [Int], is_new_step: Bool = true) -> Bool {
   next.slash(head, @copies) catch refusal {
     if refusal is :paper_is_full { @news = narrator.paper_is_full() }
     return false
+  }
+
+  if @at_rest.find(head) is some(bone) {
+    severed.drop_head(@at_rest.bones[bone].lunch, face_frame(@at_rest.bones[bone], @limbs[bone]))
   }
 
   (bones_before, heads_before) = (copy @at_rest.bones, @heads)

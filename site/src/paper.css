@@ -1,5 +1,6 @@
 .paper {
   position: relative;
+  overflow: hidden;
   container-type: size;
   background: radial-gradient(var(--rule) 1px, transparent 1.4px) center / 24px 24px;
 }
@@ -38,3 +39,13 @@
 #paper :global(.skin) { transition: fill 0.5s }
 #paper :global(.golden .skin) { fill: #f3bd3c; transition: none }
 #paper:focus-visible { outline-offset: -4px }
+
+@media (prefers-reduced-motion: no-preference) {
+  .lively :global(.head use) { animation: nod 2.3s ease-in-out infinite alternate }
+  .lively :global(.head:nth-child(2n) use) { animation-duration: 1.7s; animation-delay: -1s }
+  .lively :global(.head:nth-child(3n) use) { animation-direction: alternate-reverse }
+  #paper :global(.scared) { scale: 1.15; animation: tremble 0.09s infinite alternate }
+}
+
+@keyframes nod { from { rotate: -7deg } to { rotate: 7deg } }
+@keyframes tremble { from { rotate: -3deg } to { rotate: 3deg } }

@@ -1,12 +1,17 @@
 // The sheet of paper, where the beast is drawn and fought.
 import extra/zoomable/buttons as zoom
 import ./aim
+import ./chatter { Chatter }
 import ./game
 import ./geometry { Point }
 import ./hand
 import ./picture { Beast }
+import ./severed { FallingHeads }
 import ./shapes { smooth_line, view_box }
 import ./viewpoint
+
+// Beyond this, repainting them all would keep the device busy for no reason.
+const most_heads_that_nod = 40
 
 pub view Paper() {
   live is_armed = hand.tool is :sword
@@ -17,6 +22,7 @@ pub view Paper() {
     <svg
       id="paper"
       class="with-{hand.tool.name}"
+      class.lively={game.heads <= most_heads_that_nod}
       viewBox={view_box(viewpoint.shown)}
       role="application"
       tabindex="0"
@@ -50,9 +56,11 @@ pub view Paper() {
       } else if hand.pen_trail.is_empty() {
         <BodyGuide/>
       }
+      <FallingHeads/>
       <path class="wet-ink" d={smooth_line(hand.pen_trail)}/>
       <path class="blade" d={smooth_line(hand.blade_trail)}/>
     </svg>
+    <Chatter/>
     <zoom.Buttons
       can_zoom_in={true}
       can_zoom_out={true}

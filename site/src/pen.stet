@@ -78,23 +78,33 @@ pub fn Anchor.place(self, figure: Figure, point: Point) -> Point {
   }
 }
 
-// Adds a neck, which may be drawn from either end. `figure` is the hydra as it's shown.
-pub fn draw_neck(edit hydra: Hydra, figure: Figure, trail: [Point], slack: F64, lunch: Lunch) {
+// Adds a neck, which may be drawn from either end, and returns its route. `figure` is the hydra as
+// it's shown.
+pub fn draw_neck(
+  edit hydra: Hydra,
+  figure: Figure,
+  trail: [Point],
+  slack: F64,
+  lunch: Lunch,
+) -> List<Int> {
   (anchor, line) = attached(figure, trail, slack)
     else attached(figure, trail.reversed(), slack)
     else fail Smudge.not_attached
   if length_of(line) < shortest_neck { fail Smudge.too_short }
 
+  joint: List<Int> = match anchor {
+    :body => []
+    :tip(bone) | :along(bone, _) => figure.bones[bone].route
+  }
+
   var drawn = copy hydra
   match anchor {
     :body => {
       pose = Pose { root: dot_near(line[0]) }
-      drawn.sprout([], Neck { stroke: stroke_in(Frame {}, line), lunch, pose })
+      drawn.sprout(joint, Neck { stroke: stroke_in(Frame {}, line), lunch, pose })
     }
-    :tip(bone) => {
-      stroke = stroke_in(figure.limbs[bone].tip, line)
-      drawn.sprout(figure.bones[bone].route, Neck { stroke, lunch })
-    }
+    :tip(bone) =>
+      drawn.sprout(joint, Neck { stroke: stroke_in(figure.limbs[bone].tip, line), lunch })
     :along(bone, dot) => {
       stroke = stroke_in(figure.limbs[bone].base, line)
       fork_at(edit drawn, figure.bones[bone], dot, Neck { stroke, lunch })
@@ -102,7 +112,9 @@ pub fn draw_neck(edit hydra: Hydra, figure: Figure, trail: [Point], slack: F64, 
   }
 
   if depth_of(drawn.necks) > most_joints { fail Smudge.too_many_joints }
+  forks = find_forks(drawn.necks, joint) else panic("the neck was just added there")
   hydra = drawn
+  joint + [forks.size - 1]
 }
 
 // The trail's anchor, and the trail as it runs from there.

@@ -6,7 +6,8 @@ fn trail_of(corners: [(Int, Int)]) -> List<Point> {
 }
 
 fn draw(edit hydra: Hydra, corners: [(Int, Int)]) {
-  draw_neck(edit hydra, Figure.at_rest(hydra), trail_of(corners), 16.0, :pizza)
+  route = draw_neck(edit hydra, Figure.at_rest(hydra), trail_of(corners), 16.0, :pizza)
+  expect Figure.at_rest(hydra).bones.any(bone => bone.route == route and bone.is_head)
 }
 
 fn has_head_near(hydra: Hydra, x: Int, y: Int) -> Bool {
@@ -83,7 +84,7 @@ test "no scribble breaks the pen" (scribbles: [[(i8, i8)]]) {
     trail = scribble.map(((x, y)) => Point(F64(x), F64(y)))
     figure = Figure.at_rest(hydra)
     _ = body_from(trail) catch _ { square_body() }
-    draw_neck(edit hydra, figure, trail, 16.0, :sushi) catch Smudge(_) {
+    _ = draw_neck(edit hydra, figure, trail, 16.0, :sushi) catch Smudge(_) {
       expect Figure.at_rest(hydra) == figure
       continue
     }

@@ -2,7 +2,9 @@
 // styled by attributes, so that the saved file looks the same without the page's style sheet.
 import ./faces { Face, ScaredFace, ink }
 import ./geometry { Bounds, Frame, Point }
-import ./shapes { neck_outline, neck_radius, smooth_line, smooth_loop, transform, waterline }
+import ./shapes {
+  face_frame, neck_outline, neck_radius, smooth_line, smooth_loop, transform, waterline,
+}
 import ./lunch { Lunch }
 import ./skeleton { Bone, Limb }
 
@@ -54,11 +56,6 @@ pub view Beast(
       </g>
     }
   </g>
-}
-
-// A face tilts a little with its neck, but is never upside down.
-pub fn face_frame(bone: Bone, limb: Limb) -> Frame {
-  Frame { ..limb.tip, angle: 0.35 * (limb.base.angle + bone.tip().angle()).cos() }
 }
 
 view NeckShape(bone: Bone) {

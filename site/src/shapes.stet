@@ -1,7 +1,7 @@
 // Writes shapes as SVG's path data and transforms.
 import math { pi }
 import ./geometry { Bounds, Frame, Point }
-import ./skeleton { Bone }
+import ./skeleton { Bone, Limb }
 
 fn pair(point: Point) -> Text { "{point.x.to_fixed(1)} {point.y.to_fixed(1)}" }
 
@@ -64,4 +64,9 @@ pub fn pond_bounds(around: Bounds) -> Bounds {
   Bounds.around(
     [Point(-235.0, -75.0), Point(235.0, 42.0)].map(point => waterline(around).place(point))
   )
+}
+
+// A face tilts a little with its neck, but is never upside down.
+pub fn face_frame(bone: Bone, limb: Limb) -> Frame {
+  Frame { ..limb.tip, angle: 0.35 * (limb.base.angle + bone.tip().angle()).cos() }
 }

@@ -1,0 +1,62 @@
+// Speech bubbles. The heads take turns, unless one of them has the sword over it.
+import ./aim
+import ./game
+import ./geometry { Point }
+import ./hand
+import ./remarks { plea, remarks }
+import ./skeleton { head_radius }
+import ./viewpoint
+
+data Speech { head: Int, words: Text }
+
+var speech: Speech? = none
+
+task take_turns {
+  run while game.heads > 0
+  restart on game.battle
+
+  // A head that the pen has just made, or talked round, speaks first.
+  var next = if game.newest_head is some(route) { game.at_rest.find(route) } else { none }
+  loop {
+    @speech = none
+    if next is none { await sleep(1.5s) }
+    heads = game.at_rest.heads()
+    head = next.take() else heads[Random.below(heads.size)]
+    lines = remarks(game.at_rest.bones[head].lunch)
+    @speech = Speech { head, words: lines[Random.below(lines.size)] }
+    await sleep(3.5s)
+  }
+}
+
+pub view Chatter() {
+  live pleading = if hand.tool is :sword { aim.head } else { none }
+  live shown = if @pleading is some(head) {
+    Speech { head, words: plea(game.at_rest.bones[head].lunch) }
+  } else {
+    @speech
+  }
+
+  if @shown is some(said) and game.limbs.get(said.head) is some(limb) {
+    <Bubble key={said.words} words={said.words} at={limb.tip.origin}/>
+  }
+}
+
+// It's HTML, so that it's the same size at any zoom. CSS works out where the viewBox puts a point.
+view Bubble(words: Str, at: Point) {
+  live width = viewpoint.shown.width()
+  live height = viewpoint.shown.height()
+  live offset = at.minus(viewpoint.shown.middle())
+  live is_below = @offset.y < -0.33 * @height
+  live down = @offset.y + 1.5 * (if @is_below { head_radius } else { -head_radius })
+
+  <p
+    class="bubble"
+    class.below={@is_below}
+    aria-hidden="true"
+    style.left="calc(50% + {@offset.x / @width} * min(100cqw, {100.0 * @width / @height}cqh))"
+    style.top="calc(50% + {@down / @height} * min(100cqh, {100.0 * @height / @width}cqw))"
+    style.--tail="{(50.0 + 90.0 * @offset.x / @width).clamp(12.0, 88.0)}%"
+  >
+    {words}
+  </p>
+}
