@@ -1,12 +1,14 @@
 // Everything that a button does.
 import ./game
 import ./hand
+import ./rampage
 
-pub type Command = take_pen | take_sword | draw_own | surprise | undo | redo
+pub type Command = take_pen | take_sword | draw_own | surprise | undo | redo | unleash | call_off
 
 pub fn run(command: Command) {
   hand.interrupt()
   hand.leave()
+  rampage.stop()
   match command {
     :take_pen => hand.pick_up(:pen)
     :take_sword => hand.pick_up(:sword)
@@ -20,5 +22,10 @@ pub fn run(command: Command) {
     }
     :undo => game.step_back()
     :redo => game.step_forward()
+    :unleash => {
+      hand.pick_up(:sword)
+      rampage.start()
+    }
+    :call_off => {}
   }
 }

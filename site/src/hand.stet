@@ -7,6 +7,7 @@ import ./game
 import ./geometry { Point }
 import ./neck { route_after_cut }
 import ./pen
+import ./rampage
 import ./viewpoint
 
 const slack_pixels = 16.0
@@ -52,6 +53,7 @@ fn slack_at(event: PointerEvent) -> F64 {
 pub fn press(event: PointerEvent) {
   @pointers.press(event)
   leave()
+  rampage.stop()
   viewpoint.hold(true)
   if @pointers.count() > 1 or event.button != 0 { return interrupt() }
   trail: List<Point> = [point_of(event)]
@@ -94,6 +96,7 @@ pub fn press_key(event: KeyEvent) {
 }
 
 fn tap(head: [Int]) {
+  rampage.stop()
   if @tool is :pen { game.change_mind(head) } else if game.slash(head) { aim.at(none) }
 }
 

@@ -3,6 +3,7 @@ import icons { Icon }
 import ./commands { run }
 import ./game
 import ./hand
+import ./rampage
 
 pub view Toolbar() {
   <div class="tools">
@@ -19,6 +20,14 @@ pub view Toolbar() {
       </button>
     </div>
     <CopiesPicker/>
+    <button
+      class="ghost hercules"
+      disabled={game.heads == 0}
+      on.click={run(if rampage.is_on { :call_off } else { :unleash })}
+    >
+      <Icon name={if rampage.is_on { icons.hand } else { icons.swords }}/>
+      if rampage.is_on { "Stop him" } else { "Unleash Hercules" }
+    </button>
     <div class="history">
       <button
         class="ghost icon"

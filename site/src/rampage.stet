@@ -1,0 +1,24 @@
+// Hercules takes the sword, and hacks at random until he wins or the paper is full.
+import ./game
+
+pub var is_on = false
+
+task hack {
+  run while @is_on
+
+  // The whole rampage is one step to undo.
+  var is_first_slash = true
+  while game.heads > 0 {
+    heads = game.at_rest.heads()
+    head = copy game.at_rest.bones[heads[Random.below(heads.size)]].route
+    if not game.slash(head, is_new_step: is_first_slash) { break }
+    is_first_slash = false
+    await sleep(550ms)
+  }
+
+  @is_on = false
+}
+
+pub fn start() { @is_on = true }
+
+pub fn stop() { @is_on = false }

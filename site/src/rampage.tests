@@ -1,0 +1,40 @@
+import test_tabs { css, wait }
+import ./geometry { Point }
+import ./player { count_heads, draw_body, news, open_page, points, stroke }
+
+with test_tabs
+
+test "Hercules hacks until he's called off, and one Undo mends it all" {
+  tab = open_page()
+  tab.click("Unleash Hercules")
+  wait(2s)
+  tab.click("Stop him")
+  wait(2s)
+  expect tab.texts(css("#slashes")) == ["4"]
+  tab.click("Undo")
+  expect tab.texts(css("#heads, #slashes")) == ["8", "0"]
+}
+
+test "he stops when someone else touches the paper, or undoes" {
+  tab = open_page()
+  tab.click("Unleash Hercules")
+  stroke(tab, [Point(0.0, 0.0)])
+  expect tab.texts(css("#slashes")) == ["1"]
+  tab.click("Unleash Hercules")
+  tab.click("Undo")
+  wait(2s)
+  expect tab.texts(css("#slashes")) == ["1"]
+}
+
+test "he stops when he has won" {
+  tab = open_page()
+  draw_body(tab)
+  expect tab.is_disabled("Unleash Hercules")
+  stroke(tab, points([(0, 0), (0, -150)]))
+  stroke(tab, points([(0, -150), (80, -250)]))
+  tab.click("Unleash Hercules")
+  wait(5s)
+  expect count_heads(tab) == 0 and tab.texts(css("#slashes")) == ["4"]
+  expect news(tab) == "That was the last head. Hercules lunches alone."
+  expect tab.is_disabled("Unleash Hercules")
+}
