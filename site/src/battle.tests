@@ -1,7 +1,9 @@
+import random
 import ./geometry { Point }
 import ./neck { Dot, Neck }
 import ./skeleton { Figure, head_radius }
 import ./specimens { brackets_of, hydra_of, kinked, square_body }
+import ./stock
 
 // A trunk whose tip is at (0, -400), far above the pond, with these necks on it.
 fn on_a_tall_trunk(take forks: List<Neck>) -> Battle {
@@ -88,4 +90,18 @@ test "any five slashes match a model that edits text" (slashes: [(u8, Copies); 5
   }
 
   expect battle.slashes == 5
+}
+
+test "an overgrown beast spreads out, so that most of its faces can be seen" {
+  set_time_limit(120s)
+  var battle = Battle { hydra: stock.hydra_from(1) }, rng = random.new(7)
+  loop {
+    figure = Figure.at_rest(battle.hydra)
+    head = rng.choice(figure.heads()) else panic("it outgrows the paper first")
+    battle.slash(figure.bones[head].route, 2) catch :paper_is_full { break }
+  }
+
+  heads = heads_of(battle)
+  hidden = heads.count(head => heads.count(other => other.distance(head) < head_radius) > 1)
+  expect heads.size > 200 and hidden < heads.size / 2
 }

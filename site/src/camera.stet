@@ -15,9 +15,16 @@ pub data Screen { width: F64, height: F64 }
 
 // The whole beast and its pond, with a margin.
 pub fn view_of(figure: Figure, margin: F64) -> Bounds {
-  (beast, pond) = (figure.bounds().padded(margin), pond_bounds(Bounds.around(figure.body)))
+  // The margin grows with the beast, since a long neck leans further when it's jostled.
+  resting = figure.bounds()
+  beast = resting.padded(max(margin, 0.04 * resting.width()))
+  pond = pond_bounds(Bounds.around(figure.body))
   all = Bounds.around(beast.corners() + pond.padded(10.0).corners())
-  centered(all.middle(), max(all.width(), 520.0), max(all.height(), 520.0))
+
+  // The highest heads need room for their speech bubbles.
+  headroom = 0.05 * all.height()
+  middle = all.middle().minus(Point(0.0, headroom / 2.0))
+  centered(middle, max(all.width(), 520.0), max(all.height() + headroom, 520.0))
 }
 
 fn centered(middle: Point, width: F64, height: F64) -> Bounds {

@@ -46,7 +46,7 @@ view Bubble(words: Str, at: Point) {
   live width = viewpoint.shown.width()
   live height = viewpoint.shown.height()
   live offset = at.minus(viewpoint.shown.middle())
-  live is_below = @offset.y < -0.33 * @height
+  live is_below = @offset.y < -0.38 * @height
   live down = @offset.y + 1.5 * (if @is_below { head_radius } else { -head_radius })
 
   <p

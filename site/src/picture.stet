@@ -58,10 +58,27 @@ pub view Beast(
   </g>
 }
 
+// Each trunk has its own green, so that the eye can follow it through a tangle.
+fn skin_of(bone: Bone) -> Literal {
+  match (bone.trunk_root.x + bone.trunk_root.y).floor_mod(5) {
+    0 => "#5ca293"
+    1 => "#88b978"
+    2 => "#5f9f74"
+    3 => "#84c0a0"
+    else => skin
+  }
+}
+
 view NeckShape(bone: Bone) {
   live radius = neck_radius(bone.route.size + 1)
 
-  <path class="skin" d={neck_outline(bone)} fill={skin} stroke-width="5" paint-order="stroke"/>
+  <path
+    class="skin"
+    d={neck_outline(bone)}
+    fill={skin_of(bone)}
+    stroke-width="5"
+    paint-order="stroke"
+  />
   <path
     d={smooth_line(bone.curve)}
     fill="none"

@@ -31,10 +31,10 @@ pub fn poses_for_copies(hydra: Hydra, head: [Int], copies: Size) -> List<Pose> {
   draft.slash(head, [])
   necks = find_forks(draft.necks, joint) else fail Refusal.no_such_neck
   stump = necks[head[head.size - 2]]
-  for count in 0..copies {
+  for _ in 0..copies {
     figure = Figure.at_rest(draft)
     shoot = shoot_of(stump, figure, joint)
-    stretch = stretch_among(necks.size + count, stump.stroke)
+    stretch = stretch_among(figure, joint, stump.stroke)
     pose = roomiest(shoot, choices(shoot, stretch, is_on_body: joint.is_empty()))
     draft.sprout(joint, Neck { ..stump, pose })
     poses.push(pose)
@@ -81,10 +81,14 @@ fn root_on(body: [Point], direction: F64) -> Dot {
   dot_near(edge.minus(Point.toward(direction).times(neck_radius)))
 }
 
-// Only so many heads fit on one circle, so later copies reach further out, as sunflower seeds do.
-fn stretch_among(neighbors: Int, stroke: [Dot]) -> Percent {
+// Only so many heads fit in one circle, so copies reach further as the crowd grows, as the seeds of
+// a sunflower do. The joint's own heads are most in the way, and the rest count for a third.
+fn stretch_among(figure: Figure, joint: [Int], stroke: [Dot]) -> Percent {
+  heads = figure.heads()
+  own = heads.count(i => figure.bones[i].route.starts_with(joint))
+  crowd = F64(own) + F64(heads.size - own) / 3.0
+  wanted = 2.4 * head_radius * max(crowd - 5.0, 0.0).sqrt()
   reach = stroke.map(dot => point_of(dot).distance(point_of(stroke[0]))).max() else 0.0
-  wanted = 1.9 * head_radius * F64(neighbors).sqrt()
   (100.0 * wanted / max(reach, 1.0)).to_int_clamped(100, 2000)
 }
 

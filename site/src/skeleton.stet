@@ -6,12 +6,14 @@ import ./neck { Dot, Neck, Pose, farthest }
 
 pub const head_radius = 24.0
 
-// One neck, ready to draw. Its curve starts at the origin of its own frame.
+// One neck, ready to draw. Its curve starts at the origin of its own frame. `trunk_root` is where
+// the trunk that carries it leaves the body.
 pub data Bone {
   route: List<Int>,
   parent: Int?,
   lunch: Lunch,
   is_head: Bool,
+  trunk_root: Dot,
   root: Point,
   turn: F64,
   bend: F64,
@@ -62,6 +64,7 @@ fn add_bones(edit bones: List<Bone>, necks: [Neck], parent: Int?, joint: [Int]) 
       parent,
       lunch: neck.lunch,
       is_head: neck.forks.is_empty(),
+      trunk_root: if parent is some(below) { bones[below].trunk_root } else { neck.pose.root },
       root: point_of(neck.pose.root),
       turn: radians(neck.pose.turn),
       bend: radians(neck.pose.bend),
