@@ -7,6 +7,7 @@ import ./game
 import ./hand
 import ./narrator { News }
 import ./paper { Paper }
+import ./print_shop { PrintShop }
 import ./toolbar { Toolbar }
 
 view Page() {
@@ -20,6 +21,9 @@ view Page() {
         <Icon name={icons.signature}/>"Draw your own"
       </button>
       <button on.click={run(:surprise)}><Icon name={icons.dices}/>"Surprise me"</button>
+      <button disabled={game.battle is none} on.click={run(:make_poster)}>
+        <Icon name={icons.frame}/>"Make a poster"
+      </button>
     </header>
     <main>
       <section class="sheet" aria-label="The beast">
@@ -29,6 +33,9 @@ view Page() {
       </section>
       <BallotBox/>
     </main>
+    if commands.overlay is some(:poster) {
+      <PrintShop on.close={commands.close_overlay()}/>
+    }
     <Tooltips/>
   </div>
 }

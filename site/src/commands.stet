@@ -3,7 +3,13 @@ import ./game
 import ./hand
 import ./rampage
 
-pub type Command = take_pen | take_sword | draw_own | surprise | undo | redo | unleash | call_off
+pub type Command = take_pen | take_sword | draw_own | surprise | undo | redo | unleash | call_off | make_poster
+
+pub type Overlay = poster
+
+pub var overlay: Overlay? = none
+
+pub fn close_overlay() { @overlay = none }
 
 pub fn run(command: Command) {
   hand.interrupt()
@@ -27,5 +33,9 @@ pub fn run(command: Command) {
       rampage.start()
     }
     :call_off => {}
+    :make_poster => {
+      game.stand_still()
+      @overlay = :poster
+    }
   }
 }

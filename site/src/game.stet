@@ -67,10 +67,12 @@ task animate {
   loop {
     now = await Window.next_frame()
     @jostle.advance(@at_rest.bones, (now - last_frame).clamp(1.0, 250.0) / 1000.0)
-    if wants_stillness() { @jostle.settle(@at_rest.bones) }
+    if wants_stillness() { stand_still() }
     last_frame = now
   }
 }
+
+pub fn stand_still() { @jostle.settle(@at_rest.bones) }
 
 pub fn set_copies(copies: Copies) { @copies = copies }
 

@@ -1,0 +1,88 @@
+// The poster. What's shown in its dialog is exactly what's saved.
+import ./faces { Face, ink }
+import ./game
+import ./geometry { Bounds }
+import ./picture { Beast }
+import ./shapes { pond_bounds, view_box }
+import ./vote { Standing, Verdict }
+
+pub const width = 1400
+pub const height = 1200
+
+const paper = "#fbf5e6"
+const faded_ink = "#665c4b"
+const red_ink = "#b8362c"
+
+pub fn suggested_name(verdict: Verdict) -> Text {
+  match verdict {
+    :nobody_votes => "The Headless Hydra"
+    :winner(:hero) => "The Hero-Eating Hydra"
+    :winner(:noodles) => "The Great Noodle Hydra"
+    :winner(lunch) => "The Great {lunch.label} Hydra"
+    :tie(_) => "The Undecided Hydra"
+  }
+}
+
+pub view Poster(name: Str) {
+  live slashes = Int(game.battle?.slashes else 0)
+  live story = if @slashes == 0 { "and not a scratch on it" } else { "after {@slashes.with_noun("slash", "slashes")}" }
+
+  <svg
+    id="poster"
+    viewBox="0 0 {width} {height}"
+    width={width}
+    height={height}
+    role="img"
+    aria-label="A poster of {name}"
+    font-family="'Iowan Old Style', 'Palatino Linotype', Palatino, Georgia, 'Liberation Serif', serif"
+    text-anchor="middle"
+    fill={ink}
+  >
+    <rect width={width} height={height} fill={paper}/>
+    <rect x="28" y="28" width={width - 56} height={height - 56} fill="none" stroke={ink} stroke-width="6"/>
+    <rect x="42" y="42" width={width - 84} height={height - 84} fill="none" stroke={ink} stroke-width="1.5"/>
+    <text x="700" y="104" font-size="24" letter-spacing="8" fill={red_ink}>"A SPECIMEN FROM THE HYDRA PEN"</text>
+    <text class="name" x="700" y="190" font-size={title_size(name)} font-weight="bold">{name}</text>
+    <text class="story" x="700" y="244" font-size="36" font-style="italic" fill={faded_ink}>
+      "{game.heads.with_noun("head", "heads")}, {@story}"
+    </text>
+    <Portrait/>
+    <path d="M110 985H440M960 985H1290" stroke={ink} stroke-width="1.5"/>
+    <text class="verdict" x="700" y="997" font-size="40" font-weight="bold">
+      {vote.verdict(game.standings).headline()}
+    </text>
+    for place, row in game.standings { <Result row={row} x={150 + 202 * place}/> }
+  </svg>
+}
+
+// A long name is set smaller. Capitals are wider, and emoji and other scripts may be a full em.
+fn title_size(name: Str) -> Int {
+  var tenths_of_an_em = 1
+  for letter in name.chars {
+    tenths_of_an_em += match letter {
+      'm' | 'w' => 9
+      'a'..='z' | ' ' => 6
+      else => 11
+    }
+  }
+
+  min(88, 12_400 / tenths_of_an_em)
+}
+
+view Portrait() {
+  live figure = game.figure()
+  live pond = pond_bounds(Bounds.around(@figure.body))
+  live all = Bounds.around(@figure.bounds().padded(20.0).corners() + @pond.corners())
+
+  <svg x="75" y="268" width="1250" height="676" viewBox={view_box(@all)}>
+    <Beast name="poster" body={@figure.body} bones={@figure.bones} limbs={@figure.limbs}/>
+  </svg>
+}
+
+view Result(row: Standing, x: Int) {
+  <g class="result" transform="translate({x} 1078)" opacity={if row.votes == 0 { 0.35 } else { 1.0 }} text-anchor="start">
+    <g transform="scale(1.4)"><Face lunch={row.lunch}/></g>
+    <text x="48" y="2" font-size="44" font-weight="bold">"{row.votes}"</text>
+    <text x="48" y="30" font-size="25" font-style="italic">{row.lunch.label}</text>
+  </g>
+}

@@ -1,0 +1,69 @@
+// The dialog where the beast is named, and its poster is saved.
+import browser
+import icons { Icon }
+import widgets/dialog { Dialog }
+import ./game
+import ./poster { Poster, suggested_name }
+import ./vote
+
+const pixels_per_unit = 2
+
+var typed_name = ""
+
+live suggestion = suggested_name(vote.verdict(game.standings))
+live name = if @typed_name.is_blank() { @suggestion } else { @typed_name.trim() }
+
+fn svg_file() -> File {
+  source = XMLSerializer().serialize_to_string(document.element("svg#poster"))
+  File([source], "{@name}.svg", type: "image/svg+xml")
+}
+
+fn png_file() -> File {
+  (width, height) = (poster.width * pixels_per_unit, poster.height * pixels_per_unit)
+
+  // An SVG needs this opt-out, since one could hold a script. This one has only the poster's own
+  // shapes, and the beast's name as escaped text.
+  address = URL.any_create_object_url(svg_file())
+  image = Image()
+  image.src = address
+  await image.decode()
+  URL.revoke_object_url(address)
+  canvas = OffscreenCanvas(width, height)
+  pen = canvas.get_context("2d") else panic("a new canvas has a 2D context")
+  pen.draw_image(image, 0, 0, width, height)
+  File([await canvas.convert_to_blob(type: "image/png")], "{@name}.png", type: "image/png")
+}
+
+pub view PrintShop(on.close) {
+  var has_failed = false
+
+  action save_png() {
+    skip if running
+
+    @has_failed = false
+    Files.download(await png_file() catch _ {
+      @has_failed = true
+      return
+    })
+  }
+
+  <Dialog class="print-shop" aria-label="Poster" on.close={on.close()}>
+    <Poster name={@name}/>
+    <div class="counter">
+      <label>
+        "Name your beast"
+        <input maxlength="40" placeholder={@suggestion} value={edit @typed_name}/>
+      </label>
+      <button class="primary" autofocus aria-busy={save_png.running} on.click={save_png()}>
+        <Icon name={icons.download}/>"Save as PNG"
+      </button>
+      <button on.click={Files.download(svg_file())}>"Save as SVG"</button>
+      <button class="ghost" on.click={on.close()}>"Close"</button>
+    </div>
+    if @has_failed {
+      <p class="alert danger" role="alert">
+        "This browser couldn't make a PNG. Try saving it as SVG."
+      </p>
+    }
+  </Dialog>
+}
