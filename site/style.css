@@ -14,7 +14,7 @@
   --radius: 10px;
 }
 
-body { background: var(--desk) }
+html, body { background: var(--desk) }
 
 .app {
   display: grid;
@@ -32,8 +32,9 @@ body { background: var(--desk) }
 .app > header p { color: var(--faded-ink); font: italic 1.1rem var(--font-heading) }
 h1 { font-size: 2.1rem; letter-spacing: -0.02em }
 
-.app > header button { border: 2px solid var(--ink); font-weight: 600 }
-.app > header button:not(.primary, :hover) { background: var(--paper) }
+.actions { display: flex; gap: 0.5rem }
+.actions button { border: 2px solid var(--ink); font-weight: 600 }
+.actions button:not(.primary, :hover) { background: var(--paper) }
 
 main { display: grid; grid-template: minmax(0, 1fr) / minmax(0, 1fr) 19rem; gap: 1.25rem }
 
@@ -73,3 +74,20 @@ main { display: grid; grid-template: minmax(0, 1fr) / minmax(0, 1fr) 19rem; gap:
 }
 
 .news.alarming { background: #fbe3d3; color: #8f2419 }
+
+/* On a narrow screen, the vote goes under the paper. */
+@media (width < 60rem) {
+  .app { height: auto; min-height: 100dvh; gap: 0.5rem; padding: 0.5rem 0.6rem 1rem }
+  main { grid-template: max(30rem, 100svh - 16rem) auto / minmax(0, 1fr); gap: 0.7rem }
+  .app > header p { display: none }
+}
+
+@media (width < 42rem) {
+  h1 { font-size: 1.6rem }
+  .actions { width: 100%; gap: 0.35rem }
+  .actions button { flex: 1; padding-inline: 0.3rem; font-size: 0.85rem }
+  .actions svg, .tools .segmented svg { display: none }
+  .tools { gap: 0.2rem 0.5rem; padding: 0.4rem 0.5rem }
+  .copies { margin-left: auto }
+  .news { height: 3.8rem; padding: 0 0.6rem; font-size: 0.98rem }
+}

@@ -1,43 +1,62 @@
 import icons { Icon }
+import widgets/shortcuts
 import widgets/tooltips { Tooltips }
 import ./aim
 import ./ballot_box { BallotBox }
 import ./commands { run }
 import ./game
 import ./hand
+import ./help { Help }
 import ./narrator { News }
 import ./paper { Paper }
 import ./print_shop { PrintShop }
 import ./toolbar { Toolbar }
 
 view Page() {
-  <div class="app light">
-    <header>
-      <hgroup>
-        <h1>"The Hydra Pen"</h1>
-        <p>"Doodle a beast. Cut off a head. Regret it."</p>
-      </hgroup>
+  var listener = shortcuts.Listener()
+
+  <div
+    class="app light"
+    on.keydown={if @listener.press(event, commands.keys) is some(command) { run(command) }}
+  >
+    <Masthead/>
+    <main>
+      <section class="sheet" aria-label="The beast"><Toolbar/><Paper/><NewsLine/></section>
+      <BallotBox/>
+    </main>
+    match commands.overlay {
+      some(:poster) => <PrintShop on.close={commands.close_overlay()}/>
+      some(:help) => <Help on.close={commands.close_overlay()}/>
+      none => {}
+    }
+    <Tooltips/>
+  </div>
+}
+
+view Masthead() {
+  <header>
+    <hgroup>
+      <h1>"The Hydra Pen"</h1>
+      <p>"Doodle a beast. Cut off a head. Regret it."</p>
+    </hgroup>
+    <button
+      class="ghost icon"
+      aria-label="How it works"
+      data-tip="How it works"
+      on.click={run(:show_help)}
+    >
+      <Icon name={icons.circle_question_mark}/>
+    </button>
+    <div class="actions">
       <button class="primary" on.click={run(:draw_own)}>
         <Icon name={icons.signature}/>"Draw your own"
       </button>
       <button on.click={run(:surprise)}><Icon name={icons.dices}/>"Surprise me"</button>
       <button disabled={game.battle is none} on.click={run(:make_poster)}>
-        <Icon name={icons.frame}/>"Make a poster"
+        <Icon name={icons.image}/>"Make a poster"
       </button>
-    </header>
-    <main>
-      <section class="sheet" aria-label="The beast">
-        <Toolbar/>
-        <Paper/>
-        <NewsLine/>
-      </section>
-      <BallotBox/>
-    </main>
-    if commands.overlay is some(:poster) {
-      <PrintShop on.close={commands.close_overlay()}/>
-    }
-    <Tooltips/>
-  </div>
+    </div>
+  </header>
 }
 
 view NewsLine() {

@@ -1,8 +1,51 @@
-import test_tabs { css, open_tab }
+import test_tabs { css, open_blank_tab, open_tab }
+import ./player { count_heads, news, open_page, paper, tap_head }
 
 with test_tabs
 
-test "the page opens on a hydra" {
+test "the page opens on a hydra, and says what to do" {
   tab = open_tab("/")
-  expect tab.count(css("#paper .body")) == 1 and tab.count(css("#paper .head")) == 8
+  expect tab.count(css("#paper .body")) == 1 and count_heads(tab) == 8
+  expect news(tab) == "Swipe through a head, or tap one, and see what grows back."
+}
+
+test "the shortcuts do what the help says" {
+  tab = open_page()
+  tab.press("?")
+  expect tab.is_visible("How a hydra works")
+  tab.click("Got it")
+  tab.press("p")
+  expect tab.texts(css("[aria-label=Tool] [aria-pressed=true]")) == ["Pen"]
+  tab.press("s")
+  player.settle()
+  tap_head(tab, 7)
+  tab.press("ctrl+z")
+  expect count_heads(tab) == 8
+  tab.press("ctrl+shift+z")
+  expect count_heads(tab) == 7
+}
+
+test "naming the beast doesn't set off a shortcut" {
+  tab = open_page()
+  tap_head(tab, 7)
+  tab.click("Make a poster")
+  tab.type("Name your beast", "sp?")
+  tab.press("ctrl+z")
+  expect count_heads(tab) == 7 and tab.count(css("#poster")) == 1
+}
+
+test "it fits a phone" {
+  tab = open_blank_tab()
+  tab.add_touch_screen()
+  tab.resize(360, 740)
+  tab.visit("/")
+  expect not tab.overflows_horizontally(css("html, .tools, .ballot-box"))
+  expect tab.bounding_box(paper()).height > 300.0
+  tab.click("Make a poster")
+  expect not tab.overflows_horizontally(css("dialog"))
+}
+
+test "random clicks and keys break nothing" {
+  set_time_limit(120s)
+  open_page().run_random_steps(60)
 }

@@ -48,3 +48,15 @@ dl {
 }
 
 dd { margin: 0; font: 700 1.9rem / 1.2 var(--font-heading); font-variant-numeric: lining-nums }
+
+@media (width < 60rem) {
+  .ballot-box { gap: 0.4rem; padding: 0.7rem 0.9rem }
+  hgroup { display: flex; flex-wrap: wrap; align-items: baseline; justify-content: space-between }
+  h2 { font-size: 1.25rem }
+  ol { grid-template-columns: 1fr 1fr; gap: 0.1rem 1rem }
+  li { grid-template-columns: 2.1rem 1fr auto; gap: 0.1rem 0.4rem; font-size: 0.95rem }
+  li b { font-size: 1.05rem }
+  .bar { height: 0.55rem }
+  dl { padding-top: 0.4rem }
+  dd { font-size: 1.4rem }
+}

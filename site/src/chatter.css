@@ -31,5 +31,7 @@
 .below { margin-top: 8px; translate: calc(-1 * var(--tail)) 0; transform-origin: var(--tail) 0 }
 .below::after { top: -7px; rotate: 225deg }
 
+@container (width < 30rem) { .bubble { padding: 0.15rem 0.5rem; font-size: 0.85rem } }
+
 @keyframes speak { from { scale: 0.6; opacity: 0 } }
 @media (prefers-reduced-motion: reduce) { .bubble { animation: none } }

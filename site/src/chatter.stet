@@ -20,12 +20,18 @@ task take_turns {
   loop {
     @speech = none
     if next is none { await sleep(1.5s) }
-    heads = game.at_rest.heads()
-    head = next.take() else heads[Random.below(heads.size)]
+    head = next.take() else next_speaker()
     lines = remarks(game.at_rest.bones[head].lunch)
     @speech = Speech { head, words: lines[Random.below(lines.size)] }
     await sleep(3.5s)
   }
+}
+
+// It's the highest of a few, since a bubble near the top hides less of the beast.
+fn next_speaker() -> Int {
+  heads = game.at_rest.heads()
+  hopefuls = List.filled_by(1 + heads.size / 5, _ => heads[Random.below(heads.size)])
+  hopefuls.min_by(head => game.at_rest.tip(head).y.to_int_clamped()) else panic("there's at least one")
 }
 
 pub view Chatter() {

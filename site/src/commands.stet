@@ -1,11 +1,20 @@
-// Everything that a button does.
+// Everything that a button or a shortcut does.
+import widgets/shortcuts
 import ./game
 import ./hand
 import ./rampage
 
-pub type Command = take_pen | take_sword | draw_own | surprise | undo | redo | unleash | call_off | make_poster
+pub type Command = take_pen | take_sword | draw_own | surprise | undo | redo | unleash | call_off | make_poster | show_help
 
-pub type Overlay = poster
+pub type Overlay = poster | help
+
+pub const keys: List<shortcuts.Command<Command>> = [
+  shortcuts.Command { id: :take_pen, label: "Take the pen", keys: "p" },
+  shortcuts.Command { id: :take_sword, label: "Take the sword", keys: "s" },
+  shortcuts.Command { id: :undo, label: "Undo", keys: "mod+z" },
+  shortcuts.Command { id: :redo, label: "Redo", keys: "mod+shift+z" },
+  shortcuts.Command { id: :show_help, label: "Show this help", keys: "?" },
+]
 
 pub var overlay: Overlay? = none
 
@@ -37,5 +46,6 @@ pub fn run(command: Command) {
       game.stand_still()
       @overlay = :poster
     }
+    :show_help => @overlay = :help
   }
 }

@@ -5,6 +5,9 @@
   background: radial-gradient(var(--rule) 1px, transparent 1.4px) center / 24px 24px;
 }
 
+.paper :global(button) { border: 1px solid var(--rule); background: var(--paper) }
+.paper :global(button:hover) { background: var(--desk) }
+
 #paper {
   display: block;
   width: 100%;
@@ -38,6 +41,7 @@
 
 #paper :global(.skin) { transition: fill 0.5s }
 #paper :global(.golden .skin) { fill: #f3bd3c; transition: none }
+#paper:focus:not(:focus-visible) { outline: none }
 #paper:focus-visible { outline-offset: -4px }
 
 @media (prefers-reduced-motion: no-preference) {

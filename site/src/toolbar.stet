@@ -26,7 +26,7 @@ pub view Toolbar() {
       on.click={run(if rampage.is_on { :call_off } else { :unleash })}
     >
       <Icon name={if rampage.is_on { icons.hand } else { icons.swords }}/>
-      if rampage.is_on { "Stop him" } else { "Unleash Hercules" }
+      <span>if rampage.is_on { "Stop him" } else { "Unleash Hercules" }</span>
     </button>
     <div class="history">
       <button
