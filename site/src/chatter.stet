@@ -31,7 +31,8 @@ task take_turns {
 fn next_speaker() -> Int {
   heads = game.at_rest.heads()
   hopefuls = List.filled_by(1 + heads.size / 5, _ => heads[Random.below(heads.size)])
-  hopefuls.min_by(head => game.at_rest.tip(head).y.to_int_clamped()) else panic("there's at least one")
+  hopefuls.min_by(head => game.at_rest.tip(head).y.to_int_clamped())
+    else panic("there's at least one")
 }
 
 pub view Chatter() {

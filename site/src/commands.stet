@@ -3,8 +3,19 @@ import widgets/shortcuts
 import ./game
 import ./hand
 import ./rampage
+import ./viewpoint
 
-pub type Command = take_pen | take_sword | draw_own | surprise | undo | redo | unleash | call_off | make_poster | show_help
+pub type Command =
+  | take_pen
+  | take_sword
+  | draw_own
+  | surprise
+  | undo
+  | redo
+  | unleash
+  | call_off
+  | make_poster
+  | show_help
 
 pub type Overlay = poster | help
 
@@ -24,6 +35,7 @@ pub fn run(command: Command) {
   hand.interrupt()
   hand.leave()
   rampage.stop()
+  body_before = copy game.at_rest.body
   match command {
     :take_pen => hand.pick_up(:pen)
     :take_sword => hand.pick_up(:sword)
@@ -48,4 +60,7 @@ pub fn run(command: Command) {
     }
     :show_help => @overlay = :help
   }
+
+  // A view that was chosen for one beast may not suit another.
+  if game.at_rest.body != body_before { viewpoint.show_all() }
 }

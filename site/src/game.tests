@@ -83,3 +83,14 @@ test "a slash that would overflow the paper is refused, and the page says why" {
   expect news(tab).starts_with("The beast has outgrown the paper")
   expect tab.texts(css("#heads, #slashes")) == ["498", "0"] and tab.is_disabled("Undo")
 }
+
+test "undoing back to an earlier beast brings all of it into view" {
+  tab = open_page()
+  tab.click("Pen")
+  settle()
+  whole = tab.attribute(player.paper(), "viewBox")
+  draw_forked_beast(tab)
+  for _ in 0..4 { tab.click("Undo") }
+  settle()
+  expect count_heads(tab) == 8 and tab.attribute(player.paper(), "viewBox") == whole
+}

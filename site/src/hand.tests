@@ -69,3 +69,23 @@ test "a touch that's interrupted isn't a tap" {
   tab.finger_up()
   expect count_heads(tab) == 7
 }
+
+test "opening the help in the middle of a swipe doesn't leave the pointer stuck" {
+  tab = open_page()
+  drag_through(tab, [Point(-100.0, 50.0), Point(100.0, 50.0)])
+  tab.press("?")
+  tab.pointer_up()
+  tab.press("escape")
+  view = tab.attribute(paper(), "viewBox")
+  point_to(tab, head_place(tab, 7))
+  expect tab.count(css(".scared")) == 1 and tab.attribute(paper(), "viewBox") == view
+}
+
+test "the wheel zooms in on the pointer, and a head can still be hit there" {
+  tab = open_page()
+  before = tab.bounding_box(css("#paper .body")).width
+  tab.scroll_by(paper(), 0.0, -100.0)
+  expect tab.bounding_box(css("#paper .body")).width > 1.05 * before
+  tap_head(tab, 7)
+  expect count_heads(tab) == 7
+}

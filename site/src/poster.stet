@@ -25,7 +25,11 @@ pub fn suggested_name(verdict: Verdict) -> Text {
 
 pub view Poster(name: Str) {
   live slashes = Int(game.battle?.slashes else 0)
-  live story = if @slashes == 0 { "and not a scratch on it" } else { "after {@slashes.with_noun("slash", "slashes")}" }
+  live story = if @slashes == 0 {
+    "and not a scratch on it"
+  } else {
+    "after {@slashes.with_noun("slash", "slashes")}"
+  }
 
   <svg
     id="poster"
@@ -39,9 +43,27 @@ pub view Poster(name: Str) {
     fill={ink}
   >
     <rect width={width} height={height} fill={paper}/>
-    <rect x="28" y="28" width={width - 56} height={height - 56} fill="none" stroke={ink} stroke-width="6"/>
-    <rect x="42" y="42" width={width - 84} height={height - 84} fill="none" stroke={ink} stroke-width="1.5"/>
-    <text x="700" y="104" font-size="24" letter-spacing="8" fill={red_ink}>"A SPECIMEN FROM THE HYDRA PEN"</text>
+    <rect
+      x="28"
+      y="28"
+      width={width - 56}
+      height={height - 56}
+      fill="none"
+      stroke={ink}
+      stroke-width="6"
+    />
+    <rect
+      x="42"
+      y="42"
+      width={width - 84}
+      height={height - 84}
+      fill="none"
+      stroke={ink}
+      stroke-width="1.5"
+    />
+    <text x="700" y="104" font-size="24" letter-spacing="8" fill={red_ink}>
+      "A SPECIMEN FROM THE HYDRA PEN"
+    </text>
     <text class="name" x="700" y="190" font-size={title_size(name)} font-weight="bold">{name}</text>
     <text class="story" x="700" y="244" font-size="36" font-style="italic" fill={faded_ink}>
       "{game.heads.with_noun("head", "heads")}, {@story}"
@@ -80,7 +102,12 @@ view Portrait() {
 }
 
 view Result(row: Standing, x: Int) {
-  <g class="result" transform="translate({x} 1078)" opacity={if row.votes == 0 { 0.35 } else { 1.0 }} text-anchor="start">
+  <g
+    class="result"
+    transform="translate({x} 1078)"
+    opacity={if row.votes == 0 { 0.35 } else { 1.0 }}
+    text-anchor="start"
+  >
     <g transform="scale(1.4)"><Face lunch={row.lunch}/></g>
     <text x="48" y="2" font-size="44" font-weight="bold">"{row.votes}"</text>
     <text x="48" y="30" font-size="25" font-style="italic">{row.lunch.label}</text>

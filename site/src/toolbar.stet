@@ -26,7 +26,9 @@ pub view Toolbar() {
       on.click={run(if rampage.is_on { :call_off } else { :unleash })}
     >
       <Icon name={if rampage.is_on { icons.hand } else { icons.swords }}/>
-      <span>if rampage.is_on { "Stop him" } else { "Unleash Hercules" }</span>
+      <span>
+        if rampage.is_on { "Stop him" } else { "Unleash Hercules" }
+      </span>
     </button>
     <div class="history">
       <button
