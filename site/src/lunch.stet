@@ -7,3 +7,6 @@ pub table Lunch | label: Str | color: Literal {
   cake          | "Cake"     | "#f4a6c3"
   hero          | "Hercules" | "#ac92dc"
 }
+
+// The next dish on the menu, which goes round.
+pub fn Lunch.next(self) -> Lunch { Lunch.all[(Int(self) + 1) % Lunch.all.size] }

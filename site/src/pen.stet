@@ -154,7 +154,7 @@ fn fork_at(edit hydra: Hydra, bone: Bone, dot: Int, take fork: Neck) {
 
   lower = Neck {
     stroke: bone.curve[..dot + 1].map(dot_near),
-    lunch: fork.lunch,
+    lunch: fork.lunch.next(),
     pose: Pose { root: whole.pose.root, turn: whole.pose.turn },
     forks: [upper, fork],
   }
@@ -166,7 +166,7 @@ fn fork_at(edit hydra: Hydra, bone: Bone, dot: Int, take fork: Neck) {
 pub fn change_mind(edit hydra: Hydra, head: [Int]) -> Lunch {
   (joint, index) = (head[..head.size - 1], head[head.size - 1])
   necks = find_forks(hydra.necks, joint) else fail Refusal.no_such_neck
-  lunch = Lunch.all[(Int(necks[index].lunch) + 1) % Lunch.all.size]
+  lunch = necks[index].lunch.next()
   hydra.redraw(joint, index, Neck { ..necks[index], lunch })
   lunch
 }

@@ -33,11 +33,14 @@ pub fn neck_outline(bone: Bone) -> Text {
   for i, point in bone.curve {
     heading = bone.curve[min(i + 1, last)].minus(bone.curve[max(i - 1, 0)]).angle()
     radius = thick + (thin - thick) * F64(i) / F64(last)
+    side = Point.toward(heading + pi / 2.0).times(radius)
     if i == 0 {
-      left.push(point.minus(Point.toward(heading).times(1.3 * radius)))
+      // It begins a little behind its joint, so that no gap shows there.
+      behind = point.minus(Point.toward(heading).times(radius))
+      left.push(behind.minus(side))
+      right.push(behind.plus(side))
     }
 
-    side = Point.toward(heading + pi / 2.0).times(radius)
     left.push(point.minus(side))
     right.push(point.plus(side))
   }
