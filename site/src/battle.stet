@@ -20,6 +20,15 @@ pub fn Battle.slash(edit self, head: [Int], copies: Copies) {
     forks_at(@hydra.necks, joint).size == forks_at(old @hydra.necks, joint).size + copies
   }
 
+  // Whoever compares a new branch with the wounded one, afterward, finds nothing added or lost.
+  claim if succeeds and head.size > 1 {
+    necks = forks_at(@hydra.necks, head[..head.size - 2])
+    wounded = necks[head[head.size - 2]]
+    every i in necks.size - copies..necks.size {
+      necks[i].stroke == wounded.stroke and necks[i].forks == wounded.forks
+    }
+  }
+
   poses = if head.size > 1 { room.poses_for_copies(@hydra, head, copies) } else { List<Pose>() }
   @hydra.slash(head, poses)
   @slashes += 1

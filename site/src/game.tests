@@ -64,6 +64,15 @@ test "a save that can't be read gives the first beast" {
   expect count_heads(tab) == 8
 }
 
+test "a save with too many necks isn't read" {
+  neck = `{"stroke":[{},{"y":-90}],"lunch":"cake"}`
+  for count in [500, 501] {
+    necks = List.filled(count, Text(neck)).join(",")
+    text = `{"battle":{"hydra":{"body":[{},{"x":90}],"necks":[` + necks + "]}}}"
+    expect (json.try_decode<Saved>(text) is not none) == (count == 500)
+  }
+}
+
 test "the deepest beast that the pen allows can be read back" {
   hydra = hydra_of("(".repeat(pen.most_joints - 1) + "o" + ")".repeat(pen.most_joints - 1))
   tab = open_blank_tab()

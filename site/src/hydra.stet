@@ -1,5 +1,4 @@
 // The hydra, and the only two ways in which it changes: the pen adds to it, and the sword cuts it.
-import json { Json }
 import ./neck {
   Neck, Pose, Stroke, count_necks, differ_only_at, find_forks, forks_at, graft, is_route,
   is_same_line, size_of,
@@ -13,7 +12,17 @@ pub type Refusal = no_such_neck | paper_is_full
 pub type Hydra { pub readonly body: Stroke, pub readonly necks: List<Neck> = [] }
   claim @necks.sum(size_of) <= most_necks
 
-pub Hydra is Json
+// What's saved may have been edited by hand, so its size is tested as it's read.
+pub data Parts { body: Stroke, necks: List<Neck> = [] }
+
+pub Hydra is StandIn {
+  fn stand_in(self) -> Parts { Parts { body: @body, necks: @necks } }
+
+  fn from_stand_in(take parts: Parts) -> Hydra? {
+    if count_necks(parts.necks) > most_necks { return none }
+    Hydra { body: parts.body, necks: parts.necks }
+  }
+}
 
 pub fn Hydra.new(take body: Stroke) -> Hydra { Hydra { body } }
 
