@@ -28,7 +28,13 @@ html, body { background: var(--desk) }
 }
 
 .app > header { display: flex; flex-wrap: wrap; align-items: center; gap: 0.5rem }
-.app > header hgroup { display: flex; flex-wrap: wrap; align-items: baseline; gap: 0 1rem; margin-right: auto }
+.app > header hgroup {
+  display: flex;
+  flex-wrap: wrap;
+  align-items: baseline;
+  gap: 0 1rem;
+  margin-right: auto;
+}
 .app > header p { color: var(--faded-ink); font: italic 1.1rem var(--font-heading) }
 h1 { font-size: 2.1rem; letter-spacing: -0.02em }
 

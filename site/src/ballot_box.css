@@ -20,7 +20,15 @@ hgroup p, dt {
 
 h2 { font: 700 1.7rem / 1.15 var(--font-heading) }
 
-ol { display: grid; flex: 1; align-content: space-evenly; gap: 0.3rem; margin: 0; padding: 0; list-style: none }
+ol {
+  display: grid;
+  flex: 1;
+  align-content: space-evenly;
+  gap: 0.3rem;
+  margin: 0;
+  padding: 0;
+  list-style: none;
+}
 
 li {
   display: grid;
@@ -36,7 +44,12 @@ li b { font-size: 1.3rem; font-variant-numeric: lining-nums tabular-nums; line-h
 .unloved svg { opacity: 0.45; filter: grayscale(1) }
 
 .track { grid-column: span 2; align-self: start; border-radius: 6px; background: #efe5cd }
-.bar { height: 0.8rem; border-radius: 6px; box-shadow: inset 0 0 0 1.5px var(--ink); transition: width 0.4s }
+.bar {
+  height: 0.8rem;
+  border-radius: 6px;
+  box-shadow: inset 0 0 0 1.5px var(--ink);
+  transition: width 0.4s;
+}
 
 dl {
   display: grid;

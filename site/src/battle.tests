@@ -84,8 +84,12 @@ test "any five slashes match a model that edits text" (slashes: [(u8, Copies); 5
   for (choice, copies) in slashes {
     figure = Figure.at_rest(battle.hydra)
     which = Int(choice) % figure.heads().size
-    battle.slash(figure.bones[figure.heads()[which]].route, copies) catch :paper_is_full { return }
     model = slashed_text(model, which, copies)
+    battle.slash(figure.bones[figure.heads()[which]].route, copies) catch :paper_is_full {
+      expect model.bytes.count(symbol => symbol != ')') > 500
+      return
+    }
+
     expect brackets_of(battle.hydra.necks) == model
   }
 

@@ -89,7 +89,7 @@ test "a slash that would overflow the paper is refused, and the page says why" {
   tab.visit("/")
   settle()
   tap_head(tab, 0)
-  expect news(tab).starts_with("The beast has outgrown the paper")
+  expect news(tab).starts_with("The beast would outgrow the paper")
   expect tab.texts(css("#heads, #slashes")) == ["498", "0"] and tab.is_disabled("Undo")
 }
 

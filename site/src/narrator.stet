@@ -37,7 +37,7 @@ pub fn Outcome.forecast(self) -> News {
 
 pub fn paper_is_full() -> News {
   News {
-    text: "The beast has outgrown the paper, which holds {most_necks} necks. It's time for a poster!",
+    text: "The beast would outgrow the paper, which holds {most_necks} necks. Time for a poster!",
     is_warning: true,
   }
 }

@@ -30,9 +30,21 @@
   vector-effect: non-scaling-stroke;
 }
 
-.wet-ink { fill: none; stroke: var(--ink); stroke-width: 4; stroke-linecap: round; stroke-linejoin: round }
+.wet-ink {
+  fill: none;
+  stroke: var(--ink);
+  stroke-width: 4;
+  stroke-linecap: round;
+  stroke-linejoin: round;
+}
 
-.guide path { fill: none; stroke: #b5a580; stroke-width: 3; stroke-linecap: round; stroke-dasharray: 3 11 }
+.guide path {
+  fill: none;
+  stroke: #b5a580;
+  stroke-width: 3;
+  stroke-linecap: round;
+  stroke-dasharray: 3 11;
+}
 .guide text { fill: var(--faded-ink); font: italic 21px var(--font-heading); text-anchor: middle }
 
 .target { fill: none; stroke: var(--blood); stroke-width: 2.5; stroke-dasharray: 7 7 }

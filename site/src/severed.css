@@ -2,7 +2,12 @@
 .severed { animation: fall 1.1s cubic-bezier(0.35, -0.55, 0.8, 0.45) forwards }
 .leftward { --way: -1 }
 
-.spark { stroke: var(--blood); stroke-width: 4; stroke-linecap: round; animation: spark 0.35s ease-out forwards }
+.spark {
+  stroke: var(--blood);
+  stroke-width: 4;
+  stroke-linecap: round;
+  animation: spark 0.35s ease-out forwards;
+}
 
 @keyframes fling { to { translate: calc(var(--way, 1) * 130px) 0 } }
 @keyframes fall {
