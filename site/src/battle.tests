@@ -78,22 +78,31 @@ fn bracket_round(text: Str, from: Int, step: Int) -> Int? {
   none
 }
 
-test "any five slashes match a model that edits text" (slashes: [(u8, Copies); 5]) {
-  set_time_limit(120s)
-  var model = "((oo)o)o(((o)o))", battle = Battle { hydra: hydra_of(model) }
+// Makes the slashes on a hydra and on the model, and returns how many there was room for.
+fn compare_with_model(slashes: [(u8, Copies)]) -> Int {
+  var model = "((oo)o)o(((ooo)o(oo))o)", battle = Battle { hydra: hydra_of(model) }
   for (choice, copies) in slashes {
     figure = Figure.at_rest(battle.hydra)
     which = Int(choice) % figure.heads().size
     model = slashed_text(model, which, copies)
     battle.slash(figure.bones[figure.heads()[which]].route, copies) catch :paper_is_full {
       expect model.bytes.count(symbol => symbol != ')') > 500
-      return
+      break
     }
 
     expect brackets_of(battle.hydra.necks) == model
   }
 
-  expect battle.slashes == 5
+  battle.slashes
+}
+
+test "any eight slashes match a model that edits text" (slashes: [(u8, Copies); 8]) {
+  set_time_limit(120s)
+  expect compare_with_model(slashes) >= 3
+}
+
+test "a slash is refused only once the model has outgrown the paper" {
+  expect compare_with_model(List.filled_by(100, i => (u8.wrap(i * 7), Copies(3)))) < 100
 }
 
 test "an overgrown beast spreads out, so that most of its faces can be seen" {

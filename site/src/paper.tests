@@ -14,6 +14,12 @@ test "each free end gets a face, where the pen left it" {
   expect head_place(tab, 0).distance(Point(0.0, -300.0)) < 3.0
   expect head_place(tab, 1).distance(Point(120.0, -280.0)) < 3.0
   expect tab.texts(css("#votes")) == ["2"]
+
+  // The fork is drawn first. It runs from the joint on top of the trunk to its own face.
+  fork = tab.bounding_boxes(css("#paper .neck"))[0]
+  expect fork.overlaps(tab.bounding_box(css("#paper .neck circle")))
+  expect fork.overlaps(tab.bounding_boxes(css("#paper .head"))[1])
+  expect tab.bounding_boxes(css("#paper .neck"))[2].overlaps(tab.bounding_box(css("#paper .body")))
 }
 
 test "copies are drawn with the strokes of their original" {
