@@ -19,7 +19,7 @@ only been tried in Chromium.
 - **Pen.** After **Draw your own**, draw a loop for the body, and necks out of it. Start a stroke on
   a neck to fork it. Tap a face to change its mind.
 - **Make a poster** saves a PNG or an SVG.
-- Scroll or pinch to zoom, and press `?` for the keys. Drawing needs a pointer, but the rest works
+- Scroll or pinch to zoom, and press `?` for the keys. Drawing and panning need a pointer. The rest works
   from the keyboard. The beast is kept in your browser, and the last 100 steps can be undone until
   you reload.
 
@@ -72,7 +72,7 @@ At the full 500 necks, the jostling ran at about 25 frames a second on a machine
 
 ## The code
 
-It's all in site/src, with each file's tests beside it.
+It's all in site/src, with the tests beside it.
 
 | | |
 |-|-|
