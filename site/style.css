@@ -81,11 +81,12 @@ main { display: grid; grid-template: minmax(0, 1fr) / minmax(0, 1fr) 19rem; gap:
 
 .news.alarming { background: #fbe3d3; color: #8f2419 }
 
+@media (width < 72rem) { .app > header p { display: none } }
+
 /* On a narrow screen, the vote goes under the paper. */
 @media (width < 60rem) {
   .app { height: auto; min-height: 100dvh; gap: 0.5rem; padding: 0.5rem 0.6rem 1rem }
   main { grid-template: max(30rem, 100svh - 16rem) auto / minmax(0, 1fr); gap: 0.7rem }
-  .app > header p { display: none }
 }
 
 @media (width < 42rem) {

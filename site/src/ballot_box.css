@@ -62,6 +62,11 @@ dl {
 
 dd { margin: 0; font: 700 1.9rem / 1.2 var(--font-heading); font-variant-numeric: lining-nums }
 
+@media (height < 44rem) {
+  .ballot-box { gap: 0.4rem; padding-block: 0.7rem }
+  li { grid-template-columns: 2.4rem 1fr auto }
+}
+
 @media (width < 60rem) {
   .ballot-box { gap: 0.4rem; padding: 0.7rem 0.9rem }
   hgroup { display: flex; flex-wrap: wrap; align-items: baseline; justify-content: space-between }
