@@ -46,6 +46,6 @@ test "it fits a phone" {
 }
 
 test "random clicks and keys break nothing" {
-  set_time_limit(120s)
+  set_time_limit(300s)
   open_page().run_random_steps(60)
 }

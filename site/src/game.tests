@@ -82,6 +82,7 @@ test "the deepest beast that the pen allows can be read back" {
 }
 
 test "a slash that would overflow the paper is refused, and the page says why" {
+  set_time_limit(120s)
   tab = open_blank_tab()
   hydra = hydra_of("(o)(" + "o".repeat(497) + ")")
   tab.store(:local, "hydra-pen", text_of(Saved { battle: Battle { hydra } }))
