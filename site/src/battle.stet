@@ -1,7 +1,7 @@
 // A hydra, and the story of the fight so far.
 import json { Json }
-import ./hydra { Hydra }
-import ./neck { Pose, forks_at }
+import ./hydra { Hydra, can_slash, is_head, is_slashed }
+import ./neck { Neck, Pose, forks_at }
 import ./room
 import ./vote
 
@@ -10,10 +10,24 @@ pub type Copies = Int where 1 <= it <= 3
 pub data Battle { hydra: Hydra, slashes: u32 = 0 }
 pub Battle is Json
 
+// The poses of the newest necks at the joint where this head's copies grew.
+spec fn poses_of_copies(necks: [Neck], head: [Int], copies: Copies) -> [Pose] {
+  if head.size < 2 { return [] }
+  forks = forks_at(necks, head[..head.size - 2])
+  forks[max(forks.size - copies, 0)..].map(fork => fork.pose)
+}
+
 // Cuts off a head, and lets the copies take the roomiest directions.
 pub fn Battle.slash(edit self, head: [Int], copies: Copies) {
   require head.size >= 1
+  claim succeeds == can_slash(old @hydra.necks, head, copies)
   claim if fails { identical(self, old self) } else { @slashes == old @slashes + 1 }
+  claim if fails and is_head(old @hydra.necks, head) { fails :paper_is_full }
+  claim @hydra.body == old @hydra.body
+  claim if succeeds {
+    is_slashed(old @hydra.necks, @hydra.necks, head, poses_of_copies(@hydra.necks, head, copies))
+  }
+
   claim if succeeds and head.size == 1 { @hydra.necks == (old @hydra.necks).without(head[0]) }
   claim if succeeds and head.size > 1 {
     joint = head[..head.size - 2]
@@ -25,7 +39,9 @@ pub fn Battle.slash(edit self, head: [Int], copies: Copies) {
     necks = forks_at(@hydra.necks, head[..head.size - 2])
     wounded = necks[head[head.size - 2]]
     every i in necks.size - copies..necks.size {
-      necks[i].stroke == wounded.stroke and necks[i].forks == wounded.forks
+      necks[i].stroke == wounded.stroke
+        and necks[i].lunch == wounded.lunch
+        and necks[i].forks == wounded.forks
     }
   }
 
@@ -38,8 +54,8 @@ pub fn Battle.slash(edit self, head: [Int], copies: Copies) {
 // difference to that, so this doesn't look for room.
 pub fn Battle.heads_after_slash(self, head: [Int], copies: Copies) -> Int? {
   require head.size >= 1
+  claim (result is not none) == can_slash(@hydra.necks, head, copies)
 
-  var draft = copy @hydra
-  draft.slash(head, List.filled(copies, Pose {})) catch _ { return none }
+  draft = @hydra.slashed(head, List.filled(copies, Pose {})) catch _ { return none }
   vote.count_heads(draft.necks)
 }

@@ -85,12 +85,15 @@ fn compare_with_model(slashes: [(u8, Copies)]) -> Int {
     figure = Figure.at_rest(battle.hydra)
     which = Int(choice) % figure.heads().size
     model = slashed_text(model, which, copies)
-    battle.slash(figure.bones[figure.heads()[which]].route, copies) catch :paper_is_full {
+    head = figure.bones[figure.heads()[which]].route
+    forecast = battle.heads_after_slash(head, copies)
+    battle.slash(head, copies) catch :paper_is_full {
       expect model.bytes.count(symbol => symbol != ')') > 500
       break
     }
 
     expect brackets_of(battle.hydra.necks) == model
+    expect forecast == model.bytes.count(symbol => symbol == 'o')
   }
 
   battle.slashes

@@ -1,7 +1,7 @@
 // The hydra, and the only two ways in which it changes: the pen adds to it, and the sword cuts it.
 import ./neck {
   Neck, Pose, Stroke, count_necks, differ_only_at, find_forks, forks_at, graft, is_route,
-  is_same_line, size_of,
+  is_same_line, last_step, size_of,
 }
 
 // A hydra can grow faster than any browser can draw, so the paper holds only so much.
@@ -74,43 +74,74 @@ spec fn has_head(necks: [Neck], index: Int) -> Bool {
   0 <= index < necks.size and necks[index].forks.is_empty()
 }
 
+// Whether a route ends in a head.
+pub spec fn is_head(necks: [Neck], route: [Int]) -> Bool {
+  route.size >= 1 and is_route(necks, route) and forks_at(necks, route).is_empty()
+}
+
+// A slash is allowed on any head, so long as the paper has room for the copies.
+pub spec fn can_slash(necks: [Neck], head: [Int], copies: Int) -> Bool {
+  is_head(necks, head)
+    and if head.size > 1 {
+      // A copy has the branch's own neck and lacks the head's, so it's as large as the old forks.
+      copy_size = forks_at(necks, head[..head.size - 1]).sum(size_of)
+      necks.sum(size_of) - 1 + copies * copy_size <= most_necks
+    }
+}
+
+// The whole rule of a slash. A head on the body goes, and nothing grows back. Any other head makes
+// its branch regrow one joint nearer the body. Nothing else changes.
+pub spec fn is_slashed(before: [Neck], after: [Neck], head: [Int], poses: [Pose]) -> Bool {
+  require head.size >= 1
+
+  if head.size == 1 {
+    return has_head(before, head[0]) and after == before.without(head[0])
+  }
+
+  joint = head[..head.size - 2]
+  (branch, fork) = (head[head.size - 2], head[head.size - 1])
+  necks = forks_at(before, joint)
+  0 <= branch < necks.size
+    and has_head(necks[branch].forks, fork)
+    and is_regrown(necks, forks_at(after, joint), branch, fork, poses)
+    and differ_only_at(before, after, joint)
+}
+
 // Cuts off a head, with its neck. Unless it grew on the body, what's left of the branch that it
 // grew from is then copied once for each pose, onto the joint that the branch grows from.
 pub fn Hydra.slash(edit self, head: [Int], poses: [Pose]) {
   require head.size >= 1
-
-  claim if fails { identical(self, old self) }
-  claim @body == old @body
-
-  // A head on the body can always be cut off, and nothing grows back.
-  claim if head.size == 1 { succeeds == has_head(old @necks, head[0]) }
-  claim if head.size == 1 and succeeds { @necks == (old @necks).without(head[0]) }
-
-  // Any other head makes its branch regrow one joint nearer the body, and changes nothing else.
-  claim if head.size > 1 {
-    joint = head[..head.size - 2]
-    (branch, fork) = (head[head.size - 2], head[head.size - 1])
-    before = forks_at(old @necks, joint)
-    is_head = is_route(old @necks, joint)
-      and 0 <= branch < before.size
-      and has_head(before[branch].forks, fork)
-    if is_head {
-      size = old @necks.sum(size_of) - 1 + poses.size * (size_of(before[branch]) - 1)
-      succeeds == (size <= most_necks)
-        and if succeeds {
-          is_regrown(before, forks_at(@necks, joint), branch, fork, poses)
-            and differ_only_at(old @necks, @necks, joint)
-        }
-    } else {
-      fails
-    }
+  claim succeeds == can_slash(old @necks, head, poses.size)
+  claim if fails and is_head(old @necks, head) { fails :paper_is_full }
+  claim if succeeds {
+    is_slashed(old @necks, @necks, head, poses)
+  } else {
+    identical(self, old self)
   }
 
+  claim @body == old @body
+
+  proof last_step(@necks, head)
+  proof if head.size > 1 { last_step(@necks, head[..head.size - 1]) }
   if head.size == 1 { return @regrow([], without_head(@necks, head[0])) }
 
   joint = head[..head.size - 2]
   necks = find_forks(@necks, joint) else fail Refusal.no_such_neck
   @regrow(joint, regrown(necks, head[head.size - 2], head[head.size - 1], poses))
+}
+
+// The hydra as a slash would leave it.
+pub fn Hydra.slashed(self, head: [Int], poses: [Pose]) -> Hydra {
+  require head.size >= 1
+  claim succeeds == can_slash(@necks, head, poses.size)
+  claim if fails and is_head(@necks, head) { fails :paper_is_full }
+  claim if succeeds {
+    is_slashed(@necks, result.necks, head, poses) and result.body == @body
+  }
+
+  var draft = copy self
+  draft.slash(head, poses)
+  draft
 }
 
 fn without_head(necks: [Neck], index: Int) -> List<Neck> {

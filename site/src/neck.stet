@@ -37,6 +37,20 @@ pub spec fn forks_at(necks: [Neck], joint: [Int]) -> [Neck] {
   if 0 <= first < necks.size { forks_at(necks[first].forks, joint[1..]) } else { [] }
 }
 
+// A route can be read from its far end too.
+pub proof fn last_step(necks: [Neck], route: [Int]) {
+  require route.size >= 1
+  decreases route.size
+
+  spec joint = route[..route.size - 1]
+  spec index = route[route.size - 1]
+  spec forks = forks_at(necks, joint)
+  claim is_route(necks, route) == (is_route(necks, joint) and 0 <= index < forks.size)
+  claim if is_route(necks, route) { forks_at(necks, route) == forks[index].forks }
+
+  if route.size > 1 and 0 <= route[0] < necks.size { last_step(necks[route[0]].forks, route[1..]) }
+}
+
 // Whether two trees are the same, apart from what grows from one joint.
 pub spec fn differ_only_at(before: [Neck], after: [Neck], joint: [Int]) -> Bool {
   decreases joint.size

@@ -1,6 +1,6 @@
 // Finds the roomiest direction for each copy of a branch.
 import ./geometry { Bounds, Frame, Point }
-import ./hydra { Hydra, Refusal }
+import ./hydra { Hydra, Refusal, can_slash, is_head }
 import ./neck { Dot, Neck, Percent, Pose, find_forks }
 import ./skeleton {
   Figure, Sway, bones_of, curve_of, dot_near, head_radius, limbs_of, point_of, radians,
@@ -24,20 +24,20 @@ data Shoot { stroke: List<Dot>, crown: List<Feeler>, joint: Frame, around: Surro
 // among the ones before it.
 pub fn poses_for_copies(hydra: Hydra, head: [Int], copies: Size) -> List<Pose> {
   require head.size >= 2
+  claim if can_slash(hydra.necks, head, copies) { succeeds }
+  claim if fails and is_head(hydra.necks, head) { fails :paper_is_full }
   claim if succeeds { result.size == copies }
 
   joint = head[..head.size - 2]
-  var draft = copy hydra, poses = List<Pose>()
-  draft.slash(head, [])
-  necks = find_forks(draft.necks, joint) else fail Refusal.no_such_neck
-  stump = necks[head[head.size - 2]]
+  var poses = List<Pose>()
   for _ in 0..copies {
+    draft = hydra.slashed(head, poses)
+    necks = find_forks(draft.necks, joint) else fail Refusal.no_such_neck
+    stump = necks[head[head.size - 2]]
     figure = Figure.at_rest(draft)
     shoot = shoot_of(stump, figure, joint)
     stretch = stretch_among(figure, joint, stump.stroke)
-    pose = roomiest(shoot, choices(shoot, stretch, is_on_body: joint.is_empty()))
-    draft.sprout(joint, Neck { ..stump, pose })
-    poses.push(pose)
+    poses.push(roomiest(shoot, choices(shoot, stretch, is_on_body: joint.is_empty())))
   }
 
   poses
