@@ -28,6 +28,10 @@ pub fn Battle.slash(edit self, head: [Int], copies: Copies) {
     is_slashed(old @hydra.necks, @hydra.necks, head, poses_of_copies(@hydra.necks, head, copies))
   }
 
+  claim if succeeds and head.size > 1 {
+    room.are_roomiest(old @hydra, head, poses_of_copies(@hydra.necks, head, copies))
+  }
+
   claim if succeeds and head.size == 1 { @hydra.necks == (old @hydra.necks).without(head[0]) }
   claim if succeeds and head.size > 1 {
     joint = head[..head.size - 2]

@@ -20,27 +20,51 @@ data Surroundings { heads: List<Point>, neck_spots: List<Point>, body: List<Poin
 // A branch that's about to sprout, and where. `crown` is its forks, as seen from its own tip.
 data Shoot { stroke: List<Dot>, crown: List<Feeler>, joint: Frame, around: Surroundings }
 
-// Chooses a pose for each copy that cutting off this head will make. Each copy has to find its room
-// among the ones before it.
+// The next copy of a branch, and the poses that it can choose from.
+data Offer { shoot: Shoot, poses: List<Pose> }
+
+// Whether each copy has the roomiest pose, on the beast that has lost the head and has grown the
+// copies before it.
+pub spec fn are_roomiest(hydra: Hydra, head: [Int], poses: [Pose]) -> Bool {
+  require head.size >= 2
+
+  every i in 0..poses.size {
+    hydra.slashed(head, poses[..i]) returns beast
+      and is_roomiest(beast, head[..head.size - 2], head[head.size - 2], poses[i])
+  }
+}
+
+// Whether a pose is on offer for one more copy of a branch, and none on offer has more room.
+spec fn is_roomiest(hydra: Hydra, joint: [Int], branch: Int, pose: Pose) -> Bool {
+  offer_for(hydra, joint, branch) returns offer
+    and offer.poses.has(pose)
+    and every other in offer.poses { room(offer.shoot, other) <= room(offer.shoot, pose) }
+}
+
+// Chooses a pose for each copy that cutting off this head will make.
 pub fn poses_for_copies(hydra: Hydra, head: [Int], copies: Size) -> List<Pose> {
   require head.size >= 2
   claim if can_slash(hydra.necks, head, copies) { succeeds }
   claim if fails and is_head(hydra.necks, head) { fails :paper_is_full }
-  claim if succeeds { result.size == copies }
+  claim if succeeds { result.size == copies and are_roomiest(hydra, head, result) }
 
-  joint = head[..head.size - 2]
   var poses = List<Pose>()
   for _ in 0..copies {
-    draft = hydra.slashed(head, poses)
-    necks = find_forks(draft.necks, joint) else fail Refusal.no_such_neck
-    stump = necks[head[head.size - 2]]
-    figure = Figure.at_rest(draft)
-    shoot = shoot_of(stump, figure, joint)
-    stretch = stretch_among(figure, joint, stump.stroke)
-    poses.push(roomiest(shoot, choices(shoot, stretch, is_on_body: joint.is_empty())))
+    invariant are_roomiest(hydra, head, poses)
+
+    offer = offer_for(hydra.slashed(head, poses), head[..head.size - 2], head[head.size - 2])
+    poses.push(roomiest(offer.shoot, offer.poses))
   }
 
   poses
+}
+
+fn offer_for(hydra: Hydra, joint: [Int], branch: Int) -> Offer {
+  necks = find_forks(hydra.necks, joint) else fail Refusal.no_such_neck
+  figure = Figure.at_rest(hydra)
+  shoot = shoot_of(necks[branch], figure, joint)
+  stretch = stretch_among(figure, joint, necks[branch].stroke)
+  Offer { poses: choices(shoot, stretch, is_on_body: joint.is_empty()), shoot }
 }
 
 fn roomiest(shoot: Shoot, poses: [Pose]) -> Pose {
