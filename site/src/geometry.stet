@@ -97,6 +97,11 @@ pub fn Bounds.middle(self) -> Point { Point((@left + @right) / 2.0, (@top + @bot
 
 pub fn Bounds.corners(self) -> List<Point> { [Point(@left, @top), Point(@right, @bottom)] }
 
+// Whether a point is inside these bounds, or within a margin of them on each axis.
+pub fn Bounds.is_near(self, point: Point, margin: F64) -> Bool {
+  @left - margin <= point.x <= @right + margin and @top - margin <= point.y <= @bottom + margin
+}
+
 pub fn Bounds.padded(self, margin: F64) -> Bounds {
   Bounds {
     left: @left - margin,

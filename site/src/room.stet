@@ -14,8 +14,11 @@ const most_feelers = 24
 // A round part of a branch, which needs room: a head, or a spot along a neck.
 data Feeler { at: Point, radius: F64 }
 
+// A neck, or the body's outline.
+data Line { points: List<Point>, bounds: Bounds }
+
 // Everything that a copy has to stay clear of.
-data Surroundings { heads: List<Point>, neck_spots: List<Point>, body: List<Point>, waterline: F64 }
+data Surroundings { heads: List<Point>, lines: List<Line>, body: List<Point>, waterline: F64 }
 
 // A branch that's about to sprout, and where. `crown` is its forks, as seen from its own tip.
 data Shoot { stroke: List<Dot>, crown: List<Feeler>, joint: Frame, around: Surroundings }
@@ -131,7 +134,7 @@ fn room(shoot: Shoot, pose: Pose) -> Int {
 // It's negative where the feeler overlaps something, and it's never as low as -head_radius.
 fn Surroundings.clearance(self, feeler: Feeler) -> F64 {
   to_head = nearest(feeler.at, @heads) - head_radius
-  to_neck = nearest(feeler.at, @neck_spots) - neck_radius
+  to_neck = nearest_line(feeler.at, @lines, max(to_head + neck_radius, 0.0)) - neck_radius
   gap = if feeler.at.is_inside(@body) {
     -feeler.radius
   } else {
@@ -157,6 +160,19 @@ fn nearest(from: Point, points: [Point]) -> F64 {
   }
 
   least.sqrt()
+}
+
+// It looks no further than `limit`, so that most lines are ruled out by their bounds alone.
+fn nearest_line(from: Point, lines: [Line], limit: F64) -> F64 {
+  var least = limit
+  for line in lines {
+    if not line.bounds.is_near(from, least) { continue }
+    for i in 1..line.points.size {
+      least = min(least, from.distance_to_line(line.points[i - 1], line.points[i]))
+    }
+  }
+
+  least
 }
 
 fn feelers_of(shoot: Shoot, pose: Pose) -> List<Feeler> {
@@ -199,11 +215,11 @@ fn crown_of(stump: Neck) -> List<Feeler> {
 }
 
 fn surroundings_of(figure: Figure) -> Surroundings {
-  var neck_spots = copy figure.body
-  for i in 0..figure.bones.size { neck_spots.append(spread(figure.line(i), 5)) }
+  outline = figure.body + [figure.body[0]]
+  lines = List.filled_by(figure.bones.size, i => figure.line(i)) + [outline]
   Surroundings {
     heads: figure.heads().map(i => figure.tip(i)),
-    neck_spots,
+    lines: lines.map(points => Line { bounds: Bounds.around(points), points }),
     body: figure.body,
     waterline: Bounds.around(figure.body).bottom,
   }

@@ -1,3 +1,6 @@
+import random
+import ./battle { Battle }
+import ./doodles { doodle }
 import ./specimens { kinked, square_body }
 
 // A trunk that leans and bends, so that its joint faces an odd way.
@@ -24,4 +27,127 @@ test "room is measured where a copy's heads will really be drawn, in every direc
   }
 
   expect directions.size == 36
+}
+
+test "a long neck is in the way all along its length" {
+  var hydra = Hydra(square_body())
+  hydra.sprout([], Neck { stroke: [Dot {}, Dot { y: -1000 }], lunch: :cake })
+  around = surroundings_of(Figure.at_rest(hydra))
+  for height in 200..900 by 50 {
+    face = Feeler { at: Point(40.0, -F64(height)), radius: head_radius }
+    expect around.clearance(face).is_near(40.0 - 24.0 - 8.0, 1e-9)
+  }
+}
+
+// A plain measure of room, as the README words it. It draws the copy on the beast, and measures
+// from the drawing to every face and every step of every line. It shares no code with `room`.
+fn plain_room(beast: Hydra, joint: [Int], sprout: Neck) -> F64 {
+  var grown = copy beast
+  grown.sprout(joint, sprout)
+  (before, after) = (Figure.at_rest(beast), Figure.at_rest(grown))
+  new_bones =
+    List.filled_by(after.bones.size, i => i).filter(i => before.find(after.bones[i].route) is none)
+
+  var crown = List<(Point, F64)>()
+  for i in new_bones {
+    line = after.line(i)
+    if i != new_bones[0] { crown.push((line[line.size / 2], 8.0)) }
+    if after.bones[i].is_head {
+      crown.push((after.tip(i), 24.0))
+    } else if i != new_bones[0] {
+      crown.push((after.tip(i), 8.0))
+    }
+  }
+
+  samples = thinned(after.line(new_bones[0]), 3).map(at => (at, 8.0)) + thinned(crown, 24)
+  lines = List.filled_by(before.bones.size, i => before.line(i)) + [before.body + [before.body[0]]]
+  var crowding = 0.0
+  for (at, radius) in samples {
+    crowding += 1.0 / (24.0 + clear_paper(before, lines, at, radius))
+  }
+
+  F64(samples.size) / crowding
+}
+
+// The last item of each of `parts` equal parts.
+fn thinned<T: Copy>(items: [T], parts: Int) -> List<T> {
+  if items.size <= parts { return items.list() }
+  var kept = List<T>()
+  for part in 1..=parts { kept.push(items[part * items.size / parts - 1]) }
+  kept
+}
+
+fn clear_paper(figure: Figure, lines: [List<Point>], at: Point, radius: F64) -> F64 {
+  var gap = F64.infinity()
+  for i in figure.heads() { gap = min(gap, at.distance(figure.tip(i)) - 24.0) }
+  for line in lines {
+    for i in 1..line.size {
+      gap = min(gap, at.distance_to_line(line[i - 1], line[i]) - 8.0)
+    }
+  }
+
+  if at.is_inside(figure.body) { gap = 0.0 }
+  gap = max(gap - radius, -19.2)
+  above_pond = Bounds.around(figure.body).bottom - at.y - radius
+  if above_pond > 0.0 { min(gap, above_pond) } else { min(gap, 24.0) / 10.0 - 21.6 }
+}
+
+test "on any drawn beast, each copy has the most room that's on offer, by a plain measure" (
+  seed: u32,
+) {
+  set_time_limit(300s)
+  var rng = random.new(seed)
+  var battle = Battle { hydra: doodle(edit rng) }
+
+  // The earlier slashes crowd the beast, and bend and stretch its necks.
+  for _ in 0..rng.below(4) {
+    var next = copy battle
+    next.slash(rng.choice(regrowing_heads(battle.hydra)) else panic("there's one"), 2)
+    if not regrowing_heads(next.hydra).is_empty() { battle = next }
+  }
+
+  head = rng.choice(regrowing_heads(battle.hydra)) else panic("there's one")
+  (joint, copies) = (head[..head.size - 2], rng.between(1, 3))
+  var beast = battle.hydra.slashed(head, [])
+  battle.slash(head, copies)
+  forks = find_forks(battle.hydra.necks, joint) else panic("the copies grew there")
+  for sprout in forks.last_items(copies) {
+    offered = offer_for(beast, joint, head[head.size - 2]).poses
+    most = offered.map(pose => plain_room(beast, joint, Neck { ..sprout, pose })).max() else 0.0
+
+    // The page keeps its scores in thousandths.
+    expect plain_room(beast, joint, sprout) > most - 0.002
+    beast.sprout(joint, sprout)
+  }
+}
+
+test "on any drawn beast, a copy is offered every 10°, straight and bent each way" (seed: u32) {
+  var rng = random.new(seed)
+  hydra = doodle(edit rng)
+  head = rng.choice(regrowing_heads(hydra)) else panic("there's one")
+  (joint, branch) = (head[..head.size - 2], head[head.size - 2])
+  beast = hydra.slashed(head, [])
+  forks = find_forks(beast.necks, joint) else panic("the branch is still there")
+  var offered = Set<(Int, Int)>()
+  for pose in offer_for(beast, joint, branch).poses {
+    figure = Figure.at_rest(hydra.slashed(head, [pose]))
+    line = figure.line(figure.find(joint.list() + [forks.size]) else panic("the copy is there"))
+    degrees = line[line.size - 1].minus(line[0]).angle().to_degrees()
+    tens = (degrees / 10.0).round()
+    expect degrees.is_near(10.0 * tens, 0.501)
+    offered.add((tens.to_int_clamped().floor_mod(36), pose.bend))
+
+    // No copy floats free.
+    if joint.is_empty() {
+      expect line[0].is_inside(figure.body) and figure.body.any(dot => dot.distance(line[0]) < 9.0)
+    } else {
+      expect line[0] == figure.joint(joint).origin
+    }
+  }
+
+  expect offered.size == 36 * 3 and offered.all(((_, bend)) => bend is -45 | 0 | 45)
+}
+
+fn regrowing_heads(hydra: Hydra) -> List<List<Int>> {
+  bones_of(hydra.necks).filter(bone => bone.is_head and bone.route.size > 1).map(bone => bone.route)
 }

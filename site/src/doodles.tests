@@ -1,0 +1,47 @@
+// Beasts that are drawn with the real pen, by a doodler whose whims come from a seed.
+import math { tau }
+import random { Rng }
+import ./geometry { Point }
+import ./hydra { Hydra }
+import ./lunch { Lunch }
+import ./pen { Smudge }
+import ./skeleton { Figure }
+
+// It has at least one head that isn't on the body.
+pub fn doodle(edit rng: Rng) -> Hydra {
+  (across, down) = (50.0 + 90.0 * rng.float(), 40.0 + 50.0 * rng.float())
+  middle = Point(400.0 * rng.float() - 200.0, 400.0 * rng.float() - 200.0)
+  outline = List.filled_by(24, i => {
+    spoke = Point.toward(F64(i) / 24.0 * tau)
+    middle.plus(Point(across * spoke.x, down * spoke.y))
+  })
+
+  var hydra = Hydra(pen.body_from(outline))
+  necks = rng.between(3, 12)
+  loop {
+    figure = Figure.at_rest(hydra)
+    if figure.bones.size >= necks and figure.bones.any(bone => not bone.is_head) { return hydra }
+    start = if figure.bones.is_empty() or rng.chance(0.3) {
+      middle
+    } else {
+      line = figure.line(rng.below(figure.bones.size))
+      line[rng.below(line.size)]
+    }
+
+    trail = wobbly_trail(edit rng, start)
+    _ = pen.draw_neck(edit hydra, figure, trail, 16.0, Lunch.all[rng.below(6)]) catch Smudge(_) {
+      continue
+    }
+  }
+}
+
+// It sets off upward or sideways.
+fn wobbly_trail(edit rng: Rng, start: Point) -> List<Point> {
+  var trail: List<Point> = [start], heading = -tau / 2.0 * rng.float()
+  for i in 0..rng.between(8, 24) {
+    heading += 0.5 * rng.float() - 0.25
+    trail.push(trail[i].plus(Point.toward(heading).times(10.0)))
+  }
+
+  trail
+}
