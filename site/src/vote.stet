@@ -18,6 +18,10 @@ spec fn heads_that_want(neck: Neck, lunch: Lunch) -> Int {
   neck.forks.sum(fork => heads_that_want(fork, lunch))
 }
 
+pub spec fn votes_for(necks: [Neck], lunch: Lunch) -> Int {
+  necks.sum(neck => heads_that_want(neck, lunch))
+}
+
 // One ballot from each head.
 fn ballots(necks: [Neck]) -> List<Lunch> {
   claim result.size == necks.sum(heads_of)
@@ -69,7 +73,62 @@ pub fn verdict(rows: [Standing]) -> Verdict {
   if leaders is [only] { :winner(only) } else { :tie(leaders) }
 }
 
+// What the page announces, in terms of the heads on the beast.
+pub proof fn verdict_is_fair(necks: [Neck]) {
+  require standings(necks) returns _
+  require verdict(standings(necks)) returns _
+
+  spec announced = verdict(standings(necks))
+  claim (announced is :nobody_votes) == (necks.sum(heads_of) == 0)
+  claim every lunch: Lunch {
+    (announced == Verdict.winner(lunch)) == every other: Lunch {
+      other == lunch or votes_for(necks, other) < votes_for(necks, lunch)
+    }
+  }
+
+  claim if announced is :tie(leaders) {
+    leaders.size >= 2 and every lunch: Lunch {
+      is_unbeaten = every other: Lunch { votes_for(necks, other) <= votes_for(necks, lunch) }
+      leaders.count(leader => leader == lunch) == if is_unbeaten { 1 } else { 0 }
+    }
+  }
+
+  rows = standings(necks)
+  prove rows.count(row => row.lunch == :pizza) == 1
+  most = rows.map(row => row.votes).max() else 0
+  top = rows.filter(row => row.votes == most).map(row => row.lunch)
+  prove every lunch: Lunch { votes_for(necks, lunch) <= most } by {
+    prove rows.count(row => row.lunch == lunch) == 1
+  }
+
+  prove every lunch: Lunch {
+    top.count(leader => leader == lunch) == if votes_for(necks, lunch) == most { 1 } else { 0 }
+  } by {
+    listed_if_level(rows, most, lunch, votes_for(necks, lunch))
+  }
+
+  prove top.size >= 1 and votes_for(necks, top[0]) == most
+  if top.size >= 2 {
+    prove top == [top[0]] + top[1..]
+    prove top[1..][0] == top[1]
+    prove top[1..].count(leader => leader == top[0]) == 0
+    prove every leader in top[1..] { leader != top[0] }
+    prove top[1] != top[0] and votes_for(necks, top[1]) == most
+  }
+}
+
+proof fn listed_if_level(rows: [Standing], most: Int, lunch: Lunch, votes: Int) {
+  require every row in rows {
+    if row.lunch == lunch { row.votes == votes }
+  }
+
+  claim rows.filter(row => row.votes == most).map(row => row.lunch).count(leader => leader == lunch)
+    == if votes == most { rows.count(row => row.lunch == lunch) } else { 0 }
+}
+
 pub fn Verdict.headline(self) -> Text {
+  claim if self is :winner(lunch) { result == "{lunch.label} for lunch" }
+
   match self {
     :nobody_votes => "Lunch is off"
     :winner(lunch) => "{lunch.label} for lunch"
