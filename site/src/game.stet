@@ -37,6 +37,9 @@ var history = undo.History<Battle?>.new(max_steps: most_undo_steps)
 pub live can_undo = @history.can_undo()
 pub live can_redo = @history.can_redo()
 
+// How often the beast has been swapped for another version of it, whose routes may differ.
+pub var jumps = 0
+
 pub var copies: Copies = 2
 pub var newest_head: List<Int>? = none
 pub var news: News? = none
@@ -112,6 +115,7 @@ fn follow_other_tab() {
 }
 
 fn jump() {
+  @jumps += 1
   @newest_head = none
   @jostle = Jostle(@at_rest.bones)
   @news = none

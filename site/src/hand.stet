@@ -5,17 +5,18 @@ import ./blade
 import ./camera { Screen }
 import ./game
 import ./geometry { Point }
-import ./neck { route_after_cut }
 import ./pen
 import ./rampage
+import ./routes { route_after_cut }
 import ./viewpoint
 
 const slack_pixels = 16.0
 const blade_length = 9
 
 // A swipe can only cut the heads that were there when it began, which are its `targets`. Otherwise
-// it would mow down the copies as they sprouted.
-data Swipe { trail: List<Point>, targets: List<List<Int>>, has_cut: Bool = false }
+// it would mow down the copies as they sprouted. The targets mean nothing once `game.jumps`
+// changes.
+data Swipe { trail: List<Point>, targets: List<List<Int>>, jumps: Int, has_cut: Bool = false }
 
 type Gesture = idle | drawing(List<Point>) | slashing(Swipe)
 
@@ -58,7 +59,11 @@ pub fn press(event: PointerEvent) {
   if @pointers.count() > 1 or event.button != 0 { return interrupt() }
   trail: List<Point> = [point_of(event)]
   targets = game.at_rest.heads().map(i => game.at_rest.bones[i].route)
-  @gesture = if @tool is :pen { :drawing(trail) } else { :slashing(Swipe { trail, targets }) }
+  @gesture = if @tool is :pen {
+    :drawing(trail)
+  } else {
+    :slashing(Swipe { trail, targets, jumps: game.jumps })
+  }
 }
 
 pub fn move(event: PointerEvent) {
@@ -146,6 +151,7 @@ fn end_gesture() {
 
 // Carries a swipe on to a point, and cuts whatever is in the way.
 fn swept(take swipe: Swipe, to: Point) -> Swipe {
+  if swipe.jumps != game.jumps { swipe.targets.clear() }
   figure = game.figure()
   from = swipe.trail[swipe.trail.size - 1]
   var struck = blade.heads_across(figure, from, to)
@@ -161,5 +167,5 @@ fn swept(take swipe: Swipe, to: Point) -> Swipe {
     targets = targets.filter_map(route => route_after_cut(route, head))
   }
 
-  Swipe { trail: swipe.trail.last_items(blade_length).list() + [to], targets, has_cut }
+  Swipe { ..swipe, trail: swipe.trail.last_items(blade_length).list() + [to], targets, has_cut }
 }

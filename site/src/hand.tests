@@ -1,8 +1,13 @@
 // The first beast is (oo)(o(ooo)o)o, in the brackets of specimens.tests.
-import test_tabs { css, wait }
+import test_tabs { BrowserTab, css, wait }
+import ./hydra { Hydra }
+import ./lunch { Lunch }
+import ./neck { Dot, Neck, Pose }
 import ./player {
-  count_heads, drag_through, head_place, news, open_page, paper, point_to, settle, stroke, tap_head,
+  count_heads, drag_through, head_place, news, open_page, open_page_with, paper, point_to, points,
+  settle, store_beast, stroke, tap_head,
 }
+import ./specimens { kinked, square_body }
 
 with test_tabs
 
@@ -35,6 +40,47 @@ test "one swipe cuts each head in its way, and spares what sprouts meanwhile" {
   point_to(tab, head_place(tab, 0))
   tab.pointer_up()
   expect count_heads(tab) == 11
+}
+
+// The whole menu in a row. The first head is at (-250, -160), and the others are 100 apart.
+fn row_of_heads() -> Hydra {
+  var hydra = Hydra(square_body())
+  for i, lunch in Lunch.all {
+    hydra.sprout([], Neck {
+      ..kinked(lunch),
+      pose: Pose { root: Dot { x: 100 * i - 250, y: -60 } },
+    })
+  }
+
+  hydra
+}
+
+fn dishes_with_votes(tab: BrowserTab) -> Text {
+  tab.texts(css(".ballot-box li:not(.unloved)")).join(", ")
+}
+
+test "a swipe cuts just the heads that it touches, whether in one move or many, and either way" {
+  for stops in [[-190, 90].list(), [90, -190], [-190, -100, 0, 90], [-100, 0, -190, 90]] {
+    tab = open_page_with(row_of_heads())
+    settle()
+    stroke(tab, points(stops.map(x => (x, -160))))
+    expect dishes_with_votes(tab) == "Pizza 1, Cake 1, Hercules 1"
+    tab.close()
+  }
+}
+
+test "a swipe cuts no more once another tab has changed the beast" {
+  tab = open_page_with(row_of_heads())
+  settle()
+  drag_through(tab, points([(-200, -160), (-100, -160)]))
+  expect count_heads(tab) == 5
+
+  // The other tab undoes the cut. The swipe's routes would now name other heads.
+  store_beast(tab, row_of_heads())
+  settle()
+  point_to(tab, Point(250.0, -160.0))
+  tab.pointer_up()
+  expect count_heads(tab) == 6 and tab.is_disabled("Undo")
 }
 
 test "a swipe or a tap that misses does nothing" {

@@ -2,7 +2,7 @@
 // away. None of this is stored in the hydra, so jostling can't change its structure or its vote.
 import math { pi, tau }
 import ./geometry { Point }
-import ./neck { route_after_cut }
+import ./routes { route_after_cut }
 import ./skeleton { Bone, Limb, Sway, head_radius, limbs_of }
 
 const step_seconds = 1.0 / 60.0

@@ -37,6 +37,13 @@ pub spec fn forks_at(necks: [Neck], joint: [Int]) -> [Neck] {
   if 0 <= first < necks.size { forks_at(necks[first].forks, joint[1..]) } else { [] }
 }
 
+pub spec fn neck_at(necks: [Neck], route: [Int]) -> Neck? {
+  decreases route.size
+
+  neck = try necks.get(try route.first())
+  if route.size == 1 { neck } else { neck_at(neck.forks, route[1..]) }
+}
+
 // A route can be read from its far end too.
 pub proof fn last_step(necks: [Neck], route: [Int]) {
   require route.size >= 1
@@ -111,18 +118,4 @@ pub fn graft(edit necks: List<Neck>, joint: [Int], take forks: List<Neck>) {
   } else {
     necks = forks
   }
-}
-
-// What a route becomes once the head at `cut` has gone, or none if it was that head's.
-pub fn route_after_cut(route: [Int], cut: [Int]) -> List<Int>? {
-  require cut.size >= 1
-
-  if route == cut { return none }
-  last = cut.size - 1
-  var moved = route.list()
-  if route.size > last and route.starts_with(cut[..last]) and route[last] > cut[last] {
-    moved[last] -= 1
-  }
-
-  moved
 }

@@ -1,6 +1,9 @@
 // Steps that the page tests share. They find things by reading the drawing, as a person would.
-import test_tabs { BrowserTab, css, open_tab, wait }
+import json
+import test_tabs { BrowserTab, css, open_blank_tab, open_tab, wait }
+import ./battle { Battle }
 import ./geometry { Point }
+import ./hydra { Hydra }
 
 pub fn paper() -> Text { css("#paper") }
 
@@ -10,6 +13,20 @@ pub fn open_page() -> BrowserTab {
   tab.set_frame_rate(4)
   settle()
   tab
+}
+
+// Opens the page on a beast that was saved earlier.
+pub fn open_page_with(hydra: Hydra) -> BrowserTab {
+  tab = open_blank_tab()
+  store_beast(tab, hydra)
+  tab.visit("/")
+  tab.set_frame_rate(4)
+  tab
+}
+
+// An open page takes this for the work of another tab.
+pub fn store_beast(tab: BrowserTab, hydra: Hydra) {
+  tab.store(:local, "hydra-pen", `{"battle":` + json.encode_deep(Battle { hydra }) + "}")
 }
 
 pub fn settle() { wait(3.5s) }
