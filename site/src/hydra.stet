@@ -46,22 +46,49 @@ fn Hydra.regrow(edit self, joint: [Int], take forks: List<Neck>) {
   graft(edit @necks, joint, forks)
 }
 
+// Whether a joint has gained this neck, and nothing else has changed.
+pub spec fn is_sprouted(before: [Neck], after: [Neck], joint: [Int], neck: Neck) -> Bool {
+  forks_at(after, joint) == forks_at(before, joint) + [neck]
+    and differ_only_at(before, after, joint)
+}
+
 // Adds a neck to the body, or to a joint.
 pub fn Hydra.sprout(edit self, joint: [Int], take neck: Neck) {
-  claim if succeeds {
-    forks_at(@necks, joint) == forks_at(old @necks, joint) + [neck]
-  }
-
-  claim if succeeds { differ_only_at(old @necks, @necks, joint) } else { identical(self, old self) }
+  spec size = old @necks.sum(size_of) + size_of(old neck)
+  claim succeeds == (is_route(old @necks, joint) and size <= most_necks)
+  claim if succeeds { is_sprouted(old @necks, @necks, joint, neck) }
+  claim if fails { identical(self, old self) }
+  claim @body == old @body
 
   var forks = find_forks(@necks, joint) else fail Refusal.no_such_neck
   forks.push(neck)
   @regrow(joint, forks)
 }
 
+// Whether one fork of a joint has become this neck, and nothing else has changed.
+pub spec fn is_redrawn(
+  before: [Neck],
+  after: [Neck],
+  joint: [Int],
+  index: Int,
+  neck: Neck,
+) -> Bool {
+  (was, now) = (forks_at(before, joint), forks_at(after, joint))
+  0 <= index < was.size
+    and now == was[..index] + [neck] + was[index + 1..]
+    and differ_only_at(before, after, joint)
+}
+
 // Puts another neck in the place of one, as when the pen gives it a new joint.
 pub fn Hydra.redraw(edit self, joint: [Int], index: Int, take neck: Neck) {
-  claim if succeeds { differ_only_at(old @necks, @necks, joint) } else { identical(self, old self) }
+  spec before = forks_at(old @necks, joint)
+  claim succeeds
+    == (is_route(old @necks, joint)
+      and 0 <= index < before.size
+      and old @necks.sum(size_of) - size_of(before[index]) + size_of(old neck) <= most_necks)
+  claim if succeeds { is_redrawn(old @necks, @necks, joint, index, neck) }
+  claim if fails { identical(self, old self) }
+  claim @body == old @body
 
   var forks = find_forks(@necks, joint) else fail Refusal.no_such_neck
   if not 0 <= index < forks.size { fail Refusal.no_such_neck }

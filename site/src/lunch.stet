@@ -9,4 +9,10 @@ pub table Lunch | label: Str | color: Literal {
 }
 
 // The next dish on the menu, which goes round.
-pub fn Lunch.next(self) -> Lunch { Lunch.all[(Int(self) + 1) % Lunch.all.size] }
+pub fn Lunch.next(self) -> Lunch {
+  claim result != self
+
+  Lunch.all[(Int(self) + 1) % Lunch.all.size]
+}
+
+expect Lunch.all.map(lunch => lunch.next()) == [:noodles, :salad, :sushi, :cake, :hero, :pizza]

@@ -39,6 +39,8 @@ pub spec fn forks_at(necks: [Neck], joint: [Int]) -> [Neck] {
 
 pub spec fn neck_at(necks: [Neck], route: [Int]) -> Neck? {
   decreases route.size
+  claim (result is not none) == (route.size >= 1 and is_route(necks, route))
+  claim if result is some(neck) { neck.forks == forks_at(necks, route) }
 
   neck = try necks.get(try route.first())
   if route.size == 1 { neck } else { neck_at(neck.forks, route[1..]) }
@@ -53,7 +55,9 @@ pub proof fn last_step(necks: [Neck], route: [Int]) {
   spec index = route[route.size - 1]
   spec forks = forks_at(necks, joint)
   claim is_route(necks, route) == (is_route(necks, joint) and 0 <= index < forks.size)
-  claim if is_route(necks, route) { forks_at(necks, route) == forks[index].forks }
+  claim if is_route(necks, route) {
+    neck_at(necks, route) == forks[index] and forks_at(necks, route) == forks[index].forks
+  }
 
   if route.size > 1 and 0 <= route[0] < necks.size { last_step(necks[route[0]].forks, route[1..]) }
 }

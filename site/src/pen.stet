@@ -1,9 +1,10 @@
 // Turns the trail of a pointer into a body, or into a neck that's joined to the beast.
 import ./geometry { Bounds, Frame, Point, evenly_along, length_of }
-import ./hydra { Hydra, Refusal }
+import ./hydra { Hydra, Refusal, is_head, is_redrawn }
 import ./lunch { Lunch }
-import ./neck { Neck, Pose, Stroke, find_forks, most_dots }
+import ./neck { Neck, Pose, Stroke, find_forks, forks_at, last_step, most_dots, neck_at }
 import ./skeleton { Bone, Figure, dot_near, head_radius }
+import ./vote { votes_after_graft, votes_for }
 
 const dot_spacing = 11.0
 const shortest_neck = 30.0
@@ -162,12 +163,44 @@ fn fork_at(edit hydra: Hydra, bone: Bone, dot: Int, take fork: Neck) {
   hydra.redraw(joint, index, lower)
 }
 
+spec fn one_if(condition: Bool) -> Int {
+  if condition { 1 } else { 0 }
+}
+
 // The head wants the next dish on the menu instead, which is returned.
 pub fn change_mind(edit hydra: Hydra, head: [Int]) -> Lunch {
+  require head.size >= 1
+  spec before = old hydra.necks
+  claim hydra.body == old hydra.body
+
+  // Any head can change its mind, even on full paper, and nothing else changes.
+  claim if neck_at(before, head) is some(neck) {
+    (joint, index) = (head[..head.size - 1], head[head.size - 1])
+    succeeds and is_redrawn(before, hydra.necks, joint, index, Neck { ..neck, lunch: result })
+  }
+
+  // Exactly one vote moves, to another dish.
+  claim if is_head(before, head) and neck_at(before, head) is some(neck) {
+    succeeds and result != neck.lunch and every dish: Lunch {
+      votes_for(hydra.necks, dish)
+        == votes_for(before, dish) - one_if(dish == neck.lunch) + one_if(dish == result)
+    }
+  }
+
   (joint, index) = (head[..head.size - 1], head[head.size - 1])
+  proof last_step(before, head)
   necks = find_forks(hydra.necks, joint) else fail Refusal.no_such_neck
   lunch = necks[index].lunch.next()
   hydra.redraw(joint, index, Neck { ..necks[index], lunch })
+  prove every dish: Lunch {
+    votes_for(hydra.necks, dish)
+      == votes_for(before, dish)
+        - votes_for(necks, dish)
+        + votes_for(forks_at(hydra.necks, joint), dish)
+  } by {
+    votes_after_graft(before, hydra.necks, joint, dish)
+  }
+
   lunch
 }
 

@@ -1,6 +1,6 @@
 // The lunch vote. Every head has one vote, and nothing else has any.
 import ./lunch { Lunch }
-import ./neck { Neck }
+import ./neck { Neck, differ_only_at, forks_at, is_route, neck_at }
 
 pub data Standing { key lunch: Lunch, votes: Int }
 
@@ -20,6 +20,52 @@ spec fn heads_that_want(neck: Neck, lunch: Lunch) -> Int {
 
 pub spec fn votes_for(necks: [Neck], lunch: Lunch) -> Int {
   necks.sum(neck => heads_that_want(neck, lunch))
+}
+
+// When one joint's forks change, the whole vote changes as theirs does. A joint that had no forks
+// was a head, and loses its own vote.
+pub proof fn votes_after_graft(before: [Neck], after: [Neck], joint: [Int], lunch: Lunch) {
+  require is_route(before, joint),
+    differ_only_at(before, after, joint),
+    not forks_at(after, joint).is_empty()
+  decreases joint.size
+
+  spec replaced = if neck_at(before, joint) is some(neck) {
+    heads_that_want(neck, lunch)
+  } else {
+    votes_for(before, lunch)
+  }
+
+  claim votes_for(after, lunch)
+    == votes_for(before, lunch) - replaced + votes_for(forks_at(after, joint), lunch)
+  claim if not forks_at(before, joint).is_empty() {
+    replaced == votes_for(forks_at(before, joint), lunch)
+  }
+
+  if joint.first() is some(first) {
+    votes_after_graft(before[first].forks, after[first].forks, joint[1..], lunch)
+    (was, now) = (before[first], after[first])
+    prove before.without(first) == after.without(first)
+    sum_without(before, first, neck => heads_that_want(neck, lunch))
+    sum_without(after, first, neck => heads_that_want(neck, lunch))
+    prove votes_for(after, lunch)
+      == votes_for(before, lunch) - heads_that_want(was, lunch) + heads_that_want(now, lunch)
+    prove not now.forks.is_empty()
+    joints_have_no_vote(was, lunch)
+    joints_have_no_vote(now, lunch)
+    prove forks_at(after, joint) == forks_at(now.forks, joint[1..])
+    if joint.size == 1 {
+      prove neck_at(before, joint) == was and forks_at(after, joint) == now.forks
+    } else {
+      prove neck_at(before, joint) == neck_at(was.forks, joint[1..]) and not was.forks.is_empty()
+    }
+  }
+}
+
+proof fn joints_have_no_vote(neck: Neck, lunch: Lunch) {
+  claim if not neck.forks.is_empty() {
+    heads_that_want(neck, lunch) == votes_for(neck.forks, lunch)
+  }
 }
 
 // One ballot from each head.
