@@ -5,7 +5,7 @@ import ./geometry { Point }
 import ./hydra { Hydra }
 import ./lunch { Lunch }
 import ./pen { Smudge }
-import ./skeleton { Figure }
+import ./skeleton { Figure, bones_of }
 
 // It has at least one head that isn't on the body.
 pub fn doodle(edit rng: Rng) -> Hydra {
@@ -44,4 +44,9 @@ fn wobbly_trail(edit rng: Rng, start: Point) -> List<Point> {
   }
 
   trail
+}
+
+// The routes of the heads that aren't on the body.
+pub fn regrowing_heads(hydra: Hydra) -> List<List<Int>> {
+  bones_of(hydra.necks).filter(bone => bone.is_head and bone.route.size > 1).map(bone => bone.route)
 }

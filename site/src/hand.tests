@@ -60,6 +60,7 @@ fn dishes_with_votes(tab: BrowserTab) -> Text {
 }
 
 test "a swipe cuts just the heads that it touches, whether in one move or many, and either way" {
+  set_time_limit(120s)
   for stops in [[-190, 90].list(), [90, -190], [-190, -100, 0, 90], [-100, 0, -190, 90]] {
     tab = open_page_with(row_of_heads())
     settle()

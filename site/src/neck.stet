@@ -65,6 +65,7 @@ pub proof fn last_step(necks: [Neck], route: [Int]) {
 // Whether two trees are the same, apart from what grows from one joint.
 pub spec fn differ_only_at(before: [Neck], after: [Neck], joint: [Int]) -> Bool {
   decreases joint.size
+  claim if result { is_route(before, joint) and is_route(after, joint) }
 
   first = joint.first() else return true
   0 <= first < before.size

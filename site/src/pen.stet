@@ -1,8 +1,10 @@
 // Turns the trail of a pointer into a body, or into a neck that's joined to the beast.
 import ./geometry { Bounds, Frame, Point, evenly_along, length_of }
-import ./hydra { Hydra, Refusal, is_head, is_redrawn }
+import ./hydra { Hydra, Refusal, is_head, is_redrawn, is_sprouted, most_necks }
 import ./lunch { Lunch }
-import ./neck { Neck, Pose, Stroke, find_forks, forks_at, last_step, most_dots, neck_at }
+import ./neck {
+  Neck, Pose, Stroke, find_forks, forks_at, is_route, last_step, most_dots, neck_at, size_of,
+}
 import ./skeleton { Bone, Figure, dot_near, head_radius }
 import ./vote { votes_after_graft, votes_for }
 
@@ -50,8 +52,10 @@ pub fn anchor_at(figure: Figure, point: Point, slack: F64) -> Anchor? {
   for bone in 0..figure.bones.size {
     line = figure.line(bone)
     for dot in 1..line.size - 1 {
-      distance =
-        point.distance_to_line(line[dot].mix(line[dot - 1], 0.5), line[dot].mix(line[dot + 1], 0.5))
+      // Each dot stands for the neck as far as halfway to the next one, or else to its end.
+      from = if dot == 1 { line[0] } else { line[dot].mix(line[dot - 1], 0.5) }
+      to = if dot == line.size - 2 { line[dot + 1] } else { line[dot].mix(line[dot + 1], 0.5) }
+      distance = min(point.distance_to_line(from, line[dot]), point.distance_to_line(line[dot], to))
       if distance < least { (nearest, least) = (some(Anchor.along(bone, dot)), distance) }
     }
   }
@@ -79,6 +83,18 @@ pub fn Anchor.place(self, figure: Figure, point: Point) -> Point {
   }
 }
 
+// Whether the neck at `joint` has become two in a row, with `fork` growing from between them. The
+// upper one has the old neck's opinion and all that grew from it, and nothing else has changed.
+spec fn is_forked(before: [Neck], after: [Neck], joint: [Int], fork: Neck) -> Bool {
+  whole = neck_at(before, joint) else return false
+  lower = neck_at(after, joint) else return false
+  [upper, added] = lower.forks else return false
+  is_redrawn(before, after, joint[..joint.size - 1], joint[joint.size - 1], lower)
+    and upper.lunch == whole.lunch
+    and upper.forks == whole.forks
+    and added == fork
+}
+
 // Adds a neck, which may be drawn from either end, and returns its route. `figure` is the hydra as
 // it's shown.
 pub fn draw_neck(
@@ -88,6 +104,35 @@ pub fn draw_neck(
   slack: F64,
   lunch: Lunch,
 ) -> List<Int> {
+  spec before = old hydra.necks
+  claim if fails { identical(hydra, old hydra) }
+  claim hydra.body == old hydra.body
+
+  // The new neck ends in a head, and every old neck is still there.
+  claim if succeeds {
+    neck_at(hydra.necks, result) is some(added)
+      and added.forks.is_empty()
+      and added.lunch == lunch
+      and (is_sprouted(before, hydra.necks, result[..result.size - 1], added)
+        or is_forked(before, hydra.necks, result[..result.size - 1], added))
+  }
+
+  // The new head adds one vote, and a fork loses none. But a neck that's alone on its joint was
+  // drawn on from a face, whose vote goes with it.
+  claim if succeeds {
+    joint = result[..result.size - 1]
+    replaced = if forks_at(hydra.necks, joint).size == 1 {
+      neck_at(before, joint)?.lunch
+    } else {
+      none
+    }
+
+    every dish: Lunch {
+      votes_for(hydra.necks, dish)
+        == votes_for(before, dish) + one_if(dish == lunch) - one_if(replaced == dish)
+    }
+  }
+
   (anchor, line) = attached(figure, trail, slack)
     else attached(figure, trail.reversed(), slack)
     else fail Smudge.not_attached
@@ -102,10 +147,10 @@ pub fn draw_neck(
   match anchor {
     :body => {
       pose = Pose { root: dot_near(line[0]) }
-      drawn.sprout(joint, Neck { stroke: stroke_in(Frame {}, line), lunch, pose })
+      add_head(edit drawn, joint, Neck { stroke: stroke_in(Frame {}, line), lunch, pose })
     }
     :tip(bone) =>
-      drawn.sprout(joint, Neck { stroke: stroke_in(figure.limbs[bone].tip, line), lunch })
+      add_head(edit drawn, joint, Neck { stroke: stroke_in(figure.limbs[bone].tip, line), lunch })
     :along(bone, dot) => {
       stroke = stroke_in(figure.limbs[bone].base, line)
       fork_at(edit drawn, figure.bones[bone], dot, Neck { stroke, lunch })
@@ -115,6 +160,8 @@ pub fn draw_neck(
   if depth_of(drawn.necks) > most_joints { fail Smudge.too_many_joints }
   forks = find_forks(drawn.necks, joint) else panic("the neck was just added there")
   hydra = drawn
+  proof last_step(hydra.necks, joint + [forks.size - 1])
+  prove (joint + [forks.size - 1])[..joint.size] == joint
   joint + [forks.size - 1]
 }
 
@@ -140,8 +187,46 @@ fn stroke_in(frame: Frame, line: [Point]) -> Stroke {
   evenly_along(line, count).map(point => dot_near(point.minus(line[0]).turned(-frame.angle)))
 }
 
+// Adds a head to the body, to a joint, or to the end of a neck that had a face until now.
+fn add_head(edit hydra: Hydra, joint: [Int], take head: Neck) {
+  proved require head.forks.is_empty()
+  spec wanted = old head.lunch
+  spec before = old hydra.necks
+  spec replaced = if is_head(before, joint) { neck_at(before, joint)?.lunch } else { none }
+  claim hydra.body == old hydra.body
+  claim if succeeds { is_sprouted(before, hydra.necks, joint, head) }
+  claim if succeeds {
+    every dish: Lunch {
+      votes_for(hydra.necks, dish)
+        == votes_for(before, dish) + one_if(dish == wanted) - one_if(replaced == dish)
+    }
+  }
+
+  hydra.sprout(joint, head)
+  prove every dish: Lunch {
+    votes_for(hydra.necks, dish)
+      == votes_for(before, dish) + one_if(dish == wanted) - one_if(replaced == dish)
+  } by {
+    votes_after_graft(before, hydra.necks, joint, dish)
+  }
+}
+
 // Makes a joint partway up a neck, and adds a fork there. The neck stays where it was on the paper.
 fn fork_at(edit hydra: Hydra, bone: Bone, dot: Int, take fork: Neck) {
+  require bone.route.size >= 1
+  proved require fork.forks.is_empty()
+  spec wanted = old fork.lunch
+  spec before = old hydra.necks
+  claim hydra.body == old hydra.body
+  claim succeeds == (is_route(before, bone.route) and before.sum(size_of) + 2 <= most_necks)
+  claim if succeeds { is_forked(before, hydra.necks, bone.route, fork) }
+  claim if succeeds {
+    every dish: Lunch {
+      votes_for(hydra.necks, dish) == votes_for(before, dish) + one_if(dish == wanted)
+    }
+  }
+
+  proof last_step(before, bone.route)
   (joint, index) = (bone.route[..bone.route.size - 1], bone.route[bone.route.size - 1])
   necks = find_forks(hydra.necks, joint) else fail Refusal.no_such_neck
   whole = necks[index]
@@ -160,7 +245,18 @@ fn fork_at(edit hydra: Hydra, bone: Bone, dot: Int, take fork: Neck) {
     forks: [upper, fork],
   }
 
+  prove size_of(lower) == size_of(whole) + 2
+  prove every dish: Lunch {
+    votes_for([lower], dish) == votes_for([whole], dish) + one_if(dish == wanted)
+  }
+
   hydra.redraw(joint, index, lower)
+  proof last_step(hydra.necks, bone.route)
+  prove every dish: Lunch {
+    votes_for(hydra.necks, dish) == votes_for(before, dish) + one_if(dish == wanted)
+  } by {
+    votes_after_graft(before, hydra.necks, joint, dish)
+  }
 }
 
 spec fn one_if(condition: Bool) -> Int {

@@ -1,3 +1,6 @@
+import random
+import ./battle { Battle }
+import ./doodles { doodle, regrowing_heads }
 import ./neck { Dot }
 import ./specimens { brackets_of, kinked, square_body }
 
@@ -54,6 +57,49 @@ test "a new joint in a bent and stretched copy moves none of its heads" {
   draw(edit hydra, [(middle.x, middle.y), (150, -200)])
   expect brackets_of(hydra.necks) == "((o)o)"
   expect has_head_near(hydra, head.x, head.y) and has_head_near(hydra, 150, -200)
+}
+
+test "a fork partway up any neck leaves every old face where it was, with its opinion" (seed: u32) {
+  var rng = random.new(seed)
+  var battle = Battle { hydra: doodle(edit rng) }
+  battle.slash(regrowing_heads(battle.hydra)[0], 3)
+  before = Figure.at_rest(battle.hydra)
+  for bone in 0..before.bones.size {
+    line = before.line(bone)
+    start = line[rng.between(1, line.size - 2)]
+
+    // A face, a joint or the body may be in front of this neck.
+    if anchor_at(before, start, 1.0) is not some(:along(_, _)) { continue }
+    end = start.plus(Point.toward(6.0 * rng.float()).times(90.0))
+    var hydra = copy battle.hydra
+    route = draw_neck(edit hydra, before, evenly_along([start, end], 10), 1.0, :sushi)
+    after = Figure.at_rest(hydra)
+    added = after.find(route) else panic("the new head is there")
+    expect after.tip(added).distance(end) < 2.0
+    kept = after.heads().filter(i => i != added)
+    expect kept.map(i => after.bones[i].lunch) == before.heads().map(i => before.bones[i].lunch)
+    for rank, i in before.heads() { expect after.tip(kept[rank]).distance(before.tip(i)) < 2.0 }
+  }
+}
+
+// A fork beside a joint leaves such a stub, and a slash in a crowd stretches its copies.
+test "a stub of two dots that has been stretched can be forked all along its length" {
+  for height in 80..=240 by 20 {
+    var hydra = Hydra(square_body())
+    pose = Pose { root: Dot { y: -60 }, stretch: 2000 }
+    hydra.sprout([], Neck { stroke: [Dot {}, Dot { y: -11 }], lunch: :cake, pose })
+    draw(edit hydra, [(0, -height), (150, -height)])
+    expect brackets_of(hydra.necks) == "(oo)"
+    expect has_head_near(hydra, 0, -280) and has_head_near(hydra, 150, -height)
+  }
+}
+
+test "a neck that's drawn on from a face replaces that face" {
+  var hydra = Hydra(square_body())
+  hydra.sprout([], kinked(:cake))
+  draw(edit hydra, [(0, -100), (0, -200)])
+  figure = Figure.at_rest(hydra)
+  expect figure.heads().map(i => figure.bones[i].lunch) == [:pizza]
 }
 
 test "a neck can be drawn toward the beast" {

@@ -1,6 +1,6 @@
 import random
 import ./battle { Battle }
-import ./doodles { doodle }
+import ./doodles { doodle, regrowing_heads }
 import ./specimens { kinked, square_body }
 
 // A trunk that leans and bends, so that its joint faces an odd way.
@@ -146,8 +146,4 @@ test "on any drawn beast, a copy is offered every 10°, straight and bent each w
   }
 
   expect offered.size == 36 * 3 and offered.all(((_, bend)) => bend is -45 | 0 | 45)
-}
-
-fn regrowing_heads(hydra: Hydra) -> List<List<Int>> {
-  bones_of(hydra.necks).filter(bone => bone.is_head and bone.route.size > 1).map(bone => bone.route)
 }

@@ -3,6 +3,7 @@ import ./geometry { Bounds, Frame, Point }
 import ./hydra { Hydra }
 import ./lunch { Lunch }
 import ./neck { Dot, Neck, Pose, farthest }
+import ./vote { heads_of, votes_for }
 
 pub const head_radius = 24.0
 
@@ -46,17 +47,33 @@ pub fn curve_of(stroke: [Dot], pose: Pose) -> List<Point> {
     curve.push(curve[i - 1].plus(step.turned(bend).times(F64(pose.stretch) / 100.0)))
   }
 
+  // The pen can only make a joint at a point that's between the ends.
+  if curve.size == 2 { curve.insert(1, curve[1].times(0.5)) }
   curve
+}
+
+spec fn faces_for(bones: [Bone], lunch: Lunch) -> Int {
+  bones.count(bone => bone.is_head and bone.lunch == lunch)
 }
 
 // Each neck comes just before those that grow from it.
 pub fn bones_of(necks: [Neck]) -> List<Bone> {
+  // The faces that are laid out are just the heads that vote.
+  claim result.count(bone => bone.is_head) == necks.sum(heads_of)
+  claim every lunch: Lunch { faces_for(result, lunch) == votes_for(necks, lunch) }
+
   var bones = List<Bone>()
   add_bones(edit bones, necks, none, [])
   bones
 }
 
 fn add_bones(edit bones: List<Bone>, necks: [Neck], parent: Int?, joint: [Int]) {
+  claim bones.count(bone => bone.is_head)
+    == (old bones).count(bone => bone.is_head) + necks.sum(heads_of)
+  claim every lunch: Lunch {
+    faces_for(bones, lunch) == faces_for(old bones, lunch) + votes_for(necks, lunch)
+  }
+
   for index, neck in necks {
     route = joint.list() + [index]
     bones.push(Bone {

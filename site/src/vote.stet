@@ -6,7 +6,7 @@ pub data Standing { key lunch: Lunch, votes: Int }
 
 pub type Verdict = nobody_votes | winner(Lunch) | tie(List<Lunch>)
 
-spec fn heads_of(neck: Neck) -> Int {
+pub spec fn heads_of(neck: Neck) -> Int {
   if neck.forks.is_empty() { 1 } else { neck.forks.sum(fork => heads_of(fork)) }
 }
 
