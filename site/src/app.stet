@@ -3,14 +3,23 @@ import widgets/shortcuts
 import widgets/tooltips { Tooltips }
 import ./aim
 import ./ballot_box { BallotBox }
+import ./battle { Battle }
 import ./commands { run }
 import ./game
 import ./hand
 import ./help { Help }
+import ./hydra { Hydra }
 import ./narrator { News }
 import ./paper { Paper }
+import ./pen
 import ./print_shop { PrintShop }
+import ./stock
 import ./toolbar { Toolbar }
+
+// No handler goes round the functions whose claims give the rules of the sword and the pen.
+claim never uses Hydra.slash except [Battle.slash, Battle.heads_after_slash]
+claim never uses Hydra.redraw except [pen.draw_neck, pen.change_mind]
+claim never uses Hydra.sprout except [pen.draw_neck, stock.hydra_from]
 
 view Page() {
   var listener = shortcuts.Listener()

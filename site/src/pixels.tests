@@ -31,7 +31,10 @@ pub fn read_png(file: [u8]) -> Picture {
   }
 
   (row_size, channels) = (picture.row_size(), picture.channels)
-  for y in 0..picture.height { unfilter(edit picture.rows, y * row_size, row_size, channels) }
+  for y in 0..picture.height {
+    unfilter(edit picture.rows, y * row_size, row_size, channels)
+  }
+
   picture
 }
 
