@@ -44,6 +44,7 @@ pub proof fn routes_stay_apart(necks: [Neck], first: [Int], second: [Int], cut: 
   require is_head(necks, first), is_head(necks, second), is_head(necks, cut), first != second
   claim route_after_cut(first, cut) != route_after_cut(second, cut)
 
+  // Two routes could only meet if one of them went on through the head that was cut.
   nothing_is_past_a_head(necks, cut, first)
   nothing_is_past_a_head(necks, cut, second)
 }
@@ -79,13 +80,7 @@ proof fn follows(
   claim not is_in_a_copy(before, cut, moved)
 
   if cut.size > 1 and spared[0] == cut[0] {
-    prove moved[0] == cut[0]
-    prove is_slashed(before[cut[0]].forks, after[cut[0]].forks, cut[1..], poses)
-    prove is_renumbered(spared[1..], cut[1..], moved[1..])
     follows(before[cut[0]].forks, after[cut[0]].forks, cut[1..], poses, spared[1..], moved[1..])
-  } else {
-    prove spared[0] != cut[0]
-    prove moved[1..] == spared[1..] and after[moved[0]] == before[spared[0]]
   }
 }
 

@@ -44,27 +44,8 @@ pub proof fn votes_after_graft(before: [Neck], after: [Neck], joint: [Int], lunc
 
   if joint.first() is some(first) {
     votes_after_graft(before[first].forks, after[first].forks, joint[1..], lunch)
-    (was, now) = (before[first], after[first])
-    prove before.without(first) == after.without(first)
     sum_without(before, first, neck => heads_that_want(neck, lunch))
     sum_without(after, first, neck => heads_that_want(neck, lunch))
-    prove votes_for(after, lunch)
-      == votes_for(before, lunch) - heads_that_want(was, lunch) + heads_that_want(now, lunch)
-    prove not now.forks.is_empty()
-    joints_have_no_vote(was, lunch)
-    joints_have_no_vote(now, lunch)
-    prove forks_at(after, joint) == forks_at(now.forks, joint[1..])
-    if joint.size == 1 {
-      prove neck_at(before, joint) == was and forks_at(after, joint) == now.forks
-    } else {
-      prove neck_at(before, joint) == neck_at(was.forks, joint[1..]) and not was.forks.is_empty()
-    }
-  }
-}
-
-proof fn joints_have_no_vote(neck: Neck, lunch: Lunch) {
-  claim if not neck.forks.is_empty() {
-    heads_that_want(neck, lunch) == votes_for(neck.forks, lunch)
   }
 }
 
@@ -139,6 +120,8 @@ pub proof fn verdict_is_fair(necks: [Neck]) {
     }
   }
 
+  // `top` lists each dish that has the most votes, once. If it has two, each denies the other a
+  // win.
   rows = standings(necks)
   prove rows.count(row => row.lunch == :pizza) == 1
   most = rows.map(row => row.votes).max() else 0
