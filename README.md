@@ -32,41 +32,72 @@ only been tried in Chromium.
 4. Copies take the roomiest available directions.
 5. The votes add up to the number of heads.
 
-The brief left some things open, and the page decides them like this.
+**An open question:** should a face count for more than a neck in "roomiest"? Today they count
+alike, so a copy sometimes puts a face against another, or in the pond, to keep its necks clear.
+
+The brief left other things open, and the page decides them like this.
 
 - A slash makes two copies unless you choose otherwise, and copies vote as their originals do.
 - A branch that loses its only head gets a face of its own, and so do its copies.
 - A copy's first neck may be turned, bent and, in a crowd, stretched. The rest is carried along.
 - The available directions are every 10° round the joint, each straight or bent 45° either way.
   *Room* is the clear paper round sample points of the copy, as a harmonic mean, with the beast at
-  rest. The pond counts as crowded. Heads that still touch then shove each other aside.
+  rest. It's measured to every face and to the whole of every neck, from 3 points on the copy's first
+  neck and up to 24 on the rest. The pond counts as crowded. Heads that still touch then shove each
+  other aside.
+- A neck that's drawn on from a face replaces that face, and its vote, with a new one.
 - The paper holds 500 necks, and the pen draws at most 24 end to end. A slash or a stroke that
   wouldn't fit is refused whole, so no rule is bent to make it fit.
 
 ## What's proved
 
-These hold for every hydra.
+These hold for every hydra. They're about calls that finish, so it isn't proved that nothing panics.
 
-- **Regrowth** (hydra.stet, battle.stet). A slash removes that one head and adds the chosen number
+- **Regrowth** (battle.stet, hydra.stet). A slash removes the chosen head and adds the chosen number
   of copies, one joint nearer the body. Each has the wounded branch's stroke, opinion and remaining
-  forks, down to the last dot. Nothing else in the tree changes.
-- **A head on the body** can always be cut from the tree, and nothing is added in its place.
-- **A refused slash** changes nothing, and no hydra has more than 500 necks, even one that's read
-  from storage.
-- **The vote** (vote.stet). Each dish is listed once, in order of votes, with as many votes as there
-  are heads that want it. The total is the number of heads.
-- **The choice of direction** (room.stet). Of the poses that are offered for a copy, none has a
-  higher score for room than the one that's chosen.
+  forks, down to the last dot. Nothing else in the beast changes.
+- **A head on the body** can always be cut, and nothing is added in its place.
+- **A slash at a head is refused** just when the copies wouldn't fit on the paper, and then changes
+  nothing. The preview refuses the same ones. No hydra has more than 500 necks.
+- **The choice of direction** (battle.stet, room.stet). Each copy ends up in one of the poses that
+  were offered for it, and none of those scores higher for room, on the beast that has lost the head
+  and grown the copies before it. What's offered, and the score, are only tested.
+- **The vote** (vote.stet, skeleton.stet). Each dish is listed once, in order of votes, with as many
+  votes as there are heads that want it, and as there are faces laid out for it. The total is the
+  number of heads.
+- **The winner** (vote.stet). A dish wins just when more heads want it than any other, and the
+  headline then names it. A tie lists just the dishes that are level at the top. Lunch is off just
+  when there are no heads.
+- **A change of mind** (pen.stet) always works, moves exactly one vote to another dish, and changes
+  nothing else.
+- **A new neck** (pen.stet) adds one head with one vote. Every old head stays, with its opinion,
+  except a face that the neck was drawn on from. A refused stroke changes nothing. Which strokes are
+  accepted, and where they join on, are only tested.
+- **A swipe's aim** (routes.stet). After a cut, the renumbered route of any other head leads to that
+  same head and never into a copy, and no two heads get the same route. That a swipe renumbers its
+  routes after each cut is only tested.
+
+The compiler also checks that no handler cuts, adds or redraws a neck except through those
+functions, or by hatching a ready-made beast (app.stet).
+
+## What's checked as it runs
+
+- A saved beast is refused as it's read if it has more than 500 necks.
+- The limit of 24 necks end to end is checked on every stroke.
 
 ## What's only tested
 
-- That the score is a fair measure of room, that all 36 directions are offered, and that each copy
-  is given the pose that was chosen for it, among the copies before it.
-- That the search for room refuses a slash only when the paper is full.
-- All of the geometry: turning strokes into necks, keeping the wobble through a bend, which heads a
-  swipe touches, the jostling and the zoom.
-- Everything that's shown, including the faces, the vote's figures and winner, and the poster. So are
-  the gestures, undo, saving, and a second tab.
+- **Room.** On beasts that are doodled at random with the real pen, every copy is offered all 36
+  directions with 3 bends, and gets the best by a slow, separate measure that's taken from the
+  drawing. That measure follows the same definition of room, and uses the same layout.
+- **The geometry:** turning strokes into necks, leaving the old faces in place at a fork, keeping the
+  wobble through a bend, which heads a swipe touches, the jostling and the zoom.
+- **The poster.** The saved SVG's shapes and the saved PNG's pixels are read back for a very wide, a
+  very tall, a small and a full beast. Every neck and face is inside the SVG's picture, with the body
+  and the pond, and the PNG has a face wherever the SVG does.
+- **Everything else that's shown,** including the faces, the vote's figures, a tie's headline and the
+  preview's count of heads. So are the gestures, undo, saving, and a second tab, whose changes stop a
+  swipe from cutting any more.
 
 At the full 500 necks, the jostling ran at about 25 frames a second on a machine with no GPU.
 
@@ -76,7 +107,7 @@ It's all in site/src, with the tests beside it.
 
 | | |
 |-|-|
-| The rules | lunch, neck, hydra, battle, room, vote |
+| The rules | lunch, neck, hydra, battle, room, routes, vote |
 | Geometry | geometry, skeleton, pen, blade, jostle, camera, shapes, stock |
 | Words | narrator, remarks |
 | State | game, hand, aim, viewpoint, rampage, commands |
