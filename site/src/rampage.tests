@@ -1,6 +1,7 @@
 import test_tabs { css, wait }
 import ./geometry { Point }
-import ./player { count_heads, draw_body, news, open_page, points, stroke }
+import ./player { count_heads, draw_body, news, open_page, points, store_beast, stroke }
+import ./specimens { hydra_of }
 
 with test_tabs
 
@@ -37,4 +38,13 @@ test "he stops when he has won" {
   expect count_heads(tab) == 0 and tab.texts(css("#slashes")) == ["4"]
   expect news(tab) == "That was the last head. Hercules lunches alone."
   expect tab.is_disabled("Unleash Hercules")
+}
+
+test "he stops when another tab changes the beast" {
+  tab = open_page()
+  tab.click("Unleash Hercules")
+  wait(1s)
+  store_beast(tab, hydra_of("ooo"))
+  wait(5s)
+  expect count_heads(tab) == 3 and tab.is_enabled("Unleash Hercules")
 }
