@@ -1,6 +1,7 @@
-import test_tabs { css, open_blank_tab }
+import test_tabs { BrowserTab, css, open_blank_tab, wait }
 import ./player {
-  count_heads, draw_forked_beast, head_place, news, open_page, settle, stroke, tap_head,
+  count_heads, drag_through, draw_forked_beast, head_place, news, open_page, paper, point_to,
+  settle, stroke, tap_head,
 }
 import ./specimens { hydra_of }
 
@@ -55,6 +56,55 @@ test "a second tab follows the first, and can't undo its work" {
   tap_head(second, 7)
   tap_head(first, 3)
   expect count_heads(first) == 10 and count_heads(second) == 10 and second.is_disabled("Undo")
+}
+
+// Everything that changes the beast, or that lasts long enough for another tab to get in first.
+type Doing = hacking | swiping | tapping | drawing | aiming | changing_a_mind | undoing | hatching
+
+fn Doing.start(self, tab: BrowserTab) {
+  if self is :drawing | :changing_a_mind {
+    tab.click("Pen")
+    settle()
+  }
+
+  match self {
+    :hacking => tab.click("Unleash Hercules")
+    :swiping => drag_through(tab, [Point(0.0, 0.0), head_place(tab, 7)])
+    :tapping => drag_through(tab, [head_place(tab, 0)])
+    :drawing => drag_through(tab, [Point(0.0, 0.0), Point(-100.0, 0.0)])
+    :aiming | :changing_a_mind => tab.press_in(paper(), "right")
+    :undoing => tap_head(tab, 7)
+    :hatching => {}
+  }
+
+  wait(1s)
+}
+
+fn Doing.finish(self, tab: BrowserTab) {
+  match self {
+    :hacking => wait(2s)
+    :swiping | :drawing => {
+      point_to(tab, head_place(tab, 0))
+      tab.pointer_up()
+    }
+    :tapping => tab.pointer_up()
+    :aiming | :changing_a_mind => tab.press("enter")
+    :undoing => tab.press("ctrl+z")
+    :hatching => tab.click("Surprise me")
+  }
+}
+
+test "whatever this tab is doing, a beast that another tab saves is kept, or is an Undo away" {
+  set_time_limit(120s)
+  doing = each(Doing.all)
+  theirs = text_of(Saved { battle: Battle { hydra: stock.hydra_from(first_seed), slashes: 77 } })
+  tab = open_page()
+  doing.start(tab)
+  tab.store(:local, "hydra-pen", theirs)
+  doing.finish(tab)
+  if tab.is_enabled("Undo") { tab.click("Undo") }
+  expect tab.texts(css("#heads, #slashes")) == ["8", "77"]
+  expect tab.stored(:local, "hydra-pen") == theirs
 }
 
 test "a save that can't be read gives the first beast" {
