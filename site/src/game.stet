@@ -37,8 +37,13 @@ var history = undo.History<Battle?>.new(max_steps: most_undo_steps)
 pub live can_undo = @history.can_undo()
 pub live can_redo = @history.can_redo()
 
-// How often the beast has been swapped for another version of it, whose routes may differ.
-pub var jumps = 0
+// It goes up at every change to the beast. A route only names a head in the edition that it's from.
+pub var edition = 0
+
+// A run of slashes that one Undo takes back. It's over once anything else changes the beast.
+pub type Spree { edition: Int, has_cut: Bool = false }
+
+pub fn new_spree() -> Spree { Spree { edition: @edition } }
 
 pub var copies: Copies = 2
 pub var newest_head: List<Int>? = none
@@ -91,6 +96,7 @@ pub fn hatch_surprise() {
 fn commit(take battle: Battle?, is_new_step: Bool = true) {
   if is_new_step and battle != @battle { @history.record(@battle) }
   @battle = battle
+  @edition += 1
   @newest_head = none
   save()
 }
@@ -115,7 +121,7 @@ fn follow_other_tab() {
 }
 
 fn jump() {
-  @jumps += 1
+  @edition += 1
   @newest_head = none
   @jostle = Jostle(@at_rest.bones)
   @news = none
@@ -163,9 +169,9 @@ fn redraw(take battle: Battle) {
   @jostle = @jostle.after_drawing(bones_before, @at_rest.bones)
 }
 
-// Returns false if the head stayed on. The later cuts of a swipe aren't new steps, so that one Undo
-// takes all of it back.
-pub fn slash(head: [Int], is_new_step: Bool = true) -> Bool {
+// Returns false if the head stayed on.
+pub fn slash(head: [Int], edit spree: Spree) -> Bool {
+  if spree.edition != @edition { return false }
   var next = @battle else return false
   next.slash(head, @copies) catch refusal {
     if refusal is :paper_is_full { @news = narrator.paper_is_full() }
@@ -177,7 +183,8 @@ pub fn slash(head: [Int], is_new_step: Bool = true) -> Bool {
   }
 
   (bones_before, heads_before) = (copy @at_rest.bones, @heads)
-  commit(next, is_new_step: is_new_step)
+  commit(next, is_new_step: not spree.has_cut)
+  spree = Spree { edition: @edition, has_cut: true }
   @jostle = @jostle.after_cut(bones_before, @at_rest.bones, head)
   @news = Outcome { depth: head.size, copies: @copies, heads_before, heads_after: @heads }.report()
   true

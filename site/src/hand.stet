@@ -14,9 +14,8 @@ const slack_pixels = 16.0
 const blade_length = 9
 
 // A swipe can only cut the heads that were there when it began, which are its `targets`. Otherwise
-// it would mow down the copies as they sprouted. The targets mean nothing once `game.jumps`
-// changes.
-data Swipe { trail: List<Point>, targets: List<List<Int>>, jumps: Int, has_cut: Bool = false }
+// it would mow down the copies as they sprouted.
+data Swipe { trail: List<Point>, targets: List<List<Int>>, spree: game.Spree }
 
 type Gesture = idle | drawing(List<Point>) | slashing(Swipe)
 
@@ -62,7 +61,7 @@ pub fn press(event: PointerEvent) {
   @gesture = if @tool is :pen {
     :drawing(trail)
   } else {
-    :slashing(Swipe { trail, targets, jumps: game.jumps })
+    :slashing(Swipe { trail, targets, spree: game.new_spree() })
   }
 }
 
@@ -102,7 +101,9 @@ pub fn press_key(event: KeyEvent) {
 
 fn tap(head: [Int]) {
   rampage.stop()
-  if @tool is :pen { game.change_mind(head) } else if game.slash(head) { aim.at(none) }
+  if @tool is :pen { return game.change_mind(head) }
+  var spree = game.new_spree()
+  if game.slash(head, edit spree) { aim.at(none) }
 }
 
 pub fn lift(event: PointerEvent) {
@@ -151,21 +152,18 @@ fn end_gesture() {
 
 // Carries a swipe on to a point, and cuts whatever is in the way.
 fn swept(take swipe: Swipe, to: Point) -> Swipe {
-  if swipe.jumps != game.jumps { swipe.targets.clear() }
   figure = game.figure()
   from = swipe.trail[swipe.trail.size - 1]
   var struck = blade.heads_across(figure, from, to)
     .map(i => figure.bones[i].route)
     .filter(route => swipe.targets.has(route))
   var targets = swipe.targets.filter(route => not struck.has(route))
-  var has_cut = swipe.has_cut
   while not struck.is_empty() {
     head = struck.remove(0)
-    if not game.slash(head, is_new_step: not has_cut) { continue }
-    has_cut = true
+    if not game.slash(head, edit swipe.spree) { continue }
     struck = struck.filter_map(route => route_after_cut(route, head))
     targets = targets.filter_map(route => route_after_cut(route, head))
   }
 
-  Swipe { ..swipe, trail: swipe.trail.last_items(blade_length).list() + [to], targets, has_cut }
+  Swipe { ..swipe, trail: swipe.trail.last_items(blade_length).list() + [to], targets }
 }

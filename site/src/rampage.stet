@@ -6,13 +6,11 @@ pub var is_on = false
 task hack {
   run while @is_on
 
-  // The whole rampage is one step to undo.
-  var is_first_slash = true
+  var spree = game.new_spree()
   while game.heads > 0 {
     heads = game.at_rest.heads()
     head = copy game.at_rest.bones[heads[Random.below(heads.size)]].route
-    if not game.slash(head, is_new_step: is_first_slash) { break }
-    is_first_slash = false
+    if not game.slash(head, edit spree) { break }
     await sleep(550ms)
   }
 
