@@ -1,6 +1,9 @@
 import test_tabs { css }
 import ./geometry { Point }
-import ./player { count_heads, head_place, news, open_page, paper, point_to, settle }
+import ./player {
+  count_heads, head_place, news, open_page, open_page_with, paper, point_to, settle, store_beast,
+}
+import ./specimens { hydra_of }
 
 with test_tabs
 
@@ -40,6 +43,18 @@ test "the beast can be fought with the keyboard" {
   tab.press("enter")
   tab.press("enter")
   expect tab.texts(css("#heads, #slashes")) == ["9", "1"]
+}
+
+test "Enter doesn't cut some other head, once another tab has cut the one that was picked" {
+  var hydra = hydra_of("ooo")
+  tab = open_page_with(hydra)
+  settle()
+  tab.press_in(paper(), "right")
+  expect tab.count(css(".head:nth-child(1) .scared")) == 1
+  hydra.slash([0], [])
+  store_beast(tab, hydra)
+  tab.press("enter")
+  expect count_heads(tab) == 2
 }
 
 test "the pen shows where a neck would be joined on" {
