@@ -1,4 +1,4 @@
-import test_tabs { css }
+import test_tabs { BrowserTab, css, wait }
 import ./geometry { Point }
 import ./player {
   count_heads, head_place, news, open_page, open_page_with, paper, point_to, settle, store_beast,
@@ -55,6 +55,29 @@ test "Enter doesn't cut some other head, once another tab has cut the one that w
   store_beast(tab, hydra)
   tab.press("enter")
   expect count_heads(tab) == 2
+}
+
+fn dish_aimed_at(tab: BrowserTab) -> Text? {
+  aimed = css(".head:has(.scared)")
+  if tab.count(aimed) == 0 { none } else { tab.attribute(aimed, "data-lunch") }
+}
+
+test "whoever else cuts the beast, the aim never passes to another head" {
+  set_time_limit(120s)
+  (picked, is_hercules) = (each(0..5), each(true, false))
+
+  // Each of these wants a different dish.
+  var hydra = hydra_of("ooooo")
+  tab = open_page_with(hydra)
+  settle()
+  if is_hercules { tab.click("Unleash Hercules") }
+  point_to(tab, head_place(tab, picked % count_heads(tab)))
+  dish = dish_aimed_at(tab) else panic("the pointer is on a face")
+  for _ in 0..4 {
+    hydra.slash([hydra.necks.size / 2], [])
+    if is_hercules { wait(550ms) } else { store_beast(tab, hydra) }
+    expect (dish_aimed_at(tab) else dish) == dish
+  }
 }
 
 test "the pen shows where a neck would be joined on" {
