@@ -2,11 +2,13 @@
 import ./game
 import ./narrator { News, Outcome }
 
-// It's a route and not an index, since the beast may change in another tab.
-var route: List<Int>? = none
+// The aim is lost when the beast changes, since the route might then name another head.
+data Pick { route: List<Int>, edition: Int }
 
-pub live head: Int? = if @route is some(route) {
-  game.at_rest.bones.find_where(bone => bone.is_head and bone.route == route)
+var pick: Pick? = none
+
+pub live head: Int? = if @pick is some(pick) and pick.edition == game.edition {
+  game.at_rest.find(pick.route)
 } else {
   none
 }
@@ -38,12 +40,14 @@ pub fn would_copy(bone: Int) -> Bool {
   @head != bone and game.at_rest.bones[bone].route.starts_with(game.at_rest.bones[branch].route)
 }
 
-pub fn at(take route: List<Int>?) { @route = route }
+pub fn at(head: List<Int>?) {
+  @pick = head.map(route => Pick { route, edition: game.edition })
+}
 
 // Goes to a neighboring head, from left to right and round again.
 pub fn move_by(step: Int) {
   heads = game.at_rest.heads().sorted_by(i => game.at_rest.tip(i).x.to_int_clamped())
   if heads.is_empty() { return }
   from = heads.find_where(i => @head == i) else (if step > 0 { -1 } else { 0 })
-  @route = game.at_rest.bones[heads[(from + step).floor_mod(heads.size)]].route
+  at(game.at_rest.bones[heads[(from + step).floor_mod(heads.size)]].route)
 }

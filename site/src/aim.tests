@@ -80,6 +80,15 @@ test "whoever else cuts the beast, the aim never passes to another head" {
   }
 }
 
+test "with the pen, Enter goes on changing the same head's mind" {
+  tab = open_page_with(hydra_of("o"))
+  tab.click("Pen")
+  tab.press_in(paper(), "right")
+  tab.press("enter")
+  tab.press("enter")
+  expect news(tab) == "On second thought: Salad."
+}
+
 test "the pen shows where a neck would be joined on" {
   tab = open_page()
   tab.click("Pen")

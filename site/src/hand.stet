@@ -92,18 +92,26 @@ pub fn press_key(event: KeyEvent) {
   match event.key {
     "ArrowRight" | "ArrowDown" => aim.move_by(1)
     "ArrowLeft" | "ArrowUp" => aim.move_by(-1)
-    "Enter" | " " => if aim.head is some(head) { tap(copy game.at_rest.bones[head].route) }
+    "Enter" | " " => tap_aimed_head()
     else => return
   }
 
+  rampage.stop()
   event.prevent_default()
 }
 
+// The pen stays on its head, so that Enter can go through the menu.
+fn tap_aimed_head() {
+  head = aim.head else return
+  route = copy game.at_rest.bones[head].route
+  tap(route)
+  if @tool is :pen { aim.at(route) }
+}
+
 fn tap(head: [Int]) {
-  rampage.stop()
   if @tool is :pen { return game.change_mind(head) }
   var spree = game.new_spree()
-  if game.slash(head, edit spree) { aim.at(none) }
+  _ = game.slash(head, edit spree)
 }
 
 pub fn lift(event: PointerEvent) {

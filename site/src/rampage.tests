@@ -27,6 +27,14 @@ test "he stops when someone else touches the paper, or undoes" {
   expect tab.texts(css("#slashes")) == ["1"]
 }
 
+test "he stops for the arrow keys, so that the head that they pick stays picked" {
+  tab = open_page()
+  tab.click("Unleash Hercules")
+  tab.press_in(player.paper(), "right")
+  wait(2s)
+  expect tab.texts(css("#slashes")) == ["1"] and tab.count(css(".scared")) == 1
+}
+
 test "he stops when he has won" {
   tab = open_page()
   draw_body(tab)
