@@ -45,6 +45,16 @@ test "copies avoid each other, the body and the pond" {
   }
 }
 
+test "two slashes at the first beast put no face on another" {
+  var battle = Battle { hydra: stock.hydra_from(1) }
+  battle.slash([1, 1, 0], 2)
+  battle.slash([1, 2], 2)
+  heads = heads_of(battle)
+  for i, head in heads {
+    expect heads[..i].filter(other => other.distance(head) < 2.0 * head_radius) == []
+  }
+}
+
 test "a copy bends round what's in its way" {
   var battle = on_a_tall_trunk([kinked(:salad, [kinked(:pizza), kinked(:hero, turn: 60)])])
   battle.slash([0, 0, 0], 3)
