@@ -92,10 +92,11 @@ fn clear_paper(figure: Figure, lines: [List<Point>], at: Point, radius: F64) -> 
   if above_pond > 0.0 { min(gap, above_pond) } else { min(gap, 24.0) / 10.0 - 21.6 }
 }
 
-test "on any drawn beast, each copy has the most room that's on offer, by a plain measure" (
-  seed: u32,
-) {
-  set_time_limit(300s)
+// A copy that a slash made, the beast as it was just before, and the poses that it was offered.
+data Sprouting { beast: Hydra, joint: List<Int>, sprout: Neck, offered: List<Pose> }
+
+// The copies from a slash at a doodled beast.
+fn sproutings(seed: u32) -> List<Sprouting> {
   var rng = random.new(seed)
   var battle = Battle { hydra: doodle(edit rng) }
 
@@ -111,13 +112,51 @@ test "on any drawn beast, each copy has the most room that's on offer, by a plai
   var beast = battle.hydra.slashed(head, [])
   battle.slash(head, copies)
   forks = find_forks(battle.hydra.necks, joint) else panic("the copies grew there")
+  var found = List<Sprouting>()
   for sprout in forks.last_items(copies) {
     offered = offer_for(beast, joint, head[head.size - 2]).poses
+    found.push(Sprouting { beast, joint, sprout, offered })
+    beast.sprout(joint, sprout)
+  }
+
+  found
+}
+
+test "on any drawn beast, each copy has the most room that's on offer, by a plain measure" (
+  seed: u32,
+) {
+  set_time_limit(300s)
+  for case in sproutings(seed) {
+    Sprouting { beast, joint, sprout, offered } = case
     most = offered.map(pose => plain_room(beast, joint, Neck { ..sprout, pose })).max() else 0.0
 
     // The page keeps its scores in thousandths.
     expect plain_room(beast, joint, sprout) > most - 0.002
-    beast.sprout(joint, sprout)
+  }
+}
+
+// How many of a copy's faces are drawn on an older face, on the body or in the pond.
+fn faces_in_trouble(beast: Hydra, joint: [Int], sprout: Neck) -> Int {
+  var grown = copy beast
+  grown.sprout(joint, sprout)
+  (before, after) = (Figure.at_rest(beast), Figure.at_rest(grown))
+  edges =
+    List.filled_by(before.body.size, i => (before.body[i], before.body[(i + 1) % before.body.size]))
+  after.heads().filter(i => before.find(after.bones[i].route) is none).count(i => {
+    face = after.tip(i)
+    before.heads().any(other => before.tip(other).distance(face) < 48.0)
+      or face.is_inside(before.body)
+      or edges.any(((from, to)) => face.distance_to_line(from, to) < 24.0)
+      or face.y + 24.0 > Bounds.around(before.body).bottom
+  })
+}
+
+test "on any drawn beast, a copy puts no more faces in trouble than it has to" (seed: u32) {
+  set_time_limit(300s)
+  for case in sproutings(seed) {
+    Sprouting { beast, joint, sprout, offered } = case
+    fewest = offered.map(pose => faces_in_trouble(beast, joint, Neck { ..sprout, pose })).min()
+    expect faces_in_trouble(beast, joint, sprout) == fewest
   }
 }
 
