@@ -3,7 +3,7 @@ import ./geometry { Bounds, Frame, Point }
 import ./hydra { Hydra, Refusal, can_slash, is_head }
 import ./neck { Dot, Neck, Percent, Pose, find_forks }
 import ./skeleton {
-  Figure, Sway, bones_of, curve_of, dot_near, head_radius, limbs_of, point_of, radians,
+  Figure, Limb, Sway, bones_of, curve_of, dot_near, head_radius, limbs_of, point_of, radians,
 }
 
 const direction_step = 10
@@ -17,11 +17,20 @@ data Feeler { at: Point, radius: F64 }
 // A neck, or the body's outline.
 data Line { points: List<Point>, bounds: Bounds }
 
-// Everything that a copy has to stay clear of.
-data Surroundings { heads: List<Point>, lines: List<Line>, body: List<Point>, waterline: F64 }
+fn Line.new(take points: List<Point>) -> Line { Line { bounds: Bounds.around(points), points } }
 
-// A branch that's about to sprout, and where. `crown` is its forks, as seen from its own tip.
-data Shoot { stroke: List<Dot>, crown: List<Feeler>, joint: Frame, around: Surroundings }
+// Everything that a copy has to stay clear of.
+data Surroundings { heads: List<Point>, lines: List<Line>, body: Line, waterline: F64 }
+
+// A branch that's about to sprout, and where. `crown` samples its forks, and `faces` has every one
+// of its heads. Both are as seen from its own tip.
+data Shoot {
+  stroke: List<Dot>,
+  crown: List<Feeler>,
+  faces: List<Point>,
+  joint: Frame,
+  around: Surroundings,
+}
 
 // The next copy of a branch, and the poses that it can choose from.
 data Offer { shoot: Shoot, poses: List<Pose> }
@@ -92,7 +101,7 @@ fn choices(shoot: Shoot, stretch: Percent, is_on_body: Bool) -> List<Pose> {
     unturned = shoot.joint.angle + curve[curve.size - 1].angle()
     for degrees in 0..360 by direction_step {
       direction = F64(degrees).to_radians()
-      root = if is_on_body { root_on(shoot.around.body, direction) } else { Dot {} }
+      root = if is_on_body { root_on(shoot.around.body.points, direction) } else { Dot {} }
       turn = (direction - unturned).to_degrees().round().to_int_clamped().floor_mod(360)
       poses.push(Pose { root, turn, bend, stretch })
     }
@@ -119,9 +128,27 @@ fn stretch_among(figure: Figure, joint: [Int], stroke: [Dot]) -> Percent {
   (100.0 * wanted / max(reach, 1.0)).to_int_clamped(100, 2000)
 }
 
+// Clear faces come first, so that no amount of space round the necks makes up for a buried face.
+fn room(shoot: Shoot, pose: Pose) -> (Int, Int) {
+  (clear_faces(shoot, pose), mean_clearance(shoot, pose))
+}
+
+fn clear_faces(shoot: Shoot, pose: Pose) -> Int {
+  tip = limb_of(shoot, pose).tip
+  shoot.faces.count(face => shoot.around.is_clear_for_face(tip.place(face)))
+}
+
+// A face may be in front of a neck, but not on another face, on the body or in the pond.
+fn Surroundings.is_clear_for_face(self, face: Point) -> Bool {
+  face.y + head_radius <= @waterline
+    and nearest(face, @heads) >= 2.0 * head_radius
+    and not face.is_inside(@body.points)
+    and nearest_line(face, [@body], head_radius) >= head_radius
+}
+
 // How much clear paper the branch would have round it, in thousandths of a unit. It's a harmonic
-// mean, so that one collision isn't made up for by a lot of space somewhere else.
-fn room(shoot: Shoot, pose: Pose) -> Int {
+// mean, so that the tightest spots count for most.
+fn mean_clearance(shoot: Shoot, pose: Pose) -> Int {
   feelers = feelers_of(shoot, pose)
   var crowding = 0.0
   for feeler in feelers {
@@ -135,7 +162,7 @@ fn room(shoot: Shoot, pose: Pose) -> Int {
 fn Surroundings.clearance(self, feeler: Feeler) -> F64 {
   to_head = nearest(feeler.at, @heads) - head_radius
   to_neck = nearest_line(feeler.at, @lines, max(to_head + neck_radius, 0.0)) - neck_radius
-  gap = if feeler.at.is_inside(@body) {
+  gap = if feeler.at.is_inside(@body.points) {
     -feeler.radius
   } else {
     min(to_head, to_neck) - feeler.radius
@@ -175,7 +202,8 @@ fn nearest_line(from: Point, lines: [Line], limit: F64) -> F64 {
   least
 }
 
-fn feelers_of(shoot: Shoot, pose: Pose) -> List<Feeler> {
+// Where the branch's first neck would be.
+fn limb_of(shoot: Shoot, pose: Pose) -> Limb {
   curve = curve_of(shoot.stroke, pose)
   base = Frame {
     origin: shoot.joint.place(point_of(pose.root)),
@@ -183,14 +211,22 @@ fn feelers_of(shoot: Shoot, pose: Pose) -> List<Feeler> {
   }
 
   tip = Frame { origin: base.place(curve[curve.size - 1]), angle: base.angle + radians(pose.bend) }
-  trunk = spread(curve, 3).map(spot => Feeler { at: base.place(spot), radius: neck_radius })
+  Limb { base, tip }
+}
+
+fn feelers_of(shoot: Shoot, pose: Pose) -> List<Feeler> {
+  Limb { base, tip } = limb_of(shoot, pose)
+  trunk = spread(curve_of(shoot.stroke, pose), 3)
+    .map(spot => Feeler { at: base.place(spot), radius: neck_radius })
   trunk + shoot.crown.map(feeler => Feeler { ..feeler, at: tip.place(feeler.at) })
 }
 
 fn shoot_of(stump: Neck, figure: Figure, joint: [Int]) -> Shoot {
+  crown = crown_of(stump)
   Shoot {
     stroke: stump.stroke,
-    crown: crown_of(stump),
+    crown: spread(crown, most_feelers),
+    faces: crown.filter(feeler => feeler.radius == head_radius).map(feeler => feeler.at),
     joint: figure.joint(joint),
     around: surroundings_of(figure),
   }
@@ -211,17 +247,16 @@ fn crown_of(stump: Neck) -> List<Feeler> {
     })
   }
 
-  spread(feelers, most_feelers)
+  feelers
 }
 
 fn surroundings_of(figure: Figure) -> Surroundings {
-  outline = figure.body + [figure.body[0]]
-  lines = List.filled_by(figure.bones.size, i => figure.line(i)) + [outline]
+  body = Line(figure.body + [figure.body[0]])
   Surroundings {
     heads: figure.heads().map(i => figure.tip(i)),
-    lines: lines.map(points => Line { bounds: Bounds.around(points), points }),
-    body: figure.body,
-    waterline: Bounds.around(figure.body).bottom,
+    lines: List.filled_by(figure.bones.size, i => Line(figure.line(i))) + [body],
+    waterline: body.bounds.bottom,
+    body,
   }
 }
 

@@ -128,7 +128,13 @@ test "on any drawn beast, each copy has the most room that's on offer, by a plai
   set_time_limit(300s)
   for case in sproutings(seed) {
     Sprouting { beast, joint, sprout, offered } = case
-    most = offered.map(pose => plain_room(beast, joint, Neck { ..sprout, pose })).max() else 0.0
+    trouble = faces_in_trouble(beast, joint, sprout)
+    most = offered
+        .map(pose => Neck { ..sprout, pose })
+        .filter(rival => faces_in_trouble(beast, joint, rival) <= trouble)
+        .map(rival => plain_room(beast, joint, rival))
+        .max()
+      else panic("its own pose was on offer")
 
     // The page keeps its scores in thousandths.
     expect plain_room(beast, joint, sprout) > most - 0.002
