@@ -45,6 +45,22 @@ test "copies avoid each other, the body and the pond" {
   }
 }
 
+test "copies that sprout below the pond use the open paper there" {
+  var hydra = Hydra(square_body())
+  branch = kinked(:salad, [kinked(:pizza), kinked(:hero, turn: 40)])
+  hydra.sprout([], Neck {
+    ..kinked(:cake, [branch]),
+    pose: Pose { root: Dot { y: 60 }, turn: 180 },
+  })
+
+  var battle = Battle { hydra }
+  battle.slash([0, 0, 0], 3)
+  heads = heads_of(battle)
+  for i, head in heads {
+    expect head.length() > 150.0 and heads[..i].all(other => other.distance(head) > 100.0)
+  }
+}
+
 test "two slashes at the first beast put no face on another" {
   var battle = Battle { hydra: stock.hydra_from(1) }
   battle.slash([1, 1, 0], 2)
