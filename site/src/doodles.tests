@@ -35,9 +35,8 @@ pub fn doodle(edit rng: Rng) -> Hydra {
   }
 }
 
-// It sets off upward or sideways.
 fn wobbly_trail(edit rng: Rng, start: Point) -> List<Point> {
-  var trail: List<Point> = [start], heading = -tau / 2.0 * rng.float()
+  var trail: List<Point> = [start], heading = tau * rng.float()
   for i in 0..rng.between(8, 24) {
     heading += 0.5 * rng.float() - 0.25
     trail.push(trail[i].plus(Point.toward(heading).times(10.0)))

@@ -39,6 +39,13 @@ test "a long neck is in the way all along its length" {
   }
 }
 
+// How far down a joint's copies may go. One that's below the body is past the pond already.
+fn lowest_open_paper(figure: Figure, joint: [Int]) -> F64 {
+  bottom = Bounds.around(figure.body).bottom
+  is_past = figure.find(joint) is some(bone) and figure.tip(bone).y > bottom
+  if is_past { F64.infinity() } else { bottom }
+}
+
 // A plain measure of room, as the README words it. It draws the copy on the beast, and measures
 // from the drawing to every face and every step of every line. It shares no code with `room`.
 fn plain_room(beast: Hydra, joint: [Int], sprout: Neck) -> F64 {
@@ -63,7 +70,7 @@ fn plain_room(beast: Hydra, joint: [Int], sprout: Neck) -> F64 {
   lines = List.filled_by(before.bones.size, i => before.line(i)) + [before.body + [before.body[0]]]
   var crowding = 0.0
   for (at, radius) in samples {
-    crowding += 1.0 / (24.0 + clear_paper(before, lines, at, radius))
+    crowding += 1.0 / (24.0 + clear_paper(before, joint, lines, at, radius))
   }
 
   F64(samples.size) / crowding
@@ -77,7 +84,7 @@ fn thinned<T: Copy>(items: [T], parts: Int) -> List<T> {
   kept
 }
 
-fn clear_paper(figure: Figure, lines: [List<Point>], at: Point, radius: F64) -> F64 {
+fn clear_paper(figure: Figure, joint: [Int], lines: [List<Point>], at: Point, radius: F64) -> F64 {
   var gap = F64.infinity()
   for i in figure.heads() { gap = min(gap, at.distance(figure.tip(i)) - 24.0) }
   for line in lines {
@@ -88,7 +95,7 @@ fn clear_paper(figure: Figure, lines: [List<Point>], at: Point, radius: F64) -> 
 
   if at.is_inside(figure.body) { gap = 0.0 }
   gap = max(gap - radius, -19.2)
-  above_pond = Bounds.around(figure.body).bottom - at.y - radius
+  above_pond = lowest_open_paper(figure, joint) - at.y - radius
   if above_pond > 0.0 { min(gap, above_pond) } else { min(gap, 24.0) / 10.0 - 21.6 }
 }
 
@@ -153,7 +160,7 @@ fn faces_in_trouble(beast: Hydra, joint: [Int], sprout: Neck) -> Int {
     before.heads().any(other => before.tip(other).distance(face) < 48.0)
       or face.is_inside(before.body)
       or edges.any(((from, to)) => face.distance_to_line(from, to) < 24.0)
-      or face.y + 24.0 > Bounds.around(before.body).bottom
+      or face.y + 24.0 > lowest_open_paper(before, joint)
   })
 }
 
