@@ -228,7 +228,7 @@ fn shoot_of(stump: Neck, figure: Figure, joint: [Int]) -> Shoot {
     crown: spread(crown, most_feelers),
     faces: crown.filter(feeler => feeler.radius == head_radius).map(feeler => feeler.at),
     joint: figure.joint(joint),
-    around: surroundings_of(figure),
+    around: surroundings_of(figure, joint),
   }
 }
 
@@ -250,12 +250,15 @@ fn crown_of(stump: Neck) -> List<Feeler> {
   feelers
 }
 
-fn surroundings_of(figure: Figure) -> Surroundings {
+fn surroundings_of(figure: Figure, joint: [Int]) -> Surroundings {
   body = Line(figure.body + [figure.body[0]])
+
+  // A neck that was drawn down past the pond has nothing but paper round it.
+  is_past_pond = not joint.is_empty() and figure.joint(joint).origin.y > body.bounds.bottom
   Surroundings {
     heads: figure.heads().map(i => figure.tip(i)),
     lines: List.filled_by(figure.bones.size, i => Line(figure.line(i))) + [body],
-    waterline: body.bounds.bottom,
+    waterline: if is_past_pond { F64.infinity() } else { body.bounds.bottom },
     body,
   }
 }

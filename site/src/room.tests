@@ -32,7 +32,7 @@ test "room is measured where a copy's heads will really be drawn, in every direc
 test "a long neck is in the way all along its length" {
   var hydra = Hydra(square_body())
   hydra.sprout([], Neck { stroke: [Dot {}, Dot { y: -1000 }], lunch: :cake })
-  around = surroundings_of(Figure.at_rest(hydra))
+  around = surroundings_of(Figure.at_rest(hydra), [])
   for height in 200..900 by 50 {
     face = Feeler { at: Point(40.0, -F64(height)), radius: head_radius }
     expect around.clearance(face).is_near(40.0 - 24.0 - 8.0, 1e-9)
