@@ -1,9 +1,12 @@
 import test_tabs { css }
 import ./geometry { Point }
+import ./hydra { Hydra }
+import ./neck { Neck, Dot, Pose }
 import ./player {
-  count_heads, drag_through, draw_body, draw_forked_beast, head_place, news, open_page, paper,
-  points, settle, stroke, tap_head,
+  count_heads, drag_through, draw_body, draw_forked_beast, head_place, news, open_page,
+  open_page_with, paper, points, settle, stroke, tap_head,
 }
+import ./specimens { kinked, square_body }
 
 with test_tabs
 
@@ -20,6 +23,19 @@ test "each free end gets a face, where the pen left it" {
   expect fork.overlaps(tab.bounding_box(css("#paper .neck circle")))
   expect fork.overlaps(tab.bounding_boxes(css("#paper .head"))[1])
   expect tab.bounding_boxes(css("#paper .neck"))[2].overlaps(tab.bounding_box(css("#paper .body")))
+}
+
+test "forking a trunk whose heads are jostling moves no face, old or new" {
+  var hydra = Hydra(square_body())
+  forks = [kinked(:pizza, turn: -3), kinked(:salad, turn: 3)].list()
+  hydra.sprout([], Neck { ..kinked(:cake, forks), pose: Pose { root: Dot { y: -60 } } })
+  tab = open_page_with(hydra)
+  tab.click("Pen")
+  settle()
+  faces = [head_place(tab, 0), head_place(tab, 1), Point(250.0, -110.0)]
+  drag_through(tab, points([(8, -110), (100, -110), (250, -110)]))
+  tab.pointer_up()
+  for i, face in faces { expect head_place(tab, i).distance(face) < 3.0 }
 }
 
 test "copies are drawn with the strokes of their original" {
