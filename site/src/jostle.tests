@@ -1,5 +1,9 @@
+import random
 import ./battle { Battle }
-import ./skeleton { bones_of }
+import ./doodles { doodle }
+import ./geometry { evenly_along }
+import ./pen
+import ./skeleton { Figure, bones_of }
 import ./specimens { hydra_of, kinked }
 
 fn tips(jostle: Jostle, bones: [Bone]) -> List<Point> {
@@ -26,6 +30,29 @@ test "copies start from nothing, and end up where they were sent" {
   jostle.settle(after)
   for i, limb in limbs_of(after, _ => Sway {}) {
     expect limb.tip.origin.distance(tips(jostle, after)[i]) < 0.5
+  }
+}
+
+test "however a beast leans, a stroke leaves its tips in place, and ends where the pen did" (
+  seed: u32,
+) {
+  var rng = random.new(seed)
+  hydra = doodle(edit rng)
+  resting = Figure.at_rest(hydra)
+  jostle = Jostle { swings: resting.bones.map(_ => Swing { lean: rng.float() - 0.5 }) }
+  shown = Figure { ..resting, limbs: jostle.limbs(resting.bones) }
+  for bone in 0..shown.bones.size {
+    start = rng.choice(shown.line(bone)) else panic("a neck has dots")
+    end = start.plus(Point.toward(tau * rng.float()).times(300.0))
+    var drawn = copy hydra
+    route = pen.draw_neck(edit drawn, shown, evenly_along([start, end], 30), 16.0, :sushi)
+    after = Figure.at_rest(drawn)
+    head = after.find(route) else panic("the new head is there")
+    places = tips(jostle.after_drawing(shown.bones, after.bones), after.bones)
+    expect places[head].distance(end) < 3.0
+    for limb in shown.limbs {
+      expect places.any(place => place.distance(limb.tip.origin) < 3.0)
+    }
   }
 }
 
