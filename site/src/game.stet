@@ -146,27 +146,23 @@ pub fn draw(trail: [Point], slack: F64) {
 }
 
 fn add_stroke(trail: [Point], slack: F64) {
-  var next = @battle else return redraw(Battle { hydra: Hydra(pen.body_from(trail)) })
+  var next = @battle else return commit(Battle { hydra: Hydra(pen.body_from(trail)) })
 
   // A new head picks one of the three least popular dishes, which keeps the vote lively.
   lunch = @standings[@standings.size - 1 - Random.below(3)].lunch
   head = pen.draw_neck(edit next.hydra, figure(), trail, slack, lunch)
-  redraw(next)
+  commit(next)
+  bone = @at_rest.find(head) else panic("the new head is on the beast")
+  @jostle = @jostle.after_drawing(@at_rest.bones, bone)
   @newest_head = head
 }
 
 pub fn change_mind(head: [Int]) {
   var next = @battle else return
   lunch = pen.change_mind(edit next.hydra, head) catch _ { panic("a new opinion takes no room") }
-  redraw(next)
+  commit(next)
   @newest_head = head.list()
   @news = narrator.changed_mind(lunch)
-}
-
-fn redraw(take battle: Battle) {
-  bones_before = copy @at_rest.bones
-  commit(battle)
-  @jostle = @jostle.after_drawing(bones_before, @at_rest.bones)
 }
 
 // Returns false if the head stayed on.

@@ -31,11 +31,16 @@ pub fn Jostle.hatching(bones: [Bone]) -> Jostle {
 
 pub fn Jostle.new(bones: [Bone]) -> Jostle { Jostle { swings: bones.map(_ => Swing {}) } }
 
-// The necks keep their leans while the pen adds to them, so that nothing jumps.
-pub fn Jostle.after_drawing(self, before: [Bone], after: [Bone]) -> Jostle {
-  var kept = Map<List<Int>, Swing>()
-  for i, bone in before { kept[bone.route] = @swings[i] }
-  Jostle { swings: after.map(bone => kept.get(bone.route) else Swing {}) }
+// The necks keep their leans while the pen adds to them, so that nothing jumps. `head` is the new
+// one among `bones`.
+pub fn Jostle.after_drawing(self, bones: [Bone], head: Int) -> Jostle {
+  var swings = copy @swings
+
+  // A fork splits a neck in two. The lower part keeps the lean, and the upper comes just after it.
+  is_fork = bones.size == swings.size + 2
+  if is_fork and bones[head].parent is some(lower) { swings.insert(lower + 1, Swing {}) }
+  swings.insert(head, Swing {})
+  Jostle { swings }
 }
 
 // The old necks go on as they were. Each copy starts small beside its original, and peels away.

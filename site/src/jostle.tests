@@ -43,12 +43,14 @@ test "however a beast leans, a stroke leaves its tips in place, and ends where t
   shown = Figure { ..resting, limbs: jostle.limbs(resting.bones) }
   for bone in 0..shown.bones.size {
     start = rng.choice(shown.line(bone)) else panic("a neck has dots")
-    end = start.plus(Point.toward(tau * rng.float()).times(300.0))
+
+    // It's long enough to cross any doodled body, and still make a neck on the far side.
+    end = start.plus(Point.toward(tau * rng.float()).times(400.0))
     var drawn = copy hydra
     route = pen.draw_neck(edit drawn, shown, evenly_along([start, end], 30), 16.0, :sushi)
     after = Figure.at_rest(drawn)
     head = after.find(route) else panic("the new head is there")
-    places = tips(jostle.after_drawing(shown.bones, after.bones), after.bones)
+    places = tips(jostle.after_drawing(after.bones, head), after.bones)
     expect places[head].distance(end) < 3.0
     for limb in shown.limbs {
       expect places.any(place => place.distance(limb.tip.origin) < 3.0)
