@@ -37,6 +37,17 @@ test "it's saved as a PNG file of 2800 by 2400 pixels" {
   expect file.body.be32(16) == 2800 and file.body.be32(20) == 2400 and file.body.size > 100_000
 }
 
+// A word processor puts this character on the clipboard for a line break.
+test "a name that's pasted with a vertical tab in it still makes both posters" {
+  tab = open_page()
+  tab.click("Make a poster")
+  tab.paste("Name your beast", "Big\u{b}Bert")
+  tab.click("Save as SVG")
+  tab.click("Save as PNG")
+  expect becomes_true(30s, () => tab.downloads().size == 2)
+  expect tab.downloads()[0].text().contains(">Big Bert<")
+}
+
 test "copies that are still sprouting are full grown on the poster, and Hercules stops for it" {
   tab = open_page()
   tab.click("Unleash Hercules")
