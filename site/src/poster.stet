@@ -1,4 +1,5 @@
 // The poster. What's shown in its dialog is exactly what's saved.
+import ./caption { Caption }
 import ./faces { Face, ink }
 import ./game
 import ./geometry { Bounds }
@@ -23,7 +24,7 @@ pub fn suggested_name(verdict: Verdict) -> Text {
   }
 }
 
-pub view Poster(name: Str) {
+pub view Poster(name: Caption) {
   live slashes = Int(game.battle?.slashes else 0)
   live story = if @slashes == 0 {
     "and not a scratch on it"
