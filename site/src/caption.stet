@@ -6,3 +6,20 @@ fn is_allowed_in_xml(letter: Char) -> Bool {
 }
 
 pub type Caption = Text where it.chars.all(is_allowed_in_xml)
+
+// Whatever can't be printed becomes a space.
+pub fn caption_of(text: Str) -> Caption {
+  var printable = ""
+  for letter in text.chars {
+    printable.push_char(if is_allowed_in_xml(letter) { letter } else { ' ' })
+  }
+
+  printable.trim()
+}
+
+expect caption_of("\u{0} Zo\u{eb}\u{1f}the\u{ffff}\u{1f409}\u{fffe}") == "Zo\u{eb} the \u{1f409}"
+
+test "any text makes a caption, and one that's fit already is only trimmed" (text: Text) {
+  caption = caption_of(text)
+  if Caption.of(text) is not none { expect caption == text.trim() }
+}

@@ -2,6 +2,7 @@
 import browser
 import icons { Icon }
 import widgets/dialog { Dialog }
+import ./caption { caption_of }
 import ./game
 import ./poster { Poster, suggested_name }
 import ./vote
@@ -11,7 +12,8 @@ const pixels_per_unit = 2
 var typed_name = ""
 
 live suggestion = suggested_name(vote.verdict(game.standings))
-live name = if @typed_name.is_blank() { @suggestion } else { @typed_name.trim() }
+live typed_caption = caption_of(@typed_name)
+live name = if @typed_caption.is_empty() { caption_of(@suggestion) } else { @typed_caption }
 
 fn svg_file() -> File {
   source = XMLSerializer().serialize_to_string(document.element("svg#poster"))
