@@ -89,6 +89,21 @@ test "with the pen, Enter goes on changing the same head's mind" {
   expect news(tab) == "On second thought: Salad."
 }
 
+fn is_aimed_face_in_sight(tab: BrowserTab) -> Bool {
+  (face, sheet) = (tab.bounding_box(css(".scared")), tab.bounding_box(paper()))
+  sheet.x <= face.x <= sheet.x + sheet.width - face.width
+    and sheet.y <= face.y <= sheet.y + sheet.height - face.height
+}
+
+test "after zooming in, the head that an arrow key picks can be seen" {
+  tab = open_page()
+  tab.press_in("Zoom in", "enter")
+  tab.press("enter")
+  tab.press_in(paper(), "right")
+  settle()
+  expect is_aimed_face_in_sight(tab)
+}
+
 test "the pen shows where a neck would be joined on" {
   tab = open_page()
   tab.click("Pen")
