@@ -104,6 +104,22 @@ test "after zooming in, the head that an arrow key picks can be seen" {
   expect is_aimed_face_in_sight(tab)
 }
 
+test "at any zoom, the arrow keys show every head in turn, and leave the zoom as it was" {
+  set_time_limit(120s)
+  (zooms, key) = (each(0, 1, 3), each("left", "down"))
+  tab = open_page()
+  for _ in 0..zooms { tab.click("Zoom in") }
+  settle()
+  width = tab.bounding_box(css("#paper .body")).width
+  for _ in 0..count_heads(tab) {
+    tab.press_in(paper(), key)
+    wait(2s)
+    expect is_aimed_face_in_sight(tab)
+  }
+
+  expect tab.bounding_box(css("#paper .body")).width.is_near(width, 1.0)
+}
+
 test "the pen shows where a neck would be joined on" {
   tab = open_page()
   tab.click("Pen")
