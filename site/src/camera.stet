@@ -27,7 +27,7 @@ pub fn view_of(figure: Figure, margin: F64) -> Bounds {
   centered(middle, max(all.width(), 520.0), max(all.height() + headroom, 520.0))
 }
 
-fn centered(middle: Point, width: F64, height: F64) -> Bounds {
+pub fn centered(middle: Point, width: F64, height: F64) -> Bounds {
   half = Point(width / 2.0, height / 2.0)
   Bounds.around([middle.minus(half), middle.plus(half)])
 }

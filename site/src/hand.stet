@@ -90,14 +90,19 @@ pub fn leave() {
 pub fn press_key(event: KeyEvent) {
   if @gesture is not :idle or event.ctrl or event.meta or event.alt { return }
   match event.key {
-    "ArrowRight" | "ArrowDown" => aim.move_by(1)
-    "ArrowLeft" | "ArrowUp" => aim.move_by(-1)
+    "ArrowRight" | "ArrowDown" => move_aim(1)
+    "ArrowLeft" | "ArrowUp" => move_aim(-1)
     "Enter" | " " => tap_aimed_head()
     else => return
   }
 
   rampage.stop()
   event.prevent_default()
+}
+
+fn move_aim(step: Int) {
+  aim.move_by(step)
+  if aim.head is some(head) { viewpoint.show_face(game.limbs[head].tip.origin) }
 }
 
 // The pen stays on its head, so that Enter can go through the menu.

@@ -2,7 +2,7 @@
 import extra/gestures { Motion }
 import ./camera { Screen }
 import ./game
-import ./geometry { Bounds }
+import ./geometry { Bounds, Point }
 
 const fighting_margin = 45.0
 const drawing_margin = 120.0
@@ -42,6 +42,14 @@ pub fn follow(motion: Motion, screen: Screen) {
 }
 
 pub fn zoom(factor: F64) { @chosen = camera.zoomed(@wanted, factor) }
+
+// It pans to a face that's out of sight, and keeps the zoom.
+pub fn show_face(face: Point) {
+  view = @chosen else return
+  if not view.padded(-fighting_margin).is_near(face, 0.0) {
+    @chosen = camera.centered(face, view.width(), view.height())
+  }
+}
 
 pub fn stay() { @chosen = @shown }
 
