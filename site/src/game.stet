@@ -4,7 +4,7 @@ import storage
 import extra/undo
 import ./battle { Battle, Copies }
 import ./geometry { Point }
-import ./hydra { Hydra }
+import ./hydra { Hydra, Refusal }
 import ./jostle { Jostle }
 import ./narrator { News, Outcome }
 import ./pen { Smudge }
@@ -133,14 +133,20 @@ fn begin(take battle: Battle?) {
   @news = none
 }
 
+fn news_of(refusal: Refusal) -> News {
+  match refusal {
+    :paper_is_full => narrator.paper_is_full()
+    :no_such_neck => panic("the pen and the sword only name necks that are on the paper")
+  }
+}
+
 // The first stroke is the body, and the rest are necks.
 pub fn draw(trail: [Point], slack: F64) {
   @news = none
   add_stroke(trail, slack) catch problem {
-    @news = if problem is Smudge(smudge) {
-      narrator.smudged(smudge)
-    } else {
-      narrator.paper_is_full()
+    @news = match problem {
+      Smudge(smudge) => narrator.smudged(smudge)
+      Refusal(refusal) => news_of(refusal)
     }
   }
 }
@@ -170,7 +176,7 @@ pub fn slash(head: [Int], edit spree: Spree) -> Bool {
   if spree.edition != @edition { return false }
   var next = @battle else return false
   next.slash(head, @copies) catch refusal {
-    if refusal is :paper_is_full { @news = narrator.paper_is_full() }
+    @news = news_of(refusal)
     return false
   }
 
