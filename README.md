@@ -19,9 +19,10 @@ only been tried in Chromium.
 - **Pen.** After **Draw your own**, draw a loop for the body, and necks out of it. Start a stroke on
   a neck to fork it. Tap a face to change its mind.
 - **Make a poster** saves a PNG or an SVG.
-- Scroll or pinch to zoom, and press `?` for the keys. Drawing and panning need a pointer. The rest works
-  from the keyboard. The beast is kept in your browser, and the last 100 steps can be undone until
-  you reload.
+- Scroll or pinch to zoom, and press `?` for the keys. Drawing and free panning need a pointer. The
+  rest works from the keyboard, where the view follows the head that the arrow keys pick.
+- The beast is kept in your browser. The last 100 steps can be undone, until you reload or another
+  tab changes it.
 
 ## The rules
 
@@ -32,8 +33,18 @@ only been tried in Chromium.
 4. Copies take the roomiest available directions.
 5. The votes add up to the number of heads.
 
-**An open question:** should a face count for more than a neck in "roomiest"? Today they count
-alike, so a copy sometimes puts a face against another, or in the pond, to keep its necks clear.
+**Open questions for the owner**
+
+- Should a replaced drawing outlast a reload? One beast is kept. **Draw your own** and **Surprise
+  me** replace it without asking, and it's gone for good after a reload or a change in another tab.
+  The page could ask first, or keep the last few beasts.
+- Should the name belong to the beast? It's forgotten at a reload, and until then it's offered for
+  every other beast too. It could be saved with the beast.
+- Should a crowded beast grow down past its pond? Its copies keep above the waterline, even when
+  their faces then touch and the paper below is empty. It could grow all round instead.
+- Should there be a way to draw without a pointer? With only a keyboard, you get ready-made beasts.
+- Should a neck that's drawn on from a face keep that face's opinion? Today it replaces the face,
+  and its vote, with a new one.
 
 The brief left other things open, and the page decides them like this.
 
@@ -41,11 +52,15 @@ The brief left other things open, and the page decides them like this.
 - A branch that loses its only head gets a face of its own, and so do its copies.
 - A copy's first neck may be turned, bent and, in a crowd, stretched. The rest is carried along.
 - The available directions are every 10° round the joint, each straight or bent 45° either way.
-  *Room* is the clear paper round sample points of the copy, as a harmonic mean, with the beast at
-  rest. It's measured to every face and to the whole of every neck, from 3 points on the copy's first
-  neck and up to 24 on the rest. The pond counts as crowded. Heads that still touch then shove each
-  other aside.
-- A neck that's drawn on from a face replaces that face, and its vote, with a new one.
+- The roomiest of them keeps the most of the copy's faces off other faces, off the body and above
+  the waterline. Among those, it has the most clear paper round sample points of the copy, as a
+  harmonic mean. That's measured to every face, to the whole of every neck and to the waterline,
+  from 3 points on the copy's first neck and up to 24 on the rest. So necks can still cross.
+- The waterline is level with the bottom of the body. Copies from a joint below it take no notice of
+  it.
+- Room is measured with the beast at rest. Heads that still touch then shove each other aside.
+- A change from another tab ends a swipe or Hercules's rampage. A picked head is let go whenever
+  something else changes the beast.
 - The paper holds 500 necks, and the pen draws at most 24 end to end. A slash or a stroke that
   wouldn't fit is refused whole, so no rule is bent to make it fit.
 
@@ -77,27 +92,30 @@ These hold for every hydra. They're about calls that finish, so it isn't proved 
   same head and never into a copy, and no two heads get the same route. That a swipe renumbers its
   routes after each cut is only tested.
 
-The compiler also checks that no handler cuts, adds or redraws a neck except through those
-functions, or by hatching a ready-made beast (app.stet).
+The compiler also checks that handlers reach a hydra's own `slash`, `sprout` and `redraw` only
+through those functions, or by hatching a ready-made beast (app.stet). It doesn't stop one from
+building a whole new hydra, as reading a save does.
 
 ## What's checked as it runs
 
 - A saved beast is refused as it's read if it has more than 500 necks.
-- The limit of 24 necks end to end is checked on every stroke.
+- The limit of 24 necks end to end is checked on every stroke, but not as a save is read.
+- The poster's name has only characters that an SVG file can hold. Any others become spaces.
 
 ## What's only tested
 
 - **Room.** On beasts that are doodled at random with the real pen, every copy is offered all 36
-  directions with 3 bends, and gets the best by a slow, separate measure that's taken from the
-  drawing. That measure follows the same definition of room, and uses the same layout.
-- **The geometry:** turning strokes into necks, leaving the old faces in place at a fork, keeping the
-  wobble through a bend, which heads a swipe touches, the jostling and the zoom.
+  directions with 3 bends. None of them would keep more of its faces clear, and it gets the best by
+  a slow, separate measure that's taken from the drawing. That measure follows the same definition
+  of room, and uses the same layout.
+- **The geometry:** turning strokes into necks, leaving the old faces in place at a fork, keeping
+  the wobble through a bend, which heads a swipe touches, the jostling and the zoom.
 - **The poster.** The saved SVG's shapes and the saved PNG's pixels are read back for a very wide, a
-  very tall, a small and a full beast. Every neck and face is inside the SVG's picture, with the body
-  and the pond, and the PNG has a face wherever the SVG does.
-- **Everything else that's shown,** including the faces, the vote's figures, a tie's headline and the
-  preview's count of heads. So are the gestures, undo, saving, and a second tab, whose changes stop a
-  swipe from cutting any more.
+  very tall, a small and a full beast. Every neck and face is inside the SVG's picture, with the
+  body and the pond, and the PNG has a face wherever the SVG does.
+- **Everything else that's shown,** including the faces, the vote's figures, a tie's headline and
+  the preview's count of heads. So are the gestures, undo and saving. Whatever a tab is doing, a
+  beast that a second tab saves is kept, or is one Undo away.
 
 At the full 500 necks, the jostling ran at about 25 frames a second on a machine with no GPU.
 
@@ -109,7 +127,7 @@ It's all in site/src, with the tests beside it.
 |-|-|
 | The rules | lunch, neck, hydra, battle, room, routes, vote |
 | Geometry | geometry, skeleton, pen, blade, jostle, camera, shapes, stock |
-| Words | narrator, remarks |
+| Words | narrator, remarks, caption |
 | State | game, hand, aim, viewpoint, rampage, commands |
 | Views | app, toolbar, paper, picture, faces, chatter, severed, ballot_box, poster, print_shop, help |
 
