@@ -1,7 +1,7 @@
 import test_tabs { BrowserTab, css, open_blank_tab, wait }
 import ./player {
-  count_heads, drag_through, draw_forked_beast, head_place, news, open_page, paper, point_to,
-  settle, stroke, tap_head,
+  count_heads, drag_through, draw_forked_beast, head_place, news, old_save_of_chain, open_page,
+  open_save, paper, point_to, settle, stroke, tap_head,
 }
 import ./specimens { hydra_of }
 
@@ -129,6 +129,14 @@ test "the deepest beast that the pen allows can be read back" {
   tab.store(:local, "hydra-pen", text_of(Saved { battle: Battle { hydra } }))
   tab.visit("/")
   expect tab.count(css("#paper .neck")) == 24
+}
+
+test "a beast that has been slashed 4294967295 times can be slashed again" {
+  tab = open_save(old_save_of_chain(2, slashes: 4294967295))
+  settle()
+  tap_head(tab, 0)
+  expect tab.texts(css("#heads, #votes, #slashes")) == ["3", "3", "4294967295"]
+  expect not tab.screen().contains("Something went wrong")
 }
 
 test "a slash that would overflow the paper is refused, and the page says why" {

@@ -16,17 +16,28 @@ pub fn open_page() -> BrowserTab {
 }
 
 // Opens the page on a beast that was saved earlier.
-pub fn open_page_with(hydra: Hydra) -> BrowserTab {
+pub fn open_page_with(hydra: Hydra) -> BrowserTab { open_save(save_of(hydra)) }
+
+pub fn open_save(text: Str) -> BrowserTab {
   tab = open_blank_tab()
-  store_beast(tab, hydra)
+  tab.store(:local, "hydra-pen", text)
   tab.visit("/")
   tab.set_frame_rate(4)
   tab
 }
 
 // An open page takes this for the work of another tab.
-pub fn store_beast(tab: BrowserTab, hydra: Hydra) {
-  tab.store(:local, "hydra-pen", `{"battle":` + json.encode_deep(Battle { hydra }) + "}")
+pub fn store_beast(tab: BrowserTab, hydra: Hydra) { tab.store(:local, "hydra-pen", save_of(hydra)) }
+
+fn save_of(hydra: Hydra) -> Text { `{"battle":` + json.encode_deep(Battle { hydra }) + "}" }
+
+// A save with one chain of necks, which goes straight up. It's written out by hand, so that it stays
+// as the page's first version wrote it, and can break the limits.
+pub fn old_save_of_chain(necks: Int, slashes: Int = 0) -> Text {
+  body = `[{"x":-60,"y":-60},{"x":60,"y":-60},{"x":60,"y":60},{"x":-60,"y":60}]`
+  neck = `{"stroke":[{},{"y":-90}],"lunch":"cake","forks":[`
+  chain = neck.repeat(necks) + "]}".repeat(necks)
+  `{"battle":{"hydra":{"body":` + body + `,"necks":[` + chain + `]},"slashes":` + "{slashes}}}"
 }
 
 pub fn settle() { wait(3.5s) }
