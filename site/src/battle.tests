@@ -1,5 +1,6 @@
 import random
 import ./geometry { Point }
+import ./hydra { Parts }
 import ./neck { Dot, Neck }
 import ./skeleton { Figure, head_radius }
 import ./specimens { brackets_of, hydra_of, kinked, square_body }
@@ -146,4 +147,27 @@ test "an overgrown beast spreads out, so that most of its faces can be seen" {
   heads = heads_of(battle)
   hidden = heads.count(head => heads.count(other => other.distance(head) < head_radius) > 1)
   expect heads.size > 200 and hidden < heads.size / 2
+}
+
+// The save may have been edited by hand, so every number in it is drawn from its whole range.
+test "any save that opens can be slashed by the usual rules" (
+  parts: Parts,
+  slashes: u32,
+  choice: u8,
+  copies: Copies,
+) {
+  set_time_limit(120s)
+  hydra = Hydra.from_stand_in(parts) else return
+  var battle = Battle { hydra, slashes }
+  figure = Figure.at_rest(battle.hydra)
+  if figure.heads().is_empty() { return }
+  which = Int(choice) % figure.heads().size
+  model = slashed_text(brackets_of(parts.necks), which, copies)
+  battle.slash(figure.bones[figure.heads()[which]].route, copies) catch :paper_is_full {
+    expect model.bytes.count(symbol => symbol != ')') > 500
+    return
+  }
+
+  expect brackets_of(battle.hydra.necks) == model
+  expect battle.slashes == min(Int(slashes) + 1, 4_294_967_295)
 }
