@@ -63,6 +63,7 @@ The brief left other things open, and the page decides them like this.
   something else changes the beast.
 - The paper holds 500 necks, and the pen draws at most 24 end to end. A slash or a stroke that
   wouldn't fit is refused whole, so no rule is bent to make it fit.
+- The count of slashes stops at 4,294,967,295. Later slashes happen as ever, and aren't counted.
 
 ## What's proved
 

@@ -21,7 +21,8 @@ spec fn poses_of_copies(necks: [Neck], head: [Int], copies: Copies) -> [Pose] {
 pub fn Battle.slash(edit self, head: [Int], copies: Copies) {
   require head.size >= 1
   claim succeeds == can_slash(old @hydra.necks, head, copies)
-  claim if fails { identical(self, old self) } else { @slashes == old @slashes + 1 }
+  claim if fails { identical(self, old self) }
+  claim if succeeds { @slashes == min(Int(old @slashes) + 1, u32.max_value()) }
   claim if fails and is_head(old @hydra.necks, head) { fails :paper_is_full }
   claim @hydra.body == old @hydra.body
   claim if succeeds {
@@ -51,7 +52,9 @@ pub fn Battle.slash(edit self, head: [Int], copies: Copies) {
 
   poses = if head.size > 1 { room.poses_for_copies(@hydra, head, copies) } else { List<Pose>() }
   @hydra.slash(head, poses)
-  @slashes += 1
+
+  // The count stops at the most that a save can hold, and the slashing goes on.
+  @slashes = @slashes.saturating_add(1)
 }
 
 // How many heads a slash would leave, or none if it would be refused. The copies' poses make no

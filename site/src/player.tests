@@ -31,8 +31,8 @@ pub fn store_beast(tab: BrowserTab, hydra: Hydra) { tab.store(:local, "hydra-pen
 
 fn save_of(hydra: Hydra) -> Text { `{"battle":` + json.encode_deep(Battle { hydra }) + "}" }
 
-// A save with one chain of necks, which goes straight up. It's written out by hand, so that it stays
-// as the page's first version wrote it, and can break the limits.
+// A save with one chain of necks, which goes straight up. It's written out by hand, so that it
+// stays as the page's first version wrote it, and can break the limits.
 pub fn old_save_of_chain(necks: Int, slashes: Int = 0) -> Text {
   body = `[{"x":-60,"y":-60},{"x":60,"y":-60},{"x":60,"y":60},{"x":-60,"y":60}]`
   neck = `{"stroke":[{},{"y":-90}],"lunch":"cake","forks":[`
