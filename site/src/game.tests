@@ -131,6 +131,17 @@ test "the deepest beast that the pen allows can be read back" {
   expect tab.count(css("#paper .neck")) == 24
 }
 
+test "a save with 24 necks end to end can be drawn on, and one with 25 gives the first beast" {
+  tab = open_save(old_save_of_chain(24))
+  expect count_heads(tab) == 1
+  tab.click("Pen")
+  settle()
+  stroke(tab, player.points([(0, 40), (200, 40), (400, 40)]))
+  expect count_heads(tab) == 2
+  tab.close()
+  expect count_heads(open_save(old_save_of_chain(25))) == 8
+}
+
 test "a beast that has been slashed 4294967295 times can be slashed again" {
   tab = open_save(old_save_of_chain(2, slashes: 4294967295))
   settle()
