@@ -1,6 +1,7 @@
 import random
 import ./battle { Battle }
 import ./doodles { doodle, regrowing_heads }
+import ./hydra { Parts }
 import ./neck { Dot }
 import ./specimens { brackets_of, kinked, square_body }
 
@@ -137,4 +138,23 @@ test "no scribble breaks the pen" (scribbles: [[(i8, i8)]]) {
 
     expect Figure.at_rest(hydra).bones.size > figure.bones.size
   }
+}
+
+// The save may have been edited by hand. Its necks are put on top of a chain, to reach any depth.
+test "any save that opens takes a neck from its body" (parts: Parts, chain: u8) {
+  var necks = copy parts.necks
+  for _ in 0..chain % 32 { necks = [kinked(:cake, necks)] }
+  var hydra = Hydra.from_stand_in(Parts { ..parts, necks }) else return
+  figure = Figure.at_rest(hydra)
+  start = figure.body.max_by(point => point.x) else panic("a body has an outline")
+
+  // A face or a neck may be in front of the body.
+  if anchor_at(figure, start, 1.0) != Anchor.body { return }
+  trail = evenly_along([start, start.plus(Point(200.0, 0.0))], 50)
+  _ = draw_neck(edit hydra, figure, trail, 1.0, :sushi) catch :paper_is_full {
+    expect figure.bones.size == 500
+    return
+  }
+
+  expect brackets_of(hydra.necks) == brackets_of(necks) + "o"
 }
