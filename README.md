@@ -74,7 +74,8 @@ These hold for every hydra. They're about calls that finish, so it isn't proved 
   forks, down to the last dot. Nothing else in the beast changes.
 - **A head on the body** can always be cut, and nothing is added in its place.
 - **A slash at a head is refused** just when the copies wouldn't fit on the paper, and then changes
-  nothing. The preview refuses the same ones. No hydra has more than 500 necks.
+  nothing. The preview refuses the same ones. No hydra has more than 500 necks, or more than 24
+  end to end, however it was made.
 - **The choice of direction** (battle.stet, room.stet). Each copy ends up in one of the poses that
   were offered for it, and none of those scores higher for room, on the beast that has lost the head
   and grown the copies before it. What's offered, and the score, are only tested.
@@ -99,8 +100,8 @@ building a whole new hydra, as reading a save does.
 
 ## What's checked as it runs
 
-- A saved beast is refused as it's read if it has more than 500 necks.
-- The limit of 24 necks end to end is checked on every stroke, but not as a save is read.
+- A saved beast is refused as it's read if it has more than 500 necks, or more than 24 end to end.
+  The page then starts with its first ready-made beast.
 - The poster's name has only characters that an SVG file can hold. Any others become spaces.
 
 ## What's only tested

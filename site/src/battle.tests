@@ -163,11 +163,8 @@ test "any save that opens can be slashed by the usual rules" (
   if figure.heads().is_empty() { return }
   which = Int(choice) % figure.heads().size
   model = slashed_text(brackets_of(parts.necks), which, copies)
-  battle.slash(figure.bones[figure.heads()[which]].route, copies) catch :paper_is_full {
-    expect model.bytes.count(symbol => symbol != ')') > 500
-    return
-  }
-
-  expect brackets_of(battle.hydra.necks) == model
-  expect battle.slashes == min(Int(slashes) + 1, 4_294_967_295)
+  fits = model.bytes.count(symbol => symbol != ')') <= 500
+  battle.slash(figure.bones[figure.heads()[which]].route, copies) catch :paper_is_full {}
+  expect brackets_of(battle.hydra.necks) == if fits { model } else { brackets_of(parts.necks) }
+  expect battle.slashes == min(Int(slashes) + if fits { 1 } else { 0 }, 4_294_967_295)
 }

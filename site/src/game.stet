@@ -136,6 +136,7 @@ fn begin(take battle: Battle?) {
 fn news_of(refusal: Refusal) -> News {
   match refusal {
     :paper_is_full => narrator.paper_is_full()
+    :too_many_joints => narrator.too_many_joints()
     :no_such_neck => panic("the pen and the sword only name necks that are on the paper")
   }
 }

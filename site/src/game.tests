@@ -1,4 +1,5 @@
 import test_tabs { BrowserTab, css, open_blank_tab, wait }
+import ./hydra { most_joints }
 import ./player {
   count_heads, drag_through, draw_forked_beast, head_place, news, old_save_of_chain, open_page,
   open_save, paper, point_to, settle, stroke, tap_head,
@@ -124,7 +125,7 @@ test "a save with too many necks isn't read" {
 }
 
 test "the deepest beast that the pen allows can be read back" {
-  hydra = hydra_of("(".repeat(pen.most_joints - 1) + "o" + ")".repeat(pen.most_joints - 1))
+  hydra = hydra_of("(".repeat(most_joints - 1) + "o" + ")".repeat(most_joints - 1))
   tab = open_blank_tab()
   tab.store(:local, "hydra-pen", text_of(Saved { battle: Battle { hydra } }))
   tab.visit("/")

@@ -1,36 +1,50 @@
 // The hydra, and the only two ways in which it changes: the pen adds to it, and the sword cuts it.
 import ./neck {
-  Neck, Pose, Stroke, count_necks, differ_only_at, find_forks, forks_at, graft, is_route,
-  is_same_line, last_step, size_of,
+  Neck, Pose, Stroke, are_within, count_necks, depth_after_graft, depth_left_at, differ_only_at,
+  fit_within, find_forks, forks_at, graft, is_route, is_same_line, last_step, size_of,
 }
 
 // A hydra can grow faster than any browser can draw, so the paper holds only so much.
 pub const most_necks = 500
 
-pub type Refusal = no_such_neck | paper_is_full
+// JSON can't be nested without limit, and the hydra has to be saved.
+pub const most_joints = 24
+
+pub type Refusal = no_such_neck | paper_is_full | too_many_joints
 
 pub type Hydra { pub readonly body: Stroke, pub readonly necks: List<Neck> = [] }
   claim @necks.sum(size_of) <= most_necks
+  claim are_within(@necks, most_joints)
 
-// What's saved may have been edited by hand, so its size is tested as it's read.
+// What's saved may have been edited by hand, so its size and depth are tested as it's read.
 pub data Parts { body: Stroke, necks: List<Neck> = [] }
 
 pub Hydra is StandIn {
   fn stand_in(self) -> Parts { Parts { body: @body, necks: @necks } }
 
   fn from_stand_in(take parts: Parts) -> Hydra? {
+    claim (result is not none)
+      == ((old parts.necks).sum(size_of) <= most_necks and are_within(old parts.necks, most_joints))
+
     if count_necks(parts.necks) > most_necks { return none }
+    if not fit_within(parts.necks, most_joints) { return none }
     Hydra { body: parts.body, necks: parts.necks }
   }
 }
 
 pub fn Hydra.new(take body: Stroke) -> Hydra { Hydra { body } }
 
+// Whether these necks, at this joint, would put no head too far from the body.
+pub spec fn can_grow_at(joint: [Int], necks: [Neck]) -> Bool {
+  are_within(necks, most_joints - joint.size)
+}
+
 // Replaces what grows from a joint, if the result fits on the paper.
 fn Hydra.regrow(edit self, joint: [Int], take forks: List<Neck>) {
   spec size =
     old @necks.sum(size_of) - forks_at(old @necks, joint).sum(size_of) + (old forks).sum(size_of)
-  claim succeeds == (is_route(old @necks, joint) and size <= most_necks)
+  claim succeeds
+    == (is_route(old @necks, joint) and size <= most_necks and can_grow_at(joint, old forks))
   claim if fails { identical(self, old self) }
   claim if succeeds {
     forks_at(@necks, joint) == forks and differ_only_at(old @necks, @necks, joint)
@@ -43,7 +57,9 @@ fn Hydra.regrow(edit self, joint: [Int], take forks: List<Neck>) {
     fail Refusal.paper_is_full
   }
 
+  if not fit_within(forks, most_joints - joint.size) { fail Refusal.too_many_joints }
   graft(edit @necks, joint, forks)
+  proof depth_after_graft(old @necks, @necks, joint, most_joints)
 }
 
 // Whether a joint has gained this neck, and nothing else has changed.
@@ -55,11 +71,13 @@ pub spec fn is_sprouted(before: [Neck], after: [Neck], joint: [Int], neck: Neck)
 // Adds a neck to the body, or to a joint.
 pub fn Hydra.sprout(edit self, joint: [Int], take neck: Neck) {
   spec size = old @necks.sum(size_of) + size_of(old neck)
-  claim succeeds == (is_route(old @necks, joint) and size <= most_necks)
+  claim succeeds
+    == (is_route(old @necks, joint) and size <= most_necks and can_grow_at(joint, [old neck]))
   claim if succeeds { is_sprouted(old @necks, @necks, joint, neck) }
   claim if fails { identical(self, old self) }
   claim @body == old @body
 
+  proof depth_left_at(@necks, joint, most_joints)
   var forks = find_forks(@necks, joint) else fail Refusal.no_such_neck
   forks.push(neck)
   @regrow(joint, forks)
@@ -85,11 +103,13 @@ pub fn Hydra.redraw(edit self, joint: [Int], index: Int, take neck: Neck) {
   claim succeeds
     == (is_route(old @necks, joint)
       and 0 <= index < before.size
-      and old @necks.sum(size_of) - size_of(before[index]) + size_of(old neck) <= most_necks)
+      and old @necks.sum(size_of) - size_of(before[index]) + size_of(old neck) <= most_necks
+      and can_grow_at(joint, [old neck]))
   claim if succeeds { is_redrawn(old @necks, @necks, joint, index, neck) }
   claim if fails { identical(self, old self) }
   claim @body == old @body
 
+  proof depth_left_at(@necks, joint, most_joints)
   var forks = find_forks(@necks, joint) else fail Refusal.no_such_neck
   if not 0 <= index < forks.size { fail Refusal.no_such_neck }
   forks[index] = neck
@@ -153,6 +173,7 @@ pub fn Hydra.slash(edit self, head: [Int], poses: [Pose]) {
   if head.size == 1 { return @regrow([], without_head(@necks, head[0])) }
 
   joint = head[..head.size - 2]
+  proof depth_left_at(@necks, joint, most_joints)
   necks = find_forks(@necks, joint) else fail Refusal.no_such_neck
   @regrow(joint, regrown(necks, head[head.size - 2], head[head.size - 1], poses))
 }

@@ -1,7 +1,7 @@
 // The sentences under the paper.
-import ./hydra { most_necks }
+import ./hydra { most_joints, most_necks }
 import ./lunch { Lunch }
-import ./pen { Smudge, most_joints }
+import ./pen { Smudge }
 
 pub data News { text: Text, is_warning: Bool = false }
 
@@ -42,12 +42,18 @@ pub fn paper_is_full() -> News {
   }
 }
 
+pub fn too_many_joints() -> News {
+  News {
+    text: "A neck can only have {most_joints} joints. Start nearer the body.",
+    is_warning: true,
+  }
+}
+
 pub fn smudged(smudge: Smudge) -> News {
   text: Text = match smudge {
     :body_too_thin => "That's too thin to hold a lunch. Draw a bigger, rounder loop."
     :not_attached => "A neck has to start on the body, or on another neck."
     :too_short => "That's too short for a neck. Draw it further out."
-    :too_many_joints => "A neck can only have {most_joints} joints. Start nearer the body."
   }
 
   News { text, is_warning: true }

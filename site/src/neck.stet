@@ -100,6 +100,41 @@ pub fn count_necks(necks: [Neck]) -> Int {
   count
 }
 
+// Whether no more than `depth` necks are joined end to end, starting with any of these.
+pub spec fn are_within(necks: [Neck], depth: Int) -> Bool {
+  decreases depth
+
+  every neck in necks { depth >= 1 and are_within(neck.forks, depth - 1) }
+}
+
+pub fn fit_within(necks: [Neck], depth: Int) -> Bool {
+  claim result == are_within(necks, depth)
+
+  necks.all(neck => depth >= 1 and fit_within(neck.forks, depth - 1))
+}
+
+// The necks that lead to a joint leave that much less depth for what grows from it.
+pub proof fn depth_left_at(necks: [Neck], joint: [Int], depth: Int) {
+  require are_within(necks, depth)
+  decreases joint.size
+  claim are_within(forks_at(necks, joint), depth - joint.size)
+
+  if joint.first() is some(first) and 0 <= first < necks.size {
+    depth_left_at(necks[first].forks, joint[1..], depth - 1)
+  }
+}
+
+pub proof fn depth_after_graft(before: [Neck], after: [Neck], joint: [Int], depth: Int) {
+  require are_within(before, depth), differ_only_at(before, after, joint)
+  require are_within(forks_at(after, joint), depth - joint.size)
+  decreases joint.size
+  claim are_within(after, depth)
+
+  if joint.first() is some(first) {
+    depth_after_graft(before[first].forks, after[first].forks, joint[1..], depth - 1)
+  }
+}
+
 // Returns the necks that grow from a joint, or none if there's no such joint.
 pub fn find_forks(necks: [Neck], joint: [Int]) -> List<Neck>? {
   claim (result is not none) == is_route(necks, joint)

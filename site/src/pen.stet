@@ -1,9 +1,10 @@
 // Turns the trail of a pointer into a body, or into a neck that's joined to the beast.
 import ./geometry { Bounds, Frame, Point, evenly_along, length_of }
-import ./hydra { Hydra, Refusal, is_head, is_redrawn, is_sprouted, most_necks }
+import ./hydra { Hydra, Refusal, is_head, is_redrawn, is_sprouted, most_joints, most_necks }
 import ./lunch { Lunch }
 import ./neck {
-  Neck, Pose, Stroke, find_forks, forks_at, is_route, last_step, most_dots, neck_at, size_of,
+  Neck, Pose, Stroke, are_within, depth_left_at, find_forks, forks_at, is_route, last_step,
+  most_dots, neck_at, size_of,
 }
 import ./skeleton { Bone, Figure, dot_near, head_radius }
 import ./vote { votes_after_graft, votes_for }
@@ -12,11 +13,8 @@ const dot_spacing = 11.0
 const shortest_neck = 30.0
 const smallest_body_area = 2000.0
 
-// JSON can't be nested without limit, and the hydra has to be saved.
-pub const most_joints = 24
-
 // Why a stroke wasn't kept.
-pub type Smudge = body_too_thin | not_attached | too_short | too_many_joints
+pub type Smudge = body_too_thin | not_attached | too_short
 
 // What a stroke starts from. `along` is a dot partway up a neck, which will become a joint.
 pub type Anchor = body | tip(bone: Int) | along(bone: Int, dot: Int)
@@ -157,7 +155,6 @@ pub fn draw_neck(
     }
   }
 
-  if depth_of(drawn.necks) > most_joints { fail Smudge.too_many_joints }
   forks = find_forks(drawn.necks, joint) else panic("the neck was just added there")
   hydra = drawn
   proof last_step(hydra.necks, joint + [forks.size - 1])
@@ -218,7 +215,11 @@ fn fork_at(edit hydra: Hydra, bone: Bone, dot: Int, take fork: Neck) {
   spec wanted = old fork.lunch
   spec before = old hydra.necks
   claim hydra.body == old hydra.body
-  claim succeeds == (is_route(before, bone.route) and before.sum(size_of) + 2 <= most_necks)
+  claim succeeds
+    == (is_route(before, bone.route)
+      and before.sum(size_of) + 2 <= most_necks
+      and bone.route.size < most_joints
+      and are_within(forks_at(before, bone.route), most_joints - bone.route.size - 1))
   claim if succeeds { is_forked(before, hydra.necks, bone.route, fork) }
   claim if succeeds {
     every dish: Lunch {
@@ -285,6 +286,7 @@ pub fn change_mind(edit hydra: Hydra, head: [Int]) -> Lunch {
 
   (joint, index) = (head[..head.size - 1], head[head.size - 1])
   proof last_step(before, head)
+  proof depth_left_at(before, joint, most_joints)
   necks = find_forks(hydra.necks, joint) else fail Refusal.no_such_neck
   lunch = necks[index].lunch.next()
   hydra.redraw(joint, index, Neck { ..necks[index], lunch })
@@ -299,5 +301,3 @@ pub fn change_mind(edit hydra: Hydra, head: [Int]) -> Lunch {
 
   lunch
 }
-
-fn depth_of(necks: [Neck]) -> Int { necks.map(neck => 1 + depth_of(neck.forks)).max() else 0 }

@@ -120,9 +120,9 @@ test "a stroke that's loose, tiny or all inside the body is refused" {
 test "a neck has at most 24 joints" {
   var hydra = Hydra(square_body())
   for i in 1..=24 { draw(edit hydra, [(60 * i, 0), (60 * i + 60, 0)]) }
-  expect draw(edit hydra, [(1500, 0), (1560, 0)]) fails Smudge.too_many_joints
-  expect draw(edit hydra, [(90, 0), (90, -90)]) fails Smudge.too_many_joints
-  expect depth_of(hydra.necks) == 24
+  expect draw(edit hydra, [(1500, 0), (1560, 0)]) fails Refusal.too_many_joints
+  expect draw(edit hydra, [(90, 0), (90, -90)]) fails Refusal.too_many_joints
+  expect Figure.at_rest(hydra).bones.map(bone => bone.route.size).max() == 24
 }
 
 test "no scribble breaks the pen" (scribbles: [[(i8, i8)]]) {
@@ -151,10 +151,7 @@ test "any save that opens takes a neck from its body" (parts: Parts, chain: u8) 
   // A face or a neck may be in front of the body.
   if anchor_at(figure, start, 1.0) != Anchor.body { return }
   trail = evenly_along([start, start.plus(Point(200.0, 0.0))], 50)
-  _ = draw_neck(edit hydra, figure, trail, 1.0, :sushi) catch :paper_is_full {
-    expect figure.bones.size == 500
-    return
-  }
-
-  expect brackets_of(hydra.necks) == brackets_of(necks) + "o"
+  _ = draw_neck(edit hydra, figure, trail, 1.0, :sushi) catch :paper_is_full { List<Int>() }
+  added = if figure.bones.size < 500 { "o" } else { "" }
+  expect brackets_of(hydra.necks) == brackets_of(necks) + added
 }
