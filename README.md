@@ -33,18 +33,30 @@ only been tried in Chromium.
 4. Copies take the roomiest available directions.
 5. The votes add up to the number of heads.
 
-**Open questions for the owner**
+**Your own beast**
 
-- Should a replaced drawing outlast a reload? One beast is kept. **Draw your own** and **Surprise
-  me** replace it without asking, and it's gone for good after a reload or a change in another tab.
-  The page could ask first, or keep the last few beasts.
-- Should the name belong to the beast? It's forgotten at a reload, and until then it's offered for
-  every other beast too. It could be saved with the beast.
-- Should a crowded beast grow down past its pond? Its copies keep above the waterline, even when
-  their faces then touch and the paper below is empty. It could grow all round instead.
-- Should there be a way to draw without a pointer? With only a keyboard, you get ready-made beasts.
-- Should a neck that's drawn on from a face keep that face's opinion? Today it replaces the face,
-  and its vote, with a new one.
+- A beast is your own if the pen drew its body or any neck on it, even one that's since been slashed
+  off, or if it has a typed name. Slashes, changes of mind and strokes that were refused or undone
+  don't count. A beast that was saved before the page kept track of this is your own.
+- **Draw your own** and **Surprise me** never replace your own beast unless you've said yes for that
+  very beast. **Keep it** and Escape change nothing, and one Undo takes back **Replace it**. Blank
+  paper, and any other beast, are replaced at once.
+- If another tab changes or renames the beast, the question closes and nothing is replaced.
+
+**Its name**
+
+- The typed name, of up to 40 characters, is saved with its beast. A poster never has another
+  beast's name, and naming changes no neck, vote or count.
+- A new beast has no name, so its poster has the suggested one, which follows the vote. Emptying the
+  field, or leaving only spaces, takes the name away.
+- Naming isn't a step for Undo, and doesn't clear Undo or Redo, even from another tab. A beast that
+  they bring back has the name that it was last given.
+
+**Decided by the owner**
+
+- A crowded beast keeps above its pond, even when its faces then touch.
+- Drawing needs a pointer. With only a keyboard, you get ready-made beasts.
+- A neck that's drawn on from a face gets an opinion of its own, in place of that face's.
 
 The brief left other things open, and the page decides them like this.
 
@@ -63,6 +75,7 @@ The brief left other things open, and the page decides them like this.
   something else changes the beast.
 - The paper holds 500 necks, and the pen draws at most 24 end to end. A slash or a stroke that
   wouldn't fit is refused whole, so no rule is bent to make it fit.
+- Any save that opens can be slashed and drawn on by the usual rules.
 - The count of slashes stops at 4,294,967,295. Later slashes happen as ever, and aren't counted.
 
 ## What's proved
