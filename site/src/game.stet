@@ -1,8 +1,8 @@
 // The beast that's on the paper, and everything that changes it.
 import json { Json }
 import storage
-import extra/undo
 import ./battle { Battle, Copies }
+import ./caption { Caption }
 import ./geometry { Point }
 import ./hydra { Hydra, Refusal }
 import ./jostle { Jostle }
@@ -11,17 +11,17 @@ import ./pen { Smudge }
 import ./severed
 import ./shapes { face_frame }
 import ./skeleton { Figure }
+import ./sketchbook { Sketchbook }
 import ./stock
 import ./vote
 
 const first_seed = 1
-const most_undo_steps = 100
 
-data Saved { battle: Battle? = none }
+data Saved { battle: Battle? = none, name: Caption = "" }
 Saved is Json
 
 fn text_of(saved: Saved) -> Text {
-  json.encode_deep(saved) catch _ { panic("the pen limits how deep a hydra is") }
+  json.encode_deep(saved) catch _ { panic("a hydra is only so deep") }
 }
 
 live saved = storage.slot(
@@ -31,11 +31,13 @@ live saved = storage.slot(
   on.outside_change: follow_other_tab(),
 )
 
+var book = Sketchbook(@saved.value.battle, @saved.value.name)
+
 // It's none while the paper is blank.
-pub var battle: Battle? = @saved.value.battle
-var history = undo.History<Battle?>.new(max_steps: most_undo_steps)
-pub live can_undo = @history.can_undo()
-pub live can_redo = @history.can_redo()
+pub live battle = @book.battle()
+pub live name = @book.name()
+pub live can_undo = @book.can_undo()
+pub live can_redo = @book.can_redo()
 
 // It goes up at every change to the beast. A route only names a head in the edition that it's from.
 pub var edition = 0
@@ -92,32 +94,41 @@ pub fn hatch_surprise() {
   begin(Battle { hydra: stock.hydra_from(Random.below(1_000_000_000)) })
 }
 
-// Every change to the beast comes through here, apart from undoing and redoing.
-fn commit(take battle: Battle?, is_new_step: Bool = true) {
-  if is_new_step and battle != @battle { @history.record(@battle) }
-  @battle = battle
+// Every slash, neck and change of mind comes through here.
+fn commit(take battle: Battle, is_new_step: Bool = true) {
+  @book.change(battle, is_new_step: is_new_step)
   @edition += 1
   @newest_head = none
   save()
 }
 
-fn save() { @saved.set(Saved { battle: @battle }) }
+fn save() { @saved.set(Saved { battle: @battle, name: @name }) }
+
+pub fn rename(take name: Caption) {
+  @book.rename(name)
+  @edition += 1
+  save()
+}
 
 pub fn step_back() {
-  if @history.undo(edit @battle) { jump() }
+  if @book.undo() { jump() }
   save()
 }
 
 pub fn step_forward() {
-  if @history.redo(edit @battle) { jump() }
+  if @book.redo() { jump() }
   save()
 }
 
-// Undo would erase the other tab's work, so the history goes.
+// Undo would erase the other tab's work, so the history goes, unless that work is only a name.
 fn follow_other_tab() {
-  @battle = @saved.value.battle
-  @history.clear()
-  jump()
+  if @saved.value.battle == @battle {
+    @book.rename(@saved.value.name)
+    @edition += 1
+  } else {
+    @book = Sketchbook(@saved.value.battle, @saved.value.name)
+    jump()
+  }
 }
 
 fn jump() {
@@ -128,9 +139,10 @@ fn jump() {
 }
 
 fn begin(take battle: Battle?) {
-  commit(battle)
+  @book.begin(battle)
+  jump()
   @jostle = Jostle.hatching(@at_rest.bones)
-  @news = none
+  save()
 }
 
 fn news_of(refusal: Refusal) -> News {
@@ -153,7 +165,7 @@ pub fn draw(trail: [Point], slack: F64) {
 }
 
 fn add_stroke(trail: [Point], slack: F64) {
-  var next = @battle else return commit(Battle { hydra: Hydra(pen.body_from(trail)) })
+  var next = @battle else return begin(Battle { hydra: Hydra(pen.body_from(trail)) })
 
   // A new head picks one of the three least popular dishes, which keeps the vote lively.
   lunch = @standings[@standings.size - 1 - Random.below(3)].lunch

@@ -40,6 +40,21 @@ pub fn old_save_of_chain(necks: Int, slashes: Int = 0) -> Text {
   `{"battle":{"hydra":{"body":` + body + `,"necks":[` + chain + `]},"slashes":` + "{slashes}}}"
 }
 
+// Opens the poster, types the name and closes it again.
+pub fn name_beast(tab: BrowserTab, name: Str) {
+  tab.click("Make a poster")
+  tab.type("Name your beast", name)
+  tab.click("Close")
+}
+
+// What the poster's field says, and then its title.
+pub fn names_on_poster(tab: BrowserTab) -> List<Text> {
+  tab.click("Make a poster")
+  names = [tab.value("Name your beast")] + tab.texts(css("#poster .name"))
+  tab.click("Close")
+  names
+}
+
 pub fn settle() { wait(3.5s) }
 
 pub fn count_heads(tab: BrowserTab) -> Int { tab.count(css("#paper .head")) }

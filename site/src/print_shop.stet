@@ -9,11 +9,8 @@ import ./vote
 
 const pixels_per_unit = 2
 
-var typed_name = ""
-
 live suggestion = suggested_name(vote.verdict(game.standings))
-live typed_caption = caption_of(@typed_name)
-live name = if @typed_caption.is_empty() { caption_of(@suggestion) } else { @typed_caption }
+live name = if game.name.is_empty() { caption_of(@suggestion) } else { game.name }
 
 fn svg_file() -> File {
   source = XMLSerializer().serialize_to_string(document.element("svg#poster"))
@@ -39,6 +36,15 @@ fn png_file() -> File {
 pub view PrintShop(on.close) {
   var has_failed = false
 
+  // The field keeps the spaces that are typed round the name, for as long as it is the name.
+  var typed = ""
+  live field = if caption_of(@typed) == game.name { @typed } else { Text(game.name) }
+
+  fn type_name(text: Str) {
+    @typed = text
+    game.rename(caption_of(text))
+  }
+
   action save_png() {
     skip if running
 
@@ -54,7 +60,13 @@ pub view PrintShop(on.close) {
     <div class="counter">
       <label>
         "Name your beast"
-        <input maxlength="40" placeholder={@suggestion} value={edit @typed_name}/>
+        <input
+          maxlength="40"
+          placeholder={@suggestion}
+          disabled={game.battle is none}
+          value={@field}
+          on.input={type_name(value)}
+        />
       </label>
       <button class="primary" autofocus aria-busy={save_png.running} on.click={save_png()}>
         <Icon name={icons.download}/>"Save as PNG"

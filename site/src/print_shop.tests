@@ -1,5 +1,9 @@
 import test_tabs { becomes_true, css }
-import ./player { open_page, tap_head }
+import ./player {
+  count_heads, draw_body, name_beast, names_on_poster, open_page, open_page_with, points, stroke,
+  tap_head,
+}
+import ./specimens { hydra_of }
 
 with test_tabs
 
@@ -61,4 +65,94 @@ test "blank paper makes no poster" {
   tab = open_page()
   tab.click("Draw your own")
   expect tab.is_disabled("Make a poster")
+}
+
+test "the name stays through Undo, Redo and a reload, and isn't a step" {
+  tab = open_page()
+  tap_head(tab, 3)
+  name_beast(tab, "Gertrude")
+  tab.click("Undo")
+  expect count_heads(tab) == 8 and names_on_poster(tab) == ["Gertrude", "Gertrude"]
+  name_beast(tab, "Trudy")
+  expect tab.is_disabled("Undo")
+  tab.click("Redo")
+  expect tab.texts(css("#heads, #votes, #slashes")) == ["11", "11", "1"]
+  tab.reload()
+  expect names_on_poster(tab) == ["Trudy", "Trudy"]
+  tab.click("Make a poster")
+  tab.click("Save as SVG")
+  expect tab.downloads().map(file => file.name) == ["Trudy.svg"]
+}
+
+test "a new beast has no name, and Undo and Redo bring each back with its own" {
+  tab = open_page()
+  name_beast(tab, "Trudy")
+  tab.click("Surprise me")
+  tab.click("Make a poster")
+  expect tab.value("Name your beast") == ""
+  expect tab.texts(css("#poster .name"))[0] == tab.attribute("Name your beast", "placeholder")
+  tab.type("Name your beast", "Otto")
+  tab.click("Close")
+  tab.click("Undo")
+  expect names_on_poster(tab) == ["Trudy", "Trudy"]
+  tab.click("Redo")
+  expect names_on_poster(tab) == ["Otto", "Otto"]
+}
+
+test "a drawing keeps its name through strokes, and doesn't leave it to the next body" {
+  tab = open_page()
+  draw_body(tab)
+  name_beast(tab, "Blob")
+  stroke(tab, points([(0, 0), (0, -200)]))
+  expect count_heads(tab) == 1 and names_on_poster(tab) == ["Blob", "Blob"]
+  for button in ["Undo", "Undo", "Redo"] { tab.click(button) }
+  expect names_on_poster(tab) == ["Blob", "Blob"]
+  tab.click("Undo")
+  player.settle()
+  stroke(tab, points([(0, -60), (100, 10), (70, 70), (-70, 70), (-100, 10)]))
+  expect names_on_poster(tab) == ["", "The Headless Hydra"]
+}
+
+test "with no name but spaces, the poster has the suggested one, which follows the vote" {
+  tab = open_page_with(hydra_of("o"))
+  name_beast(tab, "Otto")
+  name_beast(tab, each("", "   ", "\u{a0}\u{3000}"))
+  tab.reload()
+  expect names_on_poster(tab) == ["", "The Great Pizza Hydra"]
+  tab.click("Pen")
+  player.settle()
+  tap_head(tab, 0)
+  expect names_on_poster(tab) == ["", "The Great Noodle Hydra"]
+}
+
+test "a name can be typed a key at a time, with its spaces, up to 40 characters" {
+  tab = open_page()
+  tab.click("Make a poster")
+  tab.focus("Name your beast")
+  for key in ["space", "a", "space", "b", "space"] { tab.press(key) }
+  expect tab.value("Name your beast") == " a b " and tab.texts(css("#poster .name")) == ["a b"]
+  for _ in 0..40 { tab.press("c") }
+  expect tab.value("Name your beast") == " a b " + "c".repeat(35)
+}
+
+test "an open poster follows another tab's name, and its next beast" {
+  (first, second) = (open_page(), open_page())
+  first.click("Make a poster")
+  first.type("Name your beast", "Trudy")
+  name_beast(second, "Otto")
+  expect first.value("Name your beast") == "Otto" and first.texts(css("#poster .name")) == ["Otto"]
+  second.click("Draw your own")
+  expect first.value("Name your beast") == "" and first.is_disabled("Name your beast")
+  expect first.texts(css("#poster .name")) == ["The Headless Hydra"]
+}
+
+test "naming the beast in another tab leaves this one's Undo and Redo" {
+  (first, second) = (open_page(), open_page())
+  tap_head(first, 3)
+  tap_head(first, 0)
+  first.click("Undo")
+  name_beast(second, "Otto")
+  expect first.is_enabled("Redo")
+  first.click("Undo")
+  expect count_heads(second) == 8 and names_on_poster(second) == ["Otto", "Otto"]
 }
