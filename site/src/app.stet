@@ -1,4 +1,5 @@
 import icons { Icon }
+import widgets/dialog
 import widgets/shortcuts
 import widgets/tooltips { Tooltips }
 import ./aim
@@ -13,6 +14,7 @@ import ./narrator { News }
 import ./paper { Paper }
 import ./pen
 import ./print_shop { PrintShop }
+import ./sketchbook { Sketchbook }
 import ./stock
 import ./toolbar { Toolbar }
 
@@ -20,6 +22,16 @@ import ./toolbar { Toolbar }
 claim never uses Hydra.slash except [Battle.slash, Battle.heads_after_slash]
 claim never uses Hydra.redraw except [pen.draw_neck, pen.change_mind]
 claim never uses Hydra.sprout except [pen.draw_neck, stock.hydra_from]
+claim never uses pen.draw_neck except [Battle.draw_neck]
+
+// The doodler's own beast is only replaced after a yes, and there's no way round the question.
+claim before commands.replace_beast(_) {
+  game.is_own returned false or dialog.confirm returned true
+}
+
+claim never uses game.clear_paper except [commands.replace_beast]
+claim never uses game.hatch_surprise except [commands.replace_beast]
+claim never uses Sketchbook.begin except [game.clear_paper, game.hatch_surprise, game.add_stroke]
 
 view Page() {
   var listener = shortcuts.Listener()
@@ -38,6 +50,7 @@ view Page() {
       some(:help) => <Help on.close={commands.close_overlay()}/>
       none => {}
     }
+    <dialog.ConfirmDialog/>
     <Tooltips/>
   </div>
 }

@@ -1,13 +1,19 @@
 // A hydra, and the story of the fight so far.
 import json { Json }
+import ./geometry { Point }
 import ./hydra { Hydra, can_slash, is_head, is_slashed }
+import ./lunch { Lunch }
 import ./neck { Neck, Pose, forks_at }
+import ./pen
 import ./room
+import ./skeleton { Figure }
 import ./vote
 
 pub type Copies = Int where 1 <= it <= 3
 
-pub data Battle { hydra: Hydra, slashes: u32 = 0 }
+// `is_drawn` says whether the pen has drawn its body or any neck, even one that's since been cut
+// off. Older saves don't say, so they count as drawn.
+pub data Battle { hydra: Hydra, slashes: u32 = 0, is_drawn: Bool = true }
 pub Battle is Json
 
 // The poses of the newest necks at the joint where this head's copies grew.
@@ -24,7 +30,7 @@ pub fn Battle.slash(edit self, head: [Int], copies: Copies) {
   claim if fails { identical(self, old self) }
   claim if succeeds { @slashes == min(Int(old @slashes) + 1, u32.max_value()) }
   claim if fails and is_head(old @hydra.necks, head) { fails :paper_is_full }
-  claim @hydra.body == old @hydra.body
+  claim @hydra.body == old @hydra.body and @is_drawn == old @is_drawn
   claim if succeeds {
     is_slashed(old @hydra.necks, @hydra.necks, head, poses_of_copies(@hydra.necks, head, copies))
   }
@@ -55,6 +61,21 @@ pub fn Battle.slash(edit self, head: [Int], copies: Copies) {
 
   // The count stops at the most that a save can hold, and the slashing goes on.
   @slashes = @slashes.saturating_add(1)
+}
+
+// Adds a neck with the pen, and returns its route.
+pub fn Battle.draw_neck(
+  edit self,
+  figure: Figure,
+  trail: [Point],
+  slack: F64,
+  lunch: Lunch,
+) -> List<Int> {
+  claim if fails { identical(self, old self) } else { @is_drawn and @slashes == old @slashes }
+
+  head = pen.draw_neck(edit @hydra, figure, trail, slack, lunch)
+  @is_drawn = true
+  head
 }
 
 // How many heads a slash would leave, or none if it would be refused. The copies' poses make no

@@ -1,8 +1,7 @@
 import random
-import ./geometry { Point }
 import ./hydra { Parts }
 import ./neck { Dot, Neck }
-import ./skeleton { Figure, head_radius }
+import ./skeleton { head_radius }
 import ./specimens { brackets_of, hydra_of, kinked, square_body }
 import ./stock
 

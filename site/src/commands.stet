@@ -1,4 +1,5 @@
 // Everything that a button or a shortcut does.
+import widgets/dialog
 import widgets/shortcuts
 import ./game
 import ./hand
@@ -18,6 +19,8 @@ pub type Command =
   | show_help
 
 pub type Overlay = poster | help
+
+type Replacement = blank_paper | surprise
 
 pub const keys: List<shortcuts.Command<Command>> = [
   shortcuts.Command { id: :take_pen, label: "Take the pen", keys: "p" },
@@ -39,14 +42,8 @@ pub fn run(command: Command) {
   match command {
     :take_pen => hand.pick_up(:pen)
     :take_sword => hand.pick_up(:sword)
-    :draw_own => {
-      game.clear_paper()
-      hand.pick_up(:pen)
-    }
-    :surprise => {
-      game.hatch_surprise()
-      hand.pick_up(:sword)
-    }
+    :draw_own => offer_to_replace(:blank_paper)
+    :surprise => offer_to_replace(:surprise)
     :undo => game.step_back()
     :redo => game.step_forward()
     :unleash => {
@@ -63,4 +60,43 @@ pub fn run(command: Command) {
 
   // A view that was chosen for one beast may not suit another.
   if game.at_rest.body != body_before { viewpoint.show_all() }
+}
+
+action offer_to_replace(replacement: Replacement) {
+  skip if running
+
+  if game.is_own() {
+    edition = copy game.edition
+    is_agreed = await dialog.confirm(
+      "Replace your beast?",
+      detail: "Undo can bring it back for now, but it will be gone for good after a reload.",
+      accept: "Replace it",
+      decline: "Keep it",
+      is_destructive: true,
+    )
+
+    if not is_agreed or game.edition != edition { return }
+  }
+
+  replace_beast(replacement)
+}
+
+// The question is about the beast as it was, so it goes if another tab changes that.
+task withdraw_question {
+  restart on game.edition
+
+  offer_to_replace.stop()
+}
+
+fn replace_beast(replacement: Replacement) {
+  match replacement {
+    :blank_paper => {
+      game.clear_paper()
+      hand.pick_up(:pen)
+    }
+    :surprise => {
+      game.hatch_surprise()
+      hand.pick_up(:sword)
+    }
+  }
 }

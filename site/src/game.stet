@@ -24,9 +24,11 @@ fn text_of(saved: Saved) -> Text {
   json.encode_deep(saved) catch _ { panic("a hydra is only so deep") }
 }
 
+fn ready_made(seed: Int) -> Battle { Battle { hydra: stock.hydra_from(seed), is_drawn: false } }
+
 live saved = storage.slot(
   "hydra-pen",
-  Saved { battle: Battle { hydra: stock.hydra_from(first_seed) } },
+  Saved { battle: ready_made(first_seed) },
   to_text: text_of,
   on.outside_change: follow_other_tab(),
 )
@@ -88,11 +90,11 @@ pub fn set_copies(copies: Copies) { @copies = copies }
 
 pub fn forget_news() { @news = none }
 
+pub fn is_own() -> Bool { @book.is_own() }
+
 pub fn clear_paper() { begin(none) }
 
-pub fn hatch_surprise() {
-  begin(Battle { hydra: stock.hydra_from(Random.below(1_000_000_000)) })
-}
+pub fn hatch_surprise() { begin(ready_made(Random.below(1_000_000_000))) }
 
 // Every slash, neck and change of mind comes through here.
 fn commit(take battle: Battle, is_new_step: Bool = true) {
@@ -165,11 +167,12 @@ pub fn draw(trail: [Point], slack: F64) {
 }
 
 fn add_stroke(trail: [Point], slack: F64) {
-  var next = @battle else return begin(Battle { hydra: Hydra(pen.body_from(trail)) })
+  var next =
+    @battle else return begin(Battle { hydra: Hydra(pen.body_from(trail)), is_drawn: true })
 
   // A new head picks one of the three least popular dishes, which keeps the vote lively.
   lunch = @standings[@standings.size - 1 - Random.below(3)].lunch
-  head = pen.draw_neck(edit next.hydra, figure(), trail, slack, lunch)
+  head = next.draw_neck(figure(), trail, slack, lunch)
   commit(next)
   bone = @at_rest.find(head) else panic("the new head is on the beast")
   @jostle = @jostle.after_drawing(@at_rest.bones, bone)

@@ -60,7 +60,16 @@ test "a second tab follows the first, and can't undo its work" {
 }
 
 // Everything that changes the beast, or that lasts long enough for another tab to get in first.
-type Doing = hacking | swiping | tapping | drawing | aiming | changing_a_mind | undoing | hatching
+type Doing =
+  | hacking
+  | swiping
+  | tapping
+  | drawing
+  | aiming
+  | changing_a_mind
+  | undoing
+  | hatching
+  | asking
 
 fn Doing.start(self, tab: BrowserTab) {
   if self is :drawing | :changing_a_mind {
@@ -76,6 +85,11 @@ fn Doing.start(self, tab: BrowserTab) {
     :aiming | :changing_a_mind => tab.press_in(paper(), "right")
     :undoing => tap_head(tab, 7)
     :hatching => {}
+    :asking => {
+      player.name_beast(tab, "Otto")
+      tab.click("Surprise me")
+      expect tab.is_visible("Replace it")
+    }
   }
 
   wait(1s)
@@ -91,7 +105,11 @@ fn Doing.finish(self, tab: BrowserTab) {
     :tapping => tab.pointer_up()
     :aiming | :changing_a_mind => tab.press("enter")
     :undoing => tab.press("ctrl+z")
-    :hatching => tab.click("Surprise me")
+    :hatching => {
+      tab.click("Surprise me")
+      tab.click("Replace it")
+    }
+    :asking => expect not tab.is_visible("Replace it")
   }
 }
 
@@ -149,6 +167,8 @@ test "a beast that has been slashed 4294967295 times can be slashed again" {
   tap_head(tab, 0)
   expect tab.texts(css("#heads, #votes, #slashes")) == ["3", "3", "4294967295"]
   expect not tab.screen().contains("Something went wrong")
+  tab.click("Draw your own")
+  expect tab.is_visible("Replace it")
 }
 
 test "a slash that would overflow the paper is refused, and the page says why" {

@@ -88,6 +88,7 @@ test "a new beast has no name, and Undo and Redo bring each back with its own" {
   tab = open_page()
   name_beast(tab, "Trudy")
   tab.click("Surprise me")
+  tab.click("Replace it")
   tab.click("Make a poster")
   expect tab.value("Name your beast") == ""
   expect tab.texts(css("#poster .name"))[0] == tab.attribute("Name your beast", "placeholder")
@@ -97,6 +98,9 @@ test "a new beast has no name, and Undo and Redo bring each back with its own" {
   expect names_on_poster(tab) == ["Trudy", "Trudy"]
   tab.click("Redo")
   expect names_on_poster(tab) == ["Otto", "Otto"]
+  name_beast(tab, "")
+  tab.click("Surprise me")
+  expect not tab.is_visible("Replace it")
 }
 
 test "a drawing keeps its name through strokes, and doesn't leave it to the next body" {
@@ -142,6 +146,7 @@ test "an open poster follows another tab's name, and its next beast" {
   name_beast(second, "Otto")
   expect first.value("Name your beast") == "Otto" and first.texts(css("#poster .name")) == ["Otto"]
   second.click("Draw your own")
+  second.click("Replace it")
   expect first.value("Name your beast") == "" and first.is_disabled("Name your beast")
   expect first.texts(css("#poster .name")) == ["The Headless Hydra"]
 }

@@ -26,6 +26,11 @@ pub fn Sketchbook.battle(self) -> Battle? { @now.battle }
 // It's empty if the beast has no name.
 pub fn Sketchbook.name(self) -> Caption { @names[@now.beast] }
 
+// Whether the beast is the doodler's own, so that replacing it would lose their work.
+pub fn Sketchbook.is_own(self) -> Bool {
+  @now.battle is some(battle) and (battle.is_drawn or not @name().is_empty())
+}
+
 pub fn Sketchbook.can_undo(self) -> Bool { @history.can_undo() }
 pub fn Sketchbook.can_redo(self) -> Bool { @history.can_redo() }
 
