@@ -20,6 +20,9 @@ fn svg_file() -> File {
 fn png_file() -> File {
   (width, height) = (poster.width * pixels_per_unit, poster.height * pixels_per_unit)
 
+  // Another tab may change the beast, and so the name, while the picture is being made.
+  file_name = "{@name}.png"
+
   // An SVG needs this opt-out, since one could hold a script. This one has only the poster's own
   // shapes, and the beast's name as escaped text.
   address = URL.any_create_object_url(svg_file())
@@ -30,7 +33,7 @@ fn png_file() -> File {
   canvas = OffscreenCanvas(width, height)
   pen = canvas.get_context("2d") else panic("a new canvas has a 2D context")
   pen.draw_image(image, 0, 0, width, height)
-  File([await canvas.convert_to_blob(type: "image/png")], "{@name}.png", type: "image/png")
+  File([await canvas.convert_to_blob(type: "image/png")], file_name, type: "image/png")
 }
 
 pub view PrintShop(on.close) {
