@@ -18,11 +18,11 @@ only been tried in Chromium.
   copied, and where to. Choose 1, 2 or 3 copies a slash, or let Hercules hack at random.
 - **Pen.** After **Draw your own**, draw a loop for the body, and necks out of it. Start a stroke on
   a neck to fork it. Tap a face to change its mind.
-- **Make a poster** saves a PNG or an SVG.
+- **Make a poster** names the beast, and saves a PNG or an SVG.
 - Scroll or pinch to zoom, and press `?` for the keys. Drawing and free panning need a pointer. The
   rest works from the keyboard, where the view follows the head that the arrow keys pick.
-- The beast is kept in your browser. The last 100 steps can be undone, until you reload or another
-  tab changes it.
+- One beast is kept in your browser, with its name. The last 100 steps can be undone, until you
+  reload or another tab changes more than the name.
 
 ## The rules
 
@@ -39,14 +39,15 @@ only been tried in Chromium.
   off, or if it has a typed name. Slashes, changes of mind and strokes that were refused or undone
   don't count. A beast that was saved before the page kept track of this is your own.
 - **Draw your own** and **Surprise me** never replace your own beast unless you've said yes for that
-  very beast. **Keep it** and Escape change nothing, and one Undo takes back **Replace it**. Blank
-  paper, and any other beast, are replaced at once.
+  very beast. **Keep it** and Escape leave the beast, the tool, the view, Undo and Redo as they
+  were, though Hercules stops for the question. One Undo takes back **Replace it**. Blank paper, and
+  any other beast, are replaced at once.
 - If another tab changes or renames the beast, the question closes and nothing is replaced.
 
 **Its name**
 
-- The typed name, of up to 40 characters, is saved with its beast. A poster never has another
-  beast's name, and naming changes no neck, vote or count.
+- The typed name is saved with its beast, without any spaces round it. The field takes 40
+  characters. A poster never has another beast's name, and naming changes no neck, vote or count.
 - A new beast has no name, so its poster has the suggested one, which follows the vote. Emptying the
   field, or leaving only spaces, takes the name away.
 - Naming isn't a step for Undo, and doesn't clear Undo or Redo, even from another tab. A beast that
@@ -106,16 +107,27 @@ These hold for every hydra. They're about calls that finish, so it isn't proved 
 - **A swipe's aim** (routes.stet). After a cut, the renumbered route of any other head leads to that
   same head and never into a copy, and no two heads get the same route. That a swipe renumbers its
   routes after each cut is only tested.
+- **The count of slashes** (battle.stet) goes up by one at each slash, until it reaches its limit.
+- **Naming** (sketchbook.stet) gives the beast that name, and changes no neck, vote or count, no
+  step for Undo or Redo, and no other beast's name. A new beast has none, and a slash, a stroke, Undo
+  and Redo change none. That Undo and Redo bring a beast back with the right one is only tested.
+- **The question** (app.stet, battle.stet). **Draw your own** and **Surprise me** replace a beast
+  only after finding that it isn't your own, or after a yes. A new neck marks a beast as drawn, and a
+  slash or a refused stroke leaves that as it was. Telling your own beast from that mark and its
+  name, and that the yes was for that very beast, are only tested.
 
 The compiler also checks that handlers reach a hydra's own `slash`, `sprout` and `redraw` only
-through those functions, or by hatching a ready-made beast (app.stet). It doesn't stop one from
-building a whole new hydra, as reading a save does.
+through those functions, or by hatching a ready-made beast, and that they begin a new beast only
+through those two buttons or the pen (app.stet). It doesn't stop one from building a whole new
+hydra, as reading a save does.
 
 ## What's checked as it runs
 
 - A saved beast is refused as it's read if it has more than 500 necks, or more than 24 end to end.
   The page then starts with its first ready-made beast.
-- The poster's name has only characters that an SVG file can hold. Any others become spaces.
+- The poster's name has only characters that an SVG file can hold. Any others that are typed become
+  spaces, and a save that has one in its name is refused.
+- After a yes, the beast is only replaced if it hasn't changed since the question was asked.
 
 ## What's only tested
 
@@ -128,6 +140,9 @@ building a whole new hydra, as reading a save does.
 - **The poster.** The saved SVG's shapes and the saved PNG's pixels are read back for a very wide, a
   very tall, a small and a full beast. Every neck and face is inside the SVG's picture, with the
   body and the pond, and the PNG has a face wherever the SVG does.
+- **Saves.** Generated ones, with numbers from their whole ranges, are slashed as a model says, and
+  take a neck from the body.
+- **Names,** against a model, through any mix of new beasts, slashes, naming, Undo and Redo.
 - **Everything else that's shown,** including the faces, the vote's figures, a tie's headline and
   the preview's count of heads. So are the gestures, undo and saving. Whatever a tab is doing, a
   beast that a second tab saves is kept, or is one Undo away.
@@ -140,7 +155,7 @@ It's all in site/src, with the tests beside it.
 
 | | |
 |-|-|
-| The rules | lunch, neck, hydra, battle, room, routes, vote |
+| The rules | lunch, neck, hydra, battle, room, routes, vote, sketchbook |
 | Geometry | geometry, skeleton, pen, blade, jostle, camera, shapes, stock |
 | Words | narrator, remarks, caption |
 | State | game, hand, aim, viewpoint, rampage, commands |
