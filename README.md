@@ -109,11 +109,12 @@ These hold for every hydra. They're about calls that finish, so it isn't proved 
   routes after each cut is only tested.
 - **The count of slashes** (battle.stet) goes up by one at each slash, until it reaches its limit.
 - **Naming** (sketchbook.stet) gives the beast that name, and changes no neck, vote or count, no
-  step for Undo or Redo, and no other beast's name. A new beast has none, and a slash, a stroke, Undo
-  and Redo change none. That Undo and Redo bring a beast back with the right one is only tested.
+  step for Undo or Redo, and no other beast's name. A new beast has no name, and slashes, new necks,
+  Undo and Redo alter no beast's name. That a beast which is brought back is matched with its own
+  name, and that the poster shows it, are only tested.
 - **The question** (app.stet, battle.stet). **Draw your own** and **Surprise me** replace a beast
-  only after finding that it isn't your own, or after a yes. A new neck marks a beast as drawn, and a
-  slash or a refused stroke leaves that as it was. Telling your own beast from that mark and its
+  only after finding that it isn't your own, or after a yes. A new neck marks a beast as drawn, and
+  a slash or a refused stroke leaves that as it was. Telling your own beast by that mark and its
   name, and that the yes was for that very beast, are only tested.
 
 The compiler also checks that handlers reach a hydra's own `slash`, `sprout` and `redraw` only

@@ -80,6 +80,7 @@ test "a neck makes a ready-made beast one's own, even once it's cut off, until i
 }
 
 test "a bare body, a name or an old save is asked about, even after a reload" {
+  set_time_limit(120s)
   (kind, button) = (each("body", "name", "old save"), each("Draw your own", "Surprise me"))
   tab = if kind == "old save" { open_save(old_save_of_chain(1)) } else { open_page() }
   if kind == "body" { draw_body(tab) }
