@@ -2,7 +2,7 @@
 
 Doodle a hydra, slash off its heads, and watch copies of your own strokes sprout lower down and
 jostle for room. Every head has an opinion about lunch, so each slash moves the vote. When the beast
-is overgrown, name it and save it as a poster.
+is overgrown, name it, save it as a poster, and keep it in your bestiary.
 
 It's a web page of HTML and SVG, written in Stet. Stet's pages are experimental, and this one has
 only been tried in Chromium.
@@ -19,10 +19,11 @@ only been tried in Chromium.
 - **Pen.** After **Draw your own**, draw a loop for the body, and necks out of it. Start a stroke on
   a neck to fork it. Tap a face to change its mind.
 - **Make a poster** names the beast, and saves a PNG or an SVG.
+- **Bestiary** keeps up to 24 beasts, and opens them again, or the doodles that they grew from.
 - Scroll or pinch to zoom, and press `?` for the keys. Drawing and free panning need a pointer. The
   rest works from the keyboard, where the view follows the head that the arrow keys pick.
-- One beast is kept in your browser, with its name. The last 100 steps can be undone, until you
-  reload or another tab changes more than the name.
+- The beast on the paper is kept in your browser, with its name and its doodle. The last 100 steps
+  can be undone, until you reload or another tab changes more than the name.
 
 ## The rules
 
@@ -38,11 +39,16 @@ only been tried in Chromium.
 - A beast is your own if the pen drew its body or any neck on it, even one that's since been slashed
   off, or if it has a typed name. Slashes, changes of mind and strokes that were refused or undone
   don't count. A beast that was saved before the page kept track of this is your own.
-- **Draw your own** and **Surprise me** never replace your own beast unless you've said yes for that
-  very beast. **Keep it** and Escape leave the beast, the tool, the view, Undo and Redo as they
-  were, though Hercules stops for the question. One Undo takes back **Replace it**. Blank paper, and
-  any other beast, are replaced at once.
-- If another tab changes or renames the beast, the question closes and nothing is replaced.
+- **Draw your own**, **Surprise me**, **Open** and **Open its doodle** never replace your own beast
+  unless you've said yes for that very beast, or the bestiary can bring it back exactly, name
+  included, from a card or a card's doodle. Then they don't ask. Nor do they for blank paper, or for
+  any other beast.
+- **Keep it** and Escape leave the beast, the tool, the view, Undo and Redo as they were, though
+  Hercules stops for the question. One Undo takes back **Replace it**.
+- **Add it and replace** replaces the beast only once its card is stored. If adding is refused, the
+  question stays and says why. If another tab has just added the same beast, that card will do.
+- If another tab changes or renames the beast, or lets go the card that was to be opened, the
+  question closes and nothing is replaced.
 
 **Its name**
 
@@ -52,6 +58,27 @@ only been tried in Chromium.
   field, or leaving only spaces, takes the name away.
 - Naming isn't a step for Undo, and doesn't clear Undo or Redo, even from another tab. A beast that
   they bring back has the name that it was last given.
+
+**Its doodle**
+
+- A beast's doodle is exactly that beast as it was just before its first slash, however much has
+  happened since. Undoing the first slash forgets it, and Redo brings it back.
+- An unslashed beast has none. Nor, ever, has one that was slashed before the page kept doodles.
+- The poster shows it in an inset, which covers no part of the beast. Its faces have no vote.
+
+**The bestiary**
+
+- A beast comes out exactly as it went in, and stays there until you let that very card go. Nothing
+  done on the paper changes a card, and neither adding nor letting go changes the paper, Undo or Redo.
+- A card has the beast's strokes, opinions, count, name and doodle, and whether the pen drew on it.
+  The last added comes first. Every tab shows the same cards, and they outlast a reload.
+- Blank paper can't be added. Adding is refused, and the page says why, if a card already matches in
+  everything, if there are 24 cards, or if the browser can't store it.
+- **Open** puts a copy on the paper, wholly in view, with the sword in hand. **Open its doodle**
+  gives you the pen, and a new beast with no slashes and no name, which is your own just if the pen
+  had drawn on it before that first slash. One Undo takes back either.
+- **Let it go** asks first, and is for good. The question closes if another tab removes that card.
+- A card that can't be read says so, spoils no other, and takes up a place until you let it go.
 
 **Decided by the owner**
 
