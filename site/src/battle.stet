@@ -11,9 +11,18 @@ import ./vote
 
 pub type Copies = Int where 1 <= it <= 3
 
+// A beast as it was just before its first slash.
+pub data Doodle { hydra: Hydra, is_drawn: Bool }
+
 // `is_drawn` says whether the pen has drawn its body or any neck, even one that's since been cut
-// off. Older saves don't say, so they count as drawn.
-pub data Battle { hydra: Hydra, slashes: u32 = 0, is_drawn: Bool = true }
+// off. Older saves don't say, so they count as drawn. If they were slashed, they have no doodle.
+pub data Battle {
+  hydra: Hydra,
+  slashes: u32 = 0,
+  is_drawn: Bool = true,
+  doodle: Frozen<Doodle>? = none,
+} where slashes > 0 or doodle is none
+
 pub Battle is Json
 
 // The poses of the newest necks at the joint where this head's copies grew.
@@ -31,6 +40,14 @@ pub fn Battle.slash(edit self, head: [Int], copies: Copies) {
   claim if succeeds { @slashes == min(Int(old @slashes) + 1, u32.max_value()) }
   claim if fails and is_head(old @hydra.necks, head) { fails :paper_is_full }
   claim @hydra.body == old @hydra.body and @is_drawn == old @is_drawn
+
+  // The first slash keeps the beast as it was, and no other slash touches that.
+  claim if succeeds and old @slashes == 0 {
+    @doodle is some(doodle) and doodle.hydra == old @hydra and doodle.is_drawn == old @is_drawn
+  } else {
+    @doodle == old @doodle
+  }
+
   claim if succeeds {
     is_slashed(old @hydra.necks, @hydra.necks, head, poses_of_copies(@hydra.necks, head, copies))
   }
@@ -57,10 +74,17 @@ pub fn Battle.slash(edit self, head: [Int], copies: Copies) {
   }
 
   poses = if head.size > 1 { room.poses_for_copies(@hydra, head, copies) } else { List<Pose>() }
+  doodle: Frozen<Doodle>? = if @slashes == 0 {
+    Frozen.of(Doodle { hydra: @hydra, is_drawn: @is_drawn })
+  } else {
+    @doodle
+  }
+
   @hydra.slash(head, poses)
 
   // The count stops at the most that a save can hold, and the slashing goes on.
   @slashes = @slashes.saturating_add(1)
+  @doodle = doodle
 }
 
 // Adds a neck with the pen, and returns its route.
@@ -72,6 +96,7 @@ pub fn Battle.draw_neck(
   lunch: Lunch,
 ) -> List<Int> {
   claim if fails { identical(self, old self) } else { @is_drawn and @slashes == old @slashes }
+  claim @doodle == old @doodle
 
   head = pen.draw_neck(edit @hydra, figure, trail, slack, lunch)
   @is_drawn = true

@@ -167,3 +167,43 @@ test "any save that opens can be slashed by the usual rules" (
   expect brackets_of(battle.hydra.necks) == if fits { model } else { brackets_of(parts.necks) }
   expect battle.slashes == min(Int(slashes) + if fits { 1 } else { 0 }, 4_294_967_295)
 }
+
+type Move = slash(choice: u8, copies: Copies) | change_mind(choice: u8) | draw | save_and_read
+
+test "a doodle is its beast before the first slash, whatever happens next" (
+  moves: [Move; 8],
+  is_drawn: Bool,
+) {
+  set_time_limit(120s)
+  var battle = Battle { hydra: hydra_of("(oo)o((o)o)ooooo"), is_drawn }
+  var before_first_slash: Battle? = none
+  for move in moves {
+    figure = Figure.at_rest(battle.hydra)
+    heads = figure.heads().map(i => figure.bones[i].route)
+    match move {
+      :slash(choice, copies) => {
+        if before_first_slash is none { before_first_slash = battle }
+        battle.slash(heads[Int(choice) % heads.size], copies) catch :paper_is_full {}
+      }
+      :change_mind(choice) =>
+        _ = pen.change_mind(edit battle.hydra, heads[Int(choice) % heads.size])
+      :draw => _ = battle.draw_neck(figure, [Point(0.0, 50.0), Point(0.0, 300.0)], 16.0, :cake)
+      :save_and_read => battle = json.decode<Battle>(json.encode_deep(battle))
+    }
+
+    expect battle.doodle?.hydra == before_first_slash?.hydra
+    expect battle.doodle?.is_drawn == before_first_slash?.is_drawn
+  }
+}
+
+test "a first slash that's refused leaves no doodle" {
+  var battle = Battle { hydra: hydra_of("(" + "o".repeat(499) + ")") }
+  expect battle.slash([0, 0], 1) fails :paper_is_full
+  expect battle.doodle is none
+}
+
+test "a beast that was slashed before doodles were kept never gets one" {
+  var battle = Battle { hydra: hydra_of("(oo)o"), slashes: each(1, 3, u32.max_value()) }
+  battle.slash([0, 0], 2)
+  expect battle.doodle is none
+}

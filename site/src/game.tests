@@ -150,6 +150,14 @@ test "the deepest beast that the pen allows can be read back" {
   expect tab.count(css("#paper .neck")) == 24
 }
 
+test "the deepest doodle can be read back" {
+  hydra = hydra_of("(".repeat(most_joints - 1) + "o" + ")".repeat(most_joints - 1))
+  var slashed = Battle { hydra }
+  slashed.slash(List.filled(most_joints, 0), 2)
+  read_back = json.decode<Saved>(text_of(Saved { battle: slashed }))
+  expect read_back.battle == slashed and slashed.doodle?.hydra == hydra
+}
+
 test "a save with 24 necks end to end can be drawn on, and one with 25 gives the first beast" {
   tab = open_save(old_save_of_chain(24))
   expect count_heads(tab) == 1
