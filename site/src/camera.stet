@@ -27,6 +27,12 @@ pub fn view_of(figure: Figure, margin: F64) -> Bounds {
   centered(middle, max(all.width(), 520.0), max(all.height() + headroom, 520.0))
 }
 
+// The whole beast and its pond, for a picture in which nothing moves.
+pub fn close_view_of(figure: Figure) -> Bounds {
+  pond = pond_bounds(Bounds.around(figure.body))
+  Bounds.around(figure.bounds().padded(20.0).corners() + pond.corners())
+}
+
 pub fn centered(middle: Point, width: F64, height: F64) -> Bounds {
   half = Point(width / 2.0, height / 2.0)
   Bounds.around([middle.minus(half), middle.plus(half)])

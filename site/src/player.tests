@@ -18,6 +18,8 @@ pub fn open_page() -> BrowserTab {
 // Opens the page on a beast that was saved earlier.
 pub fn open_page_with(hydra: Hydra) -> BrowserTab { open_save(save_of(hydra)) }
 
+pub fn open_battle(battle: Battle) -> BrowserTab { open_save(save_of_battle(battle)) }
+
 pub fn open_save(text: Str) -> BrowserTab {
   tab = open_blank_tab()
   tab.store(:local, "hydra-pen", text)
@@ -29,7 +31,9 @@ pub fn open_save(text: Str) -> BrowserTab {
 // An open page takes this for the work of another tab.
 pub fn store_beast(tab: BrowserTab, hydra: Hydra) { tab.store(:local, "hydra-pen", save_of(hydra)) }
 
-fn save_of(hydra: Hydra) -> Text { `{"battle":` + json.encode_deep(Battle { hydra }) + "}" }
+fn save_of(hydra: Hydra) -> Text { save_of_battle(Battle { hydra }) }
+
+fn save_of_battle(battle: Battle) -> Text { `{"battle":` + json.encode_deep(battle) + "}" }
 
 // A save with one chain of necks, which goes straight up. It's written out by hand, so that it
 // stays as the page's first version wrote it, and can break the limits.
@@ -53,6 +57,15 @@ pub fn names_on_poster(tab: BrowserTab) -> List<Text> {
   names = [tab.value("Name your beast")] + tab.texts(css("#poster .name"))
   tab.click("Close")
   names
+}
+
+// It's none if the poster has no inset.
+pub fn faces_in_inset(tab: BrowserTab) -> Int? {
+  tab.click("Make a poster")
+  has_inset = tab.has_text(css("#poster"), "It began like this")
+  faces = tab.count(css("#poster .inset .head"))
+  tab.click("Close")
+  if has_inset { faces } else { none }
 }
 
 pub fn settle() { wait(3.5s) }

@@ -1,10 +1,12 @@
 // The poster. What's shown in its dialog is exactly what's saved.
+import ./battle { Doodle }
+import ./camera { close_view_of }
 import ./caption { Caption }
 import ./faces { Face, ink }
 import ./game
-import ./geometry { Bounds }
 import ./picture { Beast }
-import ./shapes { pond_bounds, view_box }
+import ./shapes { view_box }
+import ./skeleton { Figure }
 import ./vote { Standing, Verdict }
 
 pub const width = 1400
@@ -13,6 +15,7 @@ pub const height = 1200
 const paper = "#fbf5e6"
 const faded_ink = "#665c4b"
 const red_ink = "#b8362c"
+const inset_left = 1050.0
 
 pub fn suggested_name(verdict: Verdict) -> Text {
   match verdict {
@@ -69,7 +72,8 @@ pub view Poster(name: Caption) {
     <text class="story" x="700" y="244" font-size="36" font-style="italic" fill={faded_ink}>
       "{game.heads.with_noun("head", "heads")}, {@story}"
     </text>
-    <Portrait/>
+    <Portrait has_inset={game.battle?.doodle is not none}/>
+    if game.battle?.doodle is some(doodle) { <Inset doodle={doodle}/> }
     <path d="M110 985H440M960 985H1290" stroke={ink} stroke-width="1.5"/>
     <text class="verdict" x="700" y="997" font-size="40" font-weight="bold">
       {vote.verdict(game.standings).headline()}
@@ -92,14 +96,32 @@ fn title_size(name: Str) -> Int {
   min(88, 12_400 / tenths_of_an_em)
 }
 
-view Portrait() {
+view Portrait(has_inset: Bool) {
   live figure = game.figure()
-  live pond = pond_bounds(Bounds.around(@figure.body))
-  live all = Bounds.around(@figure.bounds().padded(20.0).corners() + @pond.corners())
+  live all = close_view_of(@figure)
 
-  <svg x="75" y="268" width="1250" height="676" viewBox={view_box(@all)}>
+  // It's in the middle, unless it has to move over or shrink to keep clear of the inset.
+  live right = if has_inset { inset_left - 15.0 } else { 1325.0 }
+  live across = min(676.0 * @all.width() / @all.height(), @right - 75.0)
+  live left = min(700.0 - @across / 2.0, @right - @across)
+
+  <svg class="portrait" x={@left} y="268" width={@across} height="676" viewBox={view_box(@all)}>
     <Beast name="poster" body={@figure.body} bones={@figure.bones} limbs={@figure.limbs}/>
   </svg>
+}
+
+view Inset(doodle: Frozen<Doodle>) {
+  live figure = Figure.at_rest(doodle.hydra)
+
+  <g class="inset" transform="translate({inset_left} 654)">
+    <rect width="270" height="290" rx="6" fill="#fffaf0" stroke={ink} stroke-width="1.5"/>
+    <svg x="12" y="12" width="246" height="226" viewBox={view_box(close_view_of(@figure))}>
+      <Beast name="doodle" body={@figure.body} bones={@figure.bones} limbs={@figure.limbs}/>
+    </svg>
+    <text x="135" y="272" font-size="26" font-style="italic" fill={faded_ink}>
+      "It began like this"
+    </text>
+  </g>
 }
 
 view Result(row: Standing, x: Int) {

@@ -3,12 +3,12 @@ import codec
 import random
 import test_tabs { TestFile, becomes_true }
 import ./battle { Battle }
-import ./geometry { Point }
+import ./geometry { Bounds, Point }
 import ./hydra { Hydra }
 import ./lunch { Lunch }
 import ./neck { Dot, Neck, Pose, count_necks }
 import ./pixels { Picture, read_png }
-import ./player { open_page_with }
+import ./player { open_battle, open_page_with }
 import ./skeleton { Figure }
 import ./specimens { kinked, square_body }
 import ./stock
@@ -58,6 +58,33 @@ test "the saved poster names the winner, whatever the joints want" {
     == "The Great Salad Hydra | 3 heads, and not a scratch on it | Salad for lunch | 2 | Salad | 1 | Pizza"
 }
 
+test "the saved poster has the whole doodle in an inset, which covers none of the beast" {
+  set_time_limit(300s)
+  (turns, length) = each(([-90, 95, 0], 4000), ([0, 175, 20], 2200), ([-70, 120, 0], 500))
+  var battle = Battle { hydra: beast_with_arms(turns, length) }
+  battle.slash([2], 2)
+  (svg, png) = saved_posters(battle)
+  (above, some(below)) = svg.text().cut_text(`<g class="inset"`) else panic("it has an inset")
+  (beast, doodle) = (read_drawing(above), read_inset(below))
+  expect beast.faces.size == 2 and doodle.faces.size == 3 and doodle.necks.size == 3
+  expect below.contains(">It began like this<") and above.contains(">2 heads, after 1 slash<")
+
+  frame = numbers_in(below, "transform") + numbers_in(below, "width") + numbers_in(below, "height")
+  expect beast.printed().all(point => 43.0 < point.x < frame[0] and 255.0 < point.y < 960.0)
+  expect doodle.printed().all(point => is_within(point, frame))
+  picture = read_png(png.body)
+  for drawing in [beast, doodle] {
+    expect drawing.outlines().all(point => is_within(point, drawing.view))
+    for face in drawing.faces {
+      colors = colors_round(picture, drawing, face.at, 20.0)
+      expect not colors.all(color => has_color([color], "#fffaf0"))
+
+      // In a face under 10 pixels across, the color blends with the eyes and the outline.
+      if drawing.scale() > 0.1 { expect has_color(colors, face.lunch.color) }
+    }
+  }
+}
+
 // Each arm ends in the cake lover, whose cherry makes it the tallest of the faces.
 fn beast_with_arms(turns: [Int], length: Int) -> Hydra {
   var hydra = Hydra(square_body())
@@ -70,23 +97,17 @@ fn beast_with_arms(turns: [Int], length: Int) -> Hydra {
 }
 
 fn expect_whole_on_poster(hydra: Hydra) {
-  (svg, png) = saved_posters(hydra)
+  (svg, png) = saved_posters(Battle { hydra })
   drawing = read_drawing(svg.text())
   expect drawing.necks.size == count_necks(hydra.necks)
   for row in vote.standings(hydra.necks) {
     expect drawing.faces.count(face => face.lunch == row.lunch) == row.votes
   }
 
-  // The corners of a box round a face, with its horns, its cherry and its noodle.
-  corners = [Point(-30.0, -38.0), Point(30.0, 36.0)]
-  outlines = drawing.faces.flat_map(face => corners.map(corner => face.at.plus(corner)))
-    + drawing.necks.flat_map(outline => outline)
-    + drawing.body
-    + drawing.pond
-  expect outlines.filter(point => not is_within(point, drawing.view)) == []
+  expect drawing.outlines().filter(point => not is_within(point, drawing.view)) == []
 
   // The portrait is between the story and the verdict, and the beast fills most of it one way.
-  printed = outlines.map(point => drawing.on_poster(point))
+  printed = drawing.printed()
   expect printed.filter(point => not is_within(point, [43.0, 255.0, 1314.0, 705.0])) == []
   extent = Bounds.around(printed)
   expect extent.width() > 1100.0 or extent.height() > 600.0
@@ -109,8 +130,8 @@ fn expect_whole_on_poster(hydra: Hydra) {
   }
 }
 
-fn saved_posters(hydra: Hydra) -> (TestFile, TestFile) {
-  tab = open_page_with(hydra)
+fn saved_posters(battle: Battle) -> (TestFile, TestFile) {
+  tab = open_battle(battle)
   tab.click("Make a poster")
   tab.click("Save as SVG")
   tab.click("Save as PNG")
@@ -137,6 +158,17 @@ fn Drawing.scale(self) -> F64 { min(@window[2] / @view[2], @window[3] / @view[3]
 fn Drawing.on_poster(self, point: Point) -> Point {
   middle_of(@window).plus(point.minus(middle_of(@view)).times(@scale()))
 }
+
+fn Drawing.outlines(self) -> List<Point> {
+  // The corners of a box round a face, with its horns, its cherry and its noodle.
+  corners = [Point(-30.0, -38.0), Point(30.0, 36.0)]
+  @faces.flat_map(face => corners.map(corner => face.at.plus(corner)))
+    + @necks.flat_map(outline => outline)
+    + @body
+    + @pond
+}
+
+fn Drawing.printed(self) -> List<Point> { @outlines().map(point => @on_poster(point)) }
 
 fn middle_of(box: [F64]) -> Point { Point(box[0] + box[2] / 2.0, box[1] + box[3] / 2.0) }
 
@@ -166,6 +198,13 @@ fn read_drawing(svg: Str) -> Drawing {
   }
 
   expect not drawing.body.is_empty() and drawing.necks.all(outline => not outline.is_empty())
+  drawing
+}
+
+// The text starts inside the inset's own tag, which says where on the poster it is.
+fn read_inset(svg: Str) -> Drawing {
+  var drawing = read_drawing(svg)
+  for axis, shift in numbers_in(svg, "transform") { drawing.window[axis] += shift }
   drawing
 }
 

@@ -1,7 +1,7 @@
 import test_tabs { becomes_true, css }
 import ./player {
-  count_heads, draw_body, name_beast, names_on_poster, open_page, open_page_with, points, stroke,
-  tap_head,
+  count_heads, draw_body, faces_in_inset, name_beast, names_on_poster, old_save_of_chain, open_page,
+  open_page_with, open_save, points, stroke, tap_head,
 }
 import ./specimens { hydra_of }
 
@@ -11,13 +11,36 @@ test "the poster shows the beast, its story and its vote" {
   tab = open_page()
   tap_head(tab, 3)
   tab.click("Make a poster")
-  expect tab.count(css("#poster .head")) == 11
+  expect tab.count(css("#poster .portrait .head")) == 11
+  expect tab.count(css("#poster .inset .head")) == 8
   expect tab.texts(css("#poster :is(.name, .story, .verdict)"))
     == ["The Undecided Hydra", "11 heads, after 1 slash", "Sushi or Cake?"]
   expect tab.texts(css("#poster .result text")).join(" ")
     == "3 Sushi 3 Cake 2 Pizza 2 Hercules 1 Salad 0 Noodles"
   tab.click("Close")
   expect tab.count(css("#poster")) == 0
+}
+
+test "the inset comes with the first slash, goes with its Undo, and outlasts a reload" {
+  tab = open_page_with(hydra_of("(oo)(ooo)ooo"))
+  expect faces_in_inset(tab) is none
+  player.settle()
+  tap_head(tab, 0)
+  expect faces_in_inset(tab) == 8
+  tab.click("Undo")
+  expect faces_in_inset(tab) is none
+  tab.click("Redo")
+  player.settle()
+  tap_head(tab, 0)
+  tab.reload()
+  expect tab.texts(css("#slashes")) == ["2"] and faces_in_inset(tab) == 8
+}
+
+test "a beast that was saved after a slash, without its doodle, gets no inset" {
+  tab = open_save(old_save_of_chain(3, slashes: 3))
+  player.settle()
+  tap_head(tab, 0)
+  expect tab.texts(css("#slashes")) == ["4"] and faces_in_inset(tab) is none
 }
 
 test "it's saved as an SVG file, whatever the beast is called" {
