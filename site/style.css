@@ -39,8 +39,8 @@ html, body { background: var(--desk) }
 h1 { font-size: 2.1rem; letter-spacing: -0.02em }
 
 .actions { display: flex; gap: 0.5rem }
-.actions button { border: 2px solid var(--ink); font-weight: 600 }
-.actions button:not(.primary, :hover) { background: var(--paper) }
+.actions button, .collection { border: 2px solid var(--ink); font-weight: 600 }
+.actions button:not(.primary, :hover), .collection:not(:hover) { background: var(--paper) }
 
 main { display: grid; grid-template: minmax(0, 1fr) / minmax(0, 1fr) 19rem; gap: 1.25rem }
 
@@ -84,7 +84,7 @@ main { display: grid; grid-template: minmax(0, 1fr) / minmax(0, 1fr) 19rem; gap:
 dialog.confirm { border: 2px solid var(--ink); background: var(--paper) }
 dialog.confirm h2 { font: 700 1.4rem var(--font-heading) }
 
-@media (width < 72rem) { .app > header p { display: none } }
+@media (width < 76rem) { .app > header p { display: none } }
 
 /* On a narrow screen, the vote goes under the paper. */
 @media (width < 60rem) {
@@ -96,7 +96,8 @@ dialog.confirm h2 { font: 700 1.4rem var(--font-heading) }
   h1 { font-size: 1.6rem }
   .actions { width: 100%; gap: 0.35rem }
   .actions button { flex: 1; padding-inline: 0.3rem; font-size: 0.85rem }
-  .actions svg, .tools .segmented svg { display: none }
+  .collection { padding-inline: 0.5rem; font-size: 0.85rem }
+  .actions svg, .collection svg, .tools .segmented svg { display: none }
   .tools { gap: 0.2rem 0.5rem; padding: 0.4rem 0.5rem }
   .copies { margin-left: auto }
   .news { height: 3.8rem; padding: 0 0.6rem; font-size: 0.98rem }

@@ -6,6 +6,7 @@ import ./aim
 import ./ballot_box { BallotBox }
 import ./battle { Battle }
 import ./commands { run }
+import ./gallery { Gallery }
 import ./game
 import ./hand
 import ./help { Help }
@@ -47,6 +48,7 @@ view Page() {
     </main>
     match commands.overlay {
       some(:poster) => <PrintShop on.close={commands.close_overlay()}/>
+      some(:bestiary) => <Gallery on.close={commands.close_overlay()}/>
       some(:help) => <Help on.close={commands.close_overlay()}/>
       none => {}
     }
@@ -68,6 +70,9 @@ view Masthead() {
       on.click={run(:show_help)}
     >
       <Icon name={icons.circle_question_mark}/>
+    </button>
+    <button class="collection" on.click={run(:show_bestiary)}>
+      <Icon name={icons.book_open}/>"Bestiary"
     </button>
     <div class="actions">
       <button class="primary" on.click={run(:draw_own)}>

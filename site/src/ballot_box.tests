@@ -27,7 +27,7 @@ test "the votes add up to the faces that are drawn, slash after slash" {
     expect tab.texts(css("#votes, #heads")) == ["{count_heads(tab)}", "{count_heads(tab)}"]
     for lunch in Lunch.all {
       faces = tab.count(css("#paper .head[data-lunch={lunch.name}]"))
-      expect tab.count(css("#paper use[href='#face-paper-{lunch.name}']")) == faces
+      expect tab.count(css("#paper use[href='#face-paper-0-{lunch.name}']")) == faces
       expect tab.texts(css(".ballot-box li")).has("{lunch.label} {faces}")
     }
   }

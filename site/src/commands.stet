@@ -1,6 +1,7 @@
 // Everything that a button or a shortcut does.
 import widgets/dialog
 import widgets/shortcuts
+import ./bestiary
 import ./game
 import ./hand
 import ./rampage
@@ -16,9 +17,10 @@ pub type Command =
   | unleash
   | call_off
   | make_poster
+  | show_bestiary
   | show_help
 
-pub type Overlay = poster | help
+pub type Overlay = poster | bestiary | help
 
 type Replacement = blank_paper | surprise
 
@@ -54,6 +56,11 @@ pub fn run(command: Command) {
     :make_poster => {
       game.stand_still()
       @overlay = :poster
+    }
+    :show_bestiary => {
+      bestiary.forget_notice()
+      bestiary.refresh()
+      @overlay = :bestiary
     }
     :show_help => @overlay = :help
   }

@@ -3,6 +3,7 @@ import json { Json }
 import storage
 import ./battle { Battle, Copies }
 import ./caption { Caption }
+import ./cards { NamedBeast }
 import ./geometry { Point }
 import ./hydra { Hydra, Refusal }
 import ./jostle { Jostle }
@@ -64,6 +65,8 @@ pub live standings = if @battle is some(battle) {
 } else {
   vote.standings([])
 }
+
+pub fn beast() -> NamedBeast? { NamedBeast { battle: try @battle, name: @name } }
 
 // The beast as it's drawn at this moment.
 pub fn figure() -> Figure {

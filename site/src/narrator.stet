@@ -1,4 +1,5 @@
-// The sentences under the paper.
+// The sentences under the paper, and in the bestiary.
+import ./cards { Objection, most_cards }
 import ./hydra { most_joints, most_necks }
 import ./lunch { Lunch }
 import ./pen { Smudge }
@@ -60,6 +61,18 @@ pub fn smudged(smudge: Smudge) -> News {
 }
 
 pub fn changed_mind(lunch: Lunch) -> News { News { text: "On second thought: {lunch.label}." } }
+
+pub fn added() -> News { News { text: "The beast has been added." } }
+
+pub fn not_added(objection: Objection) -> News {
+  text: Text = match objection {
+    :already_there => "This beast is already in the bestiary."
+    :full => "The bestiary is full, at {most_cards} beasts. Let one go to make room."
+    :not_stored => "This browser couldn't store the beast. It may be short of space."
+  }
+
+  News { text, is_warning: objection is not :already_there }
+}
 
 // What to do next, for when there's no news.
 pub table advice(has_body: Bool, heads: Int, has_pen: Bool) -> Str {

@@ -1,12 +1,13 @@
-// Draws the beast in its pond, for both the paper and the poster. Whatever the poster needs is
-// styled by attributes, so that the saved file looks the same without the page's style sheet.
+// Draws the beast in its pond, for the paper, the poster and the cards. Whatever the poster needs
+// is styled by attributes, so that the saved file looks the same without the page's style sheet.
+import ./camera { close_view_of }
 import ./faces { Face, ScaredFace, ink }
 import ./geometry { Bounds, Frame, Point }
 import ./shapes {
-  face_frame, neck_outline, neck_radius, smooth_line, smooth_loop, transform, waterline,
+  face_frame, neck_outline, neck_radius, smooth_line, smooth_loop, transform, view_box, waterline,
 }
 import ./lunch { Lunch }
-import ./skeleton { Bone, Limb }
+import ./skeleton { Bone, Figure, Limb }
 
 const skin = "#6fb08a"
 const dark_skin = "#478a69"
@@ -14,7 +15,7 @@ const pale_skin = "#d9ecc0"
 const water = "#cfe4e0"
 const ripple = "#7fb0b0"
 
-// `name` keeps one picture's ids apart from another's.
+// `name` and `number` keep one picture's ids apart from another's.
 pub view Beast(
   name: Literal,
   body: [Point],
@@ -22,12 +23,13 @@ pub view Beast(
   limbs: [Limb],
   are_golden: [Bool] = [],
   scared: Int? = none,
+  number: Int = 0,
 ) {
   live around = Bounds.around(body)
 
   <defs>
     for lunch in Lunch.all {
-      <g id="face-{name}-{lunch.name}"><Face lunch={lunch}/></g>
+      <g id="face-{name}-{number}-{lunch.name}"><Face lunch={lunch}/></g>
     }
   </defs>
   <g stroke={ink} stroke-linecap="round" stroke-linejoin="round">
@@ -39,7 +41,7 @@ pub view Beast(
         <NeckShape bone={bones[i]}/>
       </g>
     }
-    <Body name={name} outline={body} around={@around}/>
+    <Body name={name} number={number} outline={body} around={@around}/>
   </g>
   <g>
     for i, bone in bones if bone.is_head key i {
@@ -51,11 +53,17 @@ pub view Beast(
         if scared == i {
           <g class="scared"><ScaredFace lunch={bone.lunch}/></g>
         } else {
-          <use href="#face-{name}-{bone.lunch.name}"/>
+          <use href="#face-{name}-{number}-{bone.lunch.name}"/>
         }
       </g>
     }
   </g>
+}
+
+pub view Miniature(number: Int, figure: Figure, ...svg) {
+  <svg role="img" viewBox={view_box(close_view_of(figure))} ...>
+    <Beast name="card" number={number} body={figure.body} bones={figure.bones} limbs={figure.limbs}/>
+  </svg>
 }
 
 // Each trunk has its own green, so that the eye can follow it through a tangle.
@@ -116,12 +124,12 @@ view Pond(around: Bounds) {
   </g>
 }
 
-view Body(name: Literal, outline: [Point], around: Bounds) {
+view Body(name: Literal, number: Int, outline: [Point], around: Bounds) {
   live shape = smooth_loop(outline)
 
-  <clipPath id="body-{name}"><path d={@shape}/></clipPath>
+  <clipPath id="body-{name}-{number}"><path d={@shape}/></clipPath>
   <path class="body" d={@shape} fill={skin} stroke="none"/>
-  <g clip-path="url(#body-{name})">
+  <g clip-path="url(#body-{name}-{number})">
     // The markings are drawn in a square from 0 to 100, which is stretched over the body.
     <g transform="translate({around.left} {around.top}) scale({around.width() / 100.0} {around.height() / 100.0})">
       <ellipse cx="50" cy="92" rx="30" ry="52" fill={pale_skin} stroke="none"/>

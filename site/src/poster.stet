@@ -1,7 +1,7 @@
 // The poster. What's shown in its dialog is exactly what's saved.
 import ./battle { Doodle }
 import ./camera { close_view_of }
-import ./caption { Caption }
+import ./caption { Caption, caption_of }
 import ./faces { Face, ink }
 import ./game
 import ./picture { Beast }
@@ -25,6 +25,11 @@ pub fn suggested_name(verdict: Verdict) -> Text {
     :winner(lunch) => "The Great {lunch.label} Hydra"
     :tie(_) => "The Undecided Hydra"
   }
+}
+
+// The name on a beast's poster.
+pub fn title_of(name: Caption, standings: [Standing]) -> Caption {
+  if name.is_empty() { caption_of(suggested_name(vote.verdict(standings))) } else { name }
 }
 
 pub view Poster(name: Caption) {

@@ -10,7 +10,7 @@ import ./vote
 const pixels_per_unit = 2
 
 live suggestion = suggested_name(vote.verdict(game.standings))
-live name = if game.name.is_empty() { caption_of(@suggestion) } else { game.name }
+live name = poster.title_of(game.name, game.standings)
 
 fn svg_file() -> File {
   source = XMLSerializer().serialize_to_string(document.element("svg#poster"))

@@ -1,0 +1,82 @@
+import test_tabs { BrowserTab, css }
+import ./battle { Battle }
+import ./collector { add_beast, cards_shown, open_bestiary, press_add, shows_cards }
+import ./player { count_heads, name_beast, open_page, open_page_with, tap_head }
+import ./specimens { hydra_of }
+import ./caption
+
+with test_tabs
+
+fn named(name: Str) -> NamedBeast {
+  NamedBeast { battle: Battle { hydra: hydra_of("o") }, name: caption.caption_of(name) }
+}
+
+test "an empty bestiary says what it's for, and blank paper can't be added" {
+  tab = open_page()
+  tab.click("Draw your own")
+  open_bestiary(tab)
+  expect tab.has_text(css("dialog"), "The bestiary is empty. It keeps the beasts that you add")
+  expect tab.is_disabled("Add this beast") and tab.has_text(css("dialog"), "The paper is blank")
+}
+
+test "cards have their poster's name, a picture and their figures, newest first, after a reload" {
+  tab = open_page()
+  add_beast(tab)
+  tap_head(tab, 3)
+  name_beast(tab, "Otto")
+  add_beast(tab)
+  tab.reload()
+  open_bestiary(tab)
+  expect cards_shown(tab) == ["Otto: 11 heads, 1 slash", "The Undecided Hydra: 8 heads, 0 slashes"]
+  expect [1, 2].map(n => tab.count(css(".specimen:nth-child({n}) .head"))) == [11, 8]
+  expect press_add(tab) == "This beast is already in the bestiary." and cards_shown(tab).size == 2
+}
+
+test "adding leaves the paper, Undo and Redo, and nothing done there changes the card" {
+  tab = open_page()
+  tap_head(tab, 3)
+  tap_head(tab, 0)
+  tab.click("Undo")
+  before = tab.stored(:local, "hydra-pen")
+  add_beast(tab)
+  expect tab.stored(:local, "hydra-pen") == before and tab.is_enabled("Redo")
+  tab.click("Undo")
+  name_beast(tab, "Otto")
+  open_bestiary(tab)
+  expect count_heads(tab) == 8 and cards_shown(tab) == ["The Undecided Hydra: 11 heads, 1 slash"]
+}
+
+test "a browser that stores nothing more gets no card, and the page says so" {
+  tab = open_page()
+  tab.set_storage_full(true)
+  open_bestiary(tab)
+  expect press_add(tab).starts_with("This browser couldn't store the beast.")
+  expect cards_shown(tab) == []
+  tab.set_storage_full(false)
+  expect press_add(tab) == "The beast has been added." and cards_shown(tab).size == 1
+}
+
+test "a card that's damaged says so, keeps its place and spoils no other" {
+  tab = open_page()
+  for i, name in ["Ida", "Otto", "Trudy"] {
+    tab.store_file("{folder}{i + 1}_a", named(name).text())
+  }
+
+  open_bestiary(tab)
+  whole = named("Otto").text()
+  tab.store_file("{folder}2_a", each(concat([whole[..90]]), concat([[0xff, 0xfe]]), concat([""])))
+  expect shows_cards(tab, [
+    "Trudy: 1 head, 0 slashes",
+    "This card can't be read: It takes up a place until you let it go.",
+    "Ida: 1 head, 0 slashes",
+  ])
+}
+
+test "two tabs that add at once make one card, and both show it" {
+  (first, second) = (open_page(), open_page())
+  for tab in [first, second] { open_bestiary(tab) }
+  for tab in [first, second] { tab.click("Add this beast") }
+  for tab in [first, second] {
+    expect shows_cards(tab, ["The Undecided Hydra: 8 heads, 0 slashes"])
+  }
+}

@@ -1,0 +1,31 @@
+// Steps that the bestiary's page tests share.
+import test_tabs { BrowserTab, becomes_true, css }
+
+// What each card says, without its buttons. The bestiary has to be open.
+pub fn cards_shown(tab: BrowserTab) -> List<Text> {
+  stories = tab.texts(css(".specimen > p"))
+  names = tab.texts(css(".specimen h3"))
+  List.filled_by(names.size, i => "{names[i]}: {stories[i]}")
+}
+
+pub fn shows_cards(tab: BrowserTab, cards: [Str]) -> Bool {
+  becomes_true(30s, () => cards_shown(tab).join(" | ") == cards.join(" | "))
+}
+
+pub fn open_bestiary(tab: BrowserTab) {
+  tab.click("Bestiary")
+  expect becomes_true(30s, () => not tab.is_visible("Rounding up your beasts…"))
+}
+
+// Presses Add this beast in the open bestiary, and returns what the page says.
+pub fn press_add(tab: BrowserTab) -> Text {
+  tab.click("Add this beast")
+  expect becomes_true(30s, () => tab.count(css(".gallery [aria-busy=true]")) == 0)
+  tab.texts(css(".gallery .notice")).join("")
+}
+
+pub fn add_beast(tab: BrowserTab) {
+  open_bestiary(tab)
+  expect press_add(tab) == "The beast has been added."
+  tab.click("Close")
+}

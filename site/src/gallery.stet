@@ -1,0 +1,77 @@
+// The bestiary's dialog.
+import icons { Icon }
+import widgets/dialog { Dialog }
+import ./bestiary
+import ./cards { Card, NamedBeast, most_cards }
+import ./game
+import ./picture { Miniature }
+import ./poster
+import ./skeleton { Figure }
+import ./vote
+
+pub view Gallery(on.close) {
+  <Dialog class="gallery" aria-label="Bestiary" on.close={on.close()}>
+    <header>
+      <hgroup>
+        <h2>"Bestiary"</h2>
+        if bestiary.shelf is :ready { <p>"{bestiary.cards.size} of {most_cards}"</p> }
+      </hgroup>
+      <button
+        class="primary"
+        disabled={game.battle is none}
+        aria-busy={bestiary.add.running}
+        on.click={if game.beast() is some(beast) { bestiary.add(beast) }}
+      >
+        <Icon name={icons.plus}/>"Add this beast"
+      </button>
+      <button class="ghost" on.click={on.close()}>"Close"</button>
+      <p class="notice" class.alarming={bestiary.notice?.is_warning == true} role="status">
+        if bestiary.notice is some(notice) {
+          {notice.text}
+        } else if game.battle is none {
+          "The paper is blank, so there's no beast to add."
+        }
+      </p>
+    </header>
+    <div class="shelf" tabindex="-1">
+      match bestiary.shelf {
+        :unread => <p class="bare">"Rounding up your beasts…"</p>
+        :unavailable => <p class="bare">"This browser won't let the page open its bestiary."</p>
+        :ready if bestiary.cards.is_empty() => <p class="bare">
+          "The bestiary is empty. It keeps the beasts that you add, so that you can come back to "
+          "them, or grow their doodles all over again."
+        </p>
+        :ready => <ul>
+          for place, card in bestiary.cards { <CardFace card={card} place={place}/> }
+        </ul>
+      }
+    </div>
+  </Dialog>
+}
+
+view CardFace(card: Card, place: Int) {
+  <li class="specimen">
+    if card.beast is some(beast) {
+      <Likeness beast={beast} place={place}/>
+    } else {
+      <div class="picture lost"><Icon name={icons.file_x}/></div>
+      <h3>"This card can't be read"</h3>
+      <p>"It takes up a place until you let it go."</p>
+    }
+  </li>
+}
+
+view Likeness(beast: Frozen<NamedBeast>, place: Int) {
+  live hydra = beast.battle.hydra
+  live title = poster.title_of(beast.name, vote.standings(@hydra.necks))
+  live heads = vote.count_heads(@hydra.necks).with_noun("head", "heads")
+
+  <Miniature
+    class="picture"
+    number={place}
+    figure={Figure.at_rest(@hydra)}
+    aria-label="A picture of {@title}"
+  />
+  <h3>{@title}</h3>
+  <p>"{@heads}, {Int(beast.battle.slashes).with_noun("slash", "slashes")}"</p>
+}
