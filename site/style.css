@@ -82,7 +82,7 @@ main { display: grid; grid-template: minmax(0, 1fr) / minmax(0, 1fr) 19rem; gap:
 .news.alarming { background: #fbe3d3; color: #8f2419 }
 
 dialog.confirm { border: 2px solid var(--ink); background: var(--paper) }
-dialog.confirm h2 { font: 700 1.4rem var(--font-heading) }
+dialog.confirm h2 { font: 700 1.4rem var(--font-heading); overflow-wrap: anywhere }
 
 @media (width < 76rem) { .app > header p { display: none } }
 

@@ -3,6 +3,7 @@
 import browser
 import page
 import storage
+import widgets/dialog
 import ./cards { Card, NamedBeast, Objection, newest_first, next_id, objection_to }
 import ./narrator { News }
 
@@ -17,6 +18,9 @@ pub var notice: News? = none
 
 // What each card was read from, by its id. A card is only parsed again if that has changed.
 var sources = Map<Text, Text>()
+
+// The id of the card that the doodler is being asked about.
+var leaving: Text? = none
 
 live other_tabs = storage.watch(folder, on.outside_change: follow_other_tab())
 
@@ -51,6 +55,8 @@ fn catch_up() {
   await until not refresh.running
 }
 
+pub fn has_card(id: Str) -> Bool { @cards.any(card => card.id == id) }
+
 pub fn forget_notice() { @notice = none }
 
 // Tabs take turns to add, so that two can't both take the last place or add the same beast.
@@ -83,4 +89,35 @@ fn store(beast: NamedBeast) -> Objection? {
   is_stored = await Storage.set_file(folder + next_id(@cards, page.uuid()), file)
   await catch_up()
   if is_stored { none } else { :not_stored }
+}
+
+// `title` is what the question calls the card.
+pub action offer_to_let_go(id: Text, title: Text) {
+  restart if running
+
+  @leaving = id
+  on_exit(() => @leaving = none)
+  is_agreed = await dialog.confirm(
+    "Let {title} go?",
+    detail: "Its card will be gone for good. The paper stays as it is.",
+    accept: "Yes, let it go",
+    decline: "No, keep it",
+    is_destructive: true,
+  )
+
+  if is_agreed { remove_card(id) }
+}
+
+task withdraw_question {
+  run while @leaving is some(id) and not has_card(id)
+
+  offer_to_let_go.stop()
+}
+
+action remove_card(id: Text) {
+  overlap if running
+
+  is_removed = await Storage.set_file(folder + id, none)
+  @notice = if is_removed { none } else { narrator.not_removed() }
+  refresh()
 }

@@ -1,6 +1,6 @@
-import test_tabs { BrowserTab, css }
+import test_tabs { BrowserTab, becomes_true, css }
 import ./battle { Battle }
-import ./collector { add_beast, cards_shown, open_bestiary, press_add, shows_cards }
+import ./collector { add_beast, cards_shown, on_card, open_bestiary, press_add, shows_cards }
 import ./player { count_heads, name_beast, open_page, open_page_with, tap_head }
 import ./specimens { hydra_of }
 import ./caption
@@ -9,6 +9,11 @@ with test_tabs
 
 fn named(name: Str) -> NamedBeast {
   NamedBeast { battle: Battle { hydra: hydra_of("o") }, name: caption.caption_of(name) }
+}
+
+// The first name's card is the oldest.
+fn store_cards(tab: BrowserTab, names: [Str]) {
+  for i, name in names { tab.store_file("{folder}{i + 1}_a", named(name).text()) }
 }
 
 test "an empty bestiary says what it's for, and blank paper can't be added" {
@@ -58,10 +63,7 @@ test "a browser that stores nothing more gets no card, and the page says so" {
 
 test "a card that's damaged says so, keeps its place and spoils no other" {
   tab = open_page()
-  for i, name in ["Ida", "Otto", "Trudy"] {
-    tab.store_file("{folder}{i + 1}_a", named(name).text())
-  }
-
+  store_cards(tab, ["Ida", "Otto", "Trudy"])
   open_bestiary(tab)
   whole = named("Otto").text()
   tab.store_file("{folder}2_a", each(concat([whole[..90]]), concat([[0xff, 0xfe]]), concat([""])))
@@ -70,6 +72,11 @@ test "a card that's damaged says so, keeps its place and spoils no other" {
     "This card can't be read: It takes up a place until you let it go.",
     "Ida: 1 head, 0 slashes",
   ])
+
+  tab.click(on_card(2, "Let it go"))
+  expect tab.is_visible("Let this unreadable card go?")
+  tab.click("Yes, let it go")
+  expect shows_cards(tab, ["Trudy: 1 head, 0 slashes", "Ida: 1 head, 0 slashes"])
 }
 
 test "two tabs that add at once make one card, and both show it" {
@@ -79,4 +86,58 @@ test "two tabs that add at once make one card, and both show it" {
   for tab in [first, second] {
     expect shows_cards(tab, ["The Undecided Hydra: 8 heads, 0 slashes"])
   }
+}
+
+test "Let it go asks with the focus on no, and a yes removes that card alone" {
+  tab = open_page()
+  tap_head(tab, 3)
+  tap_head(tab, 0)
+  tab.click("Undo")
+  before = tab.stored(:local, "hydra-pen")
+  store_cards(tab, ["Ida", "Trudy"])
+  open_bestiary(tab)
+  for key in ["enter", "escape"] {
+    tab.press_in(on_card(1, "Let it go"), "enter")
+    expect tab.is_visible("Let Trudy go?") and tab.is_focused("No, keep it")
+    tab.press(key)
+    expect cards_shown(tab).size == 2 and tab.is_focused(on_card(1, "Let it go"))
+  }
+
+  tab.press("enter")
+  tab.press_in("Yes, let it go", "enter")
+  expect shows_cards(tab, ["Ida: 1 head, 0 slashes"])
+
+  // The keyboard is still in the bestiary.
+  tab.press("tab")
+  expect tab.count(css(".specimen :focus")) == 1
+  tab.press("escape")
+  expect tab.stored(:local, "hydra-pen") == before
+  expect tab.is_enabled("Undo") and tab.is_enabled("Redo")
+  tab.reload()
+  open_bestiary(tab)
+  expect cards_shown(tab) == ["Ida: 1 head, 0 slashes"]
+}
+
+test "a question about a card stays while another tab adds, and closes if it removes that card" {
+  (first, second) = (open_page(), open_page())
+  for name in ["Ida", "Otto"] {
+    name_beast(second, name)
+    add_beast(second)
+  }
+
+  (ida, third) = ("Ida: 8 heads, 0 slashes", "Third: 8 heads, 0 slashes")
+  open_bestiary(first)
+  first.click(on_card(1, "Let it go"))
+  name_beast(second, "Third")
+  add_beast(second)
+  open_bestiary(second)
+  expect shows_cards(first, [third, "Otto: 8 heads, 0 slashes", ida])
+  expect first.is_visible("Let Otto go?")
+  first.click("Yes, let it go")
+  for tab in [first, second] { expect shows_cards(tab, [third, ida]) }
+  for tab in [first, second] { tab.click(on_card(2, "Let it go")) }
+  expect first.is_visible("Let Ida go?")
+  second.click("Yes, let it go")
+  for tab in [first, second] { expect shows_cards(tab, [third]) }
+  expect not first.is_visible("Let Ida go?")
 }

@@ -29,3 +29,8 @@ pub fn add_beast(tab: BrowserTab) {
   expect press_add(tab) == "The beast has been added."
   tab.click("Close")
 }
+
+// A button on a card. The cards are numbered from 1, as they're shown.
+pub fn on_card(number: Int, button: Str) -> Text {
+  css(".specimen:nth-child({number}) button", text: button)
+}

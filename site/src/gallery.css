@@ -31,7 +31,7 @@ p { color: var(--faded-ink); font: italic 1.05rem / 1.25 var(--font-heading) }
 
 ul {
   display: grid;
-  grid-template-columns: repeat(auto-fill, minmax(min(14.5rem, 100%), 1fr));
+  grid-template-columns: repeat(auto-fill, minmax(min(17rem, 100%), 1fr));
   gap: 0.8rem;
   padding: 0;
   list-style: none;
@@ -51,6 +51,11 @@ ul {
 .picture { width: 100%; height: 11rem }
 .lost { display: grid; place-content: center; color: var(--faded-ink); font-size: 3rem }
 h3 { font: 700 1.2rem / 1.2 var(--font-heading); overflow-wrap: anywhere }
+.specimen > * { margin: 0 }
+
+.choices { display: flex; flex-wrap: wrap; align-items: end; gap: 0.3rem; flex: 1; padding-top: 0.3rem }
+.choices button { padding-inline: 0.5rem }
+.let-go { margin-left: auto; color: #8f2419 }
 
 @media (width < 42rem) {
   hgroup { flex-direction: column; gap: 0 }

@@ -50,28 +50,36 @@ pub view Gallery(on.close) {
 }
 
 view CardFace(card: Card, place: Int) {
+  live heading: HtmlName = "card-{place}"
+  live title = card.beast.map(beast => {
+    poster.title_of(beast.name, vote.standings(beast.battle.hydra.necks))
+  })
+
   <li class="specimen">
-    if card.beast is some(beast) {
-      <Likeness beast={beast} place={place}/>
+    if card.beast is some(beast) and @title is some(title) {
+      <Likeness beast={beast} place={place} title={title}/>
+      <h3 id={@heading}>{title}</h3>
+      heads = vote.count_heads(beast.battle.hydra.necks).with_noun("head", "heads")
+      <p>"{heads}, {Int(beast.battle.slashes).with_noun("slash", "slashes")}"</p>
     } else {
       <div class="picture lost"><Icon name={icons.file_x}/></div>
-      <h3>"This card can't be read"</h3>
+      <h3 id={@heading}>"This card can't be read"</h3>
       <p>"It takes up a place until you let it go."</p>
     }
+    <div class="choices">
+      <button
+        class="small ghost let-go"
+        aria-describedby={@heading}
+        on.click={bestiary.offer_to_let_go(card.id, @title else "this unreadable card")}
+      >
+        "Let it go"
+      </button>
+    </div>
   </li>
 }
 
-view Likeness(beast: Frozen<NamedBeast>, place: Int) {
-  live hydra = beast.battle.hydra
-  live title = poster.title_of(beast.name, vote.standings(@hydra.necks))
-  live heads = vote.count_heads(@hydra.necks).with_noun("head", "heads")
+view Likeness(beast: Frozen<NamedBeast>, place: Int, title: Str) {
+  live figure = Figure.at_rest(beast.battle.hydra)
 
-  <Miniature
-    class="picture"
-    number={place}
-    figure={Figure.at_rest(@hydra)}
-    aria-label="A picture of {@title}"
-  />
-  <h3>{@title}</h3>
-  <p>"{@heads}, {Int(beast.battle.slashes).with_noun("slash", "slashes")}"</p>
+  <Miniature class="picture" number={place} figure={@figure} aria-label="A picture of {title}"/>
 }

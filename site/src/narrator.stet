@@ -74,6 +74,10 @@ pub fn not_added(objection: Objection) -> News {
   News { text, is_warning: objection is not :already_there }
 }
 
+pub fn not_removed() -> News {
+  News { text: "This browser couldn't remove the card.", is_warning: true }
+}
+
 // What to do next, for when there's no news.
 pub table advice(has_body: Bool, heads: Int, has_pen: Bool) -> Str {
   false | _     | _     => "Draw a big loop for the body."
