@@ -55,7 +55,10 @@ fn catch_up() {
   await until not refresh.running
 }
 
-pub fn has_card(id: Str) -> Bool { @cards.any(card => card.id == id) }
+fn has_card(id: Str) -> Bool { @cards.any(card => card.id == id) }
+
+// It's none if the card has gone, or can't be read.
+pub fn beast_on(id: Str) -> Frozen<NamedBeast>? { @cards.first_where(card => card.id == id)?.beast }
 
 pub fn forget_notice() { @notice = none }
 

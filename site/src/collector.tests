@@ -34,3 +34,8 @@ pub fn add_beast(tab: BrowserTab) {
 pub fn on_card(number: Int, button: Str) -> Text {
   css(".specimen:nth-child({number}) button", text: button)
 }
+
+pub fn press_on_card(tab: BrowserTab, number: Int, button: Str) {
+  open_bestiary(tab)
+  tab.click(on_card(number, button))
+}

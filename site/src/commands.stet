@@ -12,6 +12,8 @@ pub type Command =
   | take_sword
   | draw_own
   | surprise
+  | open_card(id: Text)
+  | open_doodle(id: Text)
   | undo
   | redo
   | unleash
@@ -22,7 +24,14 @@ pub type Command =
 
 pub type Overlay = poster | bestiary | help
 
-type Replacement = blank_paper | surprise
+type Replacement = blank_paper | surprise | card(id: Text) | doodle(id: Text)
+
+fn Replacement.is_available(self) -> Bool {
+  match self {
+    :blank_paper | :surprise => true
+    :card(id) | :doodle(id) => bestiary.beast_on(id) is not none
+  }
+}
 
 pub const keys: List<shortcuts.Command<Command>> = [
   shortcuts.Command { id: :take_pen, label: "Take the pen", keys: "p" },
@@ -33,6 +42,9 @@ pub const keys: List<shortcuts.Command<Command>> = [
 ]
 
 pub var overlay: Overlay? = none
+
+// What the doodler has asked for, while it has to wait.
+var wanted: Replacement? = none
 
 pub fn close_overlay() { @overlay = none }
 
@@ -46,6 +58,8 @@ pub fn run(command: Command) {
     :take_sword => hand.pick_up(:sword)
     :draw_own => offer_to_replace(:blank_paper)
     :surprise => offer_to_replace(:surprise)
+    :open_card(id) => offer_to_replace(:card(id))
+    :open_doodle(id) => offer_to_replace(:doodle(id))
     :undo => game.step_back()
     :redo => game.step_forward()
     :unleash => {
@@ -73,6 +87,8 @@ action offer_to_replace(replacement: Replacement) {
   skip if running
 
   if game.is_own() {
+    @wanted = replacement
+    on_exit(() => @wanted = none)
     edition = copy game.edition
     is_agreed = await dialog.confirm(
       "Replace your beast?",
@@ -95,6 +111,13 @@ task withdraw_question {
   offer_to_replace.stop()
 }
 
+// It also goes if another tab removes the card that was to be opened.
+task withdraw_offer {
+  run while @wanted is some(replacement) and not replacement.is_available()
+
+  offer_to_replace.stop()
+}
+
 fn replace_beast(replacement: Replacement) {
   match replacement {
     :blank_paper => {
@@ -105,5 +128,15 @@ fn replace_beast(replacement: Replacement) {
       game.hatch_surprise()
       hand.pick_up(:sword)
     }
+    :card(id) => {
+      game.open((bestiary.beast_on(id) else return).value)
+      hand.pick_up(:sword)
+    }
+    :doodle(id) => {
+      game.open(bestiary.beast_on(id)?.doodle() else return)
+      hand.pick_up(:pen)
+    }
   }
+
+  close_overlay()
 }

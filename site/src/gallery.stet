@@ -3,6 +3,7 @@ import icons { Icon }
 import widgets/dialog { Dialog }
 import ./bestiary
 import ./cards { Card, NamedBeast, most_cards }
+import ./commands { run }
 import ./game
 import ./picture { Miniature }
 import ./poster
@@ -67,6 +68,16 @@ view CardFace(card: Card, place: Int) {
       <p>"It takes up a place until you let it go."</p>
     }
     <div class="choices">
+      if card.beast is some(beast) {
+        <button class="small" aria-describedby={@heading} on.click={run(:open_card(card.id))}>
+          "Open"
+        </button>
+        if beast.battle.doodle is not none {
+          <button class="small" aria-describedby={@heading} on.click={run(:open_doodle(card.id))}>
+            "Open its doodle"
+          </button>
+        }
+      }
       <button
         class="small ghost let-go"
         aria-describedby={@heading}

@@ -99,6 +99,8 @@ pub fn clear_paper() { begin(none) }
 
 pub fn hatch_surprise() { begin(ready_made(Random.below(1_000_000_000))) }
 
+pub fn open(opened: NamedBeast) { begin(opened.battle, name: opened.name) }
+
 // Every slash, neck and change of mind comes through here.
 fn commit(take battle: Battle, is_new_step: Bool = true) {
   @book.change(battle, is_new_step: is_new_step)
@@ -143,8 +145,8 @@ fn jump() {
   @news = none
 }
 
-fn begin(take battle: Battle?) {
-  @book.begin(battle)
+fn begin(take battle: Battle?, take name: Caption = "") {
+  @book.begin(battle, name: name)
   jump()
   @jostle = Jostle.hatching(@at_rest.bones)
   save()

@@ -72,6 +72,10 @@ pub fn settle() { wait(3.5s) }
 
 pub fn count_heads(tab: BrowserTab) -> Int { tab.count(css("#paper .head")) }
 
+pub fn tool_in_hand(tab: BrowserTab) -> Text {
+  tab.texts(css("[aria-label=Tool] [aria-pressed=true]")).join("")
+}
+
 pub fn news(tab: BrowserTab) -> Text { tab.texts(css(".news")).join("") }
 
 // Heads are numbered from 0, a branch at a time, in the order that they grew.

@@ -35,15 +35,15 @@ pub fn Sketchbook.can_undo(self) -> Bool { @history.can_undo() }
 pub fn Sketchbook.can_redo(self) -> Bool { @history.can_redo() }
 
 // Puts another beast on the paper, or none.
-pub fn Sketchbook.begin(edit self, take battle: Battle?) {
-  claim @battle() == old battle and @name() == ""
+pub fn Sketchbook.begin(edit self, take battle: Battle?, take name: Caption = "") {
+  claim @battle() == old battle and @name() == old name
 
   // It gets a number that no other beast has had, and the others keep their names.
   claim @now.beast == (old @names).size and @names[..@now.beast] == old @names
 
   if battle is not none or @now.battle is not none { @history.record(@now) }
   @now = Step { battle, beast: @names.size }
-  @names.push("")
+  @names.push(name)
 }
 
 // The same beast has been slashed, drawn on or talked round.

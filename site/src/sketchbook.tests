@@ -1,6 +1,6 @@
 import ./specimens { hydra_of }
 
-type Move = clear | hatch | slash | slash_on | name | unname | undo | redo
+type Move = clear | hatch | open | slash | slash_on | name | unname | undo | redo
 
 // The model keeps every step in one list, each with its own copy of the name. It knows a beast by
 // the move that made it.
@@ -26,6 +26,10 @@ test "every beast has the name that it was last given, whatever is undone or red
       :hatch => {
         book.begin(battle)
         next = Page { battle, made_by: turn }
+      }
+      :open => {
+        book.begin(battle, name: "Card {turn}")
+        next = Page { battle, made_by: turn, name: "Card {turn}" }
       }
       :slash | :slash_on | :name | :unname if page.battle is none => {}
       :slash => {
