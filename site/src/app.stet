@@ -5,6 +5,7 @@ import widgets/tooltips { Tooltips }
 import ./aim
 import ./ballot_box { BallotBox }
 import ./battle { Battle }
+import ./bestiary
 import ./commands { run }
 import ./gallery { Gallery }
 import ./game
@@ -15,6 +16,7 @@ import ./narrator { News }
 import ./paper { Paper }
 import ./pen
 import ./print_shop { PrintShop }
+import ./question { Question }
 import ./sketchbook { Sketchbook }
 import ./stock
 import ./toolbar { Toolbar }
@@ -25,9 +27,12 @@ claim never uses Hydra.redraw except [pen.draw_neck, pen.change_mind]
 claim never uses Hydra.sprout except [pen.draw_neck, stock.hydra_from]
 claim never uses pen.draw_neck except [Battle.draw_neck]
 
-// The doodler's own beast is only replaced after a yes, and there's no way round the question.
+// The doodler's own beast is only replaced after a yes, or if the bestiary can bring it back, and
+// there's no way round that.
 claim before commands.replace_beast(_) {
-  game.is_own returned false or dialog.confirm returned true
+  game.is_own returned false
+    or last question.ask returned :replace
+    or last bestiary.can_bring_back returned true
 }
 
 claim never uses game.clear_paper except [commands.replace_beast]
@@ -53,6 +58,7 @@ view Page() {
       some(:help) => <Help on.close={commands.close_overlay()}/>
       none => {}
     }
+    if question.is_open { <Question on.keep={commands.keep_beast()}/> }
     <dialog.ConfirmDialog/>
     <Tooltips/>
   </div>

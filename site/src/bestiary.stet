@@ -55,6 +55,11 @@ fn catch_up() {
   await until not refresh.running
 }
 
+pub fn can_bring_back(beast: NamedBeast) -> Bool {
+  await catch_up()
+  cards.can_bring_back(@cards, beast)
+}
+
 fn has_card(id: Str) -> Bool { @cards.any(card => card.id == id) }
 
 // It's none if the card has gone, or can't be read.

@@ -30,6 +30,13 @@ pub fn add_beast(tab: BrowserTab) {
   tab.click("Close")
 }
 
+// Presses Add it and replace, and returns the reason if that's refused.
+pub fn add_and_replace(tab: BrowserTab) -> Text {
+  tab.click("Add it and replace")
+  expect becomes_true(30s, () => tab.count(css("dialog [aria-busy=true]")) == 0)
+  tab.texts(css("dialog [role=alert]")).join("")
+}
+
 // A button on a card. The cards are numbered from 1, as they're shown.
 pub fn on_card(number: Int, button: Str) -> Text {
   css(".specimen:nth-child({number}) button", text: button)

@@ -1,9 +1,9 @@
 // Everything that a button or a shortcut does.
-import widgets/dialog
 import widgets/shortcuts
 import ./bestiary
 import ./game
 import ./hand
+import ./question
 import ./rampage
 import ./viewpoint
 
@@ -46,12 +46,18 @@ pub var overlay: Overlay? = none
 // What the doodler has asked for, while it has to wait.
 var wanted: Replacement? = none
 
-pub fn close_overlay() { @overlay = none }
+pub fn close_overlay() {
+  keep_beast()
+  @overlay = none
+}
+
+pub fn keep_beast() { offer_to_replace.stop() }
 
 pub fn run(command: Command) {
   hand.interrupt()
   hand.leave()
   rampage.stop()
+  keep_beast()
   body_before = copy game.at_rest.body
   match command {
     :take_pen => hand.pick_up(:pen)
@@ -87,18 +93,22 @@ action offer_to_replace(replacement: Replacement) {
   skip if running
 
   if game.is_own() {
-    @wanted = replacement
-    on_exit(() => @wanted = none)
+    beast = game.beast() else panic("blank paper is nobody's own")
     edition = copy game.edition
-    is_agreed = await dialog.confirm(
-      "Replace your beast?",
-      detail: "Undo can bring it back for now, but it will be gone for good after a reload.",
-      accept: "Replace it",
-      decline: "Keep it",
-      is_destructive: true,
-    )
+    @wanted = replacement
+    on_exit(() => {
+      @wanted = none
+      question.close()
+    })
 
-    if not is_agreed or game.edition != edition { return }
+    // An added beast is read back from its card before it's replaced.
+    while not await bestiary.can_bring_back(beast) {
+      if await question.ask() is :replace { break }
+      bestiary.add(beast)
+      await until not bestiary.add.running
+    }
+
+    if game.edition != edition { return }
   }
 
   replace_beast(replacement)
@@ -138,5 +148,5 @@ fn replace_beast(replacement: Replacement) {
     }
   }
 
-  close_overlay()
+  @overlay = none
 }

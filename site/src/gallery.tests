@@ -42,7 +42,6 @@ test "a doodle opens as a new beast, which is one's own only if it was before it
   name_beast(tab, "Otto")
   add_beast(tab)
   press_on_card(tab, 1, "Open its doodle")
-  tab.click("Replace it")
   expect count_heads(tab) == if is_drawn_first { 9 } else { 8 }
   expect tool_in_hand(tab) == "Pen" and tab.texts(css("#slashes")) == ["0"]
   expect names_on_poster(tab)[0] == "" and faces_in_inset(tab) is none
