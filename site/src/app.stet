@@ -38,7 +38,13 @@ claim before commands.replace_beast(_) {
 claim never uses game.clear_paper except [commands.replace_beast]
 claim never uses game.hatch_surprise except [commands.replace_beast]
 claim never uses game.open except [commands.replace_beast]
-claim never uses Sketchbook.begin except [game.clear_paper, game.hatch_surprise, game.open, game.add_stroke]
+
+claim never uses Sketchbook.begin except [
+  game.clear_paper,
+  game.hatch_surprise,
+  game.open,
+  game.add_stroke,
+]
 
 view Page() {
   var listener = shortcuts.Listener()

@@ -1,6 +1,7 @@
 import test_tabs { BrowserTab, becomes_true, css }
 import ./battle { Battle }
 import ./collector { add_beast, cards_shown, on_card, open_bestiary, press_add, shows_cards }
+import ./lunch { Lunch }
 import ./player { count_heads, name_beast, open_page, open_page_with, tap_head }
 import ./specimens { hydra_of }
 import ./caption
@@ -140,4 +141,18 @@ test "a question about a card stays while another tab adds, and closes if it rem
   second.click("Yes, let it go")
   for tab in [first, second] { expect shows_cards(tab, [third]) }
   expect not first.is_visible("Let Ida go?")
+}
+
+test "a crowded beast's picture still has every neck and face" {
+  tab = open_page_with(hydra_of("(ooo)".repeat(30)))
+  add_beast(tab)
+  open_bestiary(tab)
+  expect (tab.attribute(css(".specimen .necks"), "d") else "").bytes.count(c => c == 'M') == 120
+  faces = Lunch.all.map(lunch => {
+    path = tab.attribute(css(".specimen .faces[stroke='{lunch.color}']"), "d") else ""
+    path.bytes.count(c => c == 'M')
+  })
+
+  // Every fourth neck is a trunk, and those take the second, fourth and sixth dishes in turn.
+  expect faces == [20, 10, 20, 10, 20, 10]
 }

@@ -4,16 +4,20 @@ import ./camera { close_view_of }
 import ./faces { Face, ScaredFace, ink }
 import ./geometry { Bounds, Frame, Point }
 import ./shapes {
-  face_frame, neck_outline, neck_radius, smooth_line, smooth_loop, transform, view_box, waterline,
+  dots, face_frame, neck_outline, neck_radius, rough_line, smooth_line, smooth_loop, transform,
+  view_box, waterline,
 }
 import ./lunch { Lunch }
-import ./skeleton { Bone, Figure, Limb }
+import ./skeleton { Bone, Figure, Limb, head_radius }
 
 const skin = "#6fb08a"
 const dark_skin = "#478a69"
 const pale_skin = "#d9ecc0"
 const water = "#cfe4e0"
 const ripple = "#7fb0b0"
+
+// Beyond this, a miniature's faces are too small to make out, and 24 of them are slow to draw.
+const most_necks_in_detail = 60
 
 // `name` and `number` keep one picture's ids apart from another's.
 pub view Beast(
@@ -62,8 +66,37 @@ pub view Beast(
 
 pub view Miniature(number: Int, figure: Figure, ...svg) {
   <svg role="img" viewBox={view_box(close_view_of(figure))} ...>
-    <Beast name="card" number={number} body={figure.body} bones={figure.bones} limbs={figure.limbs}/>
+    if figure.bones.size <= most_necks_in_detail {
+      <Beast
+        name="card"
+        number={number}
+        body={figure.body}
+        bones={figure.bones}
+        limbs={figure.limbs}
+      />
+    } else {
+      <Thicket number={number} figure={figure}/>
+    }
   </svg>
+}
+
+// A beast in a few paths. Each neck is a plain line, and each face a dot of its color.
+view Thicket(number: Int, figure: Figure) {
+  live around = Bounds.around(figure.body)
+  live necks = List.filled_by(figure.bones.size, i => rough_line(figure.line(i))).join("")
+
+  <g stroke={ink} stroke-linecap="round" stroke-linejoin="round" fill="none">
+    <Pond around={@around}/>
+    <path d={@necks} stroke-width="22"/>
+    <path class="necks" d={@necks} stroke={skin} stroke-width="16"/>
+    <Body name="card" number={number} outline={figure.body} around={@around}/>
+    for lunch in Lunch.all {
+      faces =
+        dots(figure.heads().filter(i => figure.bones[i].lunch == lunch).map(i => figure.tip(i)))
+      <path d={faces} stroke-width={2.0 * head_radius + 6.0}/>
+      <path class="faces" d={faces} stroke={lunch.color} stroke-width={2.0 * head_radius}/>
+    }
+  </g>
 }
 
 // Each trunk has its own green, so that the eye can follow it through a tangle.

@@ -16,6 +16,17 @@ pub fn smooth_line(points: [Point]) -> Text {
   path + "L{pair(points[points.size - 1])}"
 }
 
+// Straight steps through every fourth point, and the last.
+pub fn rough_line(points: [Point]) -> Text {
+  last = points.last() else return ""
+  var path = "M"
+  for i in 0..points.size - 1 by 4 { path += "{pair(points[i])} " }
+  path + pair(last)
+}
+
+// Each shows as a disk, if it's stroked with round caps.
+pub fn dots(points: [Point]) -> Text { points.map(point => "M{pair(point)}h0").join("") }
+
 pub fn smooth_loop(points: [Point]) -> Text {
   [first, .., last] = points else return ""
   seam = last.mix(first, 0.5)
