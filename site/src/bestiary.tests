@@ -74,6 +74,12 @@ test "a card that's damaged says so, keeps its place and spoils no other" {
     "Ida: 1 head, 0 slashes",
   ])
 
+  tab.reload()
+  open_bestiary(tab)
+  tab.click(on_card(1, "Open"))
+  expect tab.stored(:local, "hydra-pen") == named("Trudy").text()
+  open_bestiary(tab)
+  expect tab.texts(css(".specimen:nth-child(2) button")) == ["Let it go"]
   tab.click(on_card(2, "Let it go"))
   expect tab.is_visible("Let this unreadable card go?")
   tab.click("Yes, let it go")
