@@ -108,6 +108,7 @@ action offer_to_replace(replacement: Replacement) {
       await until not bestiary.add.running
     }
 
+    game.catch_up()
     if game.edition != edition { return }
   }
 

@@ -127,6 +127,9 @@ pub fn step_forward() {
   save()
 }
 
+// Takes in any change by another tab that this one hasn't heard of yet.
+pub fn catch_up() { @saved.read_again() }
+
 // Undo would erase the other tab's work, so the history goes, unless that work is only a name.
 fn follow_other_tab() {
   if @saved.value.battle == @battle {

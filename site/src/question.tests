@@ -71,3 +71,13 @@ test "a beast is asked about again once another tab has let its card go" {
   first.click("Surprise me")
   expect becomes_true(30s, () => is_asking(first))
 }
+
+test "nothing is replaced if another tab has changed the beast, even before this one hears" {
+  tab = open_with_otto()
+  theirs = (saved(tab) else "").replace("Otto", "Trudy")
+  tab.click("Surprise me")
+  tab.store(:local, "hydra-pen", theirs, is_heard: false)
+  tab.click(each("Replace it", "Add it and replace"))
+  expect becomes_true(30s, () => not is_asking(tab))
+  expect saved(tab) == theirs and names_on_poster(tab)[0] == "Trudy"
+}
