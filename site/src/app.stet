@@ -6,6 +6,7 @@ import ./aim
 import ./ballot_box { BallotBox }
 import ./battle { Battle }
 import ./bestiary
+import ./cards
 import ./commands { run }
 import ./gallery { Gallery }
 import ./game
@@ -31,8 +32,8 @@ claim never uses pen.draw_neck except [Battle.draw_neck]
 // there's no way round that.
 claim before commands.replace_beast(_) {
   game.is_own returned false
-    or last question.ask returned :replace
-    or last bestiary.can_bring_back returned true
+    or question.ask returned :replace
+    or bestiary.can_bring_back returned true
 }
 
 claim never uses game.clear_paper except [commands.replace_beast]
@@ -45,6 +46,11 @@ claim never uses Sketchbook.begin except [
   game.open,
   game.add_stroke,
 ]
+
+// A card is only removed after a yes, and only written if there's no objection to it.
+claim before Storage.set_file(_, file) {
+  if file is none { dialog.confirm returned true } else { cards.objection_to returned none }
+}
 
 view Page() {
   var listener = shortcuts.Listener()

@@ -56,6 +56,8 @@ fn catch_up() {
 }
 
 pub fn can_bring_back(beast: NamedBeast) -> Bool {
+  claim if result { cards.can_bring_back(beast: beast) returned true }
+
   await catch_up()
   cards.can_bring_back(@cards, beast)
 }
