@@ -150,15 +150,15 @@ test "a question about a card stays while another tab adds, and closes if it rem
 }
 
 test "a crowded beast's picture still has every neck and face" {
-  tab = open_page_with(hydra_of("(ooo)".repeat(30)))
+  tab = open_page_with(hydra_of("(ooo)".repeat(60)))
   add_beast(tab)
   open_bestiary(tab)
-  expect (tab.attribute(css(".specimen .necks"), "d") else "").bytes.count(c => c == 'M') == 120
+  expect (tab.attribute(css(".specimen .necks"), "d") else "").bytes.count(c => c == 'M') == 240
   faces = Lunch.all.map(lunch => {
     path = tab.attribute(css(".specimen .faces[stroke='{lunch.color}']"), "d") else ""
     path.bytes.count(c => c == 'M')
   })
 
   // Every fourth neck is a trunk, and those take the second, fourth and sixth dishes in turn.
-  expect faces == [20, 10, 20, 10, 20, 10]
+  expect faces == [40, 20, 40, 20, 40, 20]
 }

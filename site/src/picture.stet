@@ -17,7 +17,7 @@ const water = "#cfe4e0"
 const ripple = "#7fb0b0"
 
 // Beyond this, a miniature's faces are too small to make out, and 24 of them are slow to draw.
-const most_necks_in_detail = 60
+const most_necks_in_detail = 150
 
 // `name` and `number` keep one picture's ids apart from another's.
 pub view Beast(
