@@ -9,6 +9,7 @@ only been tried in Chromium.
 
     stet run --watch    # serves it at http://127.0.0.1:8080
     stet test           # runs the tests, many of which need Chromium
+    stet test --scripts # also runs test/slow_adds.py, which needs Python
     stet prove          # proves the claims
     stet release        # writes the site to site/dist
 
@@ -46,7 +47,8 @@ only been tried in Chromium.
 - **Keep it** and Escape leave the beast, the tool, the view, Undo and Redo as they were, though
   Hercules stops for the question. One Undo takes back **Replace it**.
 - **Add it and replace** replaces the beast only once its card is stored. If adding is refused, the
-  question stays and says why. If another tab has just added the same beast, that card will do.
+  question stays and says why. If another tab has just added the same beast, that card will do. If
+  you keep the beast while it's being stored, or another tab changes it, its card is still made.
 - If another tab changes or renames the beast, or lets go the card that was to be opened, the
   question closes and nothing is replaced.
 
@@ -79,6 +81,9 @@ only been tried in Chromium.
   had drawn on it before that first slash. One Undo takes back either.
 - **Let it go** asks first, and is for good. The question closes if another tab removes that card.
 - A card that can't be read says so, spoils no other, and takes up a place until you let it go.
+- A card's picture shows the beast at rest. Above 150 necks, its faces are dots of their colors.
+- Tabs take turns to add, by a lock that browsers only give to https and localhost. Elsewhere, two
+  tabs that add at the same instant could make a 25th card, or two of one beast. No card is lost.
 
 **Decided by the owner**
 
@@ -136,26 +141,39 @@ These hold for every hydra. They're about calls that finish, so it isn't proved 
   routes after each cut is only tested.
 - **The count of slashes** (battle.stet) goes up by one at each slash, until it reaches its limit.
 - **Naming** (sketchbook.stet) gives the beast that name, and changes no neck, vote or count, no
-  step for Undo or Redo, and no other beast's name. A new beast has no name, and slashes, new necks,
-  Undo and Redo alter no beast's name. That a beast which is brought back is matched with its own
-  name, and that the poster shows it, are only tested.
-- **The question** (app.stet, battle.stet). **Draw your own** and **Surprise me** replace a beast
-  only after finding that it isn't your own, or after a yes. A new neck marks a beast as drawn, and
-  a slash or a refused stroke leaves that as it was. Telling your own beast by that mark and its
-  name, and that the yes was for that very beast, are only tested.
+  step for Undo or Redo, and no other beast's name. A beast begins with the name that it's given, and
+  slashes, new necks, Undo and Redo alter no beast's name. That a new beast is given none, that one
+  which is brought back is matched with its own, and that the poster shows it, are only tested.
+- **The doodle** (battle.stet, cards.stet). The first slash keeps the beast exactly as it was, with
+  its mark of being drawn. No later slash, refused slash or new neck alters that, and an unslashed
+  beast has no doodle. It opens as that same hydra with that mark, no slashes and no name. That it
+  lasts through changes of mind, Undo, Redo and saving is only tested.
+- **The question** (app.stet, battle.stet, bestiary.stet, cards.stet). The four buttons replace a
+  beast only after finding that it isn't your own, after **Replace it**, or after finding a card or
+  a card's doodle that equals it in everything. A new neck marks a beast as drawn, and a slash or a
+  refused stroke leaves that as it was. Telling your own beast by that mark and its name, that the
+  yes or the card was for that very beast, and that the cards are the stored ones, are only tested.
+- **The cards** (app.stet, cards.stet). There's an objection to adding a beast just when a card
+  equals it or there are 24 cards, readable or not. A card is only written after finding no
+  objection, and only removed after a yes. That it's the right card, that no card is written over,
+  their order, and that a beast reads back as it was written, are only tested.
 
 The compiler also checks that handlers reach a hydra's own `slash`, `sprout` and `redraw` only
 through those functions, or by hatching a ready-made beast, and that they begin a new beast only
-through those two buttons or the pen (app.stet). It doesn't stop one from building a whole new
+through those four buttons or the pen (app.stet). It doesn't stop one from building a whole new
 hydra, as reading a save does.
 
 ## What's checked as it runs
 
 - A saved beast is refused as it's read if it has more than 500 necks, or more than 24 end to end.
-  The page then starts with its first ready-made beast.
+  So is one with such a doodle, or with a doodle and no slashes. The page then starts with its first
+  ready-made beast. A card like that can't be read, but one that's edited into another valid beast
+  opens as that beast.
 - The poster's name has only characters that an SVG file can hold. Any others that are typed become
   spaces, and a save that has one in its name is refused.
-- After a yes, the beast is only replaced if it hasn't changed since the question was asked.
+- Your own beast is only replaced if it hasn't changed since the button was pressed.
+- The cards are read afresh before each add, and before your own beast is replaced without a yes. So
+  **Add it and replace** reads the new card back first.
 
 ## What's only tested
 
@@ -167,15 +185,20 @@ hydra, as reading a save does.
   the wobble through a bend, which heads a swipe touches, the jostling and the zoom.
 - **The poster.** The saved SVG's shapes and the saved PNG's pixels are read back for a very wide, a
   very tall, a small and a full beast. Every neck and face is inside the SVG's picture, with the
-  body and the pond, and the PNG has a face wherever the SVG does.
+  body and the pond, and the PNG has a face wherever the SVG does. The inset is read back too, and
+  has the whole doodle and none of the beast.
 - **Saves.** Generated ones, with numbers from their whole ranges, are slashed as a model says, and
   take a neck from the body.
 - **Names,** against a model, through any mix of new beasts, slashes, naming, Undo and Redo.
+- **The bestiary,** with 24 beasts of 500 necks, damaged cards, a full disk and several tabs.
+  test/slow_adds.py holds up an add in real tabs, while others add, keep or change the beast.
 - **Everything else that's shown,** including the faces, the vote's figures, a tie's headline and
   the preview's count of heads. So are the gestures, undo and saving. Whatever a tab is doing, a
   beast that a second tab saves is kept, or is one Undo away.
 
 At the full 500 necks, the jostling ran at about 25 frames a second on a machine with no GPU.
+There, 24 of the largest cards (18 MB) took 0.6 s to open, and 24 of 150 necks took 1.2 s. They
+aren't read until they're wanted, and a slash took no longer for them.
 
 ## The code
 
@@ -183,16 +206,19 @@ It's all in site/src, with the tests beside it.
 
 | | |
 |-|-|
-| The rules | lunch, neck, hydra, battle, room, routes, vote, sketchbook |
+| The rules | lunch, neck, hydra, battle, room, routes, vote, sketchbook, cards |
 | Geometry | geometry, skeleton, pen, blade, jostle, camera, shapes, stock |
 | Words | narrator, remarks, caption |
-| State | game, hand, aim, viewpoint, rampage, commands |
-| Views | app, toolbar, paper, picture, faces, chatter, severed, ballot_box, poster, print_shop, help |
+| State | game, hand, aim, viewpoint, rampage, commands, bestiary |
+| Views | app, toolbar, paper, picture, faces, chatter, severed, ballot_box, poster, print_shop, gallery, question, help |
 
 From Stet's parts it uses the look, icons, dialog, tooltips, shortcuts, undo, gestures and
 zoomable's buttons. It leaves out `Zoomable` itself, since this paper has no edges and a drag has to
 draw or cut. It leaves out toasts, since one swipe can bring many messages, and the line under the
-paper shows just the latest. The vote is a bar chart of six rows, and not a table.
+paper shows just the latest. The vote is a bar chart of six rows, and not a table. The cards are
+pictures in one fixed order, so they leave out data_table, and what the bestiary has to say stays
+beside the button that was pressed. They're kept as `Storage`'s files and not by `storage.records`,
+which shows a record before it's on disk.
 
 The PNG is made by loading the poster's SVG as a picture, which takes one of Stet's opt-outs,
 `URL.any_create_object_url`. The only outside text in that SVG is the beast's name, which is escaped.

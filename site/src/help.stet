@@ -21,6 +21,10 @@ pub view Help(on.close) {
         "Every head has one vote for lunch. Copies vote as their originals do, so a well-aimed "
         "sword can rig the result."
       </li>
+      <li>
+        <b>"Collect. "</b>
+        "Add a beast to the bestiary to come back to it later, or to grow its doodle all over again."
+      </li>
     </ol>
     <p>
       "This is the hydra game of Laurie Kirby and Jeff Paris. In 1982 they proved that on endless "
