@@ -51,7 +51,7 @@ class Browser:
 class Tab:
     def __init__(self, browser):
         self.browser = browser
-        target = browser.call("Target.createTarget", url=os.environ["URL"], newWindow=True)
+        target = browser.call("Target.createTarget", url=address, newWindow=True)
         self.session = browser.call("Target.attachToTarget", **target, flatten=True)["sessionId"]
         self.until("all('#paper .head').length > 0")
         self.run("addEventListener('storage', () => window.heard = name())")
@@ -148,7 +148,8 @@ def check(browser):
 
 program = os.environ.get("CHROME") or os.environ.get("CHROME_PATH") or shutil.which("chromium")
 handler = functools.partial(Files, directory=os.environ["SITE"])
-server = http.server.ThreadingHTTPServer(("127.0.0.1", int(os.environ["PORT"])), handler)
+server = http.server.ThreadingHTTPServer(("127.0.0.1", 0), handler)
+address = "http://127.0.0.1:%d/" % server.server_port
 threading.Thread(target=server.serve_forever, daemon=True).start()
 with tempfile.TemporaryDirectory(ignore_cleanup_errors=True) as profile:
     browser = Browser(program or sys.exit("This test needs Chromium."), profile)
