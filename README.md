@@ -13,6 +13,14 @@ only been tried in Chromium.
     stet prove          # proves the claims
     stet release        # writes the site to site/dist
 
+## A question for the owner
+
+**Should the last slash grow part of a branch, to reach exactly 500 necks?** The ticket asks for a
+full paper, but the brief says that each regrown branch has exactly the structure of the one it
+copies. They clash when the room isn't a whole number of copies, and there the page keeps the
+brief's rule. With room for 5 necks and a branch of 2, two copies grow, and the paper has 499 necks.
+If not even one copy fits, the head comes off and nothing grows back.
+
 ## How to use it
 
 - **Sword.** Swipe through a head or its neck, or tap it. Point at one first to see what will be
@@ -34,6 +42,21 @@ only been tried in Chromium.
 3. A head that's attached directly to the body never regrows.
 4. Copies take the roomiest available directions.
 5. The votes add up to the number of heads.
+6. The paper never holds more than 500 necks.
+7. A slash leaves just as many heads as its preview said.
+
+**When room is short**
+
+- A slash is never refused for lack of room. If the chosen copies wouldn't all fit, the head comes
+  off anyway, and as many whole copies grow as there's room for, which may be none. The neck that
+  was cut off counts as room.
+- It's one slash, and is saved, undone and redone like any other. Your choice of Copies stays.
+- The preview says that room is short, and how many heads there will be. If no copy fits, it marks
+  no branch and no joint. Afterward, the line under the paper says what grew back, and that the
+  paper ran out of room. A slash whose copies exactly fill the paper isn't short of room.
+- A swipe takes its heads one after another, each with the room that's left by then. The line under
+  the paper tells of the last.
+- Hercules stops after the first slash that's short of room.
 
 **Your own beast**
 
@@ -106,8 +129,8 @@ The brief left other things open, and the page decides them like this.
 - Room is measured with the beast at rest. Heads that still touch then shove each other aside.
 - A change from another tab ends a swipe or Hercules's rampage. A picked head is let go whenever
   something else changes the beast.
-- The paper holds 500 necks, and the pen draws at most 24 end to end. A slash or a stroke that
-  wouldn't fit is refused whole, so no rule is bent to make it fit.
+- The pen draws at most 24 necks end to end. A stroke that wouldn't fit, there or on the paper, is
+  refused whole.
 - Any save that opens can be slashed and drawn on by the usual rules.
 - The count of slashes stops at 4,294,967,295. Later slashes happen as ever, and aren't counted.
 
