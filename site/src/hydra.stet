@@ -136,6 +136,30 @@ pub spec fn can_slash(necks: [Neck], head: [Int], copies: Int) -> Bool {
     }
 }
 
+// A copy is never cut down to fit, so a slash makes the most whole copies that it can, up to the
+// number that was chosen.
+pub spec fn copies_made(necks: [Neck], head: [Int], chosen: Int) -> Int {
+  decreases chosen
+  claim 0 <= result <= max(chosen, 0)
+
+  if head.size < 2 or chosen <= 0 { return 0 }
+  if can_slash(necks, head, chosen) { chosen } else { copies_made(necks, head, chosen - 1) }
+}
+
+// How many copies cutting off this head will make. Its own neck counts as room.
+pub fn Hydra.count_copies(self, head: [Int], chosen: Size) -> Size {
+  require head.size >= 1
+  claim succeeds == is_head(@necks, head)
+  claim if succeeds { result == copies_made(@necks, head, chosen) }
+  claim if succeeds { can_slash(@necks, head, result) }
+
+  forks = find_forks(@necks, head[..head.size - 1]) else fail Refusal.no_such_neck
+  copy_size = 1 + count_necks(without_head(forks, head[head.size - 1]))
+  if head.size == 1 { return 0 }
+  room = most_necks - (count_necks(@necks) - 1)
+  min(chosen, room / copy_size)
+}
+
 // The whole rule of a slash. A head on the body goes, and nothing grows back. Any other head makes
 // its branch regrow one joint nearer the body. Nothing else changes.
 pub spec fn is_slashed(before: [Neck], after: [Neck], head: [Int], poses: [Pose]) -> Bool {

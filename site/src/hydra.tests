@@ -38,6 +38,19 @@ test "the paper holds 500 necks and no more" {
   expect count_necks(hydra.necks) == 499
 }
 
+test "a slash makes as many whole copies as there's room for, counting the neck that it cuts" {
+  // Each copy of what's left of (oo) has two necks.
+  for (necks, copies) in [(3, 3), (495, 3), (496, 2), (497, 2), (498, 1), (499, 1), (500, 0)] {
+    hydra = hydra_of("(oo)" + "o".repeat(necks - 3))
+    expect hydra.count_copies([0, 0], 3) == copies
+    expect hydra.count_copies([0, 0], 1) == min(copies, 1)
+  }
+
+  full = hydra_of("(o)" + "o".repeat(498))
+  expect full.count_copies([0, 0], 3) == 1 and full.count_copies([1], 3) == 0
+  expect full.count_copies([0], 3) fails Refusal.no_such_neck
+}
+
 // Counted by hand: a neck with n heads takes 1 + 3 × what one with n - 1 takes, so 1, 4, 13, 40.
 test "Hercules wins in the end" {
   var hydra = hydra_of("(ooo)"), slashes = 0
