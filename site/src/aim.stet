@@ -26,12 +26,12 @@ fn parent_of(bone: Int?) -> Int? { game.at_rest.bones[try bone].parent }
 
 fn forecast_for(head: [Int]) -> News? {
   battle = try game.battle
-  heads_after = battle.heads_after_slash(head, game.copies) else return narrator.paper_is_full()
   Outcome {
     depth: head.size,
-    copies: game.copies,
+    chosen: game.copies,
+    copies: game.copies_for(head),
     heads_before: game.heads,
-    heads_after,
+    heads_after: try battle.heads_after_slash(head, game.copies),
   }.forecast()
 }
 

@@ -1,7 +1,7 @@
 // A hydra, and the story of the fight so far.
 import json { Json }
 import ./geometry { Point }
-import ./hydra { Hydra, can_slash, is_head, is_slashed }
+import ./hydra { Hydra, can_slash, copies_made, is_head, is_slashed }
 import ./lunch { Lunch }
 import ./neck { Neck, Pose, forks_at }
 import ./pen
@@ -26,19 +26,19 @@ pub data Battle {
 pub Battle is Json
 
 // The poses of the newest necks at the joint where this head's copies grew.
-spec fn poses_of_copies(necks: [Neck], head: [Int], copies: Copies) -> [Pose] {
+spec fn poses_of_copies(necks: [Neck], head: [Int], copies: Int) -> [Pose] {
   if head.size < 2 { return [] }
   forks = forks_at(necks, head[..head.size - 2])
   forks[max(forks.size - copies, 0)..].map(fork => fork.pose)
 }
 
-// Cuts off a head, and lets the copies take the roomiest directions.
-pub fn Battle.slash(edit self, head: [Int], copies: Copies) {
+// Cuts off a head, and lets the copies that fit on the paper take the roomiest directions.
+pub fn Battle.slash(edit self, head: [Int], chosen: Copies) {
   require head.size >= 1
-  claim succeeds == can_slash(old @hydra.necks, head, copies)
+  spec copies = copies_made(old @hydra.necks, head, chosen)
+  claim succeeds == is_head(old @hydra.necks, head)
   claim if fails { identical(self, old self) }
   claim if succeeds { @slashes == min(Int(old @slashes) + 1, u32.max_value()) }
-  claim if fails and is_head(old @hydra.necks, head) { fails :paper_is_full }
   claim @hydra.body == old @hydra.body and @is_drawn == old @is_drawn
 
   // The first slash keeps the beast as it was, and no other slash touches that.
@@ -73,7 +73,8 @@ pub fn Battle.slash(edit self, head: [Int], copies: Copies) {
     }
   }
 
-  poses = if head.size > 1 { room.poses_for_copies(@hydra, head, copies) } else { List<Pose>() }
+  count = @hydra.count_copies(head, chosen)
+  poses = if head.size > 1 { room.poses_for_copies(@hydra, head, count) } else { List<Pose>() }
   doodle: Frozen<Doodle>? = if @slashes == 0 {
     Frozen.of(Doodle { hydra: @hydra, is_drawn: @is_drawn })
   } else {
@@ -103,12 +104,13 @@ pub fn Battle.draw_neck(
   head
 }
 
-// How many heads a slash would leave, or none if it would be refused. The copies' poses make no
+// How many heads a slash would leave, or none if there's no such head. The copies' poses make no
 // difference to that, so this doesn't look for room.
-pub fn Battle.heads_after_slash(self, head: [Int], copies: Copies) -> Int? {
+pub fn Battle.heads_after_slash(self, head: [Int], chosen: Copies) -> Int? {
   require head.size >= 1
-  claim (result is not none) == can_slash(@hydra.necks, head, copies)
+  claim (result is not none) == is_head(@hydra.necks, head)
 
+  copies = @hydra.count_copies(head, chosen) catch _ { return none }
   draft = @hydra.slashed(head, List.filled(copies, Pose {})) catch _ { return none }
   vote.count_heads(draft.necks)
 }

@@ -1,4 +1,4 @@
-import random
+import ./doodles { overgrown }
 import ./hydra { Parts }
 import ./neck { Dot, Neck }
 import ./skeleton { head_radius }
@@ -104,46 +104,67 @@ fn bracket_round(text: Str, from: Int, step: Int) -> Int? {
   none
 }
 
-// Makes the slashes on a hydra and on the model, and returns how many there was room for.
-fn compare_with_model(slashes: [(u8, Copies)]) -> Int {
-  var model = "((oo)o)o(((ooo)o(oo))o)", battle = Battle { hydra: hydra_of(model) }
+// The model tries fewer and fewer copies, until the beast fits on the paper.
+fn slashed_to_fit(brackets: Str, which: Int, copies: Int) -> Text {
+  text = slashed_text(brackets, which, copies)
+  fits = text.bytes.count(symbol => symbol != ')') <= 500
+  if fits { text } else { slashed_to_fit(brackets, which, copies - 1) }
+}
+
+// Makes the slashes on a hydra and on the model, and returns how many were short of room.
+fn compare_with_model(brackets: Str, slashes: [(u8, Copies)]) -> Int {
+  var model = Text(brackets), battle = Battle { hydra: hydra_of(model) }, short = 0
   for (choice, copies) in slashes {
     figure = Figure.at_rest(battle.hydra)
     which = Int(choice) % figure.heads().size
-    model = slashed_text(model, which, copies)
+    on_endless_paper = slashed_text(model, which, copies)
+    model = slashed_to_fit(model, which, copies)
+    if model != on_endless_paper { short += 1 }
     head = figure.bones[figure.heads()[which]].route
     forecast = battle.heads_after_slash(head, copies)
-    battle.slash(head, copies) catch :paper_is_full {
-      expect model.bytes.count(symbol => symbol != ')') > 500
-      break
-    }
-
+    battle.slash(head, copies)
     expect brackets_of(battle.hydra.necks) == model
     expect forecast == model.bytes.count(symbol => symbol == 'o')
   }
 
-  battle.slashes
+  expect battle.slashes == slashes.size
+  short
 }
+
+const thicket = "((oo)o)o(((ooo)o(oo))o)"
 
 test "any eight slashes match a model that edits text" (slashes: [(u8, Copies); 8]) {
   set_time_limit(120s)
-  expect compare_with_model(slashes) >= 3
+  _ = compare_with_model(thicket, slashes)
 }
 
-test "a slash is refused only once the model has outgrown the paper" {
-  expect compare_with_model(List.filled_by(100, i => (u8.wrap(i * 7), Copies(3)))) < 100
+test "slashes go on matching the model once the beast has reached the edge of the paper" {
+  set_time_limit(120s)
+  expect compare_with_model(thicket, List.filled_by(100, i => (u8.wrap(i * 7), Copies(3)))) > 10
+}
+
+test "any slash at a beast that nearly fills the paper matches the model" (
+  spare: u8,
+  choice: u8,
+  copies: Copies,
+) {
+  set_time_limit(120s)
+
+  // The thicket has 17 necks, and the first 11 heads.
+  crowd = "o".repeat(483 - Int(spare) % 24)
+  _ = compare_with_model("{thicket}{crowd}", [(choice % 11, copies)])
+}
+
+test "no copy is cut down to fit, even if that leaves some of the paper empty" {
+  crowd = "o".repeat(493)
+  var battle = Battle { hydra: hydra_of("(oo){crowd}") }
+  battle.slash([0, 0], 3)
+  expect brackets_of(battle.hydra.necks) == "(o){crowd}(o)(o)"
 }
 
 test "an overgrown beast spreads out, so that most of its faces can be seen" {
   set_time_limit(120s)
-  var battle = Battle { hydra: stock.hydra_from(1) }, rng = random.new(7)
-  loop {
-    figure = Figure.at_rest(battle.hydra)
-    head = rng.choice(figure.heads()) else panic("it outgrows the paper first")
-    battle.slash(figure.bones[head].route, 2) catch :paper_is_full { break }
-  }
-
-  heads = heads_of(battle)
+  heads = heads_of(overgrown())
   hidden = heads.count(head => heads.count(other => other.distance(head) < head_radius) > 1)
   expect heads.size > 200 and hidden < heads.size / 2
 }
@@ -161,11 +182,10 @@ test "any save that opens can be slashed by the usual rules" (
   figure = Figure.at_rest(battle.hydra)
   if figure.heads().is_empty() { return }
   which = Int(choice) % figure.heads().size
-  model = slashed_text(brackets_of(parts.necks), which, copies)
-  fits = model.bytes.count(symbol => symbol != ')') <= 500
-  battle.slash(figure.bones[figure.heads()[which]].route, copies) catch :paper_is_full {}
-  expect brackets_of(battle.hydra.necks) == if fits { model } else { brackets_of(parts.necks) }
-  expect battle.slashes == min(Int(slashes) + if fits { 1 } else { 0 }, 4_294_967_295)
+  model = slashed_to_fit(brackets_of(parts.necks), which, copies)
+  battle.slash(figure.bones[figure.heads()[which]].route, copies)
+  expect brackets_of(battle.hydra.necks) == model
+  expect battle.slashes == min(Int(slashes) + 1, 4_294_967_295)
 }
 
 type Move = slash(choice: u8, copies: Copies) | change_mind(choice: u8) | draw | save_and_read
@@ -183,7 +203,7 @@ test "a doodle is its beast before the first slash, whatever happens next" (
     match move {
       :slash(choice, copies) => {
         if before_first_slash is none { before_first_slash = battle }
-        battle.slash(heads[Int(choice) % heads.size], copies) catch :paper_is_full {}
+        battle.slash(heads[Int(choice) % heads.size], copies)
       }
       :change_mind(choice) =>
         _ = pen.change_mind(edit battle.hydra, heads[Int(choice) % heads.size])
@@ -196,10 +216,13 @@ test "a doodle is its beast before the first slash, whatever happens next" (
   }
 }
 
-test "a first slash that's refused leaves no doodle" {
-  var battle = Battle { hydra: hydra_of("(" + "o".repeat(499) + ")") }
-  expect battle.slash([0, 0], 1) fails :paper_is_full
+test "a first slash that's refused leaves no doodle, and one that's short of room keeps it" {
+  hydra = hydra_of("(" + "o".repeat(499) + ")")
+  var battle = Battle { hydra }
+  expect battle.slash([0], 1) fails :no_such_neck
   expect battle.doodle is none
+  battle.slash([0, 0], 1)
+  expect battle.doodle?.hydra == hydra
 }
 
 test "a beast that was slashed before doodles were kept never gets one" {

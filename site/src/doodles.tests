@@ -1,11 +1,13 @@
 // Beasts that are drawn with the real pen, by a doodler whose whims come from a seed.
 import math { tau }
 import random { Rng }
+import ./battle { Battle }
 import ./geometry { Point }
 import ./hydra { Hydra }
 import ./lunch { Lunch }
 import ./pen { Smudge }
 import ./skeleton { Figure, bones_of }
+import ./stock
 
 // It has at least one head that isn't on the body.
 pub fn doodle(edit rng: Rng) -> Hydra {
@@ -43,6 +45,18 @@ fn wobbly_trail(edit rng: Rng, start: Point) -> List<Point> {
   }
 
   trail
+}
+
+// The first beast, slashed at random until the next slash would be short of room.
+pub fn overgrown() -> Battle {
+  var battle = Battle { hydra: stock.hydra_from(1) }, rng = random.new(7)
+  loop {
+    figure = Figure.at_rest(battle.hydra)
+    bone = rng.choice(figure.heads()) else panic("it outgrows the paper first")
+    head = figure.bones[bone].route
+    if head.size > 1 and battle.hydra.count_copies(head, 2) < 2 { return battle }
+    battle.slash(head, 2)
+  }
 }
 
 // The routes of the heads that aren't on the body.

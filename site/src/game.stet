@@ -159,7 +159,7 @@ fn news_of(refusal: Refusal) -> News {
   match refusal {
     :paper_is_full => narrator.paper_is_full()
     :too_many_joints => narrator.too_many_joints()
-    :no_such_neck => panic("the pen and the sword only name necks that are on the paper")
+    :no_such_neck => panic("the pen only names necks that are on the paper")
   }
 }
 
@@ -195,15 +195,18 @@ pub fn change_mind(head: [Int]) {
   @news = narrator.changed_mind(lunch)
 }
 
-// Returns false if the head stayed on.
-pub fn slash(head: [Int], edit spree: Spree) -> Bool {
-  if spree.edition != @edition { return false }
-  var next = @battle else return false
-  next.slash(head, @copies) catch refusal {
-    @news = news_of(refusal)
-    return false
-  }
+// How many copies would grow if this head were cut off.
+pub fn copies_for(head: [Int]) -> Size {
+  current = @battle else panic("blank paper has no heads")
+  current.hydra.count_copies(head, @copies) catch _ { panic("the head is on the beast") }
+}
 
+// Returns none if the head stayed on.
+pub fn slash(head: [Int], edit spree: Spree) -> Outcome? {
+  if spree.edition != @edition { return none }
+  var next = try @battle
+  grown = copies_for(head)
+  next.slash(head, @copies) catch _ { panic("any head can be cut off") }
   if @at_rest.find(head) is some(bone) {
     severed.drop_head(@at_rest.bones[bone].lunch, face_frame(@at_rest.bones[bone], @limbs[bone]))
   }
@@ -212,6 +215,14 @@ pub fn slash(head: [Int], edit spree: Spree) -> Bool {
   commit(next, is_new_step: not spree.has_cut)
   spree = Spree { edition: @edition, has_cut: true }
   @jostle = @jostle.after_cut(bones_before, @at_rest.bones, head)
-  @news = Outcome { depth: head.size, copies: @copies, heads_before, heads_after: @heads }.report()
-  true
+  outcome = Outcome {
+    depth: head.size,
+    chosen: @copies,
+    copies: grown,
+    heads_before,
+    heads_after: @heads,
+  }
+
+  @news = outcome.report()
+  outcome
 }

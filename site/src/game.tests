@@ -179,17 +179,19 @@ test "a beast that has been slashed 4294967295 times can be slashed again" {
   expect tab.is_visible("Replace it")
 }
 
-test "a slash that would overflow the paper is refused, and the page says why" {
+test "a head comes off even if no copy fits, and the page says why nothing grew back" {
   set_time_limit(120s)
   tab = open_blank_tab()
-  hydra = hydra_of("(o)(" + "o".repeat(497) + ")")
+  hydra = hydra_of("(oo)(" + "o".repeat(496) + ")")
   tab.store(:local, "hydra-pen", text_of(Saved { battle: Battle { hydra } }))
   tab.set_reduced_motion(true)
   tab.visit("/")
   settle()
+  point_to(tab, head_place(tab, 0))
+  expect news(tab) == "Room is short. Nothing will grow back. 498 heads will become 497."
   tap_head(tab, 0)
-  expect news(tab).starts_with("The beast would outgrow the paper")
-  expect tab.texts(css("#heads, #slashes")) == ["498", "0"] and tab.is_disabled("Undo")
+  expect news(tab) == "Snick! The paper ran out of room. Nothing grew back. 498 heads became 497."
+  expect tab.texts(css("#heads, #slashes")) == ["497", "1"] and tab.is_enabled("Undo")
 }
 
 test "undoing back to an earlier beast brings all of it into view" {

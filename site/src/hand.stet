@@ -173,7 +173,7 @@ fn swept(take swipe: Swipe, to: Point) -> Swipe {
   var targets = swipe.targets.filter(route => not struck.has(route))
   while not struck.is_empty() {
     head = struck.remove(0)
-    if not game.slash(head, edit swipe.spree) { continue }
+    if game.slash(head, edit swipe.spree) is none { continue }
     struck = struck.filter_map(route => route_after_cut(route, head))
     targets = targets.filter_map(route => route_after_cut(route, head))
   }

@@ -6,8 +6,11 @@ import ./pen { Smudge }
 
 pub data News { text: Text, is_warning: Bool = false }
 
-// What one slash does to the number of heads. `depth` counts the necks from the body to the head.
-pub data Outcome { depth: Int, copies: Int, heads_before: Int, heads_after: Int }
+// What one slash does to the number of heads. `depth` counts the necks from the body to the head,
+// and `copies` is how many of the `chosen` number grow.
+pub data Outcome { depth: Int, chosen: Int, copies: Int, heads_before: Int, heads_after: Int }
+
+pub fn Outcome.is_short_of_room(self) -> Bool { @depth > 1 and @copies < @chosen }
 
 pub fn Outcome.report(self) -> News {
   if @heads_after == 0 {
@@ -16,24 +19,28 @@ pub fn Outcome.report(self) -> News {
 
   regrowth = match @depth {
     1 => "That head was on the body, so it's gone for good."
+    _ if @copies == 0 => "Nothing grew back."
     2 => "{@copies.with_noun("copy", "copies")} of its branch sprouted from the body."
     else => "{@copies.with_noun("copy", "copies")} of its branch sprouted one joint lower."
   }
 
-  News {
-    text: "Snick! {regrowth} {@heads_before.with_noun("head", "heads")} became {@heads_after}.",
-  }
+  room = if @is_short_of_room() { "The paper ran out of room. " } else { "" }
+  heads = @heads_before.with_noun("head", "heads")
+  News { text: "Snick! {room}{regrowth} {heads} became {@heads_after}." }
 }
 
 pub fn Outcome.forecast(self) -> News {
   copies = @copies.with_noun("copy", "copies")
   regrowth = match @depth {
     1 => "This head is right on the body, so nothing will grow back."
+    _ if @copies == 0 => "Nothing will grow back."
     2 => "{copies} of the golden branch will sprout from the body."
     else => "{copies} of the golden branch will sprout from the ringed joint."
   }
 
-  News { text: "{regrowth} {@heads_before.with_noun("head", "heads")} will become {@heads_after}." }
+  room = if @is_short_of_room() { "Room is short. " } else { "" }
+  heads = @heads_before.with_noun("head", "heads")
+  News { text: "{room}{regrowth} {heads} will become {@heads_after}." }
 }
 
 pub fn paper_is_full() -> News {

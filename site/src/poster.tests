@@ -1,8 +1,8 @@
 // These read the saved files, and use none of the page's own geometry to say where things are.
 import codec
-import random
 import test_tabs { TestFile, becomes_true }
 import ./battle { Battle }
+import ./doodles { overgrown }
 import ./geometry { Bounds, Point }
 import ./hydra { Hydra }
 import ./lunch { Lunch }
@@ -11,7 +11,6 @@ import ./pixels { Picture, read_png }
 import ./player { open_battle, open_page_with }
 import ./skeleton { Figure }
 import ./specimens { kinked, square_body }
-import ./stock
 
 with test_tabs
 
@@ -27,13 +26,7 @@ test "the saved poster shows all of a very tall beast, even what's below the pon
 
 test "the saved poster shows all of a beast that fills the paper" {
   set_time_limit(300s)
-  var battle = Battle { hydra: stock.hydra_from(1) }, rng = random.new(7)
-  loop {
-    figure = Figure.at_rest(battle.hydra)
-    head = rng.choice(figure.heads()) else panic("it outgrows the paper first")
-    battle.slash(figure.bones[head].route, 2) catch :paper_is_full { break }
-  }
-
+  var battle = overgrown()
   while count_necks(battle.hydra.necks) < 500 { battle.hydra.sprout([], kinked(:hero)) }
   expect_whole_on_poster(battle.hydra)
 }

@@ -1,4 +1,4 @@
-// Hercules takes the sword, and hacks at random until he wins or the paper is full.
+// Hercules takes the sword, and hacks at random until he wins or a slash is short of room.
 import ./game
 
 pub var is_on = false
@@ -10,7 +10,8 @@ task hack {
   while game.heads > 0 {
     heads = game.at_rest.heads()
     head = copy game.at_rest.bones[heads[Random.below(heads.size)]].route
-    if not game.slash(head, edit spree) { break }
+    outcome = game.slash(head, edit spree) else break
+    if outcome.is_short_of_room() { break }
     await sleep(550ms)
   }
 
