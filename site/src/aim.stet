@@ -13,8 +13,15 @@ pub live head: Int? = if @pick is some(pick) and pick.edition == game.edition {
   none
 }
 
+// The branch that would be copied. It's none if there wouldn't be any copies.
+live branch = if @head is some(head) and game.copies_for(game.at_rest.bones[head].route) > 0 {
+  parent_of(head)
+} else {
+  none
+}
+
 // It's none if the copies would sprout from the body, or if there wouldn't be any.
-pub live sprouting_joint = if @head is some(head) { parent_of(parent_of(head)) } else { none }
+pub live sprouting_joint = parent_of(@branch)
 
 pub live forecast = if @head is some(head) {
   forecast_for(game.at_rest.bones[head].route)
@@ -36,8 +43,8 @@ fn forecast_for(head: [Int]) -> News? {
 }
 
 pub fn would_copy(bone: Int) -> Bool {
-  branch = parent_of(@head) else return false
-  @head != bone and game.at_rest.bones[bone].route.starts_with(game.at_rest.bones[branch].route)
+  trunk = @branch else return false
+  @head != bone and game.at_rest.bones[bone].route.starts_with(game.at_rest.bones[trunk].route)
 }
 
 pub fn at(head: List<Int>?) {
