@@ -3,7 +3,7 @@ import json { Json }
 import ./geometry { Point }
 import ./hydra { Hydra, can_slash, copies_made, is_head, is_slashed }
 import ./lunch { Lunch }
-import ./neck { Neck, Pose, forks_at }
+import ./neck { Neck, Pose, forks_at, size_of }
 import ./pen
 import ./room
 import ./skeleton { Figure }
@@ -62,6 +62,24 @@ pub fn Battle.slash(edit self, head: [Int], chosen: Copies) {
     forks_at(@hydra.necks, joint).size == forks_at(old @hydra.necks, joint).size + copies
   }
 
+  // If the chosen copies fit, they all grow. Fewer grow only if one more would overflow the paper.
+  claim if head.size > 1 and can_slash(old @hydra.necks, head, chosen) {
+    joint = head[..head.size - 2]
+    forks_at(@hydra.necks, joint).size == forks_at(old @hydra.necks, joint).size + chosen
+  }
+
+  claim if succeeds and head.size > 1 and copies < chosen {
+    wounded = forks_at(@hydra.necks, head[..head.size - 2])[head[head.size - 2]]
+    @hydra.necks.sum(size_of) + size_of(wounded) > 500
+  }
+
+  claim @hydra.necks.sum(size_of) <= 500
+
+  // It leaves as many heads as its preview said.
+  claim if succeeds {
+    (old self).heads_after_slash(head, chosen) == @hydra.necks.sum(vote.heads_of)
+  }
+
   // Whoever compares a new branch with the wounded one, afterward, finds nothing added or lost.
   claim if succeeds and head.size > 1 {
     necks = forks_at(@hydra.necks, head[..head.size - 2])
@@ -82,6 +100,7 @@ pub fn Battle.slash(edit self, head: [Int], chosen: Copies) {
   }
 
   @hydra.slash(head, poses)
+  proof vote.heads_after_regrowth(old @hydra.necks, @hydra.necks, head, poses)
 
   // The count stops at the most that a save can hold, and the slashing goes on.
   @slashes = @slashes.saturating_add(1)
@@ -109,8 +128,13 @@ pub fn Battle.draw_neck(
 pub fn Battle.heads_after_slash(self, head: [Int], chosen: Copies) -> Int? {
   require head.size >= 1
   claim (result is not none) == is_head(@hydra.necks, head)
+  claim if result is some(heads) {
+    heads == vote.heads_left(@hydra.necks, head, copies_made(@hydra.necks, head, chosen))
+  }
 
   copies = @hydra.count_copies(head, chosen) catch _ { return none }
-  draft = @hydra.slashed(head, List.filled(copies, Pose {})) catch _ { return none }
+  poses = List.filled(copies, Pose {})
+  draft = @hydra.slashed(head, poses) catch _ { return none }
+  proof vote.heads_after_regrowth(@hydra.necks, draft.necks, head, poses)
   vote.count_heads(draft.necks)
 }

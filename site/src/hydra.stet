@@ -45,7 +45,7 @@ fn Hydra.regrow(edit self, joint: [Int], take forks: List<Neck>) {
     old @necks.sum(size_of) - forks_at(old @necks, joint).sum(size_of) + (old forks).sum(size_of)
   claim succeeds
     == (is_route(old @necks, joint) and size <= most_necks and can_grow_at(joint, old forks))
-  claim if fails { identical(self, old self) }
+  claim if fails { identical(self, old self) } else { @necks.sum(size_of) == size }
   claim if succeeds {
     forks_at(@necks, joint) == forks and differ_only_at(old @necks, @necks, joint)
   }
@@ -141,6 +141,7 @@ pub spec fn can_slash(necks: [Neck], head: [Int], copies: Int) -> Bool {
 pub spec fn copies_made(necks: [Neck], head: [Int], chosen: Int) -> Int {
   decreases chosen
   claim 0 <= result <= max(chosen, 0)
+  claim if head.size > 1 and result < chosen { not can_slash(necks, head, result + 1) }
 
   if head.size < 2 or chosen <= 0 { return 0 }
   if can_slash(necks, head, chosen) { chosen } else { copies_made(necks, head, chosen - 1) }
@@ -153,6 +154,7 @@ pub fn Hydra.count_copies(self, head: [Int], chosen: Size) -> Size {
   claim if succeeds { result == copies_made(@necks, head, chosen) }
   claim if succeeds { can_slash(@necks, head, result) }
 
+  proof last_step(@necks, head)
   forks = find_forks(@necks, head[..head.size - 1]) else fail Refusal.no_such_neck
   copy_size = 1 + count_necks(without_head(forks, head[head.size - 1]))
   if head.size == 1 { return 0 }
@@ -188,6 +190,13 @@ pub fn Hydra.slash(edit self, head: [Int], poses: [Pose]) {
     is_slashed(old @necks, @necks, head, poses)
   } else {
     identical(self, old self)
+  }
+
+  claim if succeeds and head.size > 1 {
+    copy_size = forks_at(old @necks, head[..head.size - 1]).sum(size_of)
+    wounded = forks_at(@necks, head[..head.size - 2])[head[head.size - 2]]
+    size_of(wounded) == copy_size
+      and @necks.sum(size_of) == old @necks.sum(size_of) - 1 + poses.size * copy_size
   }
 
   claim @body == old @body
@@ -251,6 +260,7 @@ spec fn is_regrown(before: [Neck], after: [Neck], branch: Int, fork: Int, poses:
 fn regrown(necks: [Neck], branch: Int, fork: Int, poses: [Pose]) -> List<Neck> {
   claim succeeds == (0 <= branch < necks.size and has_head(necks[branch].forks, fork))
   claim if succeeds { is_regrown(necks, result, branch, fork, poses) }
+  claim if succeeds { size_of(result[branch]) == size_of(necks[branch]) - 1 }
   claim if succeeds {
     result.sum(size_of) == necks.sum(size_of) - 1 + poses.size * (size_of(necks[branch]) - 1)
   }

@@ -9,7 +9,6 @@ import ./lunch { Lunch }
 import ./neck { Dot, Neck, Pose, count_necks }
 import ./pixels { Picture, read_png }
 import ./player { open_battle, open_page_with }
-import ./skeleton { Figure }
 import ./specimens { kinked, square_body }
 
 with test_tabs

@@ -1,6 +1,7 @@
 // The lunch vote. Every head has one vote, and nothing else has any.
+import ./hydra { is_slashed }
 import ./lunch { Lunch }
-import ./neck { Neck, differ_only_at, forks_at, is_route, neck_at }
+import ./neck { Neck, Pose, differ_only_at, forks_at, is_route, neck_at }
 
 pub data Standing { key lunch: Lunch, votes: Int }
 
@@ -46,6 +47,43 @@ pub proof fn votes_after_graft(before: [Neck], after: [Neck], joint: [Int], lunc
     votes_after_graft(before[first].forks, after[first].forks, joint[1..], lunch)
     sum_without(before, first, neck => heads_that_want(neck, lunch))
     sum_without(after, first, neck => heads_that_want(neck, lunch))
+  }
+}
+
+// How many heads a slash leaves, if it makes this many copies.
+pub spec fn heads_left(necks: [Neck], head: [Int], copies: Int) -> Int {
+  if head.size < 2 { return necks.sum(heads_of) - 1 }
+
+  // A branch that loses its only head gets a face of its own.
+  forks = forks_at(necks, head[..head.size - 1])
+  on_stump = if forks.size == 1 { 1 } else { forks.sum(heads_of) - 1 }
+  necks.sum(heads_of) - forks.sum(heads_of) + (1 + copies) * on_stump
+}
+
+// The copies' poses make no difference to the number of heads.
+pub proof fn heads_after_regrowth(before: [Neck], after: [Neck], head: [Int], poses: [Pose]) {
+  require head.size >= 1, is_slashed(before, after, head, poses)
+  decreases head.size
+  claim after.sum(heads_of) == heads_left(before, head, poses.size)
+
+  if head.size > 2 {
+    heads_after_regrowth(before[head[0]].forks, after[head[0]].forks, head[1..], poses)
+    sum_without(before, head[0], heads_of)
+    sum_without(after, head[0], heads_of)
+  } else if head.size == 2 {
+    (wounded, stump) = (before[head[0]], after[head[0]])
+    (kept, copies) = (after[..before.size], after[before.size..])
+    prove forks_at(before, head[..1]) == wounded.forks
+    sum_without(wounded.forks, head[1], heads_of)
+    prove heads_of(stump) == if wounded.forks.size == 1 { 1 } else { heads_of(wounded) - 1 }
+    prove every neck in copies { heads_of(neck) == heads_of(stump) }
+    sum_bounds(copies, heads_of, heads_of(stump), heads_of(stump))
+    prove copies.sum(heads_of) == poses.size * heads_of(stump)
+    prove kept.without(head[0]) == before.without(head[0])
+    sum_without(before, head[0], heads_of)
+    sum_without(kept, head[0], heads_of)
+    prove after == kept + copies
+    prove after.sum(heads_of) == kept.sum(heads_of) + copies.sum(heads_of)
   }
 }
 
