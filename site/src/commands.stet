@@ -5,6 +5,7 @@ import ./game
 import ./hand
 import ./question
 import ./rampage
+import ./sketchbook { Sketchbook }
 import ./viewpoint
 
 pub type Command =
@@ -130,6 +131,13 @@ task withdraw_offer {
 }
 
 fn replace_beast(replacement: Replacement) {
+  // Draw your own and Surprise me begin a beast of their own, which has no name.
+  spec is_new = replacement is :blank_paper | :surprise
+  claim if is_new { Sketchbook.begin called and Sketchbook.rename never called }
+  claim before Sketchbook.begin(_, _, name) {
+    if is_new { name == "" }
+  }
+
   match replacement {
     :blank_paper => {
       game.clear_paper()

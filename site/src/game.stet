@@ -165,6 +165,11 @@ fn news_of(refusal: Refusal) -> News {
 
 // The first stroke is the body, and the rest are necks.
 pub fn draw(trail: [Point], slack: F64) {
+  // A newly drawn body begins a beast of its own, which has no name.
+  claim after pen.body_from(_) returned _ { Sketchbook.begin called }
+  claim before Sketchbook.begin(_, _, given) { given == "" }
+  claim Sketchbook.rename never called
+
   @news = none
   add_stroke(trail, slack) catch problem {
     @news = match problem {
