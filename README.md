@@ -138,13 +138,15 @@ The brief left other things open, and the page decides them like this.
 
 These hold for every hydra. They're about calls that finish, so it isn't proved that nothing panics.
 
-- **Regrowth** (battle.stet, hydra.stet). A slash removes the chosen head and adds the chosen number
-  of copies, one joint nearer the body. Each has the wounded branch's stroke, opinion and remaining
-  forks, down to the last dot. Nothing else in the beast changes.
+- **Regrowth** (battle.stet, hydra.stet). A slash removes the chosen head and adds its copies one
+  joint nearer the body. Each has the wounded branch's stroke, opinion and remaining forks, down to
+  the last dot, even when room is short. Nothing else in the beast changes.
 - **A head on the body** can always be cut, and nothing is added in its place.
-- **A slash at a head is refused** just when the copies wouldn't fit on the paper, and then changes
-  nothing. The preview refuses the same ones. No hydra has more than 500 necks, or more than 24
-  end to end, however it was made.
+- **The room on the paper** (battle.stet, hydra.stet). A slash at a head is never refused. If the
+  chosen copies fit, they all grow. Fewer grow only if one more would make more than 500 necks. No
+  hydra has more than 500 necks, or more than 24 end to end, however it was made.
+- **The preview** (battle.stet, vote.stet). A slash leaves just as many heads as were worked out for
+  its preview. That the page shows that number, and says when room is short, is only tested.
 - **The choice of direction** (battle.stet, room.stet). Each copy ends up in one of the poses that
   were offered for it, and none of those scores higher for room, on the beast that has lost the head
   and grown the copies before it. What's offered, and the score, are only tested.
@@ -165,8 +167,11 @@ These hold for every hydra. They're about calls that finish, so it isn't proved 
 - **The count of slashes** (battle.stet) goes up by one at each slash, until it reaches its limit.
 - **Naming** (sketchbook.stet) gives the beast that name, and changes no neck, vote or count, no
   step for Undo or Redo, and no other beast's name. A beast begins with the name that it's given, and
-  slashes, new necks, Undo and Redo alter no beast's name. That a new beast is given none, that one
-  which is brought back is matched with its own, and that the poster shows it, are only tested.
+  slashes, new necks, Undo and Redo alter no beast's name. That one which is brought back is matched
+  with its own, and that the poster shows it, are only tested.
+- **A new beast has no name** (commands.stet, game.stet, sketchbook.stet). Replacing the beast for
+  **Draw your own** or **Surprise me**, and drawing a body, each begin a beast with no name, and
+  don't go on to name it. That each button asks for its own kind of replacement is only tested.
 - **The doodle** (battle.stet, cards.stet). The first slash keeps the beast exactly as it was, with
   its mark of being drawn. No later slash, refused slash or new neck alters that, and an unslashed
   beast has no doodle. It opens as that same hydra with that mark, no slashes and no name. That it
@@ -216,10 +221,11 @@ hydra, as reading a save does.
 - **The bestiary,** with 24 beasts of 500 necks, damaged cards, a full disk and several tabs.
   test/slow_adds.py holds up an add in real tabs, while others add, keep or change the beast.
 - **Everything else that's shown,** including the faces, the vote's figures, a tie's headline and
-  the preview's count of heads. So are the gestures, undo and saving. Whatever a tab is doing, a
-  beast that a second tab saves is kept, or is one Undo away.
+  the preview's words and marks. So are the gestures, when Hercules stops, undo and saving. Whatever
+  a tab is doing, a beast that a second tab saves is kept, or is one Undo away.
 
-At the full 500 necks, the jostling ran at about 25 frames a second on a machine with no GPU.
+At the full 500 necks, a slash took about 70 ms, one swipe through 25 heads took 0.9 s, and the
+jostling ran at about 25 frames a second, on a machine with no GPU.
 There, 24 of the largest cards (18 MB) took 0.6 s to open, and 24 of 150 necks took 1.2 s. They
 aren't read until they're wanted, and a slash took no longer for them.
 

@@ -14,7 +14,8 @@ pub view Help(on.close) {
       <li>
         <b>"Slash. "</b>
         "When a head comes off, what's left of its branch is copied, wobbles and opinions and all, "
-        "one joint nearer the body. A head that's right on the body never grows back."
+        "one joint nearer the body. A head that's right on the body never grows back. "
+        "When the paper is nearly full, only the copies that fit will grow."
       </li>
       <li>
         <b>"Vote. "</b>
