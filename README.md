@@ -136,7 +136,10 @@ The brief left other things open, and the page decides them like this.
 
 ## What's proved
 
-These hold for every hydra. They're about calls that finish, so it isn't proved that nothing panics.
+These hold for every hydra, though it isn't proved that nothing panics. They share one gap: the
+proofs are of the rules, and not of the controls. That a button, key or gesture applies the right
+rule to the right head or card and does nothing else, and that the result is shown and saved, are
+only tested.
 
 - **Regrowth** (battle.stet, hydra.stet). A slash removes the chosen head and adds its copies one
   joint nearer the body. Each has the wounded branch's stroke, opinion and remaining forks, down to
@@ -145,46 +148,46 @@ These hold for every hydra. They're about calls that finish, so it isn't proved 
 - **The room on the paper** (battle.stet, hydra.stet). A slash at a head is never refused. If the
   chosen copies fit, they all grow. Fewer grow only if one more would make more than 500 necks. No
   hydra has more than 500 necks, or more than 24 end to end, however it was made.
-- **The preview** (battle.stet, vote.stet). A slash leaves just as many heads as were worked out for
-  its preview. That the page shows that number, and says when room is short, is only tested.
-- **The choice of direction** (battle.stet, room.stet). Each copy ends up in one of the poses that
-  were offered for it, and none of those scores higher for room, on the beast that has lost the head
-  and grown the copies before it. What's offered, and the score, are only tested.
+- **The preview** (battle.stet, vote.stet). Cutting the previewed head leaves just as many heads as
+  were worked out for it. It isn't proved that a click cuts that head, and if the beast has moved
+  under a still pointer, it may cut another or none (see REVIEWS.md).
+- **The choice of direction** (battle.stet, room.stet). Of the directions that it's offered, each
+  copy takes one with the best score for room, once the head has gone and the earlier copies have
+  grown. Which directions are offered, and how room is scored, are only tested.
 - **The vote** (vote.stet, skeleton.stet). Each dish is listed once, in order of votes, with as many
   votes as there are heads that want it, and as there are faces laid out for it. The total is the
   number of heads.
 - **The winner** (vote.stet). A dish wins just when more heads want it than any other, and the
-  headline then names it. A tie lists just the dishes that are level at the top. Lunch is off just
-  when there are no heads.
+  headline then names it. A tie is between just the dishes that are level at the top, and lunch is
+  off just when there are no heads. The headlines for those two are only tested.
 - **A change of mind** (pen.stet) always works, moves exactly one vote to another dish, and changes
   nothing else.
 - **A new neck** (pen.stet) adds one head with one vote. Every old head stays, with its opinion,
   except a face that the neck was drawn on from. A refused stroke changes nothing. Which strokes are
   accepted, and where they join on, are only tested.
-- **A swipe's aim** (routes.stet). After a cut, the renumbered route of any other head leads to that
-  same head and never into a copy, and no two heads get the same route. That a swipe renumbers its
-  routes after each cut is only tested.
+- **A swipe's aim** (routes.stet). After a cut, each other head can be found again, and is never
+  mistaken for a copy or for another head. That a swipe does so after every cut is only tested.
 - **The count of slashes** (battle.stet) goes up by one at each slash, until it reaches its limit.
 - **Naming** (sketchbook.stet) gives the beast that name, and changes no neck, vote or count, no
   step for Undo or Redo, and no other beast's name. A beast begins with the name that it's given, and
-  slashes, new necks, Undo and Redo alter no beast's name. That one which is brought back is matched
-  with its own, and that the poster shows it, are only tested.
-- **A new beast has no name** (commands.stet, game.stet, sketchbook.stet). Replacing the beast for
-  **Draw your own** or **Surprise me**, and drawing a body, each begin a beast with no name, and
-  don't go on to name it. That each button asks for its own kind of replacement is only tested.
-- **The doodle** (battle.stet, cards.stet). The first slash keeps the beast exactly as it was, with
-  its mark of being drawn. No later slash, refused slash or new neck alters that, and an unslashed
-  beast has no doodle. It opens as that same hydra with that mark, no slashes and no name. That it
-  lasts through changes of mind, Undo, Redo and saving is only tested.
-- **The question** (app.stet, battle.stet, bestiary.stet, cards.stet). The four buttons replace a
-  beast only after finding that it isn't your own, after **Replace it**, or after finding a card or
-  a card's doodle that equals it in everything. A new neck marks a beast as drawn, and a slash or a
-  refused stroke leaves that as it was. Telling your own beast by that mark and its name, that the
-  yes or the card was for that very beast, and that the cards are the stored ones, are only tested.
-- **The cards** (app.stet, cards.stet). There's an objection to adding a beast just when a card
-  equals it or there are 24 cards, readable or not. A card is only written after finding no
-  objection, and only removed after a yes. That it's the right card, that no card is written over,
-  their order, and that a beast reads back as it was written, are only tested.
+  slashes, new necks, Undo and Redo alter no beast's name. That Undo, Redo and **Open** bring a beast
+  back under its own name is only tested.
+- **A new beast has no name** (commands.stet, game.stet, sketchbook.stet). That's so of the blank
+  paper from **Draw your own**, the beast from **Surprise me** and a newly drawn body.
+- **The doodle** (battle.stet, cards.stet). The first slash keeps the beast exactly as it was,
+  including whether the pen had drawn on it. No later slash or new neck alters that doodle, and an
+  unslashed beast has none. The beast that's made from a doodle is the same, with no slashes and no
+  name. That a doodle lasts through changes of mind, Undo and Redo is only tested.
+- **The question** (app.stet, battle.stet, bestiary.stet, cards.stet). **Draw your own**, **Surprise
+  me**, **Open** and **Open its doodle** replace a beast only after a yes, or after finding that it
+  isn't your own, or that a card or a card's doodle equals it. A new neck marks a beast as drawn,
+  and a slash or a refused stroke leaves that mark as it was. Three things are only tested: which
+  beasts count as your own, that the yes or the card was for that very beast, and that the card is
+  still stored.
+- **The cards** (app.stet, cards.stet). A card is only written after a check has passed, and only
+  removed after a yes. The check fails just when a card equals the beast or there are 24 cards,
+  readable or not. That it's made on that beast and the stored cards is only tested. So are the
+  cards' order, that none is written over, and that a beast reads back as it was written.
 
 The compiler also checks that handlers reach a hydra's own `slash`, `sprout` and `redraw` only
 through those functions, or by hatching a ready-made beast, and that they begin a new beast only
