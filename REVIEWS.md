@@ -72,3 +72,77 @@ README.md names each of these, so they aren't counted as bugs.
 - Names with markup, slashes and Hebrew, in both posters and on cards.
 - A second tab's changes while the first was frozen, or away and then brought back with Back.
 - Full storage, which the page reports. Shortcuts behind each dialog. A tap and a pinch by touch.
+
+## 2027-01-09, a second look, at fe7d336
+
+I looked where the review above didn't, again in Chromium, in a window of 1280 by 800. The code
+hasn't changed since then, so its four bugs are still open, and these are four more.
+
+### Bugs, worst first
+
+**5. Hercules in one window can wipe out what's just been done in another, and no Undo brings it
+back.** It's a matter of timing, so it takes several tries.
+
+- *Input.* Open the page in two windows, both in sight, and take the pen in the second. In the
+  first, choose 3 copies and unleash Hercules on a ready-made beast. Once it has 70 heads, and while
+  he's still at work, draw a neck from the body in the second.
+- *Right answer.* He stops, and the neck stays. README.md says "A change from another tab ends a
+  swipe or Hercules's rampage", and "Whatever a tab is doing, a beast that a second tab saves is
+  kept, or is one Undo away."
+- *What it did.* In 2 of 21 tries, the neck was saved and then vanished from both windows, without a
+  word, and he slashed on. Undo was off in the second window. In the first, it went back to before
+  the rampage, without the neck. With **Surprise me** in place of the stroke, the new beast was lost
+  in 3 of 12 tries at 80 heads or more, and in none of 12 at 40 or fewer. With Hercules in a hidden
+  tab, the neck was kept all 19 times.
+
+**6. A double click on Keep it slashes the beast that you chose to keep,** if there's a face behind
+the button.
+
+- *Input.* With nothing saved, choose 3 copies, give the paper the focus, and press → and Enter 18
+  times, for 45 heads. Name the beast, reload and let it settle. Press **Surprise me**, and double
+  click **Keep it** at (530, 448).
+- *Right answer.* 45 heads and 18 slashes, as after a single click. README.md says that **Keep it**
+  leaves the beast, Undo and Redo as they were. A double click on **Let it go** does count as one.
+- *What it did.* It left 98 heads and 19 slashes, and saved that, with the clicks 0.05, 0.15 or 0.3
+  seconds apart. Undo is offered, but a step that was waiting for Redo is gone. With the pen in
+  hand, a double click at (557, 449) changed a head's vote. On a beast of 335 heads, my first try at
+  the middle of the button cut one.
+
+**7. A tall, narrow beast can hardly be zoomed in on.**
+
+- *Input.* Press **Draw your own**, and draw a body of radius 70 about (480, 600). Press **Zoom
+  out** 4 times, and draw a neck from the body straight up to the top of the paper. Take the sword,
+  and press **Zoom in** 15 times.
+- *Right answer.* A close view, as of the first beast, whose faces get to 134 pixels across.
+- *What it did.* The face went from 5 pixels across to 14, and no further. **Zoom in** stayed
+  enabled, and did nothing.
+
+**8. A beast named "..." gets posters with no file extension.** This one is slight.
+
+- *Input.* Name the beast `...`, and press **Save as PNG** and **Save as SVG**.
+- *Right answer.* Files that end in .png and .svg.
+- *What it did.* The files were called just `png` and `svg`.
+
+### For the owner to decide
+
+- **On a phone, tapping Let it go twice can remove a card for good.** At 390 by 664, **Yes, let it
+  go** appears right under the finger that tapped the first card's **Let it go**. A quick double tap
+  is ignored. But a second tap half a second later removed the card, and so did one of two tries at
+  0.35 seconds. The page did ask, so I haven't counted it as a bug.
+
+### What else I tried, and found right
+
+- Storage that's blocked, or that fills up partway. The beast stayed on the paper, and Undo brought
+  it back after **Replace it**. With storage blocked, **Add it and replace** replaced nothing.
+- The bestiary on a plain http address, where there are no locks.
+- A long press, and clicks that drift by up to 5 pixels among 335 heads. Each left as many heads as
+  its preview said. A longer drift counts as a swipe, and once cut three.
+- Seven rampages to a full paper. At most one face in each had its middle below the waterline, and
+  only just.
+- Zigzag, wavy and spiral necks. Opening the help in the middle of a swipe.
+- Escape with one dialog over another, a click outside the help, and Redo's shortcut once the Undo
+  button is off.
+- A name typed through an input method, with the shortcuts' letters in it, or of 40 Chinese
+  characters.
+- The question in dark mode. The poster's dialog and the preview's line, in five windows from 320 by
+  568 to 1280 by 500.
