@@ -13,14 +13,6 @@ only been tried in Chromium.
     stet prove          # proves the claims
     stet release        # writes the site to site/dist
 
-## A question for the owner
-
-**Should the last slash grow part of a branch, to reach exactly 500 necks?** The ticket asks for a
-full paper, but the brief says that each regrown branch has exactly the structure of the one it
-copies. They clash when the room isn't a whole number of copies, and there the page keeps the
-brief's rule. With room for 5 necks and a branch of 2, two copies grow, and the paper has 499 necks.
-If not even one copy fits, the head comes off and nothing grows back.
-
 ## How to use it
 
 - **Sword.** Swipe through a head or its neck, or tap it. Point at one first to see what will be
@@ -113,6 +105,10 @@ If not even one copy fits, the head comes off and nothing grows back.
 - A crowded beast keeps above its pond, even when its faces then touch.
 - Drawing needs a pointer. With only a keyboard, you get ready-made beasts.
 - A neck that's drawn on from a face gets an opinion of its own, in place of that face's.
+- Only whole copies grow, even if the paper then stops short of 500 necks, and the head comes off
+  where none fits. The other rules under **When room is short** stand too.
+- A save that can't be read gives way to the first ready-made beast.
+- Undo ends when another tab changes more than the name.
 
 The brief left other things open, and the page decides them like this.
 
