@@ -1,7 +1,8 @@
 import test_tabs { BrowserTab, css, wait }
 import ./geometry { Point }
 import ./player {
-  count_heads, head_place, news, open_page, open_page_with, paper, point_to, settle, store_beast,
+  click_here, count_heads, head_place, news, open_beast_of_45_heads, open_page, open_page_with,
+  paper, point_in_window, point_to, settle, store_beast,
 }
 import ./specimens { hydra_of }
 
@@ -19,6 +20,37 @@ test "pointing at a head shows what will be copied, and that comes true" {
   expect count_heads(tab) == 11 and tab.count(css(".neck.golden")) == 6
   settle()
   expect tab.count(css(".neck.golden, .sprouting, .scared")) == 0
+}
+
+// How many heads the line under the paper says that a slash will leave, if it's previewing one.
+fn heads_promised(tab: BrowserTab) -> Int? {
+  (try news(tab).cut_text("will become ").1).replace(".", "").to_int()
+}
+
+test "a click keeps its preview's promise, though the crowd has moved under the pointer" {
+  set_time_limit(120s)
+  tab = open_beast_of_45_heads()
+  point_in_window(tab, Point(285.0, 385.0))
+  click_here(tab)
+  expect count_heads(tab) == 125
+  wait(100ms)
+  point_in_window(tab, Point(206.0, 553.0))
+  wait(3s)
+  promised = heads_promised(tab)
+  click_here(tab)
+  expect count_heads(tab) == promised
+}
+
+test "a click cuts the previewed head, though its face has moved away from the pointer" {
+  tab = open_page()
+  point_in_window(tab, Point(458.0, 327.0))
+  click_here(tab)
+  expect count_heads(tab) == 15
+  point_in_window(tab, Point(546.0, 209.0))
+  wait(3s)
+  expect heads_promised(tab) == 18
+  click_here(tab)
+  expect tab.texts(css("#heads, #slashes")) == ["18", "2"]
 }
 
 test "nothing is marked for a head on the body, or once the pointer moves off" {

@@ -91,11 +91,36 @@ pub fn head_place(tab: BrowserTab, number: Int) -> Point {
 
 pub fn point_to(tab: BrowserTab, point: Point) { tab.point_at(paper(), point.x, point.y) }
 
-pub fn tap_head(tab: BrowserTab, number: Int) {
-  point_to(tab, head_place(tab, number))
+// The place is in pixels, from the window's top left corner.
+pub fn point_in_window(tab: BrowserTab, place: Point) { tab.point_at(css("html"), place.x, place.y) }
+
+// Clicks without moving the pointer.
+pub fn click_here(tab: BrowserTab) {
   tab.pointer_down()
   tab.pointer_up()
+}
+
+pub fn tap_head(tab: BrowserTab, number: Int) {
+  point_to(tab, head_place(tab, number))
+  click_here(tab)
   settle()
+}
+
+// The first beast after 18 slashes, just as it comes back from a reload.
+pub fn open_beast_of_45_heads() -> BrowserTab {
+  tab = open_page()
+  tab.click("3 copies")
+  for _ in 0..18 {
+    tab.press_in(paper(), "right")
+    tab.press("enter")
+  }
+
+  tab.reload()
+  tab.set_frame_rate(20)
+  tab.click("3 copies")
+  settle()
+  expect tab.texts(css("#heads, #slashes")) == ["45", "18"]
+  tab
 }
 
 // Presses at the first point and drags through the others, but doesn't let go.
