@@ -1,9 +1,14 @@
+import json
+import random
 import test_tabs { BrowserTab, css, wait }
+import ./battle { Battle }
+import ./cards { NamedBeast }
 import ./geometry { Point }
 import ./player {
   click_here, count_heads, head_place, news, open_beast_of_45_heads, open_page, open_page_with,
   paper, point_in_window, point_to, settle, store_beast,
 }
+import ./skeleton { Figure }
 import ./specimens { hydra_of }
 
 with test_tabs
@@ -51,6 +56,83 @@ test "a click cuts the previewed head, though its face has moved away from the p
   expect heads_promised(tab) == 18
   click_here(tab)
   expect tab.texts(css("#heads, #slashes")) == ["18", "2"]
+}
+
+fn saved_battle(tab: BrowserTab) -> Battle {
+  json.decode<NamedBeast>(tab.stored(:local, "hydra-pen") else "").battle
+}
+
+// The route of the head that looks scared.
+fn previewed_head(tab: BrowserTab, battle: Battle) -> List<Int>? {
+  figure = Figure.at_rest(battle.hydra)
+  for number, bone in figure.heads() {
+    if tab.count(css("#paper .head:nth-child({number + 1}) .scared")) == 1 {
+      return figure.bones[bone].route
+    }
+  }
+
+  none
+}
+
+test "whenever a slash is previewed for the pointer, a click there makes that very slash" {
+  set_time_limit(300s)
+  var rng = random.new(each(0..4)), previews = 0
+  tab = open_page()
+  tab.set_frame_rate(10)
+  player.tap_head(tab, 3)
+  for _ in 0..6 {
+    // The beast and the view may move before the press, and while the button is down.
+    wait(Duration.from_ms(rng.below(300)))
+    face = tab.bounding_boxes(css("#paper .head"))[rng.below(count_heads(tab))]
+    place = Point(face.x + face.width * rng.float(), face.y + face.height / 2.0)
+    point_in_window(tab, place)
+    wait(Duration.from_ms(rng.below(2000)))
+    var battle = saved_battle(tab)
+    route = previewed_head(tab, battle) else continue
+    promised = heads_promised(tab)
+
+    // A hand that's at rest can still nudge the mouse as it presses.
+    if rng.chance(0.5) {
+      point_in_window(tab, place.plus(Point(F64(rng.between(-1, 1)), 0.0)))
+    }
+
+    tab.pointer_down()
+    wait(Duration.from_ms(rng.below(400)))
+    tab.pointer_up()
+    battle.slash(route, 2)
+    expect count_heads(tab) == promised and saved_battle(tab) == battle
+    previews += 1
+  }
+
+  expect previews > 0
+}
+
+test "a preview is no promise to a tap elsewhere, nor to any click if the keyboard made it" {
+  tab = open_page()
+  if each(true, false) {
+    point_to(tab, head_place(tab, 3))
+  } else {
+    point_to(tab, Point(0.0, 0.0))
+    tab.press_in(paper(), "right")
+    click_here(tab)
+    tab.press("right")
+  }
+
+  expect heads_promised(tab) is some(9 | 11)
+  on_body = head_place(tab, 7)
+  tab.finger_down(paper(), on_body.x, on_body.y)
+  tab.finger_up()
+  expect tab.texts(css("#heads, #slashes")) == ["7", "1"]
+}
+
+test "a click cuts nothing if another tab changes the previewed beast while the button is down" {
+  tab = open_page_with(hydra_of("ooo"))
+  settle()
+  point_to(tab, head_place(tab, 0))
+  tab.pointer_down()
+  store_beast(tab, hydra_of("oooo"))
+  tab.pointer_up()
+  expect tab.texts(css("#heads, #slashes")) == ["4", "0"]
 }
 
 test "nothing is marked for a head on the body, or once the pointer moves off" {
