@@ -35,7 +35,14 @@ only been tried in Chromium.
 4. Copies take the roomiest available directions.
 5. The votes add up to the number of heads.
 6. The paper never holds more than 500 necks.
-7. A slash leaves just as many heads as its preview said.
+7. A click on a previewed head cuts that head, and leaves just as many heads as the preview said.
+
+**The preview**
+
+- It stays with its head while the beast moves, until the pointer has moved more than 2 pixels or
+  the beast changes. A click cuts that head, even if its face has drifted from under the pointer.
+- If another tab changes the beast while the button is down, that click cuts nothing.
+- With no preview for the pointer, as on a touch screen, a tap cuts the face that's under it.
 
 **When room is short**
 
@@ -145,8 +152,8 @@ only tested.
   chosen copies fit, they all grow. Fewer grow only if one more would make more than 500 necks. No
   hydra has more than 500 necks, or more than 24 end to end, however it was made.
 - **The preview** (battle.stet, vote.stet). Cutting the previewed head leaves just as many heads as
-  were worked out for it. It isn't proved that a click cuts that head, and if the beast has moved
-  under a still pointer, it may cut another or none (see REVIEWS.md).
+  were worked out for it. That a click cuts that head is only tested, on beasts that are moving
+  under the pointer.
 - **The choice of direction** (battle.stet, room.stet). Of the directions that it's offered, each
   copy takes one with the best score for room, once the head has gone and the earlier copies have
   grown. Which directions are offered, and how room is scored, are only tested.

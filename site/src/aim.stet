@@ -1,9 +1,14 @@
 // The head that the pointer or the arrow keys have picked out, and what cutting it would do.
 import ./game
+import ./geometry { Point }
 import ./narrator { News, Outcome }
 
-// The aim is lost when the beast changes, since the route might then name another head.
-data Pick { route: List<Int>, edition: Int }
+// A hand that's at rest can still nudge the mouse this far.
+const tremor_pixels = 2.0
+
+// The aim is lost when the beast changes, since the route might then name another head. `spot`
+// is where the pointer was in the window, and is none if the keys made the pick.
+data Pick { route: List<Int>, edition: Int, spot: Point? }
 
 var pick: Pick? = none
 
@@ -47,8 +52,14 @@ pub fn would_copy(bone: Int) -> Bool {
   @head != bone and game.at_rest.bones[bone].route.starts_with(game.at_rest.bones[trunk].route)
 }
 
-pub fn at(head: List<Int>?) {
-  @pick = head.map(route => Pick { route, edition: game.edition })
+pub fn at(head: List<Int>?, spot: Point? = none) {
+  @pick = head.map(route => Pick { route, edition: game.edition, spot })
+}
+
+// The head that's previewed for a pointer at this spot, wherever its face has drifted since.
+pub fn held_from(spot: Point) -> List<Int>? {
+  if (try @pick?.spot).distance(spot) > tremor_pixels { return none }
+  game.at_rest.bones[try @head].route
 }
 
 // Goes to a neighboring head, from left to right and round again.

@@ -14,8 +14,14 @@ const slack_pixels = 16.0
 const blade_length = 9
 
 // A swipe can only cut the heads that were there when it began, which are its `targets`. Otherwise
-// it would mow down the copies as they sprouted.
-data Swipe { trail: List<Point>, targets: List<List<Int>>, spree: game.Spree }
+// it would mow down the copies as they sprouted. If it turns out to be a tap, it cuts the head that
+// was `previewed` for it.
+data Swipe {
+  trail: List<Point>,
+  targets: List<List<Int>>,
+  previewed: List<Int>?,
+  spree: game.Spree,
+}
 
 type Gesture = idle | drawing(List<Point>) | slashing(Swipe)
 
@@ -46,12 +52,15 @@ fn point_of(event: PointerEvent) -> Point {
   camera.point_under(viewpoint.shown, screen_of(event), Point(event.x, event.y))
 }
 
+fn spot_of(event: PointerEvent) -> Point { Point(event.client_x, event.client_y) }
+
 fn slack_at(event: PointerEvent) -> F64 {
   slack_pixels * camera.units_per_pixel(viewpoint.shown, screen_of(event))
 }
 
 pub fn press(event: PointerEvent) {
   @pointers.press(event)
+  previewed = aim.held_from(spot_of(event))
   leave()
   rampage.stop()
   viewpoint.hold(true)
@@ -61,7 +70,7 @@ pub fn press(event: PointerEvent) {
   @gesture = if @tool is :pen {
     :drawing(trail)
   } else {
-    :slashing(Swipe { trail, targets, spree: game.new_spree() })
+    :slashing(Swipe { trail, targets, previewed, spree: game.new_spree() })
   }
 }
 
@@ -76,7 +85,8 @@ pub fn move(event: PointerEvent) {
 }
 
 fn hover(event: PointerEvent) {
-  if @tool is :sword { return aim.at(head_under(event)) }
+  if aim.held_from(spot_of(event)) is not none { return }
+  if @tool is :sword { return aim.at(head_under(event), spot: spot_of(event)) }
   (figure, point) = (game.figure(), point_of(event))
   @nib = pen.anchor_at(figure, point, slack_at(event)).map(anchor => anchor.place(figure, point))
 }
@@ -123,6 +133,10 @@ pub fn lift(event: PointerEvent) {
   is_tap = @pointers.lift(event)
   tapped = if is_tap { head_under(event) } else { none }
   match (@gesture, tapped) {
+    (:slashing(swipe), _) if is_tap and swipe.previewed is some(head) => {
+      var spree = copy swipe.spree
+      _ = game.slash(head, edit spree)
+    }
     (:slashing(_) | :drawing(_), some(head)) => tap(head)
     (:drawing(trail), none) if not is_tap => finish_stroke(trail, event)
     else => {}
