@@ -29,26 +29,36 @@ class Browser:
         self.count, self.unread, self.address = 0, b"", address
 
     def call(self, method, session=None, **params):
+        return self.reply_to(self.send(method, session, **params))
+
+    def send(self, method, session=None, **params):
         self.count += 1
         command = {"id": self.count, "method": method, "params": params}
         if session:
             command["sessionId"] = session
         os.write(self.commands, json.dumps(command).encode() + b"\0")
+        return self.count
+
+    def reply_to(self, number):
         while True:
             while b"\0" not in self.unread:
                 self.unread += os.read(self.replies, 1 << 16) or sys.exit("Chromium has gone")
             line, self.unread = self.unread.split(b"\0", 1)
             reply = json.loads(line)
-            if reply.get("id") == self.count:
+            if reply.get("id") == number:
                 return reply.get("result", {})
 
 
 class Tab:
     def __init__(self, browser):
         self.browser = browser
-        target = browser.call("Target.createTarget", url=browser.address, newWindow=True)
-        self.session = browser.call("Target.attachToTarget", **target, flatten=True)["sessionId"]
+        self.target = browser.call("Target.createTarget", url=browser.address, newWindow=True)
+        attached = browser.call("Target.attachToTarget", **self.target, flatten=True)
+        self.session = attached["sessionId"]
         self.until("all('#paper .head').length > 0")
+
+    def close(self):
+        self.browser.call("Target.closeTarget", **self.target)
 
     def run(self, code):
         reply = self.browser.call(

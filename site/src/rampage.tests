@@ -56,3 +56,14 @@ test "he stops when another tab changes the beast" {
   wait(5s)
   expect count_heads(tab) == 3 and tab.is_enabled("Unleash Hercules")
 }
+
+test "he doesn't write over another tab's beast that he hasn't heard of yet" {
+  tab = open_page()
+  tab.click("Unleash Hercules")
+  wait(1s)
+  theirs = player.old_save_of_chain(3)
+  tab.store(:local, "hydra-pen", theirs, is_heard: false)
+  wait(5s)
+  expect tab.stored(:local, "hydra-pen") == theirs
+  expect count_heads(tab) == 1 and tab.is_enabled("Unleash Hercules")
+}

@@ -1,0 +1,136 @@
+#!/usr/bin/env python3
+"""Two real windows that save at the same moment.
+
+A window can't see another's save until its own code has returned, and a page test can't get in
+between. This holds one window up as it's about to save, as a long slash would, until the other has
+saved.
+"""
+import json, threading, time
+import chromium
+
+is_held, may_go_on = threading.Event(), threading.Event()
+
+# It notes what the window saves. A request that blocks is what holds it up.
+SPY = """
+const save = Storage.prototype.setItem;
+Storage.prototype.setItem = function (key, text) {
+    if (window.holds) {
+        window.holds = false;
+        const request = new XMLHttpRequest();
+        request.open('GET', '/hold', false);
+        request.send();
+    }
+    save.call(this, key, text);
+    window.saves.push(text);
+};
+"""
+
+
+class Files(chromium.Files):
+    def do_GET(self):
+        if self.path != "/hold":
+            return super().do_GET()
+        is_held.set()
+        may_go_on.wait(60)
+        self.send_response(204)
+        self.end_headers()
+
+
+class Window(chromium.Tab):
+    def __init__(self, browser):
+        super().__init__(browser)
+        browser.call("Emulation.setDeviceMetricsOverride", self.session, width=1280, height=800,
+                     deviceScaleFactor=1, mobile=False)
+        browser.call("Emulation.setEmulatedMedia", self.session,
+                     features=[{"name": "prefers-reduced-motion", "value": "reduce"}])
+        self.run(SPY + "window.saves = []")
+
+    def stored(self):
+        return self.run("localStorage['hydra-pen']")
+
+    def saves(self):
+        return json.loads(self.run("JSON.stringify(window.saves)"))
+
+    def shown(self):
+        return self.run("texts('.ballot-box') + all('#paper .skin').map(it => it.getAttribute('d'))")
+
+    def middle_of(self, selector):
+        time.sleep(0.3)
+        return json.loads(self.run("""const box = all('%s')[0].getBoundingClientRect();
+            JSON.stringify([box.x + box.width / 2, box.y + box.height / 2])""" % selector))
+
+    def drag(self, *places):
+        """Presses and drags, and returns a function that lets go."""
+        def send(kind, place):
+            return self.browser.send("Input.dispatchMouseEvent", self.session, type=kind,
+                                     x=place[0], y=place[1], button="left", clickCount=1)
+
+        self.browser.reply_to(send("mousePressed", places[0]))
+        for place in places[1:]:
+            self.browser.reply_to(send("mouseMoved", place))
+        return lambda: send("mouseReleased", places[-1])
+
+    def later(self, code):
+        return lambda: self.run("setTimeout(() => { %s })" % code)
+
+
+# Each of these gets a window ready, and returns the last step, which saves. That doesn't wait.
+def hercules(window):
+    window.press("3")
+    return window.later("button('Unleash Hercules').click()")
+
+
+def neck(window):
+    window.press("Pen")
+    x, y = window.middle_of("#paper .body")
+    return window.drag((x, y), (x + 100, y), (x + 200, y))
+
+
+def surprise(window):
+    return window.later("button('Surprise me').click()")
+
+
+def eventually(condition, complaint):
+    deadline = time.monotonic() + 30
+    while not condition():
+        assert time.monotonic() < deadline, complaint
+        time.sleep(0.05)
+
+
+def race(browser, slow_deed, quick_deed):
+    """The slow window saves last, without having heard of the quick one's save."""
+    case = "%s over %s: " % (slow_deed.__name__, quick_deed.__name__)
+    slow, quick = Window(browser), Window(browser)
+    finish_slow, finish_quick = slow_deed(slow), quick_deed(quick)
+    is_held.clear()
+    may_go_on.clear()
+    slow.run("window.saves = []; window.holds = true")
+    quick.run("window.saves = []")
+    finish_slow()
+    assert is_held.wait(60), case + "the slow window didn't save"
+    finish_quick()
+    quick.until("window.saves.length")
+    time.sleep(0.1)
+    may_go_on.set()
+    slow.until("window.saves.length")
+    for window in (slow, quick):
+        eventually(lambda: not window.run("!!button('Stop him')"), case + "Hercules didn't stop")
+    time.sleep(0.7)
+    eventually(lambda: slow.shown() == quick.shown(), case + "the windows differ")
+
+    # What a person did stays on the paper.
+    slows, quicks = slow.saves()[0], quick.saves()[-1]
+    assert slow.stored() == (quicks if slow_deed is hercules else slows), case + "the wrong one stayed"
+
+    slow.run("localStorage.clear()")
+    for window in (slow, quick):
+        window.close()
+
+
+def check(browser):
+    for deed in (neck, surprise):
+        race(browser, hercules, deed)
+        race(browser, deed, hercules)
+
+
+chromium.run_in_browser(check, Files)
