@@ -55,7 +55,7 @@ class Tab:
         self.target = browser.call("Target.createTarget", url=browser.address, newWindow=True)
         attached = browser.call("Target.attachToTarget", **self.target, flatten=True)
         self.session = attached["sessionId"]
-        self.until("all('#paper .head').length > 0")
+        self.until("all('#paper').length > 0")
 
     def close(self):
         self.browser.call("Target.closeTarget", **self.target)

@@ -26,6 +26,17 @@ Storage.prototype.setItem = function (key, text) {
 """
 
 
+def crowd_of_80():
+    """A beast that nobody drew, so that Surprise me doesn't ask."""
+    def neck(length, forks=(), **pose):
+        return {"stroke": [{}, {"y": -length}], "lunch": "cake", "forks": forks, "pose": pose}
+
+    heads = [neck(160, turn=turn) for turn in (-30, -10, 10, 30)]
+    trunks = [neck(900, heads, turn=6 * i - 57) for i in range(20)]
+    body = [{"x": x, "y": y} for x, y in [(-90, -30), (90, -30), (90, 150), (-90, 150)]]
+    return json.dumps({"battle": {"hydra": {"body": body, "necks": trunks}, "is_drawn": False}})
+
+
 class Files(chromium.Files):
     def do_GET(self):
         if self.path != "/hold":
@@ -90,6 +101,32 @@ def surprise(window):
     return window.later("button('Surprise me').click()")
 
 
+def blank_paper(window):
+    return window.later("button('Draw your own').click()")
+
+
+def slash(window):
+    return window.drag(window.middle_of("#paper .head"))
+
+
+def change_of_mind(window):
+    window.press("Pen")
+    return window.drag(window.middle_of("#paper .head"))
+
+
+def undo(window):
+    slash(window)()
+    window.until("window.saves.length")
+    return window.later("all('[aria-label=Undo]')[0].click()")
+
+
+def naming(window):
+    window.press("Make a poster")
+    return window.later("""const field = all('dialog input')[0];
+        field.value = 'Otto';
+        field.dispatchEvent(new InputEvent('input', {bubbles: true}))""")
+
+
 def eventually(condition, complaint):
     deadline = time.monotonic() + 30
     while not condition():
@@ -100,7 +137,11 @@ def eventually(condition, complaint):
 def race(browser, slow_deed, quick_deed):
     """The slow window saves last, without having heard of the quick one's save."""
     case = "%s over %s: " % (slow_deed.__name__, quick_deed.__name__)
+    setup = chromium.Tab(browser)
+    setup.run("localStorage['hydra-pen'] = %s" % json.dumps(crowd_of_80()))
     slow, quick = Window(browser), Window(browser)
+    for window in (slow, quick):
+        window.until("texts('#heads') == '80'")
     finish_slow, finish_quick = slow_deed(slow), quick_deed(quick)
     is_held.clear()
     may_go_on.clear()
@@ -122,15 +163,21 @@ def race(browser, slow_deed, quick_deed):
     slows, quicks = slow.saves()[0], quick.saves()[-1]
     assert slow.stored() == (quicks if slow_deed is hercules else slows), case + "the wrong one stayed"
 
-    slow.run("localStorage.clear()")
-    for window in (slow, quick):
+    # The other beast is one Undo away.
+    other = slows if slow_deed is hercules else quicks
+    slow.run("all('[aria-label=Undo]')[0].click()")
+    eventually(lambda: quick.stored() == other, case + "Undo didn't bring the other back")
+    for window in (setup, slow, quick):
         window.close()
 
 
 def check(browser):
-    for deed in (neck, surprise):
+    for deed in (neck, surprise, naming):
         race(browser, hercules, deed)
+    for deed in (neck, surprise):
         race(browser, deed, hercules)
+    for deed in (surprise, blank_paper, slash, change_of_mind, undo, naming):
+        race(browser, deed, neck)
 
 
 chromium.run_in_browser(check, Files)

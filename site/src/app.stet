@@ -47,6 +47,9 @@ claim never uses Sketchbook.begin except [
   game.add_stroke,
 ]
 
+// Nothing is saved without first taking in what another tab has saved.
+claim before game.save() { game.catch_up called }
+
 // A card is only removed after a yes, and only written if there's no objection to it.
 claim before Storage.set_file(_, file) {
   if file is none { dialog.confirm returned true } else { cards.objection_to returned none }

@@ -68,6 +68,8 @@ type Doing =
   | aiming
   | changing_a_mind
   | undoing
+  | redoing
+  | naming
   | hatching
   | asking
 
@@ -84,6 +86,11 @@ fn Doing.start(self, tab: BrowserTab) {
     :drawing => drag_through(tab, [Point(0.0, 0.0), Point(-100.0, 0.0)])
     :aiming | :changing_a_mind => tab.press_in(paper(), "right")
     :undoing => tap_head(tab, 7)
+    :redoing => {
+      tap_head(tab, 7)
+      tab.click("Undo")
+    }
+    :naming => tab.click("Make a poster")
     :hatching => {}
     :asking => {
       player.name_beast(tab, "Otto")
@@ -95,7 +102,7 @@ fn Doing.start(self, tab: BrowserTab) {
   wait(1s)
 }
 
-fn Doing.finish(self, tab: BrowserTab) {
+fn Doing.finish(self, tab: BrowserTab, is_heard: Bool) {
   match self {
     :hacking => wait(2s)
     :swiping | :drawing => {
@@ -105,22 +112,31 @@ fn Doing.finish(self, tab: BrowserTab) {
     :tapping => tab.pointer_up()
     :aiming | :changing_a_mind => tab.press("enter")
     :undoing => tab.press("ctrl+z")
+    :redoing => tab.press("ctrl+shift+z")
+    :naming => {
+      tab.type("Name your beast", "Otto")
+      tab.type("Name your beast", "")
+      tab.click("Close")
+    }
     :hatching => {
       tab.click("Surprise me")
-      tab.click("Replace it")
+      if tab.is_visible("Replace it") { tab.click("Replace it") } else { expect not is_heard }
     }
-    :asking => expect not tab.is_visible("Replace it")
+    :asking => {
+      if not is_heard { tab.click("Replace it") }
+      expect not tab.is_visible("Replace it")
+    }
   }
 }
 
 test "whatever this tab is doing, a beast that another tab saves is kept, or is an Undo away" {
   set_time_limit(120s)
-  doing = each(Doing.all)
+  (doing, is_heard) = (each(Doing.all), each(true, false))
   theirs = text_of(Saved { battle: Battle { hydra: stock.hydra_from(first_seed), slashes: 77 } })
   tab = open_page()
   doing.start(tab)
-  tab.store(:local, "hydra-pen", theirs)
-  doing.finish(tab)
+  tab.store(:local, "hydra-pen", theirs, is_heard: is_heard)
+  doing.finish(tab, is_heard)
   if tab.is_enabled("Undo") { tab.click("Undo") }
   expect tab.texts(css("#heads, #slashes")) == ["8", "77"]
   expect tab.stored(:local, "hydra-pen") == theirs
