@@ -9,7 +9,7 @@ only been tried in Chromium.
 
     stet run --watch    # serves it at http://127.0.0.1:8080
     stet test           # runs the tests, many of which need Chromium
-    stet test --scripts # also runs test/slow_adds.py, which needs Python
+    stet test --scripts # also runs the scripts in test/, which need Python
     stet prove          # proves the claims
     stet release        # writes the site to site/dist
 
@@ -56,6 +56,14 @@ only been tried in Chromium.
 - A swipe takes its heads one after another, each with the room that's left by then. The line under
   the paper tells of the last.
 - Hercules stops after the first slash that's short of room.
+
+**Two tabs**
+
+- Whatever one tab is doing, a beast that another saves is kept, or is one Undo away.
+- If two save at the same moment, before either has heard of the other, both come to show the later
+  beast. The earlier is then the only step for Undo, in the tab that saved later.
+- Hercules gives way. If his slash was the later, he stops, and the other tab's beast comes back in
+  both. It's then his beast that's one Undo away, in his tab.
 
 **Your own beast**
 
@@ -187,6 +195,8 @@ only tested.
   and a slash or a refused stroke leaves that mark as it was. Three things are only tested: which
   beasts count as your own, that the yes or the card was for that very beast, and that the card is
   still stored.
+- **Saving** (app.stet). Whatever saves the beast has first looked for another tab's save. That it
+  looks late enough, and what comes of two saves at once, are only tested.
 - **The cards** (app.stet, cards.stet). A card is only written after a check has passed, and only
   removed after a yes. The check fails just when a card equals the beast or there are 24 cards,
   readable or not. That it's made on that beast and the stored cards is only tested. So are the
@@ -226,9 +236,11 @@ hydra, as reading a save does.
 - **Names,** against a model, through any mix of new beasts, slashes, naming, Undo and Redo.
 - **The bestiary,** with 24 beasts of 500 necks, damaged cards, a full disk and several tabs.
   test/slow_adds.py holds up an add in real tabs, while others add, keep or change the beast.
+- **Two tabs.** Whatever a tab is doing, a beast that a second tab saves is kept, or is one Undo
+  away, even if the first hasn't heard of it. test/two_windows.py makes real windows save at the
+  same moment. Three at once aren't tested.
 - **Everything else that's shown,** including the faces, the vote's figures, a tie's headline and
-  the preview's words and marks. So are the gestures, when Hercules stops, undo and saving. Whatever
-  a tab is doing, a beast that a second tab saves is kept, or is one Undo away.
+  the preview's words and marks. So are the gestures, when Hercules stops, undo and saving.
 
 At the full 500 necks, a slash took about 70 ms, one swipe through 25 heads took 0.9 s, and the
 jostling ran at about 25 frames a second, on a machine with no GPU.

@@ -5,21 +5,23 @@ A window can't see another's save until its own code has returned, and a page te
 between. This holds one window up as it's about to save, as a long slash would, until the other has
 saved.
 """
-import json, threading, time
+import contextlib, json, threading, time
 import chromium
 
 is_held, may_go_on = threading.Event(), threading.Event()
 
 # It notes what the window saves. A request that blocks is what holds it up.
 SPY = """
+window.holdUp = () => {
+    const request = new XMLHttpRequest();
+    request.open('GET', '/hold', false);
+    request.send();
+};
 const save = Storage.prototype.setItem;
 Storage.prototype.setItem = function (key, text) {
-    if (window.holds) {
-        window.holds = false;
-        const request = new XMLHttpRequest();
-        request.open('GET', '/hold', false);
-        request.send();
-    }
+    if (key != 'hydra-pen') return save.call(this, key, text);
+    if (window.holds) holdUp();
+    window.holds = false;
     save.call(this, key, text);
     window.saves.push(text);
 };
@@ -134,17 +136,24 @@ def eventually(condition, complaint):
         time.sleep(0.05)
 
 
-def race(browser, slow_deed, quick_deed):
-    """The slow window saves last, without having heard of the quick one's save."""
-    case = "%s over %s: " % (slow_deed.__name__, quick_deed.__name__)
+@contextlib.contextmanager
+def two_windows(browser):
     setup = chromium.Tab(browser)
     setup.run("localStorage['hydra-pen'] = %s" % json.dumps(crowd_of_80()))
-    slow, quick = Window(browser), Window(browser)
-    for window in (slow, quick):
+    windows = Window(browser), Window(browser)
+    for window in windows:
         window.until("texts('#heads') == '80'")
-    finish_slow, finish_quick = slow_deed(slow), quick_deed(quick)
     is_held.clear()
     may_go_on.clear()
+    yield windows
+    for window in (setup, *windows):
+        window.close()
+
+
+def race(slow, quick, slow_deed, quick_deed):
+    """The slow window saves last, without having heard of the quick one's save."""
+    case = "%s over %s: " % (slow_deed.__name__, quick_deed.__name__)
+    finish_slow, finish_quick = slow_deed(slow), quick_deed(quick)
     slow.run("window.saves = []; window.holds = true")
     quick.run("window.saves = []")
     finish_slow()
@@ -167,17 +176,33 @@ def race(browser, slow_deed, quick_deed):
     other = slows if slow_deed is hercules else quicks
     slow.run("all('[aria-label=Undo]')[0].click()")
     eventually(lambda: quick.stored() == other, case + "Undo didn't bring the other back")
-    for window in (setup, slow, quick):
-        window.close()
+
+
+def hear_late(slow, quick):
+    """Old news of a slash that has since been undone isn't taken for a clash."""
+    hercules(slow)()
+    slow.press("Stop him")
+    quick.until("texts('#slashes') == '%s'" % slow.run("texts('#slashes')"))
+    his = slow.stored()
+    slow.later("holdUp()")()
+    assert is_held.wait(60)
+    undo(quick)()
+    quick.until("window.saves.length == 2")
+    time.sleep(0.1)
+    may_go_on.set()
+    time.sleep(1)
+    assert slow.stored() == his and slow.shown() == quick.shown()
 
 
 def check(browser):
-    for deed in (neck, surprise, naming):
-        race(browser, hercules, deed)
-    for deed in (neck, surprise):
-        race(browser, deed, hercules)
-    for deed in (surprise, blank_paper, slash, change_of_mind, undo, naming):
-        race(browser, deed, neck)
+    races = [(hercules, deed) for deed in (neck, surprise, naming)]
+    races += [(deed, hercules) for deed in (neck, surprise)]
+    races += [(deed, neck) for deed in (surprise, blank_paper, slash, change_of_mind, undo, naming)]
+    for deeds in races:
+        with two_windows(browser) as windows:
+            race(*windows, *deeds)
+    with two_windows(browser) as windows:
+        hear_late(*windows)
 
 
 chromium.run_in_browser(check, Files)

@@ -93,6 +93,7 @@ pub fn run(command: Command) {
 action offer_to_replace(replacement: Replacement) {
   skip if running
 
+  game.catch_up()
   if game.is_own() {
     beast = game.beast() else panic("blank paper is nobody's own")
     edition = copy game.edition
@@ -109,8 +110,7 @@ action offer_to_replace(replacement: Replacement) {
       await until not bestiary.add.running
     }
 
-    game.catch_up()
-    if game.edition != edition { return }
+    if not game.is_still(edition) { return }
   }
 
   replace_beast(replacement)

@@ -1,4 +1,5 @@
 // The beast that's on the paper, and everything that changes it.
+import browser
 import json { Json }
 import storage
 import ./battle { Battle, Copies }
@@ -17,6 +18,7 @@ import ./stock
 import ./vote
 
 const first_seed = 1
+const save_key = "hydra-pen"
 
 data Saved { battle: Battle? = none, name: Caption = "" }
 Saved is Json
@@ -28,11 +30,16 @@ fn text_of(saved: Saved) -> Text {
 fn ready_made(seed: Int) -> Battle { Battle { hydra: stock.hydra_from(seed), is_drawn: false } }
 
 live saved = storage.slot(
-  "hydra-pen",
+  save_key,
   Saved { battle: ready_made(first_seed) },
   to_text: text_of,
   on.outside_change: follow_other_tab(),
 )
+
+// This tab's latest save, until another tab is known to have saved after it.
+data OwnSave { text: Text, is_by_hercules: Bool }
+
+var own_save: OwnSave? = none
 
 var book = Sketchbook(@saved.value.battle, @saved.value.name)
 
@@ -46,9 +53,11 @@ pub live can_redo = @book.can_redo()
 pub var edition = 0
 
 // A run of slashes that one Undo takes back. It's over once anything else changes the beast.
-pub type Spree { edition: Int, has_cut: Bool = false }
+pub type Spree { edition: Int, is_by_hercules: Bool, has_cut: Bool = false }
 
-pub fn new_spree() -> Spree { Spree { edition: @edition } }
+pub fn new_spree(is_by_hercules: Bool = false) -> Spree {
+  Spree { edition: @edition, is_by_hercules }
+}
 
 pub var copies: Copies = 2
 pub var newest_head: List<Int>? = none
@@ -102,27 +111,33 @@ pub fn hatch_surprise() { begin(ready_made(Random.below(1_000_000_000))) }
 pub fn open(opened: NamedBeast) { begin(opened.battle, name: opened.name) }
 
 // Every slash, neck and change of mind comes through here.
-fn commit(take battle: Battle, is_new_step: Bool = true) {
+fn commit(take battle: Battle, is_new_step: Bool = true, is_by_hercules: Bool = false) {
   @book.change(battle, is_new_step: is_new_step)
   @edition += 1
   @newest_head = none
-  save()
+  save(is_by_hercules: is_by_hercules)
 }
 
-fn save() { @saved.set(Saved { battle: @battle, name: @name }) }
+fn save(is_by_hercules: Bool = false) {
+  @saved.set(Saved { battle: @battle, name: @name })
+  @own_save = Storage.get(:local, save_key).map(text => OwnSave { text, is_by_hercules })
+}
 
 pub fn rename(take name: Caption) {
+  catch_up()
   @book.rename(name)
   @edition += 1
   save()
 }
 
 pub fn step_back() {
+  catch_up()
   if @book.undo() { jump() }
   save()
 }
 
 pub fn step_forward() {
+  catch_up()
   if @book.redo() { jump() }
   save()
 }
@@ -132,12 +147,45 @@ pub fn catch_up() { @saved.read_again() }
 
 // Undo would erase the other tab's work, so the history goes, unless that work is only a name.
 fn follow_other_tab() {
+  @own_save = none
   if @saved.value.battle == @battle {
     @book.rename(@saved.value.name)
     @edition += 1
   } else {
     @book = Sketchbook(@saved.value.battle, @saved.value.name)
     jump()
+  }
+}
+
+// A browser has no lock on a save, and a busy tab can't see another's. So this tab can write over
+// one, even just after catching up. The slot only reads what's there now, but the event still has
+// what was lost.
+task watch_for_clashes {
+  window.on_storage(event => {
+    if event.key == save_key { hear_of_save(event.new_value, event.old_value) }
+  })
+
+  await until false
+}
+
+// Another tab saved `text` in place of `replaced`.
+fn hear_of_save(text: Text?, replaced: Text?) {
+  catch_up()
+  if replaced == @own_save?.text { @own_save = none }
+  own = @own_save else return
+  if text == own.text { return }
+  theirs = json.try_decode<Saved>(text else return) else return
+
+  // The later beast stays, with the earlier one Undo away, but Hercules gives way to anyone.
+  if own.is_by_hercules {
+    his = Saved { battle: @battle, name: @name }
+    @book = Sketchbook(theirs.battle, theirs.name)
+    @book.leave_one_undo_to(his.battle, his.name)
+    jump()
+    save()
+  } else {
+    @book.leave_one_undo_to(theirs.battle, theirs.name)
+    @edition += 1
   }
 }
 
@@ -192,7 +240,14 @@ fn add_stroke(trail: [Point], slack: F64) {
   @newest_head = head
 }
 
+// Whether the beast is still as it was in that edition, so that its routes name the same heads.
+pub fn is_still(edition: Int) -> Bool {
+  catch_up()
+  @edition == edition
+}
+
 pub fn change_mind(head: [Int]) {
+  if not is_still(copy @edition) { return }
   var next = @battle else return
   lunch = pen.change_mind(edit next.hydra, head) catch _ { panic("a new opinion takes no room") }
   commit(next)
@@ -208,7 +263,7 @@ pub fn copies_for(head: [Int]) -> Size {
 
 // Returns none if the head stayed on.
 pub fn slash(head: [Int], edit spree: Spree) -> Outcome? {
-  if spree.edition != @edition { return none }
+  if not is_still(spree.edition) { return none }
   var next = try @battle
   grown = copies_for(head)
   next.slash(head, @copies) catch _ { panic("any head can be cut off") }
@@ -217,8 +272,8 @@ pub fn slash(head: [Int], edit spree: Spree) -> Outcome? {
   }
 
   (bones_before, heads_before) = (copy @at_rest.bones, @heads)
-  commit(next, is_new_step: not spree.has_cut)
-  spree = Spree { edition: @edition, has_cut: true }
+  commit(next, is_new_step: not spree.has_cut, is_by_hercules: spree.is_by_hercules)
+  spree = Spree { ..spree, edition: @edition, has_cut: true }
   @jostle = @jostle.after_cut(bones_before, @at_rest.bones, head)
   outcome = Outcome {
     depth: head.size,

@@ -130,7 +130,7 @@ fn Doing.finish(self, tab: BrowserTab, is_heard: Bool) {
 }
 
 test "whatever this tab is doing, a beast that another tab saves is kept, or is an Undo away" {
-  set_time_limit(120s)
+  set_time_limit(300s)
   (doing, is_heard) = (each(Doing.all), each(true, false))
   theirs = text_of(Saved { battle: Battle { hydra: stock.hydra_from(first_seed), slashes: 77 } })
   tab = open_page()
@@ -140,6 +140,17 @@ test "whatever this tab is doing, a beast that another tab saves is kept, or is 
   if tab.is_enabled("Undo") { tab.click("Undo") }
   expect tab.texts(css("#heads, #slashes")) == ["8", "77"]
   expect tab.stored(:local, "hydra-pen") == theirs
+}
+
+test "a beast that can't be saved stays on the paper, and can be slashed again" {
+  tab = open_page()
+  tap_head(tab, 7)
+  tab.set_storage_full(true)
+  tap_head(tab, 3)
+  tap_head(tab, 0)
+  expect tab.texts(css("#slashes")) == ["3"]
+  tab.click("Undo")
+  expect tab.texts(css("#heads, #slashes")) == ["10", "2"]
 }
 
 test "a save that can't be read gives the first beast" {

@@ -6,7 +6,7 @@ pub var is_on = false
 task hack {
   run while @is_on
 
-  var spree = game.new_spree()
+  var spree = game.new_spree(is_by_hercules: true)
   while game.heads > 0 {
     heads = game.at_rest.heads()
     head = copy game.at_rest.bones[heads[Random.below(heads.size)]].route

@@ -66,6 +66,15 @@ pub fn Sketchbook.rename(edit self, take name: Caption) {
   @names[@now.beast] = name
 }
 
+// Forgets every step, and lets one Undo bring this other beast instead.
+pub fn Sketchbook.leave_one_undo_to(edit self, take battle: Battle?, take name: Caption) {
+  claim @now == old @now and @names == old @names + [old name]
+
+  @history.clear()
+  @history.record(Step { battle, beast: @names.size })
+  @names.push(name)
+}
+
 // These return false if there's no step to take.
 pub fn Sketchbook.undo(edit self) -> Bool {
   claim @names == old @names

@@ -61,6 +61,17 @@ test "every beast has the name that it was last given, whatever is undone or red
   }
 }
 
+test "a beast that's left one Undo away has its own name, and is the only step" {
+  (first, theirs) = (Battle { hydra: hydra_of("o") }, Battle { hydra: hydra_of("oo") })
+  var book = Sketchbook(first, "Otto")
+  for slashes in 1..=3 { book.change(Battle { ..first, slashes: u32(slashes) }) }
+  _ = book.undo()
+  book.leave_one_undo_to(theirs, "Ida")
+  expect not book.can_redo() and book.undo() and not book.can_undo()
+  expect book.battle() == theirs and book.name() == "Ida"
+  expect book.redo() and book.battle()?.slashes == 2 and book.name() == "Otto"
+}
+
 test "the last 100 steps can be undone, and the name outlasts them" {
   first = Battle { hydra: hydra_of("o") }
   var book = Sketchbook(first, "Otto")
