@@ -91,8 +91,18 @@ pub fn head_place(tab: BrowserTab, number: Int) -> Point {
 
 pub fn point_to(tab: BrowserTab, point: Point) { tab.point_at(paper(), point.x, point.y) }
 
+// The dialog that's on top, or else the page, and where a place in the window is from its corner.
+pub fn in_top_layer(tab: BrowserTab, place: Point) -> (Text, Point) {
+  layer = [css("dialog.confirm"), css("dialog")].first_where(it => tab.count(it) > 0) else css("html")
+  corner = tab.bounding_box(layer)
+  (layer, place.minus(Point(corner.x, corner.y)))
+}
+
 // The place is in pixels, from the window's top left corner.
-pub fn point_in_window(tab: BrowserTab, place: Point) { tab.point_at(css("html"), place.x, place.y) }
+pub fn point_in_window(tab: BrowserTab, place: Point) {
+  (layer, at) = in_top_layer(tab, place)
+  tab.point_at(layer, at.x, at.y)
+}
 
 // Clicks without moving the pointer.
 pub fn click_here(tab: BrowserTab) {
