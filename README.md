@@ -57,6 +57,16 @@ only been tried in Chromium.
   the paper tells of the last.
 - Hercules stops after the first slash that's short of room.
 
+**Pressing twice in haste**
+
+- At any size of window, a second tap or click on the same spot within a second never removes a
+  card, or changes a beast that you chose to keep. It does just what the first would have alone.
+- That's because a press is ignored if it's within a second and 32 pixels of a click, and that spot
+  has since come under another button or dialog, or out from under one. An ignored press starts the
+  second again, and no slash is previewed there meanwhile.
+- Presses in a row on one button, or on the paper, all count. So does a press anywhere else, and so
+  do keys.
+
 **Two tabs**
 
 - Whatever one tab is doing, a beast that another saves is kept, or is one Undo away.
@@ -236,6 +246,8 @@ hydra, as reading a save does.
 - **Names,** against a model, through any mix of new beasts, slashes, naming, Undo and Redo.
 - **The bestiary,** with 24 beasts of 500 necks, damaged cards, a full disk and several tabs.
   test/slow_adds.py holds up an add in real tabs, while others add, keep or change the beast.
+- **Presses in haste,** by finger and by mouse, on the buttons that open and close each dialog, in
+  four sizes of window.
 - **Two tabs.** Whatever a tab is doing, a beast that a second tab saves is kept, or is one Undo
   away, even if the first hasn't heard of it. test/two_windows.py makes real windows save at the
   same moment. Three at once aren't tested.
@@ -256,7 +268,7 @@ It's all in site/src, with the tests beside it.
 | The rules | lunch, neck, hydra, battle, room, routes, vote, sketchbook, cards |
 | Geometry | geometry, skeleton, pen, blade, jostle, camera, shapes, stock |
 | Words | narrator, remarks, caption |
-| State | game, hand, aim, viewpoint, rampage, commands, bestiary |
+| State | game, hand, aim, haste, viewpoint, rampage, commands, bestiary |
 | Views | app, toolbar, paper, picture, faces, chatter, severed, ballot_box, poster, print_shop, gallery, question, help |
 
 From Stet's parts it uses the look, icons, dialog, tooltips, shortcuts, undo, gestures and

@@ -88,6 +88,9 @@ test "the bestiary and its questions fit a phone, even with a long name" {
   tab.click("Unleash Hercules")
   name_beast(tab, "W".repeat(40))
   add_beast(tab)
+
+  // Make a poster is right behind Close, so an instant press would count as a second one.
+  settle()
   name_beast(tab, "Otto")
   open_bestiary(tab)
   for button in ["Let it go", "Open its doodle"] {

@@ -5,6 +5,7 @@ import ./blade
 import ./camera { Screen }
 import ./game
 import ./geometry { Point }
+import ./haste
 import ./pen
 import ./rampage
 import ./routes { route_after_cut }
@@ -85,6 +86,7 @@ pub fn move(event: PointerEvent) {
 }
 
 fn hover(event: PointerEvent) {
+  if haste.would_ignore_press(spot_of(event)) { return leave() }
   if aim.held_from(spot_of(event)) is not none { return }
   if @tool is :sword { return aim.at(head_under(event), spot: spot_of(event)) }
   (figure, point) = (game.figure(), point_of(event))

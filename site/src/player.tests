@@ -93,7 +93,8 @@ pub fn point_to(tab: BrowserTab, point: Point) { tab.point_at(paper(), point.x, 
 
 // The dialog that's on top, or else the page, and where a place in the window is from its corner.
 pub fn in_top_layer(tab: BrowserTab, place: Point) -> (Text, Point) {
-  layer = [css("dialog.confirm"), css("dialog")].first_where(it => tab.count(it) > 0) else css("html")
+  layer =
+    [css("dialog.confirm"), css("dialog")].first_where(it => tab.count(it) > 0) else css("html")
   corner = tab.bounding_box(layer)
   (layer, place.minus(Point(corner.x, corner.y)))
 }
