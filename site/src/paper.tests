@@ -1,10 +1,11 @@
-import test_tabs { css }
+import math { tau }
+import test_tabs { BrowserTab, css }
 import ./geometry { Point }
 import ./hydra { Hydra }
 import ./neck { Neck, Dot, Pose }
 import ./player {
   count_heads, drag_through, draw_body, draw_forked_beast, head_place, news, open_page,
-  open_page_with, paper, points, settle, stroke, tap_head,
+  open_page_with, paper, point_in_window, points, settle, stroke, tap_head,
 }
 import ./specimens { kinked, square_body }
 
@@ -23,6 +24,40 @@ test "each free end gets a face, where the pen left it" {
   expect fork.overlaps(tab.bounding_box(css("#paper .neck circle")))
   expect fork.overlaps(tab.bounding_boxes(css("#paper .head"))[1])
   expect tab.bounding_boxes(css("#paper .neck"))[2].overlaps(tab.bounding_box(css("#paper .body")))
+}
+
+// The places are in pixels, in the window.
+fn draw_in_window(tab: BrowserTab, places: [Point]) {
+  for i, place in places {
+    point_in_window(tab, place)
+    if i == 0 { tab.pointer_down() }
+  }
+
+  tab.pointer_up()
+  settle()
+}
+
+test "a body that's drawn by going round more than once takes necks, also after a reload" {
+  set_time_limit(120s)
+  eighths = each(12, 14, 16)
+  tab = open_page()
+  tab.click("Draw your own")
+  settle()
+  draw_in_window(tab, List.filled_by(2 * eighths + 1, i => {
+    Point(480.0, 540.0).plus(Point.toward(F64(i) / 16.0 * tau).times(90.0))
+  }))
+
+  draw_in_window(tab, points([(200, 400), (200, 200)]))
+  expect news(tab) == "A neck has to start on the body, or on another neck."
+  draw_in_window(tab, points([(480, 540), (480, 420), (480, 300)]))
+  expect tab.texts(css("#heads, #votes")) == ["1", "1"]
+  tab.reload()
+  tab.click("Pen")
+  settle()
+  body = tab.bounding_box(css("#paper .body"))
+  start = Point(body.x + 0.6 * body.width, body.y + 0.7 * body.height)
+  draw_in_window(tab, [start, start.plus(Point(250.0, 0.0))])
+  expect tab.texts(css("#heads, #votes")) == ["2", "2"]
 }
 
 test "forking a trunk whose heads are jostling moves no face, old or new" {
