@@ -1,3 +1,4 @@
+import math { tau }
 import random
 import ./battle { Battle }
 import ./doodles { doodle, regrowing_heads }
@@ -34,6 +35,31 @@ test "a neck starts at the body's edge, and ends where the pen did" {
   draw(edit hydra, [(70, 20), (200, 20)])
   expect hydra.necks.map(neck => neck.pose.root) == [Dot { y: -60 }, Dot { x: 60, y: 20 }]
   expect has_head_near(hydra, 0, -200) and has_head_near(hydra, 200, 20)
+}
+
+test "however often a loop goes round, and either way, the body is just what's within it" (
+  seed: u32,
+) {
+  var rng = random.new(seed)
+  turns = (1.0 + 3.0 * rng.float()) * if rng.chance(0.5) { 1.0 } else { -1.0 }
+  (first_angle, last_radius) = (tau * rng.float(), 90.0 + 30.0 * rng.float())
+  outline = List.filled_by(201, i => {
+    share = F64(i) / 200.0
+    Point.toward(first_angle + share * turns * tau).times(100.0 + share * (last_radius - 100.0))
+  })
+
+  var hydra = Hydra(body_from(outline))
+  figure = Figure.at_rest(hydra)
+  start = Point.toward(tau * rng.float()).times(80.0 * rng.float())
+  end = Point.toward(tau * rng.float()).times(160.0 + 100.0 * rng.float())
+
+  // A copy's room is measured by this too.
+  expect start.is_inside(figure.body) and not end.is_inside(figure.body)
+  expect anchor_at(figure, end, 16.0) is none
+  _ = draw_neck(edit hydra, figure, evenly_along([start, end], 50), 16.0, :pizza)
+  after = Figure.at_rest(hydra)
+  expect after.heads().size == 1 and after.tip(0).distance(end) < 2.0
+  expect after.line(0)[0].length() > 80.0
 }
 
 test "necks fork from a head, a joint or the middle of a neck" {
