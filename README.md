@@ -150,6 +150,7 @@ The brief left other things open, and the page decides them like this.
 - Room is measured with the beast at rest. Heads that still touch then shove each other aside.
 - A change from another tab ends a swipe or Hercules's rampage. A picked head is let go whenever
   something else changes the beast.
+- The body is all that its loop goes round, however many times, just as it's painted.
 - The pen draws at most 24 necks end to end. A stroke that wouldn't fit, there or on the paper, is
   refused whole.
 - Any save that opens can be slashed and drawn on by the usual rules.
@@ -235,7 +236,7 @@ hydra, as reading a save does.
   directions with 3 bends. None of them would keep more of its faces clear, and it gets the best by
   a slow, separate measure that's taken from the drawing. That measure follows the same definition
   of room, and uses the same layout.
-- **The geometry:** turning strokes into necks, leaving the old faces in place at a fork, keeping
+- **The geometry:** what's inside the body, turning strokes into necks, leaving the old faces in place at a fork, keeping
   the wobble through a bend, which heads a swipe touches, the jostling and the zoom.
 - **The poster.** The saved SVG's shapes and the saved PNG's pixels are read back for a very wide, a
   very tall, a small and a full beast. Every neck and face is inside the SVG's picture, with the

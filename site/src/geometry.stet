@@ -37,15 +37,18 @@ pub fn Point.distance_to_line(self, from: Point, to: Point) -> F64 {
   @distance(from.mix(to, @share_along(from, to)))
 }
 
+// Whether the outline goes round this point, however many times. That's what SVG fills.
 pub fn Point.is_inside(self, outline: [Point]) -> Bool {
-  var is_inside = false
+  var turns = 0
   for i, from in outline {
     to = outline[(i + 1) % outline.size]
     if (from.y > @y) == (to.y > @y) { continue }
-    if @x < from.x + (@y - from.y) / (to.y - from.y) * (to.x - from.x) { is_inside = not is_inside }
+    if @x < from.x + (@y - from.y) / (to.y - from.y) * (to.x - from.x) {
+      turns += if to.y > from.y { 1 } else { -1 }
+    }
   }
 
-  is_inside
+  turns != 0
 }
 
 pub fn length_of(line: [Point]) -> F64 {
