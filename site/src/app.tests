@@ -45,6 +45,18 @@ test "it fits a phone" {
   expect not tab.overflows_horizontally(css("dialog"))
 }
 
+test "it fits the smallest phone" {
+  tab = open_blank_tab()
+  if each(true, false) { tab.add_touch_screen() }
+  tab.resize(320, 568)
+  tab.visit("/")
+  expect not tab.overflows_horizontally(css("html"))
+  for label in ["Bestiary", "Draw your own", "Surprise me", "Make a poster"] {
+    box = tab.bounding_box(label)
+    expect box.x >= 0.0 and box.x + box.width <= 320.0 and not tab.overflows_horizontally(label)
+  }
+}
+
 test "random clicks and keys break nothing" {
   set_time_limit(300s)
   open_page().run_random_steps(60)
