@@ -1,4 +1,4 @@
-import test_tabs { css, open_blank_tab, open_tab }
+import test_tabs { BrowserTab, css, open_blank_tab, open_tab }
 import ./player { count_heads, news, open_page, paper, tap_head }
 
 with test_tabs
@@ -54,6 +54,36 @@ test "it fits the smallest phone" {
   for label in ["Bestiary", "Draw your own", "Surprise me", "Make a poster"] {
     box = tab.bounding_box(label)
     expect box.x >= 0.0 and box.x + box.width <= 320.0 and not tab.overflows_horizontally(label)
+  }
+}
+
+// The widths go up from the smallest phone's, and fall on each side of the style sheets' breaks.
+fn expect_to_fit_any_width(tab: BrowserTab) {
+  for width in [320, 330, 345, 375, 414, 540, 671, 672, 768, 959, 960, 1215, 1216] {
+    tab.resize(width, 568)
+    spills = tab.overflows_horizontally(css("html, .tools, .ballot-box, dialog, .shelf, button"))
+    cut_off = tab.bounding_boxes(css("button, dialog"))
+      .filter(box => box.x < 0.0 or box.x + box.width > F64(width))
+    expect (width, spills, cut_off) == (width, false, [])
+  }
+}
+
+test "at any width from 320, the page and each dialog fit, with all of their buttons" {
+  set_time_limit(300s)
+  tab = open_blank_tab()
+  if each(true, false) { tab.add_touch_screen() }
+  tab.visit("/")
+  tab.set_frame_rate(4)
+  expect_to_fit_any_width(tab)
+  for button in ["Unleash Hercules", "How it works", "Got it", "Make a poster"] {
+    tab.press_in(button, "enter")
+    expect_to_fit_any_width(tab)
+  }
+
+  tab.type("Name your beast", "W".repeat(40))
+  for button in ["Close", "Surprise me", "Add it and replace", "Bestiary", "Let it go"] {
+    tab.press_in(button, "enter")
+    expect_to_fit_any_width(tab)
   }
 }
 
