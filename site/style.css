@@ -102,3 +102,6 @@ dialog.confirm h2 { font: 700 1.4rem var(--font-heading); overflow-wrap: anywher
   .copies { margin-left: auto }
   .news { height: 3.8rem; padding: 0 0.6rem; font-size: 0.98rem }
 }
+
+/* Three labels in a row may each need two lines. */
+@media (width < 22.5rem) { .actions button { line-height: 1.1; white-space: normal } }
