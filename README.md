@@ -8,7 +8,7 @@ It's a web page of HTML and SVG, written in Stet. Stet's pages are experimental,
 only been tried in Chromium.
 
     stet run --watch    # serves it at http://127.0.0.1:8080
-    stet test           # runs the tests, many of which need Chromium
+    stet test           # runs the tests, most of which need Chromium
     stet test --scripts # also runs the scripts in test/, which need Python
     stet prove          # proves the claims
     stet release        # writes the site to site/dist
@@ -60,7 +60,7 @@ only been tried in Chromium.
 **Pressing twice in haste**
 
 - At any size of window, a second tap or click on the same spot within a second never removes a
-  card, or changes a beast that you chose to keep. It does just what the first would have alone.
+  card, or changes a beast that you chose to keep. A double click on **Keep it** is one click.
 - That's because a press is ignored if it's within a second and 32 pixels of a click, and that spot
   has since come under another button or dialog, or out from under one. An ignored press starts the
   second again, and no slash is previewed there meanwhile.
@@ -236,8 +236,9 @@ hydra, as reading a save does.
   directions with 3 bends. None of them would keep more of its faces clear, and it gets the best by
   a slow, separate measure that's taken from the drawing. That measure follows the same definition
   of room, and uses the same layout.
-- **The geometry:** what's inside the body, turning strokes into necks, leaving the old faces in place at a fork, keeping
-  the wobble through a bend, which heads a swipe touches, the jostling and the zoom.
+- **The geometry:** what's inside the body, turning strokes into necks, leaving the old faces in
+  place at a fork, keeping the wobble through a bend, which heads a swipe touches, the jostling and
+  the zoom.
 - **The poster.** The saved SVG's shapes and the saved PNG's pixels are read back for a very wide, a
   very tall, a small and a full beast. Every neck and face is inside the SVG's picture, with the
   body and the pond, and the PNG has a face wherever the SVG does. The inset is read back too, and
@@ -249,6 +250,7 @@ hydra, as reading a save does.
   test/slow_adds.py holds up an add in real tabs, while others add, keep or change the beast.
 - **Presses in haste,** by finger and by mouse, on the buttons that open and close each dialog, in
   four sizes of window.
+- **The layout.** The page and each dialog fit windows from 320 pixels wide.
 - **Two tabs.** Whatever a tab is doing, a beast that a second tab saves is kept, or is one Undo
   away, even if the first hasn't heard of it. test/two_windows.py makes real windows save at the
   same moment. Three at once aren't tested.

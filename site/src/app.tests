@@ -59,7 +59,7 @@ test "it fits the smallest phone" {
 
 // The widths go up from the smallest phone's, and fall on each side of the style sheets' breaks.
 fn expect_to_fit_any_width(tab: BrowserTab) {
-  for width in [320, 330, 345, 375, 414, 540, 671, 672, 768, 959, 960, 1215, 1216] {
+  for width in [320, 335, 359, 360, 414, 540, 671, 672, 768, 959, 960, 1215, 1216] {
     tab.resize(width, 568)
     spills = tab.overflows_horizontally(css("html, .tools, .ballot-box, dialog, .shelf, button"))
     cut_off = tab.bounding_boxes(css("button, dialog"))

@@ -145,6 +145,12 @@ pub fn step_forward() {
 // Takes in any change by another tab that this one hasn't heard of yet.
 pub fn catch_up() { @saved.read_again() }
 
+// Catches up, and says whether the beast is still as it was in that edition.
+pub fn is_still(edition: Int) -> Bool {
+  catch_up()
+  @edition == edition
+}
+
 // Undo would erase the other tab's work, so the history goes, unless that work is only a name.
 fn follow_other_tab() {
   @own_save = none
@@ -240,13 +246,8 @@ fn add_stroke(trail: [Point], slack: F64) {
   @newest_head = head
 }
 
-// Whether the beast is still as it was in that edition, so that its routes name the same heads.
-pub fn is_still(edition: Int) -> Bool {
-  catch_up()
-  @edition == edition
-}
-
 pub fn change_mind(head: [Int]) {
+  // The route would name some other head in another tab's beast.
   if not is_still(copy @edition) { return }
   var next = @battle else return
   lunch = pen.change_mind(edit next.hydra, head) catch _ { panic("a new opinion takes no room") }
