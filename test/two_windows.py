@@ -168,14 +168,17 @@ def race(slow, quick, slow_deed, quick_deed):
     time.sleep(0.7)
     eventually(lambda: slow.shown() == quick.shown(), case + "the windows differ")
 
-    # What a person did stays on the paper.
-    slows, quicks = slow.saves()[0], quick.saves()[-1]
-    assert slow.stored() == (quicks if slow_deed is hercules else slows), case + "the wrong one stayed"
+    # The later beast stays on the paper, unless it's Hercules's.
+    winner, loser = (quick, slow) if slow_deed is hercules else (slow, quick)
+    kept = winner.saves()[-1]
+    assert slow.stored() == kept, case + "the wrong one stayed"
 
-    # The other beast is one Undo away.
-    other = slows if slow_deed is hercules else quicks
-    slow.run("all('[aria-label=Undo]')[0].click()")
-    eventually(lambda: quick.stored() == other, case + "Undo didn't bring the other back")
+    # The other is one Undo away where the last save was made. Hercules may have got in another
+    # slash and then given way, so that's his window if it saved the kept beast too.
+    last = loser if kept in loser.saves() else slow
+    other = [text for text in loser.saves() if text != kept][-1]
+    last.run("all('[aria-label=Undo]')[0].click()")
+    eventually(lambda: winner.stored() == other, case + "Undo didn't bring the other back")
 
 
 def hear_late(slow, quick):
