@@ -4,12 +4,12 @@ import test_tabs { BrowserTab, css, wait }
 import ./battle { Battle }
 import ./cards { NamedBeast }
 import ./geometry { Point }
-import ./player {
+import ./page_helpers {
   click_here, count_heads, head_place, news, open_beast_of_45_heads, open_page, open_page_with,
   paper, point_in_window, point_to, settle, store_beast,
 }
 import ./skeleton { Figure }
-import ./specimens { hydra_of }
+import ./bracket_helpers { hydra_of }
 
 with test_tabs
 
@@ -79,7 +79,7 @@ test "whenever a slash is previewed for the pointer, a click there makes that ve
   var rng = random.new(each(0..4)), previews = 0
   tab = open_page()
   tab.set_frame_rate(10)
-  player.tap_head(tab, 3)
+  page_helpers.tap_head(tab, 3)
   for _ in 0..6 {
     // The beast and the view may move before the press, and while the button is down.
     wait(Duration.from_ms(rng.below(300)))

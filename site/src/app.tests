@@ -1,5 +1,5 @@
 import test_tabs { BrowserTab, css, open_blank_tab, open_tab }
-import ./player { count_heads, news, open_page, paper, tap_head }
+import ./page_helpers { count_heads, news, open_page, paper, tap_head }
 
 with test_tabs
 
@@ -17,7 +17,7 @@ test "the shortcuts do what the help says" {
   tab.press("p")
   expect tab.texts(css("[aria-label=Tool] [aria-pressed=true]")) == ["Pen"]
   tab.press("s")
-  player.settle()
+  page_helpers.settle()
   tap_head(tab, 7)
   tab.press("ctrl+z")
   expect count_heads(tab) == 8

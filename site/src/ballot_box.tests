@@ -1,6 +1,6 @@
 import test_tabs { BrowserTab, css }
 import ./lunch { Lunch }
-import ./player { count_heads, open_page, tap_head }
+import ./page_helpers { count_heads, open_page, tap_head }
 
 with test_tabs
 

@@ -1,9 +1,9 @@
 import test_tabs { BrowserTab, becomes_true, css }
 import ./battle { Battle }
-import ./collector { add_beast, cards_shown, on_card, open_bestiary, press_add, shows_cards }
+import ./bestiary_helpers { add_beast, cards_shown, on_card, open_bestiary, press_add, shows_cards }
 import ./lunch { Lunch }
-import ./player { count_heads, name_beast, open_page, open_page_with, tap_head }
-import ./specimens { hydra_of }
+import ./page_helpers { count_heads, name_beast, open_page, open_page_with, tap_head }
+import ./bracket_helpers { hydra_of }
 import ./caption
 
 with test_tabs

@@ -1,6 +1,6 @@
 import test_tabs { css, wait }
 import ./lunch { Lunch }
-import ./player { draw_body, head_place, open_page, point_to, points, stroke }
+import ./page_helpers { draw_body, head_place, open_page, point_to, points, stroke }
 
 with test_tabs
 
@@ -8,7 +8,7 @@ test "a new head says what it wants for lunch, and the bubble is just over it" {
   tab = open_page()
   draw_body(tab)
   expect tab.count(css(".bubble")) == 0
-  player.drag_through(tab, points([(0, 0), (150, -200)]))
+  page_helpers.drag_through(tab, points([(0, 0), (150, -200)]))
   tab.pointer_up()
   wait(1s)
   lunch =

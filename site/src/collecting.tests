@@ -2,19 +2,19 @@
 import test_tabs { BrowserTab, becomes_true, css }
 import ./battle { Battle, Doodle }
 import ./cards { NamedBeast }
-import ./collector {
+import ./bestiary_helpers {
   add_and_replace, add_beast, cards_shown, on_card, open_bestiary, press_add, press_on_card,
   shows_cards,
 }
 import ./hydra { Hydra }
 import ./lunch { Lunch }
 import ./neck { Dot, Neck, Pose }
-import ./player {
+import ./page_helpers {
   count_heads, draw_body, draw_forked_beast, faces_in_inset, head_place, name_beast,
   names_on_poster, old_save_of_chain, open_page, open_save, points, settle, stroke, tap_head,
   tool_in_hand,
 }
-import ./specimens { hydra_of, square_body }
+import ./bracket_helpers { hydra_of, square_body }
 
 with test_tabs
 
@@ -158,7 +158,7 @@ test "24 beasts of 500 necks are kept, and then adding is refused and the drawin
   tab = open_page()
 
   // This moves the test to Chromium at once. The simulated browser takes minutes over so much.
-  tab.point_at(player.paper(), 0.0, 0.0)
+  tab.point_at(page_helpers.paper(), 0.0, 0.0)
   doodle = Frozen.of(Doodle { hydra: full_hydra(0, 40), is_drawn: true })
   saves = List.filled_by(24, i => {
     NamedBeast {
@@ -208,7 +208,7 @@ test "saves from before the bestiary can be collected, and only an unslashed one
   tab.click("Close")
   expect faces_in_inset(tab) is none
 
-  player.store_beast(tab, hydra_of("(oo)(ooo)ooo"))
+  page_helpers.store_beast(tab, hydra_of("(oo)(ooo)ooo"))
   expect not saved(tab).contains("doodle")
   settle()
   tap_head(tab, 0)

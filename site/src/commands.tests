@@ -1,5 +1,5 @@
 import test_tabs { BrowserTab, css, wait }
-import ./player {
+import ./page_helpers {
   count_heads, draw_body, name_beast, names_on_poster, old_save_of_chain, open_page, open_save,
   paper, points, settle, stroke, tap_head,
 }
@@ -40,7 +40,7 @@ test "slashes, changes of mind and refused strokes don't make a beast one's own,
   take_up(tab, "Pen")
   tap_head(tab, 0)
   stroke(tab, points([(-30, 0), (30, 0)]))
-  expect player.news(tab).starts_with("That's too short")
+  expect page_helpers.news(tab).starts_with("That's too short")
   tab.reload()
   expect not asks_on(tab, "Surprise me")
 }

@@ -2,11 +2,11 @@
 import test_tabs { BrowserTab, css, wait }
 import ./hydra { Hydra }
 import ./neck { Dot, Neck, Pose }
-import ./player {
+import ./page_helpers {
   faces_in_inset, head_place, news, open_page_with, paper, point_to, points, settle, stroke,
   tap_head,
 }
-import ./specimens { hydra_of, square_body }
+import ./bracket_helpers { hydra_of, square_body }
 
 with test_tabs
 
@@ -26,7 +26,7 @@ fn open_orchard(brackets: Str, copies: Str) -> BrowserTab {
 
 fn tally(tab: BrowserTab) -> Text {
   [votes, heads, slashes] = tab.texts(css("#votes, #heads, #slashes")) else panic("there are three")
-  expect votes == heads and "{player.count_heads(tab)}" == heads
+  expect votes == heads and "{page_helpers.count_heads(tab)}" == heads
   "necks {tab.count(css("#paper .neck"))}, heads {heads}, slashes {slashes}"
 }
 

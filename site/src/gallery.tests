@@ -1,6 +1,6 @@
 import test_tabs { BrowserTab, becomes_true, css, open_blank_tab }
-import ./collector { add_beast, cards_shown, on_card, open_bestiary, press_on_card }
-import ./player {
+import ./bestiary_helpers { add_beast, cards_shown, on_card, open_bestiary, press_on_card }
+import ./page_helpers {
   count_heads, faces_in_inset, name_beast, names_on_poster, open_page, paper, points, settle,
   stroke, tap_head, tool_in_hand,
 }

@@ -1,10 +1,10 @@
 import test_tabs { BrowserTab, css, open_blank_tab, wait }
 import ./hydra { most_joints }
-import ./player {
+import ./page_helpers {
   count_heads, drag_through, draw_forked_beast, head_place, news, old_save_of_chain, open_page,
   open_save, paper, point_to, settle, stroke, tap_head,
 }
-import ./specimens { hydra_of }
+import ./bracket_helpers { hydra_of }
 
 with test_tabs
 
@@ -48,7 +48,7 @@ test "blank paper stays blank after a reload, with the pen ready for the body an
   tab.click("Draw your own")
   tab.reload()
   expect count_heads(tab) == 0 and news(tab) == "Draw a big loop for the body."
-  stroke(tab, player.points([(0, -60), (100, 10), (70, 70), (-70, 70), (-100, 10)]))
+  stroke(tab, page_helpers.points([(0, -60), (100, 10), (70, 70), (-70, 70), (-100, 10)]))
   expect news(tab) == "Now draw a neck, from the body outward."
 }
 
@@ -93,7 +93,7 @@ fn Doing.start(self, tab: BrowserTab) {
     :naming => tab.click("Make a poster")
     :hatching => {}
     :asking => {
-      player.name_beast(tab, "Otto")
+      page_helpers.name_beast(tab, "Otto")
       tab.click("Surprise me")
       expect tab.is_visible("Replace it")
     }
@@ -190,7 +190,7 @@ test "a save with 24 necks end to end can be drawn on, and one with 25 gives the
   expect count_heads(tab) == 1
   tab.click("Pen")
   settle()
-  stroke(tab, player.points([(0, 40), (200, 40), (400, 40)]))
+  stroke(tab, page_helpers.points([(0, 40), (200, 40), (400, 40)]))
   expect count_heads(tab) == 2
   tab.close()
   expect count_heads(open_save(old_save_of_chain(25))) == 8
@@ -225,9 +225,9 @@ test "undoing back to an earlier beast brings all of it into view" {
   tab = open_page()
   tab.click("Pen")
   settle()
-  whole = tab.attribute(player.paper(), "viewBox")
+  whole = tab.attribute(page_helpers.paper(), "viewBox")
   draw_forked_beast(tab)
   for _ in 0..4 { tab.click("Undo") }
   settle()
-  expect count_heads(tab) == 8 and tab.attribute(player.paper(), "viewBox") == whole
+  expect count_heads(tab) == 8 and tab.attribute(page_helpers.paper(), "viewBox") == whole
 }

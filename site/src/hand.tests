@@ -1,13 +1,13 @@
-// The first beast is (oo)(o(ooo)o)o, in the brackets of specimens.tests.
+// The first beast is (oo)(o(ooo)o)o, in the brackets of bracket_helpers.tests.
 import test_tabs { BrowserTab, css, wait }
 import ./hydra { Hydra }
 import ./lunch { Lunch }
 import ./neck { Dot, Neck, Pose }
-import ./player {
+import ./page_helpers {
   count_heads, drag_through, head_place, news, open_page, open_page_with, paper, point_to, points,
   settle, store_beast, stroke, tap_head,
 }
-import ./specimens { kinked, square_body }
+import ./bracket_helpers { kinked, square_body }
 
 with test_tabs
 

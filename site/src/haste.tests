@@ -1,15 +1,15 @@
 // Buttons that are pressed twice in a row.
 import random
 import test_tabs { BrowserTab, css, open_blank_tab, wait }
-import ./collector { add_beast, cards_shown, on_card, open_bestiary, shows_cards }
+import ./bestiary_helpers { add_beast, cards_shown, on_card, open_bestiary, shows_cards }
 import ./geometry { Point }
 import ./hydra { Hydra }
 import ./neck { Dot, Neck }
-import ./player {
+import ./page_helpers {
   click_here, count_heads, in_top_layer, news, open_page_with, store_beast, name_beast,
   open_beast_of_45_heads, point_in_window, settle, tap_head,
 }
-import ./specimens { square_body }
+import ./bracket_helpers { square_body }
 
 with test_tabs
 
@@ -139,7 +139,7 @@ test "at any size, a second press within a second does nothing to what the first
     }
   }
 
-  expect tab.attribute(player.paper(), "aria-label") == "Blank paper"
+  expect tab.attribute(page_helpers.paper(), "aria-label") == "Blank paper"
 }
 
 fn in_top_dialog(tab: BrowserTab, label: Str) -> Text {
@@ -172,7 +172,7 @@ test "presses in a row all count, where the same thing is under the pointer each
   tab = open_page_with(wall_of_faces())
   settle()
   for _ in 0..3 {
-    player.point_to(tab, player.head_place(tab, 0))
+    page_helpers.point_to(tab, page_helpers.head_place(tab, 0))
     click_here(tab)
   }
 

@@ -1,4 +1,4 @@
-import ./specimens { brackets_of, hydra_of, kinked }
+import ./bracket_helpers { brackets_of, hydra_of, kinked }
 
 fn after_slash(brackets: Str, head: [Int], copies: Size = 2) -> Text {
   var hydra = hydra_of(brackets)

@@ -1,10 +1,10 @@
 import random
 import ./battle { Battle }
-import ./doodles { doodle }
+import ./random_beast_helpers { random_drawing }
 import ./geometry { evenly_along }
 import ./pen
 import ./skeleton { Figure, bones_of }
-import ./specimens { hydra_of, kinked }
+import ./bracket_helpers { hydra_of, kinked }
 
 fn tips(jostle: Jostle, bones: [Bone]) -> List<Point> {
   jostle.limbs(bones).map(limb => limb.tip.origin)
@@ -37,14 +37,14 @@ test "however a beast leans, a stroke leaves its tips in place, and ends where t
   seed: u32,
 ) {
   var rng = random.new(seed)
-  hydra = doodle(edit rng)
+  hydra = random_drawing(edit rng)
   resting = Figure.at_rest(hydra)
   jostle = Jostle { swings: resting.bones.map(_ => Swing { lean: rng.float() - 0.5 }) }
   shown = Figure { ..resting, limbs: jostle.limbs(resting.bones) }
   for bone in 0..shown.bones.size {
     start = rng.choice(shown.line(bone)) else panic("a neck has dots")
 
-    // It's long enough to cross any doodled body, and still make a neck on the far side.
+    // It's long enough to cross any drawn body, and still make a neck on the far side.
     end = start.plus(Point.toward(tau * rng.float()).times(400.0))
     var drawn = copy hydra
     route = pen.draw_neck(edit drawn, shown, evenly_along([start, end], 30), 16.0, :sushi)

@@ -3,11 +3,11 @@ import test_tabs { BrowserTab, css }
 import ./geometry { Point }
 import ./hydra { Hydra }
 import ./neck { Neck, Dot, Pose }
-import ./player {
+import ./page_helpers {
   count_heads, drag_through, draw_body, draw_forked_beast, head_place, news, open_page,
   open_page_with, paper, point_in_window, points, settle, stroke, tap_head,
 }
-import ./specimens { kinked, square_body }
+import ./bracket_helpers { kinked, square_body }
 
 with test_tabs
 

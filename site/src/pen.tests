@@ -1,10 +1,10 @@
 import math { tau }
 import random
 import ./battle { Battle }
-import ./doodles { doodle, regrowing_heads }
+import ./random_beast_helpers { random_drawing, regrowing_heads }
 import ./hydra { Parts }
 import ./neck { Dot }
-import ./specimens { brackets_of, kinked, square_body }
+import ./bracket_helpers { brackets_of, kinked, square_body }
 
 fn trail_of(corners: [(Int, Int)]) -> List<Point> {
   evenly_along(corners.map(((x, y)) => Point(F64(x), F64(y))), 50)
@@ -88,7 +88,7 @@ test "a new joint in a bent and stretched copy moves none of its heads" {
 
 test "a fork partway up any neck leaves every old face where it was, with its opinion" (seed: u32) {
   var rng = random.new(seed)
-  var battle = Battle { hydra: doodle(edit rng) }
+  var battle = Battle { hydra: random_drawing(edit rng) }
   battle.slash(regrowing_heads(battle.hydra)[0], 3)
   before = Figure.at_rest(battle.hydra)
   for bone in 0..before.bones.size {

@@ -2,14 +2,14 @@
 import codec
 import test_tabs { TestFile, becomes_true }
 import ./battle { Battle }
-import ./doodles { overgrown }
+import ./random_beast_helpers { overgrown }
 import ./geometry { Bounds, Point }
 import ./hydra { Hydra }
 import ./lunch { Lunch }
 import ./neck { Dot, Neck, Pose, count_necks }
-import ./pixels { Picture, read_png }
-import ./player { open_battle, open_page_with }
-import ./specimens { kinked, square_body }
+import ./png_helpers { Picture, read_png }
+import ./page_helpers { open_battle, open_page_with }
+import ./bracket_helpers { kinked, square_body }
 
 with test_tabs
 

@@ -1,6 +1,6 @@
 import test_tabs { BrowserTab, becomes_true, css }
-import ./collector { add_and_replace, add_beast, cards_shown, open_bestiary, press_on_card }
-import ./player { name_beast, names_on_poster, open_page }
+import ./bestiary_helpers { add_and_replace, add_beast, cards_shown, open_bestiary, press_on_card }
+import ./page_helpers { name_beast, names_on_poster, open_page }
 
 with test_tabs
 

@@ -1,7 +1,7 @@
 import test_tabs { css, wait }
 import ./geometry { Point }
-import ./player { count_heads, draw_body, news, open_page, points, store_beast, stroke }
-import ./specimens { hydra_of }
+import ./page_helpers { count_heads, draw_body, news, open_page, points, store_beast, stroke }
+import ./bracket_helpers { hydra_of }
 
 with test_tabs
 
@@ -30,7 +30,7 @@ test "he stops when someone else touches the paper, or undoes" {
 test "he stops for the arrow keys, so that the head that they pick stays picked" {
   tab = open_page()
   tab.click("Unleash Hercules")
-  tab.press_in(player.paper(), "right")
+  tab.press_in(page_helpers.paper(), "right")
   wait(2s)
   expect tab.texts(css("#slashes")) == ["1"] and tab.count(css(".scared")) == 1
 }
@@ -61,7 +61,7 @@ test "he doesn't write over another tab's beast that he hasn't heard of yet" {
   tab = open_page()
   tab.click("Unleash Hercules")
   wait(1s)
-  theirs = player.old_save_of_chain(3)
+  theirs = page_helpers.old_save_of_chain(3)
   tab.store(:local, "hydra-pen", theirs, is_heard: false)
   wait(5s)
   expect tab.stored(:local, "hydra-pen") == theirs

@@ -1,7 +1,7 @@
 import random
 import ./battle { Battle }
-import ./doodles { doodle, regrowing_heads }
-import ./specimens { kinked, square_body }
+import ./random_beast_helpers { random_drawing, regrowing_heads }
+import ./bracket_helpers { kinked, square_body }
 
 // A trunk that leans and bends, so that its joint faces an odd way.
 fn crooked_hydra() -> Hydra {
@@ -102,10 +102,10 @@ fn clear_paper(figure: Figure, joint: [Int], lines: [List<Point>], at: Point, ra
 // A copy that a slash made, the beast as it was just before, and the poses that it was offered.
 data Sprouting { beast: Hydra, joint: List<Int>, sprout: Neck, offered: List<Pose> }
 
-// The copies from a slash at a doodled beast.
+// The copies from a slash at a random drawing.
 fn sproutings(seed: u32) -> List<Sprouting> {
   var rng = random.new(seed)
-  var battle = Battle { hydra: doodle(edit rng) }
+  var battle = Battle { hydra: random_drawing(edit rng) }
 
   // The earlier slashes crowd the beast, and bend and stretch its necks.
   for _ in 0..rng.below(4) {
@@ -175,7 +175,7 @@ test "on any drawn beast, a copy puts no more faces in trouble than it has to" (
 
 test "on any drawn beast, a copy is offered every 10°, straight and bent each way" (seed: u32) {
   var rng = random.new(seed)
-  hydra = doodle(edit rng)
+  hydra = random_drawing(edit rng)
   head = rng.choice(regrowing_heads(hydra)) else panic("there's one")
   (joint, branch) = (head[..head.size - 2], head[head.size - 2])
   beast = hydra.slashed(head, [])

@@ -1,4 +1,4 @@
-import ./specimens { hydra_of }
+import ./bracket_helpers { hydra_of }
 
 type Move = clear | hatch | open | slash | slash_on | name | unname | undo | redo
 

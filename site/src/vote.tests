@@ -1,4 +1,4 @@
-import ./specimens { hydra_of, kinked }
+import ./bracket_helpers { hydra_of, kinked }
 
 fn headline_of(necks: [Neck]) -> Text { verdict(standings(necks)).headline() }
 

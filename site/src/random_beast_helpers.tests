@@ -1,4 +1,4 @@
-// Beasts that are drawn with the real pen, by a doodler whose whims come from a seed.
+// Beasts for tests, which are drawn with the real pen or slashed, at whims that come from a seed.
 import math { tau }
 import random { Rng }
 import ./battle { Battle }
@@ -10,7 +10,7 @@ import ./skeleton { Figure, bones_of }
 import ./stock
 
 // It has at least one head that isn't on the body.
-pub fn doodle(edit rng: Rng) -> Hydra {
+pub fn random_drawing(edit rng: Rng) -> Hydra {
   (across, down) = (50.0 + 90.0 * rng.float(), 40.0 + 50.0 * rng.float())
   middle = Point(400.0 * rng.float() - 200.0, 400.0 * rng.float() - 200.0)
   outline = List.filled_by(24, i => {
