@@ -5,7 +5,8 @@ HELPERS = """
 const all = selector => [...document.querySelectorAll(selector)];
 const button = label => all('button').find(it => it.textContent.trim() == label);
 const texts = selector => all(selector).map(it => it.textContent).join('|');
-const name = () => JSON.parse(localStorage['hydra-pen']).name;
+const saveKey = 'hydra-pen';
+const name = () => JSON.parse(localStorage[saveKey]).name;
 """
 
 
@@ -71,6 +72,13 @@ class Tab:
         while not self.run("Promise.resolve(%s).then(Boolean)" % condition):
             assert time.monotonic() < deadline, (condition, self.run("document.body.innerText"))
             time.sleep(0.05)
+
+    def stored(self):
+        return self.run("localStorage[saveKey]")
+
+    def store(self, save):
+        """The other tabs take this for a change that was made here."""
+        self.run("localStorage[saveKey] = %s" % json.dumps(save))
 
     def press(self, label):
         self.until("button('%s') && !button('%s').disabled" % (label, label))

@@ -14,10 +14,8 @@ class Tab(chromium.Tab):
         self.run("addEventListener('storage', () => window.heard = name())")
 
     def put_on_paper(self, name):
-        """The other tabs take this for a change that was made here."""
         hydra = {"body": [{}, {"x": 90}, {"y": 90}], "necks": [{"stroke": [{}, {"y": -90}], "lunch": "cake"}]}
-        save = json.dumps({"battle": {"hydra": hydra}, "name": name})
-        self.run("localStorage['hydra-pen'] = %s" % json.dumps(save))
+        self.store(json.dumps({"battle": {"hydra": hydra}, "name": name}))
 
     def hold_lock(self):
         self.run("""window.release = null;

@@ -19,7 +19,7 @@ window.holdUp = () => {
 };
 const save = Storage.prototype.setItem;
 Storage.prototype.setItem = function (key, text) {
-    if (key != 'hydra-pen') return save.call(this, key, text);
+    if (key != saveKey) return save.call(this, key, text);
     if (window.holds) holdUp();
     window.holds = false;
     save.call(this, key, text);
@@ -57,9 +57,6 @@ class Window(chromium.Tab):
         browser.call("Emulation.setEmulatedMedia", self.session,
                      features=[{"name": "prefers-reduced-motion", "value": "reduce"}])
         self.run(SPY + "window.saves = []")
-
-    def stored(self):
-        return self.run("localStorage['hydra-pen']")
 
     def saves(self):
         return json.loads(self.run("JSON.stringify(window.saves)"))
@@ -139,7 +136,7 @@ def eventually(condition, complaint):
 @contextlib.contextmanager
 def two_windows(browser):
     setup = chromium.Tab(browser)
-    setup.run("localStorage['hydra-pen'] = %s" % json.dumps(crowd_of_80()))
+    setup.store(crowd_of_80())
     windows = Window(browser), Window(browser)
     for window in windows:
         window.until("texts('#heads') == '80'")

@@ -2,14 +2,14 @@ import json
 import random
 import test_tabs { BrowserTab, css, wait }
 import ./battle { Battle }
+import ./bracket_helpers { hydra_of }
 import ./cards { NamedBeast }
 import ./geometry { Point }
 import ./page_helpers {
   click_here, count_heads, head_place, news, open_beast_of_45_heads, open_page, open_page_with,
-  paper, point_in_window, point_to, settle, store_beast,
+  paper, point_in_window, point_to, saved, settle, store_beast, take_up, tap_head,
 }
 import ./skeleton { Figure }
-import ./bracket_helpers { hydra_of }
 
 with test_tabs
 
@@ -20,8 +20,7 @@ test "pointing at a head shows what will be copied, and that comes true" {
     == "2 copies of the golden branch will sprout from the ringed joint. 8 heads will become 11."
   expect tab.count(css(".neck.golden")) == 3 and tab.count(css(".sprouting")) == 1
   expect tab.count(css(".head:nth-child(4) .scared")) == 1
-  tab.pointer_down()
-  tab.pointer_up()
+  click_here(tab)
   expect count_heads(tab) == 11 and tab.count(css(".neck.golden")) == 6
   settle()
   expect tab.count(css(".neck.golden, .sprouting, .scared")) == 0
@@ -58,9 +57,7 @@ test "a click cuts the previewed head, though its face has moved away from the p
   expect tab.texts(css("#heads, #slashes")) == ["18", "2"]
 }
 
-fn saved_battle(tab: BrowserTab) -> Battle {
-  json.decode<NamedBeast>(tab.stored(:local, "hydra-pen") else "").battle
-}
+fn saved_battle(tab: BrowserTab) -> Battle { json.decode<NamedBeast>(saved(tab) else "").battle }
 
 // The route of the head that looks scared.
 fn previewed_head(tab: BrowserTab, battle: Battle) -> List<Int>? {
@@ -79,7 +76,7 @@ test "whenever a slash is previewed for the pointer, a click there makes that ve
   var rng = random.new(each(0..4)), previews = 0
   tab = open_page()
   tab.set_frame_rate(10)
-  page_helpers.tap_head(tab, 3)
+  tap_head(tab, 3)
   for _ in 0..6 {
     // The beast and the view may move before the press, and while the button is down.
     wait(Duration.from_ms(rng.below(300)))
@@ -236,8 +233,7 @@ test "at any zoom, the arrow keys show every head in turn, and leave the zoom as
 
 test "the pen shows where a neck would be joined on" {
   tab = open_page()
-  tab.click("Pen")
-  settle()
+  take_up(tab, "Pen")
   face = head_place(tab, 7)
   point_to(tab, face.plus(Point(10.0, 10.0)))
   expect tab.attribute(css(".nib"), "cx").map(x => (x.to_float() else 0.0).round())

@@ -1,5 +1,7 @@
 import test_tabs { BrowserTab, css, open_blank_tab, open_tab }
-import ./page_helpers { count_heads, news, open_page, paper, tap_head }
+import ./page_helpers {
+  count_heads, news, open_page, open_phone, paper, settle, tap_head, tool_in_hand,
+}
 
 with test_tabs
 
@@ -15,9 +17,9 @@ test "the shortcuts do what the help says" {
   expect tab.is_visible("How a hydra works")
   tab.click("Got it")
   tab.press("p")
-  expect tab.texts(css("[aria-label=Tool] [aria-pressed=true]")) == ["Pen"]
+  expect tool_in_hand(tab) == "Pen"
   tab.press("s")
-  page_helpers.settle()
+  settle()
   tap_head(tab, 7)
   tab.press("ctrl+z")
   expect count_heads(tab) == 8
@@ -35,10 +37,7 @@ test "naming the beast doesn't set off a shortcut" {
 }
 
 test "it fits a phone" {
-  tab = open_blank_tab()
-  tab.add_touch_screen()
-  tab.resize(360, 740)
-  tab.visit("/")
+  tab = open_phone(360, 740)
   expect not tab.overflows_horizontally(css("html, .tools, .ballot-box"))
   expect tab.bounding_box(paper()).height > 300.0
   tab.click("Make a poster")

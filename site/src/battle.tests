@@ -1,8 +1,8 @@
-import ./random_beast_helpers { overgrown }
+import ./bracket_helpers { brackets_of, hydra_of, kinked, square_body }
 import ./hydra { Parts }
 import ./neck { Dot, Neck }
+import ./random_beast_helpers { overgrown }
 import ./skeleton { head_radius }
-import ./bracket_helpers { brackets_of, hydra_of, kinked, square_body }
 import ./stock
 
 // A trunk whose tip is at (0, -400), far above the pond, with these necks on it.

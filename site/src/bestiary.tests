@@ -1,10 +1,10 @@
-import test_tabs { BrowserTab, becomes_true, css }
+import test_tabs { BrowserTab, css }
 import ./battle { Battle }
 import ./bestiary_helpers { add_beast, cards_shown, on_card, open_bestiary, press_add, shows_cards }
-import ./lunch { Lunch }
-import ./page_helpers { count_heads, name_beast, open_page, open_page_with, tap_head }
 import ./bracket_helpers { hydra_of }
 import ./caption
+import ./lunch { Lunch }
+import ./page_helpers { count_heads, name_beast, open_page, open_page_with, saved, tap_head }
 
 with test_tabs
 
@@ -43,9 +43,9 @@ test "adding leaves the paper, Undo and Redo, and nothing done there changes the
   tap_head(tab, 3)
   tap_head(tab, 0)
   tab.click("Undo")
-  before = tab.stored(:local, "hydra-pen")
+  before = saved(tab)
   add_beast(tab)
-  expect tab.stored(:local, "hydra-pen") == before and tab.is_enabled("Redo")
+  expect saved(tab) == before and tab.is_enabled("Redo")
   tab.click("Undo")
   name_beast(tab, "Otto")
   open_bestiary(tab)
@@ -77,7 +77,7 @@ test "a card that's damaged says so, keeps its place and spoils no other" {
   tab.reload()
   open_bestiary(tab)
   tab.click(on_card(1, "Open"))
-  expect tab.stored(:local, "hydra-pen") == named("Trudy").text()
+  expect saved(tab) == named("Trudy").text()
   open_bestiary(tab)
   expect tab.texts(css(".specimen:nth-child(2) button")) == ["Let it go"]
   tab.click(on_card(2, "Let it go"))
@@ -100,7 +100,7 @@ test "Let it go asks with the focus on no, and a yes removes that card alone" {
   tap_head(tab, 3)
   tap_head(tab, 0)
   tab.click("Undo")
-  before = tab.stored(:local, "hydra-pen")
+  before = saved(tab)
   store_cards(tab, ["Ida", "Trudy"])
   open_bestiary(tab)
   for key in ["enter", "escape"] {
@@ -118,7 +118,7 @@ test "Let it go asks with the focus on no, and a yes removes that card alone" {
   tab.press("tab")
   expect tab.count(css(".specimen :focus")) == 1
   tab.press("escape")
-  expect tab.stored(:local, "hydra-pen") == before
+  expect saved(tab) == before
   expect tab.is_enabled("Undo") and tab.is_enabled("Redo")
   tab.reload()
   open_bestiary(tab)

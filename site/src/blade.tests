@@ -1,5 +1,5 @@
-import ./hydra { Hydra }
 import ./bracket_helpers { kinked, square_body }
+import ./hydra { Hydra }
 
 // A trunk up to (0, -100), with heads at (-100, -100), (0, -200) and (100, -100).
 fn trident() -> Figure {

@@ -1,7 +1,7 @@
 import ./battle { Doodle }
+import ./bracket_helpers { hydra_of }
 import ./hydra { Hydra, Parts, most_joints }
 import ./pen
-import ./bracket_helpers { hydra_of }
 
 fn trudy() -> NamedBeast {
   var battle = Battle { hydra: hydra_of("(oo)") }

@@ -1,6 +1,8 @@
 import test_tabs { css, wait }
 import ./lunch { Lunch }
-import ./page_helpers { draw_body, head_place, open_page, point_to, points, stroke }
+import ./page_helpers {
+  click_here, drag_through, draw_body, head_place, open_page, point_to, points,
+}
 
 with test_tabs
 
@@ -8,7 +10,7 @@ test "a new head says what it wants for lunch, and the bubble is just over it" {
   tab = open_page()
   draw_body(tab)
   expect tab.count(css(".bubble")) == 0
-  page_helpers.drag_through(tab, points([(0, 0), (150, -200)]))
+  drag_through(tab, points([(0, 0), (150, -200)]))
   tab.pointer_up()
   wait(1s)
   lunch =
@@ -31,8 +33,7 @@ test "a head pleads with the sword, and blank paper is silent" {
 test "a head that's cut off tumbles away, and no longer counts" {
   tab = open_page()
   point_to(tab, head_place(tab, 7))
-  tab.pointer_down()
-  tab.pointer_up()
+  click_here(tab)
   expect tab.count(css(".severed")) == 1 and tab.texts(css("#votes")) == ["7"]
   wait(2s)
   expect tab.count(css(".severed")) == 0

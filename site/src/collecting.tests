@@ -1,36 +1,27 @@
 // Whole visits, from the first stroke to a full bestiary.
 import test_tabs { BrowserTab, becomes_true, css }
 import ./battle { Battle, Doodle }
-import ./cards { NamedBeast }
 import ./bestiary_helpers {
   add_and_replace, add_beast, cards_shown, on_card, open_bestiary, press_add, press_on_card,
   shows_cards,
 }
+import ./bracket_helpers { hydra_of, square_body }
+import ./cards { NamedBeast }
 import ./hydra { Hydra }
 import ./lunch { Lunch }
 import ./neck { Dot, Neck, Pose }
 import ./page_helpers {
-  count_heads, draw_body, draw_forked_beast, faces_in_inset, head_place, name_beast,
-  names_on_poster, old_save_of_chain, open_page, open_save, points, settle, stroke, tap_head,
-  tool_in_hand,
+  count_heads, draw_body, draw_forked_beast, faces_in_inset, head_place, is_asking, name_beast,
+  names_on_poster, old_save_of_chain, open_page, open_save, paper, points, saved, settle,
+  store_beast, store_save, stroke, take_up, tap_head, tool_in_hand,
 }
-import ./bracket_helpers { hydra_of, square_body }
 
 with test_tabs
 
 const trudy = "Trudy: 3 heads, 1 slash"
 const trudy_ii = "Trudy II: 5 heads, 2 slashes"
 
-fn is_asking(tab: BrowserTab) -> Bool { tab.is_visible("Replace your beast?") }
-
-fn saved(tab: BrowserTab) -> Text { tab.stored(:local, "hydra-pen") else "" }
-
 fn figures(tab: BrowserTab) -> Text { tab.texts(css("#heads, #votes, #slashes")).join(" ") }
-
-fn take_up(tab: BrowserTab, tool: Str) {
-  tab.click(tool)
-  settle()
-}
 
 fn look_at_cards(tab: BrowserTab) -> List<Text> {
   open_bestiary(tab)
@@ -74,7 +65,8 @@ test "Trudy is drawn, collected, brought back, let go and grown again from her d
   expect add_and_replace(tab) == ""
   tab.reload()
   tab.set_frame_rate(4)
-  expect saved(tab).contains(`"is_drawn":false`) and look_at_cards(tab) == [trudy_ii, trudy]
+  expect (saved(tab) else "").contains(`"is_drawn":false`)
+    and look_at_cards(tab) == [trudy_ii, trudy]
 
   // She comes back as she was.
   expect not asks_to_open(tab, 2)
@@ -158,7 +150,7 @@ test "24 beasts of 500 necks are kept, and then adding is refused and the drawin
   tab = open_page()
 
   // This moves the test to Chromium at once. The simulated browser takes minutes over so much.
-  tab.point_at(page_helpers.paper(), 0.0, 0.0)
+  tab.point_at(paper(), 0.0, 0.0)
   doodle = Frozen.of(Doodle { hydra: full_hydra(0, 40), is_drawn: true })
   saves = List.filled_by(24, i => {
     NamedBeast {
@@ -169,7 +161,7 @@ test "24 beasts of 500 necks are kept, and then adding is refused and the drawin
 
   open_bestiary(tab)
   for save in saves {
-    tab.store(:local, "hydra-pen", save)
+    store_save(tab, save)
     expect press_add(tab) == "The beast has been added."
   }
 
@@ -208,8 +200,8 @@ test "saves from before the bestiary can be collected, and only an unslashed one
   tab.click("Close")
   expect faces_in_inset(tab) is none
 
-  page_helpers.store_beast(tab, hydra_of("(oo)(ooo)ooo"))
-  expect not saved(tab).contains("doodle")
+  store_beast(tab, hydra_of("(oo)(ooo)ooo"))
+  expect not (saved(tab) else "").contains("doodle")
   settle()
   tap_head(tab, 0)
   expect faces_in_inset(tab) == 8

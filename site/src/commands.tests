@@ -1,29 +1,20 @@
 import test_tabs { BrowserTab, css, wait }
 import ./page_helpers {
-  count_heads, draw_body, name_beast, names_on_poster, old_save_of_chain, open_page, open_save,
-  paper, points, settle, stroke, tap_head,
+  count_heads, draw_body, is_asking, name_beast, names_on_poster, news, old_save_of_chain,
+  open_page, open_save, paper, points, saved, settle, stroke, take_up, tap_head, tool_in_hand,
 }
 
 with test_tabs
-
-fn is_asking(tab: BrowserTab) -> Bool { tab.is_visible("Replace your beast?") }
 
 fn asks_on(tab: BrowserTab, button: Str) -> Bool {
   tab.click(button)
   is_asking(tab)
 }
 
-fn saved(tab: BrowserTab) -> Text? { tab.stored(:local, "hydra-pen") }
-
 fn draw_two_necks(tab: BrowserTab) {
   draw_body(tab)
   stroke(tab, points([(-20, 0), (-80, -200)]))
   stroke(tab, points([(20, 0), (80, -200)]))
-}
-
-fn take_up(tab: BrowserTab, tool: Str) {
-  tab.click(tool)
-  settle()
 }
 
 test "a ready-made beast and blank paper are replaced at once" {
@@ -40,7 +31,7 @@ test "slashes, changes of mind and refused strokes don't make a beast one's own,
   take_up(tab, "Pen")
   tap_head(tab, 0)
   stroke(tab, points([(-30, 0), (30, 0)]))
-  expect page_helpers.news(tab).starts_with("That's too short")
+  expect news(tab).starts_with("That's too short")
   tab.reload()
   expect not asks_on(tab, "Surprise me")
 }
@@ -59,7 +50,7 @@ test "a drawing is kept unless the doodler says to replace it, and Undo takes th
   tab.click("Draw your own")
   tab.click("Replace it")
   expect tab.attribute(paper(), "aria-label") == "Blank paper"
-  expect tab.texts(css("[aria-label=Tool] [aria-pressed=true]")) == ["Pen"]
+  expect tool_in_hand(tab) == "Pen"
   tab.click("Undo")
   expect count_heads(tab) == 2 and saved(tab) == drawing and asks_on(tab, "Draw your own")
 }
@@ -110,7 +101,7 @@ test "Keep it and Escape leave the beast, the tool, the view, Undo and Redo" {
   expect not is_asking(tab)
     and saved(tab) == beast
     and tab.attribute(paper(), "viewBox") == view_box
-  expect tab.texts(css("[aria-label=Tool] [aria-pressed=true]")) == [tool]
+  expect tool_in_hand(tab) == tool
   expect tab.is_enabled("Undo")
   tab.click("Redo")
   expect count_heads(tab) == 2

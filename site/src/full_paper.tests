@@ -1,12 +1,12 @@
 // Slashes at beasts that fill the paper, or nearly do.
 import test_tabs { BrowserTab, css, wait }
+import ./bracket_helpers { hydra_of, square_body }
 import ./hydra { Hydra }
 import ./neck { Dot, Neck, Pose }
 import ./page_helpers {
-  faces_in_inset, head_place, news, open_page_with, paper, point_to, points, settle, stroke,
-  tap_head,
+  count_heads, faces_in_inset, head_place, news, open_page_with, paper, point_to, points, saved,
+  settle, stroke, take_up, tap_head,
 }
-import ./bracket_helpers { hydra_of, square_body }
 
 with test_tabs
 
@@ -26,7 +26,7 @@ fn open_orchard(brackets: Str, copies: Str) -> BrowserTab {
 
 fn tally(tab: BrowserTab) -> Text {
   [votes, heads, slashes] = tab.texts(css("#votes, #heads, #slashes")) else panic("there are three")
-  expect votes == heads and "{page_helpers.count_heads(tab)}" == heads
+  expect votes == heads and "{count_heads(tab)}" == heads
   "necks {tab.count(css("#paper .neck"))}, heads {heads}, slashes {slashes}"
 }
 
@@ -125,13 +125,12 @@ test "Hercules stops after a slash that's short of room, and the pen still refus
   tab.click("Unleash Hercules")
   settle()
   expect tally(tab) == "necks 500, heads 251, slashes 1" and tab.is_enabled("Unleash Hercules")
-  tab.click("Pen")
-  settle()
-  before = tab.stored(:local, "hydra-pen")
+  take_up(tab, "Pen")
+  before = saved(tab)
   stroke(tab, points([(0, 50), (0, 150), (0, 300)]))
   expect news(tab).starts_with("The beast would outgrow the paper")
   expect tally(tab) == "necks 500, heads 251, slashes 1"
-  expect tab.stored(:local, "hydra-pen") == before
+  expect saved(tab) == before
 }
 
 test "Hercules goes on after a slash that exactly fills the paper" {

@@ -1,13 +1,11 @@
-import test_tabs { BrowserTab, becomes_true, css, open_blank_tab }
+import test_tabs { becomes_true, css }
 import ./bestiary_helpers { add_beast, cards_shown, on_card, open_bestiary, press_on_card }
 import ./page_helpers {
-  count_heads, faces_in_inset, name_beast, names_on_poster, open_page, paper, points, settle,
-  stroke, tap_head, tool_in_hand,
+  count_heads, faces_in_inset, is_asking, name_beast, names_on_poster, open_page, open_phone, paper,
+  points, saved, settle, stroke, take_up, tap_head, tool_in_hand,
 }
 
 with test_tabs
-
-fn saved(tab: BrowserTab) -> Text? { tab.stored(:local, "hydra-pen") }
 
 test "Open puts the very beast on the paper, in view and with the sword, until one Undo" {
   set_time_limit(120s)
@@ -33,11 +31,9 @@ test "a doodle opens as a new beast, which is one's own only if it was before it
   is_drawn_first = each(true, false)
   tab = open_page()
   if not is_drawn_first { tap_head(tab, 3) }
-  tab.click("Pen")
-  settle()
+  take_up(tab, "Pen")
   stroke(tab, points([(0, 30), (220, 30)]))
-  tab.click("Sword")
-  settle()
+  take_up(tab, "Sword")
   tap_head(tab, 0)
   name_beast(tab, "Otto")
   add_beast(tab)
@@ -48,7 +44,7 @@ test "a doodle opens as a new beast, which is one's own only if it was before it
   settle()
   tap_head(tab, 0)
   tab.click("Surprise me")
-  expect tab.is_visible("Replace your beast?") == is_drawn_first
+  expect is_asking(tab) == is_drawn_first
 }
 
 test "the question before opening a card closes if another tab lets that card go" {
@@ -58,10 +54,10 @@ test "the question before opening a card closes if another tab lets that card go
   name_beast(second, "Otto")
   before = saved(second)
   press_on_card(first, 1, each("Open", "Open its doodle"))
-  expect first.is_visible("Replace your beast?")
+  expect is_asking(first)
   press_on_card(second, 1, "Let it go")
   second.click("Yes, let it go")
-  expect becomes_true(30s, () => not first.is_visible("Replace your beast?"))
+  expect becomes_true(30s, () => not is_asking(first))
   expect saved(first) == before and cards_shown(first) == []
 }
 
@@ -81,10 +77,7 @@ test "a beast can be added and opened with the keyboard alone" {
 }
 
 test "the bestiary and its questions fit a phone, even with a long name" {
-  tab = open_blank_tab()
-  tab.add_touch_screen()
-  tab.resize(360, 740)
-  tab.visit("/")
+  tab = open_phone(360, 740)
   tab.click("Unleash Hercules")
   name_beast(tab, "W".repeat(40))
   add_beast(tab)

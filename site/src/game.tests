@@ -1,10 +1,11 @@
 import test_tabs { BrowserTab, css, open_blank_tab, wait }
+import ./bracket_helpers { hydra_of }
 import ./hydra { most_joints }
 import ./page_helpers {
-  count_heads, drag_through, draw_forked_beast, head_place, news, old_save_of_chain, open_page,
-  open_save, paper, point_to, settle, stroke, tap_head,
+  count_heads, drag_through, draw_forked_beast, head_place, name_beast, news, old_save_of_chain,
+  open_page, open_save, paper, point_to, points, saved, settle, store_save, stroke, take_up,
+  tap_head,
 }
-import ./bracket_helpers { hydra_of }
 
 with test_tabs
 
@@ -48,7 +49,7 @@ test "blank paper stays blank after a reload, with the pen ready for the body an
   tab.click("Draw your own")
   tab.reload()
   expect count_heads(tab) == 0 and news(tab) == "Draw a big loop for the body."
-  stroke(tab, page_helpers.points([(0, -60), (100, 10), (70, 70), (-70, 70), (-100, 10)]))
+  stroke(tab, points([(0, -60), (100, 10), (70, 70), (-70, 70), (-100, 10)]))
   expect news(tab) == "Now draw a neck, from the body outward."
 }
 
@@ -74,10 +75,7 @@ type Doing =
   | asking
 
 fn Doing.start(self, tab: BrowserTab) {
-  if self is :drawing | :changing_a_mind {
-    tab.click("Pen")
-    settle()
-  }
+  if self is :drawing | :changing_a_mind { take_up(tab, "Pen") }
 
   match self {
     :hacking => tab.click("Unleash Hercules")
@@ -93,7 +91,7 @@ fn Doing.start(self, tab: BrowserTab) {
     :naming => tab.click("Make a poster")
     :hatching => {}
     :asking => {
-      page_helpers.name_beast(tab, "Otto")
+      name_beast(tab, "Otto")
       tab.click("Surprise me")
       expect tab.is_visible("Replace it")
     }
@@ -135,11 +133,11 @@ test "whatever this tab is doing, a beast that another tab saves is kept, or is 
   theirs = text_of(Saved { battle: Battle { hydra: stock.hydra_from(first_seed), slashes: 77 } })
   tab = open_page()
   doing.start(tab)
-  tab.store(:local, "hydra-pen", theirs, is_heard: is_heard)
+  store_save(tab, theirs, is_heard: is_heard)
   doing.finish(tab, is_heard)
   if tab.is_enabled("Undo") { tab.click("Undo") }
   expect tab.texts(css("#heads, #slashes")) == ["8", "77"]
-  expect tab.stored(:local, "hydra-pen") == theirs
+  expect saved(tab) == theirs
 }
 
 test "a beast that can't be saved stays on the paper, and can be slashed again" {
@@ -154,9 +152,7 @@ test "a beast that can't be saved stays on the paper, and can be slashed again" 
 }
 
 test "a save that can't be read gives the first beast" {
-  tab = open_blank_tab()
-  tab.store(:local, "hydra-pen", `{"battle":{"hydra":{"body":[]}}}`)
-  tab.visit("/")
+  tab = open_save(`{"battle":{"hydra":{"body":[]}}}`)
   expect count_heads(tab) == 8
 }
 
@@ -171,9 +167,7 @@ test "a save with too many necks isn't read" {
 
 test "the deepest beast that the pen allows can be read back" {
   hydra = hydra_of("(".repeat(most_joints - 1) + "o" + ")".repeat(most_joints - 1))
-  tab = open_blank_tab()
-  tab.store(:local, "hydra-pen", text_of(Saved { battle: Battle { hydra } }))
-  tab.visit("/")
+  tab = open_save(text_of(Saved { battle: Battle { hydra } }))
   expect tab.count(css("#paper .neck")) == 24
 }
 
@@ -188,9 +182,8 @@ test "the deepest doodle can be read back" {
 test "a save with 24 necks end to end can be drawn on, and one with 25 gives the first beast" {
   tab = open_save(old_save_of_chain(24))
   expect count_heads(tab) == 1
-  tab.click("Pen")
-  settle()
-  stroke(tab, page_helpers.points([(0, 40), (200, 40), (400, 40)]))
+  take_up(tab, "Pen")
+  stroke(tab, points([(0, 40), (200, 40), (400, 40)]))
   expect count_heads(tab) == 2
   tab.close()
   expect count_heads(open_save(old_save_of_chain(25))) == 8
@@ -210,7 +203,7 @@ test "a head comes off even if no copy fits, and the page says why nothing grew 
   set_time_limit(120s)
   tab = open_blank_tab()
   hydra = hydra_of("(oo)(" + "o".repeat(496) + ")")
-  tab.store(:local, "hydra-pen", text_of(Saved { battle: Battle { hydra } }))
+  store_save(tab, text_of(Saved { battle: Battle { hydra } }))
   tab.set_reduced_motion(true)
   tab.visit("/")
   settle()
@@ -223,11 +216,10 @@ test "a head comes off even if no copy fits, and the page says why nothing grew 
 
 test "undoing back to an earlier beast brings all of it into view" {
   tab = open_page()
-  tab.click("Pen")
-  settle()
-  whole = tab.attribute(page_helpers.paper(), "viewBox")
+  take_up(tab, "Pen")
+  whole = tab.attribute(paper(), "viewBox")
   draw_forked_beast(tab)
   for _ in 0..4 { tab.click("Undo") }
   settle()
-  expect count_heads(tab) == 8 and tab.attribute(page_helpers.paper(), "viewBox") == whole
+  expect count_heads(tab) == 8 and tab.attribute(paper(), "viewBox") == whole
 }

@@ -1,5 +1,6 @@
 // The first beast is (oo)(o(ooo)o)o, in the brackets of bracket_helpers.tests.
-import test_tabs { BrowserTab, css, wait }
+import test_tabs { BrowserTab, css }
+import ./bracket_helpers { kinked, square_body }
 import ./hydra { Hydra }
 import ./lunch { Lunch }
 import ./neck { Dot, Neck, Pose }
@@ -7,7 +8,6 @@ import ./page_helpers {
   count_heads, drag_through, head_place, news, open_page, open_page_with, paper, point_to, points,
   settle, store_beast, stroke, tap_head,
 }
-import ./bracket_helpers { kinked, square_body }
 
 with test_tabs
 

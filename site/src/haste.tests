@@ -1,26 +1,18 @@
 // Buttons that are pressed twice in a row.
 import random
-import test_tabs { BrowserTab, css, open_blank_tab, wait }
+import test_tabs { BrowserTab, css, wait }
 import ./bestiary_helpers { add_beast, cards_shown, on_card, open_bestiary, shows_cards }
+import ./bracket_helpers { square_body }
 import ./geometry { Point }
 import ./hydra { Hydra }
 import ./neck { Dot, Neck }
 import ./page_helpers {
-  click_here, count_heads, in_top_layer, news, open_page_with, store_beast, name_beast,
-  open_beast_of_45_heads, point_in_window, settle, tap_head,
+  click_here, count_heads, head_place, in_top_layer, name_beast, news, open_beast_of_45_heads,
+  open_page_with, open_phone, paper, point_in_window, point_to, saved, settle, store_beast,
+  tap_head,
 }
-import ./bracket_helpers { square_body }
 
 with test_tabs
-
-fn open_phone(width: Int, height: Int) -> BrowserTab {
-  tab = open_blank_tab()
-  tab.add_touch_screen()
-  tab.resize(width, height)
-  tab.visit("/")
-  tab.set_frame_rate(4)
-  tab
-}
 
 fn middle_of(tab: BrowserTab, target: Str) -> Point {
   box = tab.bounding_box(target)
@@ -56,8 +48,6 @@ test "two taps on Let it go leave the card, and a yes after reading the question
   tab.tap("Yes, let it go")
   expect shows_cards(tab, [])
 }
-
-fn saved(tab: BrowserTab) -> Text? { tab.stored(:local, "hydra-pen") }
 
 test "a double click on Keep it leaves the beast and Redo, and a later click on a face works" {
   set_time_limit(300s)
@@ -139,7 +129,7 @@ test "at any size, a second press within a second does nothing to what the first
     }
   }
 
-  expect tab.attribute(page_helpers.paper(), "aria-label") == "Blank paper"
+  expect tab.attribute(paper(), "aria-label") == "Blank paper"
 }
 
 fn in_top_dialog(tab: BrowserTab, label: Str) -> Text {
@@ -172,7 +162,7 @@ test "presses in a row all count, where the same thing is under the pointer each
   tab = open_page_with(wall_of_faces())
   settle()
   for _ in 0..3 {
-    page_helpers.point_to(tab, page_helpers.head_place(tab, 0))
+    point_to(tab, head_place(tab, 0))
     click_here(tab)
   }
 

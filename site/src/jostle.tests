@@ -1,10 +1,10 @@
 import random
 import ./battle { Battle }
-import ./random_beast_helpers { random_drawing }
+import ./bracket_helpers { hydra_of, kinked }
 import ./geometry { evenly_along }
 import ./pen
+import ./random_beast_helpers { random_drawing }
 import ./skeleton { Figure, bones_of }
-import ./bracket_helpers { hydra_of, kinked }
 
 fn tips(jostle: Jostle, bones: [Bone]) -> List<Point> {
   jostle.limbs(bones).map(limb => limb.tip.origin)

@@ -5,6 +5,9 @@ import ./battle { Battle }
 import ./geometry { Point }
 import ./hydra { Hydra }
 
+// It's spelled out apart from the page's own, so that the tests notice if that changes.
+const save_key = "hydra-pen"
+
 pub fn paper() -> Text { css("#paper") }
 
 // Opens the page, and waits for the first beast to hatch.
@@ -22,14 +25,29 @@ pub fn open_battle(battle: Battle) -> BrowserTab { open_save(save_of_battle(batt
 
 pub fn open_save(text: Str) -> BrowserTab {
   tab = open_blank_tab()
-  tab.store(:local, "hydra-pen", text)
+  store_save(tab, text)
   tab.visit("/")
   tab.set_frame_rate(4)
   tab
 }
 
-// An open page takes this for the work of another tab.
-pub fn store_beast(tab: BrowserTab, hydra: Hydra) { tab.store(:local, "hydra-pen", save_of(hydra)) }
+pub fn open_phone(width: Int, height: Int) -> BrowserTab {
+  tab = open_blank_tab()
+  tab.add_touch_screen()
+  tab.resize(width, height)
+  tab.visit("/")
+  tab.set_frame_rate(4)
+  tab
+}
+
+pub fn saved(tab: BrowserTab) -> Text? { tab.stored(:local, save_key) }
+
+// An open page takes this for the work of another tab. It gets no event for one that isn't heard.
+pub fn store_save(tab: BrowserTab, text: Str, is_heard: Bool = true) {
+  tab.store(:local, save_key, text, is_heard: is_heard)
+}
+
+pub fn store_beast(tab: BrowserTab, hydra: Hydra) { store_save(tab, save_of(hydra)) }
 
 fn save_of(hydra: Hydra) -> Text { save_of_battle(Battle { hydra }) }
 
@@ -75,6 +93,13 @@ pub fn count_heads(tab: BrowserTab) -> Int { tab.count(css("#paper .head")) }
 pub fn tool_in_hand(tab: BrowserTab) -> Text {
   tab.texts(css("[aria-label=Tool] [aria-pressed=true]")).join("")
 }
+
+pub fn take_up(tab: BrowserTab, tool: Str) {
+  tab.click(tool)
+  settle()
+}
+
+pub fn is_asking(tab: BrowserTab) -> Bool { tab.is_visible("Replace your beast?") }
 
 pub fn news(tab: BrowserTab) -> Text { tab.texts(css(".news")).join("") }
 

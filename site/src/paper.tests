@@ -1,13 +1,13 @@
 import math { tau }
 import test_tabs { BrowserTab, css }
+import ./bracket_helpers { kinked, square_body }
 import ./geometry { Point }
 import ./hydra { Hydra }
 import ./neck { Neck, Dot, Pose }
 import ./page_helpers {
   count_heads, drag_through, draw_body, draw_forked_beast, head_place, news, open_page,
-  open_page_with, paper, point_in_window, points, settle, stroke, tap_head,
+  open_page_with, paper, point_in_window, points, settle, stroke, take_up, tap_head,
 }
-import ./bracket_helpers { kinked, square_body }
 
 with test_tabs
 
@@ -52,8 +52,7 @@ test "a body that's drawn by going round more than once takes necks, also after 
   draw_in_window(tab, points([(480, 540), (480, 420), (480, 300)]))
   expect tab.texts(css("#heads, #votes")) == ["1", "1"]
   tab.reload()
-  tab.click("Pen")
-  settle()
+  take_up(tab, "Pen")
   body = tab.bounding_box(css("#paper .body"))
   start = Point(body.x + 0.6 * body.width, body.y + 0.7 * body.height)
   draw_in_window(tab, [start, start.plus(Point(250.0, 0.0))])
@@ -65,8 +64,7 @@ test "forking a trunk whose heads are jostling moves no face, old or new" {
   forks = [kinked(:pizza, turn: -3), kinked(:salad, turn: 3)].list()
   hydra.sprout([], Neck { ..kinked(:cake, forks), pose: Pose { root: Dot { y: -60 } } })
   tab = open_page_with(hydra)
-  tab.click("Pen")
-  settle()
+  take_up(tab, "Pen")
   faces = [head_place(tab, 0), head_place(tab, 1), Point(250.0, -110.0)]
   drag_through(tab, points([(8, -110), (100, -110), (250, -110)]))
   tab.pointer_up()
@@ -76,8 +74,7 @@ test "forking a trunk whose heads are jostling moves no face, old or new" {
 test "copies are drawn with the strokes of their original" {
   tab = open_page()
   draw_forked_beast(tab)
-  tab.click("Sword")
-  settle()
+  take_up(tab, "Sword")
   tap_head(tab, 1)
 
   // The necks are drawn in reverse, so each of the three branches is a fork and then its trunk.
@@ -104,8 +101,7 @@ test "the page leads a doodler through it, and explains each slip" {
   expect news(tab) == "That's too short for a neck. Draw it further out."
   stroke(tab, points([(0, 0), (0, -200)]))
   expect news(tab).starts_with("Start a stroke partway up a neck") and count_heads(tab) == 1
-  tab.click("Sword")
-  settle()
+  take_up(tab, "Sword")
   tap_head(tab, 0)
   expect news(tab) == "That was the last head. Hercules lunches alone."
   expect tab.texts(css(".ballot-box h2")) == ["Lunch is off"]
@@ -113,8 +109,7 @@ test "the page leads a doodler through it, and explains each slip" {
 
 test "tapping a face with the pen changes its vote" {
   tab = open_page()
-  tab.click("Pen")
-  settle()
+  take_up(tab, "Pen")
   tap_head(tab, 3)
   expect news(tab) == "On second thought: Salad." and count_heads(tab) == 8
   expect tab.texts(css(".ballot-box li")).has("Salad 2")

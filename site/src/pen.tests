@@ -1,10 +1,10 @@
 import math { tau }
 import random
 import ./battle { Battle }
-import ./random_beast_helpers { random_drawing, regrowing_heads }
+import ./bracket_helpers { brackets_of, kinked, square_body }
 import ./hydra { Parts }
 import ./neck { Dot }
-import ./bracket_helpers { brackets_of, kinked, square_body }
+import ./random_beast_helpers { random_drawing, regrowing_heads }
 
 fn trail_of(corners: [(Int, Int)]) -> List<Point> {
   evenly_along(corners.map(((x, y)) => Point(F64(x), F64(y))), 50)

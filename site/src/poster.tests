@@ -2,14 +2,14 @@
 import codec
 import test_tabs { TestFile, becomes_true }
 import ./battle { Battle }
-import ./random_beast_helpers { overgrown }
+import ./bracket_helpers { kinked, square_body }
 import ./geometry { Bounds, Point }
 import ./hydra { Hydra }
 import ./lunch { Lunch }
 import ./neck { Dot, Neck, Pose, count_necks }
-import ./png_helpers { Picture, read_png }
 import ./page_helpers { open_battle, open_page_with }
-import ./bracket_helpers { kinked, square_body }
+import ./png_helpers { Picture, read_png }
+import ./random_beast_helpers { overgrown }
 
 with test_tabs
 

@@ -1,9 +1,9 @@
 import test_tabs { becomes_true, css }
+import ./bracket_helpers { hydra_of }
 import ./page_helpers {
   count_heads, draw_body, faces_in_inset, name_beast, names_on_poster, old_save_of_chain, open_page,
-  open_page_with, open_save, points, stroke, tap_head,
+  open_page_with, open_save, points, settle, stroke, take_up, tap_head,
 }
-import ./bracket_helpers { hydra_of }
 
 with test_tabs
 
@@ -24,13 +24,13 @@ test "the poster shows the beast, its story and its vote" {
 test "the inset comes with the first slash, goes with its Undo, and outlasts a reload" {
   tab = open_page_with(hydra_of("(oo)(ooo)ooo"))
   expect faces_in_inset(tab) is none
-  page_helpers.settle()
+  settle()
   tap_head(tab, 0)
   expect faces_in_inset(tab) == 8
   tab.click("Undo")
   expect faces_in_inset(tab) is none
   tab.click("Redo")
-  page_helpers.settle()
+  settle()
   tap_head(tab, 0)
   tab.reload()
   expect tab.texts(css("#slashes")) == ["2"] and faces_in_inset(tab) == 8
@@ -38,7 +38,7 @@ test "the inset comes with the first slash, goes with its Undo, and outlasts a r
 
 test "a beast that was saved after a slash, without its doodle, gets no inset" {
   tab = open_save(old_save_of_chain(3, slashes: 3))
-  page_helpers.settle()
+  settle()
   tap_head(tab, 0)
   expect tab.texts(css("#slashes")) == ["4"] and faces_in_inset(tab) is none
 }
@@ -80,7 +80,7 @@ test "copies that are still sprouting are full grown on the poster, and Hercules
   tab.click("Unleash Hercules")
   tab.click("Make a poster")
   expect tab.count(css(`#poster .head:not([transform$="scale(1.00)"])`)) == 0
-  page_helpers.settle()
+  settle()
   expect tab.texts(css("#poster .story"))[0].ends_with("after 1 slash")
 }
 
@@ -135,7 +135,7 @@ test "a drawing keeps its name through strokes, and doesn't leave it to the next
   for button in ["Undo", "Undo", "Redo"] { tab.click(button) }
   expect names_on_poster(tab) == ["Blob", "Blob"]
   tab.click("Undo")
-  page_helpers.settle()
+  settle()
   stroke(tab, points([(0, -60), (100, 10), (70, 70), (-70, 70), (-100, 10)]))
   expect names_on_poster(tab) == ["", "The Headless Hydra"]
 }
@@ -146,8 +146,7 @@ test "with no name but spaces, the poster has the suggested one, which follows t
   name_beast(tab, each("", "   ", "\u{a0}\u{3000}"))
   tab.reload()
   expect names_on_poster(tab) == ["", "The Great Pizza Hydra"]
-  tab.click("Pen")
-  page_helpers.settle()
+  take_up(tab, "Pen")
   tap_head(tab, 0)
   expect names_on_poster(tab) == ["", "The Great Noodle Hydra"]
 }

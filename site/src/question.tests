@@ -1,12 +1,8 @@
 import test_tabs { BrowserTab, becomes_true, css }
 import ./bestiary_helpers { add_and_replace, add_beast, cards_shown, open_bestiary, press_on_card }
-import ./page_helpers { name_beast, names_on_poster, open_page }
+import ./page_helpers { is_asking, name_beast, names_on_poster, open_page, saved, store_save }
 
 with test_tabs
-
-fn is_asking(tab: BrowserTab) -> Bool { tab.is_visible("Replace your beast?") }
-
-fn saved(tab: BrowserTab) -> Text? { tab.stored(:local, "hydra-pen") }
 
 fn press(tab: BrowserTab, button: Str) {
   if button.starts_with("Open") { press_on_card(tab, 1, button) } else { tab.click(button) }
@@ -76,7 +72,7 @@ test "nothing is replaced if another tab has changed the beast, even before this
   tab = open_with_otto()
   theirs = (saved(tab) else "").replace("Otto", "Trudy")
   tab.click("Surprise me")
-  tab.store(:local, "hydra-pen", theirs, is_heard: false)
+  store_save(tab, theirs, is_heard: false)
   tab.click(each("Replace it", "Add it and replace"))
   expect becomes_true(30s, () => not is_asking(tab))
   expect saved(tab) == theirs and names_on_poster(tab)[0] == "Trudy"

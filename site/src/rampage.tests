@@ -1,7 +1,10 @@
 import test_tabs { css, wait }
-import ./geometry { Point }
-import ./page_helpers { count_heads, draw_body, news, open_page, points, store_beast, stroke }
 import ./bracket_helpers { hydra_of }
+import ./geometry { Point }
+import ./page_helpers {
+  count_heads, draw_body, news, old_save_of_chain, open_page, paper, points, saved, store_beast,
+  store_save, stroke,
+}
 
 with test_tabs
 
@@ -30,7 +33,7 @@ test "he stops when someone else touches the paper, or undoes" {
 test "he stops for the arrow keys, so that the head that they pick stays picked" {
   tab = open_page()
   tab.click("Unleash Hercules")
-  tab.press_in(page_helpers.paper(), "right")
+  tab.press_in(paper(), "right")
   wait(2s)
   expect tab.texts(css("#slashes")) == ["1"] and tab.count(css(".scared")) == 1
 }
@@ -61,9 +64,9 @@ test "he doesn't write over another tab's beast that he hasn't heard of yet" {
   tab = open_page()
   tab.click("Unleash Hercules")
   wait(1s)
-  theirs = page_helpers.old_save_of_chain(3)
-  tab.store(:local, "hydra-pen", theirs, is_heard: false)
+  theirs = old_save_of_chain(3)
+  store_save(tab, theirs, is_heard: false)
   wait(5s)
-  expect tab.stored(:local, "hydra-pen") == theirs
+  expect saved(tab) == theirs
   expect count_heads(tab) == 1 and tab.is_enabled("Unleash Hercules")
 }

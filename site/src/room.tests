@@ -1,7 +1,7 @@
 import random
 import ./battle { Battle }
-import ./random_beast_helpers { random_drawing, regrowing_heads }
 import ./bracket_helpers { kinked, square_body }
+import ./random_beast_helpers { random_drawing, regrowing_heads }
 
 // A trunk that leans and bends, so that its joint faces an odd way.
 fn crooked_hydra() -> Hydra {

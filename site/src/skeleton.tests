@@ -1,5 +1,5 @@
-import ./neck { Degrees }
 import ./bracket_helpers { hydra_of, kinked, square_body }
+import ./neck { Degrees }
 
 // The angle at each corner of a line, which is what makes it look hand-drawn.
 fn corners(line: [Point]) -> List<F64> {
