@@ -1,7 +1,5 @@
 import test_tabs { BrowserTab, css, open_blank_tab, open_tab }
-import ./page_helpers {
-  count_heads, news, open_page, open_phone, paper, settle, tap_head, tool_in_hand,
-}
+import ./page_helpers { count_heads, news, open_page, paper, settle, tap_head, tool_in_hand }
 
 with test_tabs
 
@@ -36,30 +34,11 @@ test "naming the beast doesn't set off a shortcut" {
   expect count_heads(tab) == 7 and tab.count(css("#poster")) == 1
 }
 
-test "it fits a phone" {
-  tab = open_phone(360, 740)
-  expect not tab.overflows_horizontally(css("html, .tools, .ballot-box"))
-  expect tab.bounding_box(paper()).height > 300.0
-  tab.click("Make a poster")
-  expect not tab.overflows_horizontally(css("dialog"))
-}
-
-test "it fits the smallest phone" {
-  tab = open_blank_tab()
-  if each(true, false) { tab.add_touch_screen() }
-  tab.resize(320, 568)
-  tab.visit("/")
-  expect not tab.overflows_horizontally(css("html"))
-  for label in ["Bestiary", "Draw your own", "Surprise me", "Make a poster"] {
-    box = tab.bounding_box(label)
-    expect box.x >= 0.0 and box.x + box.width <= 320.0 and not tab.overflows_horizontally(label)
-  }
-}
-
 // The widths go up from the smallest phone's, and fall on each side of the style sheets' breaks.
 fn expect_to_fit_any_width(tab: BrowserTab) {
-  for width in [320, 335, 359, 360, 414, 540, 671, 672, 768, 959, 960, 1215, 1216] {
-    tab.resize(width, 568)
+  widths = [320, 335, 359, 360, 414, 540, 671, 672, 768, 959, 960, 1215, 1216]
+  for (width, height) in [(360, 740)] + widths.map(width => (width, 568)) {
+    tab.resize(width, height)
     spills = tab.overflows_horizontally(css("html, .tools, .ballot-box, dialog, .shelf, button"))
     cut_off = tab.bounding_boxes(css("button, dialog"))
       .filter(box => box.x < 0.0 or box.x + box.width > F64(width))
@@ -71,8 +50,16 @@ test "at any width from 320, the page and each dialog fit, with all of their but
   set_time_limit(300s)
   tab = open_blank_tab()
   if each(true, false) { tab.add_touch_screen() }
+  tab.resize(320, 568)
   tab.visit("/")
   tab.set_frame_rate(4)
+  for label in ["Bestiary", "Draw your own", "Surprise me", "Make a poster"] {
+    expect tab.is_visible(label)
+  }
+
+  // A taller phone has room left for the paper.
+  tab.resize(360, 740)
+  expect tab.bounding_box(paper()).height > 300.0
   expect_to_fit_any_width(tab)
   for button in ["Unleash Hercules", "How it works", "Got it", "Make a poster"] {
     tab.press_in(button, "enter")

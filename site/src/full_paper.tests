@@ -30,6 +30,18 @@ fn tally(tab: BrowserTab) -> Text {
   "necks {tab.count(css("#paper .neck"))}, heads {heads}, slashes {slashes}"
 }
 
+test "a head comes off even if no copy fits, and the page says why nothing grew back" {
+  set_time_limit(120s)
+  tab = open_page_with(hydra_of("(oo)(" + "o".repeat(496) + ")"))
+  tab.set_reduced_motion(true)
+  settle()
+  point_to(tab, head_place(tab, 0))
+  expect news(tab) == "Room is short. Nothing will grow back. 498 heads will become 497."
+  tap_head(tab, 0)
+  expect news(tab) == "Snick! The paper ran out of room. Nothing grew back. 498 heads became 497."
+  expect tab.texts(css("#heads, #slashes")) == ["497", "1"] and tab.is_enabled("Undo")
+}
+
 test "the preview marks a branch and its joint only if a copy will fit" {
   set_time_limit(120s)
   tab = open_orchard("((ooo))" + "(o)".repeat(247), "2 copies")

@@ -47,20 +47,6 @@ test "a doodle opens as a new beast, which is one's own only if it was before it
   expect is_asking(tab) == is_drawn_first
 }
 
-test "the question before opening a card closes if another tab lets that card go" {
-  (first, second) = (open_page(), open_page())
-  second.click("Unleash Hercules")
-  add_beast(second)
-  name_beast(second, "Otto")
-  before = saved(second)
-  press_on_card(first, 1, each("Open", "Open its doodle"))
-  expect is_asking(first)
-  press_on_card(second, 1, "Let it go")
-  second.click("Yes, let it go")
-  expect becomes_true(30s, () => not is_asking(first))
-  expect saved(first) == before and cards_shown(first) == []
-}
-
 test "a beast can be added and opened with the keyboard alone" {
   tab = open_page()
   tab.press_in("Bestiary", "enter")

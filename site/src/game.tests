@@ -1,4 +1,4 @@
-import test_tabs { BrowserTab, css, open_blank_tab, wait }
+import test_tabs { BrowserTab, css, wait }
 import ./bracket_helpers { hydra_of }
 import ./hydra { most_joints }
 import ./page_helpers {
@@ -197,21 +197,6 @@ test "a beast that has been slashed 4294967295 times can be slashed again" {
   expect not tab.screen().contains("Something went wrong")
   tab.click("Draw your own")
   expect tab.is_visible("Replace it")
-}
-
-test "a head comes off even if no copy fits, and the page says why nothing grew back" {
-  set_time_limit(120s)
-  tab = open_blank_tab()
-  hydra = hydra_of("(oo)(" + "o".repeat(496) + ")")
-  store_save(tab, text_of(Saved { battle: Battle { hydra } }))
-  tab.set_reduced_motion(true)
-  tab.visit("/")
-  settle()
-  point_to(tab, head_place(tab, 0))
-  expect news(tab) == "Room is short. Nothing will grow back. 498 heads will become 497."
-  tap_head(tab, 0)
-  expect news(tab) == "Snick! The paper ran out of room. Nothing grew back. 498 heads became 497."
-  expect tab.texts(css("#heads, #slashes")) == ["497", "1"] and tab.is_enabled("Undo")
 }
 
 test "undoing back to an earlier beast brings all of it into view" {
