@@ -85,6 +85,35 @@ class Tab:
         self.run("button('%s').click()" % label)
 
 
+class Window(Tab):
+    """A tab of 1280 by 800 with a mouse, in which the beast is at rest at once."""
+
+    def __init__(self, browser):
+        super().__init__(browser)
+        browser.call("Emulation.setDeviceMetricsOverride", self.session, width=1280, height=800,
+                     deviceScaleFactor=1, mobile=False)
+        browser.call("Emulation.setEmulatedMedia", self.session,
+                     features=[{"name": "prefers-reduced-motion", "value": "reduce"}])
+
+    def drag(self, *places, button="left"):
+        """Presses and drags, and returns a function that lets go."""
+        def send(kind, place):
+            return self.browser.send("Input.dispatchMouseEvent", self.session, type=kind,
+                                     x=place[0], y=place[1], button=button, clickCount=1)
+
+        self.browser.reply_to(send("mousePressed", places[0]))
+        for place in places[1:]:
+            self.browser.reply_to(send("mouseMoved", place))
+        return lambda: send("mouseReleased", places[-1])
+
+
+def eventually(condition, complaint):
+    deadline = time.monotonic() + 30
+    while not condition():
+        assert time.monotonic() < deadline, complaint
+        time.sleep(0.05)
+
+
 def run_in_browser(check, files=Files):
     """Serves the site, and gives `check` a browser that has nothing saved."""
     program = os.environ.get("CHROME") or os.environ.get("CHROME_PATH") or shutil.which("chromium")

@@ -7,6 +7,7 @@ saved.
 """
 import contextlib, json, threading, time
 import chromium
+from chromium import eventually
 
 is_held, may_go_on = threading.Event(), threading.Event()
 
@@ -49,13 +50,9 @@ class Files(chromium.Files):
         self.end_headers()
 
 
-class Window(chromium.Tab):
+class Window(chromium.Window):
     def __init__(self, browser):
         super().__init__(browser)
-        browser.call("Emulation.setDeviceMetricsOverride", self.session, width=1280, height=800,
-                     deviceScaleFactor=1, mobile=False)
-        browser.call("Emulation.setEmulatedMedia", self.session,
-                     features=[{"name": "prefers-reduced-motion", "value": "reduce"}])
         self.run(SPY + "window.saves = []")
 
     def saves(self):
@@ -68,17 +65,6 @@ class Window(chromium.Tab):
         time.sleep(0.3)
         return json.loads(self.run("""const box = all('%s')[0].getBoundingClientRect();
             JSON.stringify([box.x + box.width / 2, box.y + box.height / 2])""" % selector))
-
-    def drag(self, *places):
-        """Presses and drags, and returns a function that lets go."""
-        def send(kind, place):
-            return self.browser.send("Input.dispatchMouseEvent", self.session, type=kind,
-                                     x=place[0], y=place[1], button="left", clickCount=1)
-
-        self.browser.reply_to(send("mousePressed", places[0]))
-        for place in places[1:]:
-            self.browser.reply_to(send("mouseMoved", place))
-        return lambda: send("mouseReleased", places[-1])
 
     def later(self, code):
         return lambda: self.run("setTimeout(() => { %s })" % code)
@@ -124,13 +110,6 @@ def naming(window):
     return window.later("""const field = all('dialog input')[0];
         field.value = 'Otto';
         field.dispatchEvent(new InputEvent('input', {bubbles: true}))""")
-
-
-def eventually(condition, complaint):
-    deadline = time.monotonic() + 30
-    while not condition():
-        assert time.monotonic() < deadline, complaint
-        time.sleep(0.05)
 
 
 @contextlib.contextmanager

@@ -57,6 +57,21 @@ test "a click cuts the previewed head, though its face has moved away from the p
   expect tab.texts(css("#heads, #slashes")) == ["18", "2"]
 }
 
+test "a preview outlasts a nudge of 2 pixels but not of 3, and a click then cuts nothing" {
+  tab = open_page()
+  point_in_window(tab, Point(458.0, 327.0))
+  click_here(tab)
+  point_in_window(tab, Point(546.0, 209.0))
+  wait(3s)
+  expect news(tab).ends_with("15 heads will become 18.")
+  point_in_window(tab, Point(548.0, 209.0))
+  expect news(tab).ends_with("15 heads will become 18.")
+  point_in_window(tab, Point(549.0, 209.0))
+  expect heads_promised(tab) is none
+  click_here(tab)
+  expect tab.texts(css("#heads, #slashes")) == ["15", "1"]
+}
+
 fn saved_battle(tab: BrowserTab) -> Battle { json.decode<NamedBeast>(saved(tab) else "").battle }
 
 // The route of the head that looks scared.
@@ -154,6 +169,19 @@ test "the beast can be fought with the keyboard" {
   tab.press("enter")
   tab.press("enter")
   expect tab.texts(css("#heads, #slashes")) == ["9", "1"]
+}
+
+test "the up and down arrows pick heads too, and Space cuts one, but Ctrl and Enter don't" {
+  tab = open_page()
+  tab.press_in(paper(), "up")
+  expect news(tab)
+    == "This head is right on the body, so nothing will grow back. 8 heads will become 7."
+  tab.press("down")
+  expect news(tab).ends_with("8 heads will become 9.")
+  tab.press("ctrl+enter")
+  expect tab.texts(css("#heads, #slashes")) == ["8", "0"]
+  tab.press("space")
+  expect tab.texts(css("#votes, #heads, #slashes")) == ["9", "9", "1"]
 }
 
 test "Enter doesn't cut some other head, once another tab has cut the one that was picked" {

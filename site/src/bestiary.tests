@@ -4,7 +4,9 @@ import ./bestiary_helpers { add_beast, cards_shown, on_card, open_bestiary, pres
 import ./bracket_helpers { hydra_of }
 import ./caption
 import ./lunch { Lunch }
-import ./page_helpers { count_heads, name_beast, open_page, open_page_with, saved, tap_head }
+import ./page_helpers {
+  count_heads, name_beast, open_page, open_page_with, saved, store_beast, tap_head,
+}
 
 with test_tabs
 
@@ -86,6 +88,14 @@ test "a card that's damaged says so, keeps its place and spoils no other" {
   expect shows_cards(tab, ["Trudy: 1 head, 0 slashes", "Ida: 1 head, 0 slashes"])
 }
 
+test "what blank paper is saved as can't be read as a card" {
+  tab = open_page()
+  tab.store_file("{folder}1_a", `{"name":""}`)
+  open_bestiary(tab)
+  expect tab.texts(css(".specimen h3")) == ["This card can't be read"]
+  expect tab.texts(css(".specimen button")) == ["Let it go"]
+}
+
 test "two tabs that add at once make one card, and both show it" {
   (first, second) = (open_page(), open_page())
   for tab in [first, second] { open_bestiary(tab) }
@@ -161,4 +171,15 @@ test "a crowded beast's picture still has every neck and face" {
 
   // Every fourth neck is a trunk, and those take the second, fourth and sixth dishes in turn.
   expect faces == [40, 20, 40, 20, 40, 20]
+}
+
+test "a card's picture has drawn faces up to 150 necks, and only dots above that" {
+  set_time_limit(120s)
+  tab = open_page_with(hydra_of("o".repeat(150)))
+  add_beast(tab)
+  store_beast(tab, hydra_of("o".repeat(151)))
+  add_beast(tab)
+  open_bestiary(tab)
+  expect [1, 2].map(n => tab.count(css(".specimen:nth-child({n}) .head"))) == [0, 150]
+  expect [1, 2].map(n => tab.count(css(".specimen:nth-child({n}) .faces"))) == [6, 0]
 }

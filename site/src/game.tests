@@ -47,6 +47,7 @@ test "the beast is still there after a reload" {
 test "blank paper stays blank after a reload, with the pen ready for the body and its necks" {
   tab = open_page()
   tab.click("Draw your own")
+  expect saved(tab) == `{"name":""}`
   tab.reload()
   expect count_heads(tab) == 0 and news(tab) == "Draw a big loop for the body."
   stroke(tab, points([(0, -60), (100, 10), (70, 70), (-70, 70), (-100, 10)]))

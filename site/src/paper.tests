@@ -5,8 +5,9 @@ import ./geometry { Point }
 import ./hydra { Hydra }
 import ./neck { Neck, Dot, Pose }
 import ./page_helpers {
-  count_heads, drag_through, draw_body, draw_forked_beast, head_place, news, open_page,
-  open_page_with, paper, point_in_window, points, settle, stroke, take_up, tap_head,
+  count_heads, drag_through, draw_body, draw_forked_beast, head_place, news, old_save_of_chain,
+  open_page, open_page_with, open_save, paper, point_in_window, points, saved, settle, stroke,
+  take_up, tap_head,
 }
 
 with test_tabs
@@ -37,16 +38,19 @@ fn draw_in_window(tab: BrowserTab, places: [Point]) {
   settle()
 }
 
-test "a body that's drawn by going round more than once takes necks, also after a reload" {
-  set_time_limit(120s)
-  eighths = each(12, 14, 16)
-  tab = open_page()
+// It's 90 pixels in radius, about (480, 540), and is drawn in sixteenths of a turn.
+fn draw_round_body(tab: BrowserTab, sixteenths: Int = 16) {
   tab.click("Draw your own")
   settle()
-  draw_in_window(tab, List.filled_by(2 * eighths + 1, i => {
+  draw_in_window(tab, List.filled_by(sixteenths + 1, i => {
     Point(480.0, 540.0).plus(Point.toward(F64(i) / 16.0 * tau).times(90.0))
   }))
+}
 
+test "a body that's drawn by going round more than once takes necks, also after a reload" {
+  set_time_limit(120s)
+  tab = open_page()
+  draw_round_body(tab, sixteenths: each(24, 28, 32))
   draw_in_window(tab, points([(200, 400), (200, 200)]))
   expect news(tab) == "A neck has to start on the body, or on another neck."
   draw_in_window(tab, points([(480, 540), (480, 420), (480, 300)]))
@@ -137,4 +141,28 @@ test "the paper holds still between strokes" {
   blank = tab.attribute(paper(), "viewBox")
   draw_forked_beast(tab)
   expect tab.attribute(paper(), "viewBox") == blank
+}
+
+test "the view moves after a stroke only if that ran off the paper, and then shows every face" {
+  tab = open_page()
+  draw_round_body(tab)
+  still = tab.attribute(paper(), "viewBox")
+  draw_in_window(tab, points([(480, 540), (390, 420), (300, 300)]))
+  expect count_heads(tab) == 1 and tab.attribute(paper(), "viewBox") == still
+  draw_in_window(tab, points([(480, 540), (480, 280), (480, 20)]))
+  expect count_heads(tab) == 2 and tab.attribute(paper(), "viewBox") != still
+  sheet = tab.bounding_box(paper())
+  for face in tab.bounding_boxes(css("#paper .head")) {
+    expect sheet.x <= face.x <= sheet.x + sheet.width - face.width
+    expect sheet.y <= face.y <= sheet.y + sheet.height - face.height
+  }
+}
+
+test "the pen won't draw on from a face that's 24 necks out, and says why" {
+  tab = open_save(old_save_of_chain(24))
+  take_up(tab, "Pen")
+  face = head_place(tab, 0)
+  stroke(tab, [face, face.plus(Point(400.0, 0.0))])
+  expect news(tab) == "A neck can only have 24 joints. Start nearer the body."
+  expect count_heads(tab) == 1 and saved(tab) == old_save_of_chain(24)
 }

@@ -1,8 +1,11 @@
 import test_tabs { becomes_true, css }
-import ./bracket_helpers { hydra_of }
+import ./bestiary_helpers { add_beast, cards_shown, open_bestiary }
+import ./bracket_helpers { hydra_of, kinked, square_body }
+import ./hydra { Hydra }
+import ./lunch { Lunch }
 import ./page_helpers {
-  count_heads, draw_body, faces_in_inset, name_beast, names_on_poster, old_save_of_chain, open_page,
-  open_page_with, open_save, points, settle, stroke, take_up, tap_head,
+  count_heads, draw_body, faces_in_inset, name_beast, names_on_poster, news, old_save_of_chain,
+  open_page, open_page_with, open_save, points, settle, stroke, take_up, tap_head,
 }
 
 with test_tabs
@@ -182,4 +185,22 @@ test "naming the beast in another tab leaves this one's Undo and Redo" {
   expect first.is_enabled("Redo")
   first.click("Undo")
   expect count_heads(second) == 8 and names_on_poster(second) == ["Otto", "Otto"]
+}
+
+test "a change of mind that breaks a tie gives the poster and the card a new title" {
+  var hydra = Hydra(square_body())
+  for (lunch, turn) in [(Lunch.hero, -60), (:cake, 0), (:pizza, 60)] {
+    hydra.sprout([], kinked(lunch, turn: turn))
+  }
+
+  tab = open_page_with(hydra)
+  expect tab.texts(css(".ballot-box h2")) == ["A 3-way tie"]
+  take_up(tab, "Pen")
+  tap_head(tab, 1)
+  expect news(tab) == "On second thought: Hercules."
+  expect tab.texts(css(".ballot-box h2")) == ["Hercules for lunch"]
+  expect names_on_poster(tab) == ["", "The Hero-Eating Hydra"]
+  add_beast(tab)
+  open_bestiary(tab)
+  expect cards_shown(tab) == ["The Hero-Eating Hydra: 3 heads, 0 slashes"]
 }
