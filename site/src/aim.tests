@@ -3,8 +3,8 @@ import random
 import test_tabs { BrowserTab, css, wait }
 import ./battle { Battle }
 import ./bracket_helpers { hydra_of }
-import ./cards { NamedBeast }
 import ./geometry { Point }
+import ./named_beast { NamedBeast }
 import ./page_helpers {
   click_here, count_heads, head_place, news, open_beast_of_45_heads, open_page, open_page_with,
   paper, point_in_window, point_to, saved, settle, store_beast, take_up, tap_head,
@@ -72,7 +72,9 @@ test "a preview outlasts a nudge of 2 pixels but not of 3, and a click then cuts
   expect tab.texts(css("#heads, #slashes")) == ["15", "1"]
 }
 
-fn saved_battle(tab: BrowserTab) -> Battle { json.decode<NamedBeast>(saved(tab) else "").battle }
+fn saved_battle(tab: BrowserTab) -> Battle {
+  json.decode<NamedBeast>(saved(tab) else "").battle else panic("the paper isn't blank")
+}
 
 // The route of the head that looks scared.
 fn previewed_head(tab: BrowserTab, battle: Battle) -> List<Int>? {

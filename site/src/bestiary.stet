@@ -4,7 +4,8 @@ import browser
 import page
 import storage
 import widgets/dialog
-import ./cards { Card, NamedBeast, Objection, newest_first, next_id, objection_to }
+import ./cards { Card, Objection, newest_first, next_id, objection_to }
+import ./named_beast { NamedBeast }
 import ./narrator { News }
 
 const folder = "bestiary/"
@@ -92,6 +93,8 @@ fn add_in_turn(beast: NamedBeast) {
 }
 
 fn store(beast: NamedBeast) -> Objection? {
+  require beast.battle is not none
+
   await catch_up()
   if @shelf is :unavailable { return :not_stored }
   if objection_to(beast, @cards) is some(objection) { return objection }

@@ -1,37 +1,21 @@
 // The bestiary's cards: what's on one, which beasts they bring back, and when one can be added.
-import json { Json }
-import ./battle { Battle }
-import ./caption { Caption }
+import json
+import ./named_beast { NamedBeast }
 
 pub const most_cards = 24
-
-// All that there is to know about a beast. The name is empty if none was typed.
-pub data NamedBeast { battle: Battle, name: Caption = "" }
-pub NamedBeast is Json { is_saved = true }
-
-pub fn NamedBeast.text(self) -> Text {
-  json.encode_deep(self) catch _ { panic("a hydra is only so deep") }
-}
-
-// Its doodle, as a beast of its own.
-pub fn NamedBeast.doodle(self) -> NamedBeast? {
-  claim (result is none) == (@battle.doodle is none)
-  claim if result is some(beast) and @battle.doodle is some(doodle) {
-    beast.battle.hydra == doodle.hydra
-      and beast.battle.is_drawn == doodle.is_drawn
-      and beast.battle.slashes == 0
-      and beast.name == ""
-  }
-
-  doodle = try @battle.doodle
-  NamedBeast { battle: Battle { hydra: doodle.hydra, is_drawn: doodle.is_drawn } }
-}
 
 // The beast is none if the card can't be read.
 pub data Card { key id: Text, beast: Frozen<NamedBeast>? }
 
+// Blank paper can be saved, but it's no beast for a card.
 pub fn Card.read(take id: Text, text: Str) -> Card {
-  Card { id, beast: json.try_decode<NamedBeast>(text).map(beast => Frozen.of(beast)) }
+  claim if result.beast is some(beast) { beast.battle is not none }
+
+  if json.try_decode<NamedBeast>(text) is some(beast) and beast.battle is not none {
+    return Card { id, beast: Frozen.of(beast) }
+  }
+
+  Card { id, beast: none }
 }
 
 fn Card.is_of(self, beast: NamedBeast) -> Bool { @beast is some(kept) and kept.value == beast }

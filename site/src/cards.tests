@@ -1,5 +1,6 @@
-import ./battle { Doodle }
+import ./battle { Battle, Doodle }
 import ./bracket_helpers { hydra_of }
+import ./caption
 import ./hydra { Hydra, Parts, most_joints }
 import ./pen
 
@@ -9,11 +10,13 @@ fn trudy() -> NamedBeast {
   NamedBeast { battle, name: "Trudy" }
 }
 
+fn battle_of(beast: NamedBeast) -> Battle { beast.battle else panic("it isn't blank paper") }
+
 fn card_of(beast: NamedBeast) -> Card { Card.read("1_a", beast.text()) }
 
 // Beasts that each differ from this one in just one way.
 fn lookalikes(beast: NamedBeast) -> List<NamedBeast> {
-  battle = beast.battle
+  battle = battle_of(beast)
   var talked_round = copy battle
   _ = pen.change_mind(edit talked_round.hydra, [0, 0])
   battles = [
@@ -32,7 +35,7 @@ test "a card brings back its beast and its doodle, and no beast that's only like
   cards = [Card.read("2_b", "damaged"), card_of(beast)]
   expect can_bring_back(cards, beast) and can_bring_back(cards, doodle)
   expect objection_to(beast, cards) == :already_there and objection_to(doodle, cards) is none
-  without_doodle = NamedBeast { ..beast, battle: Battle { ..beast.battle, doodle: none } }
+  without_doodle = NamedBeast { ..beast, battle: Battle { ..battle_of(beast), doodle: none } }
   for other in lookalikes(beast) + lookalikes(doodle) + [without_doodle] {
     expect not can_bring_back(cards, other) and objection_to(other, cards) is none
   }

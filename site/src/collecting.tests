@@ -6,9 +6,9 @@ import ./bestiary_helpers {
   shows_cards,
 }
 import ./bracket_helpers { hydra_of, square_body }
-import ./cards { NamedBeast }
 import ./hydra { Hydra }
 import ./lunch { Lunch }
+import ./named_beast { NamedBeast }
 import ./neck { Dot, Neck, Pose }
 import ./page_helpers {
   count_heads, draw_body, draw_forked_beast, faces_in_inset, head_place, is_asking, name_beast,

@@ -95,7 +95,7 @@ action offer_to_replace(replacement: Replacement) {
 
   game.catch_up()
   if game.is_own() {
-    beast = game.beast() else panic("blank paper is nobody's own")
+    beast = game.beast()
     edition = copy game.edition
     @wanted = replacement
     on_exit(() => {
@@ -134,8 +134,8 @@ fn replace_beast(replacement: Replacement) {
   // Draw your own and Surprise me begin a beast of their own, which has no name.
   spec is_new = replacement is :blank_paper | :surprise
   claim if is_new { Sketchbook.begin called and Sketchbook.rename never called }
-  claim before Sketchbook.begin(_, _, name) {
-    if is_new { name == "" }
+  claim before Sketchbook.begin(_, beast) {
+    if is_new { beast.name == "" }
   }
 
   match replacement {

@@ -2,9 +2,10 @@
 import icons { Icon }
 import widgets/dialog { Dialog }
 import ./bestiary
-import ./cards { Card, NamedBeast, most_cards }
+import ./cards { Card, most_cards }
 import ./commands { run }
 import ./game
+import ./hydra { Hydra }
 import ./picture { Miniature }
 import ./poster
 import ./skeleton { Figure }
@@ -21,7 +22,7 @@ pub view Gallery(on.close) {
         class="primary"
         disabled={game.battle is none}
         aria-busy={bestiary.add.running}
-        on.click={if game.beast() is some(beast) { bestiary.add(beast) }}
+        on.click={if game.battle is not none { bestiary.add(game.beast()) }}
       >
         <Icon name={icons.plus}/>"Add this beast"
       </button>
@@ -52,16 +53,18 @@ pub view Gallery(on.close) {
 
 view CardFace(card: Card, place: Int) {
   live heading: HtmlName = "card-{place}"
-  live title = card.beast.map(beast => {
-    poster.title_of(beast.name, vote.standings(beast.battle.hydra.necks))
-  })
+  live title = if card.beast is some(beast) and beast.battle is some(battle) {
+    poster.title_of(beast.name, vote.standings(battle.hydra.necks))
+  } else {
+    none
+  }
 
   <li class="specimen">
-    if card.beast is some(beast) and @title is some(title) {
-      <Likeness beast={beast} place={place} title={title}/>
+    if card.beast?.battle is some(battle) and @title is some(title) {
+      <Likeness hydra={battle.hydra} place={place} title={title}/>
       <h3 id={@heading}>{title}</h3>
-      heads = vote.count_heads(beast.battle.hydra.necks).with_noun("head", "heads")
-      <p>"{heads}, {Int(beast.battle.slashes).with_noun("slash", "slashes")}"</p>
+      heads = vote.count_heads(battle.hydra.necks).with_noun("head", "heads")
+      <p>"{heads}, {Int(battle.slashes).with_noun("slash", "slashes")}"</p>
     } else {
       <div class="picture lost"><Icon name={icons.file_x}/></div>
       <h3 id={@heading}>"This card can't be read"</h3>
@@ -72,7 +75,7 @@ view CardFace(card: Card, place: Int) {
         <button class="small" aria-describedby={@heading} on.click={run(:open_card(card.id))}>
           "Open"
         </button>
-        if beast.battle.doodle is not none {
+        if beast.battle?.doodle is not none {
           <button class="small" aria-describedby={@heading} on.click={run(:open_doodle(card.id))}>
             "Open its doodle"
           </button>
@@ -89,8 +92,8 @@ view CardFace(card: Card, place: Int) {
   </li>
 }
 
-view Likeness(beast: Frozen<NamedBeast>, place: Int, title: Str) {
-  live figure = Figure.at_rest(beast.battle.hydra)
+view Likeness(hydra: Hydra, place: Int, title: Str) {
+  live figure = Figure.at_rest(hydra)
 
   <Miniature class="picture" number={place} figure={@figure} aria-label="A picture of {title}"/>
 }

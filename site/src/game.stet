@@ -1,13 +1,13 @@
 // The beast that's on the paper, and everything that changes it.
 import browser
-import json { Json }
+import json
 import storage
 import ./battle { Battle, Copies }
 import ./caption { Caption }
-import ./cards { NamedBeast }
 import ./geometry { Point }
 import ./hydra { Hydra, Refusal }
 import ./jostle { Jostle }
+import ./named_beast { NamedBeast }
 import ./narrator { News, Outcome }
 import ./pen { Smudge }
 import ./severed
@@ -20,19 +20,14 @@ import ./vote
 const first_seed = 1
 const save_key = "hydra-pen"
 
-data Saved { battle: Battle? = none, name: Caption = "" }
-Saved is Json
-
-fn text_of(saved: Saved) -> Text {
-  json.encode_deep(saved) catch _ { panic("a hydra is only so deep") }
+fn ready_made(seed: Int) -> NamedBeast {
+  NamedBeast { battle: Battle { hydra: stock.hydra_from(seed), is_drawn: false } }
 }
-
-fn ready_made(seed: Int) -> Battle { Battle { hydra: stock.hydra_from(seed), is_drawn: false } }
 
 live saved = storage.slot(
   save_key,
-  Saved { battle: ready_made(first_seed) },
-  to_text: text_of,
+  ready_made(first_seed),
+  to_text: NamedBeast.text,
   on.outside_change: follow_other_tab(),
 )
 
@@ -41,7 +36,7 @@ data OwnSave { text: Text, is_by_hercules: Bool }
 
 var own_save: OwnSave? = none
 
-var book = Sketchbook(@saved.value.battle, @saved.value.name)
+var book = Sketchbook(@saved.value)
 
 // It's none while the paper is blank.
 pub live battle = @book.battle()
@@ -75,7 +70,7 @@ pub live standings = if @battle is some(battle) {
   vote.standings([])
 }
 
-pub fn beast() -> NamedBeast? { NamedBeast { battle: try @battle, name: @name } }
+pub fn beast() -> NamedBeast { NamedBeast { battle: @battle, name: @name } }
 
 // The beast as it's drawn at this moment.
 pub fn figure() -> Figure {
@@ -104,11 +99,11 @@ pub fn forget_news() { @news = none }
 
 pub fn is_own() -> Bool { @book.is_own() }
 
-pub fn clear_paper() { begin(none) }
+pub fn clear_paper() { begin(NamedBeast {}) }
 
 pub fn hatch_surprise() { begin(ready_made(Random.below(1_000_000_000))) }
 
-pub fn open(opened: NamedBeast) { begin(opened.battle, name: opened.name) }
+pub fn open(take opened: NamedBeast) { begin(opened) }
 
 // Every slash, neck and change of mind comes through here.
 fn commit(take battle: Battle, is_new_step: Bool = true, is_by_hercules: Bool = false) {
@@ -119,7 +114,7 @@ fn commit(take battle: Battle, is_new_step: Bool = true, is_by_hercules: Bool = 
 }
 
 fn save(is_by_hercules: Bool = false) {
-  @saved.set(Saved { battle: @battle, name: @name })
+  @saved.set(beast())
   @own_save = Storage.get(:local, save_key).map(text => OwnSave { text, is_by_hercules })
 }
 
@@ -158,7 +153,7 @@ fn follow_other_tab() {
     @book.rename(@saved.value.name)
     @edition += 1
   } else {
-    @book = Sketchbook(@saved.value.battle, @saved.value.name)
+    @book = Sketchbook(@saved.value)
     jump()
   }
 }
@@ -180,17 +175,17 @@ fn hear_of_save(text: Text?, replaced: Text?) {
   if replaced == @own_save?.text { @own_save = none }
   own = @own_save else return
   if text == own.text { return }
-  theirs = json.try_decode<Saved>(text else return) else return
+  theirs = json.try_decode<NamedBeast>(text else return) else return
 
   // The later beast stays, with the earlier one Undo away, but Hercules gives way to anyone.
   if own.is_by_hercules {
-    his = Saved { battle: @battle, name: @name }
-    @book = Sketchbook(theirs.battle, theirs.name)
-    @book.leave_one_undo_to(his.battle, his.name)
+    his = beast()
+    @book = Sketchbook(theirs)
+    @book.leave_one_undo_to(his)
     jump()
     save()
   } else {
-    @book.leave_one_undo_to(theirs.battle, theirs.name)
+    @book.leave_one_undo_to(theirs)
     @edition += 1
   }
 }
@@ -202,8 +197,8 @@ fn jump() {
   @news = none
 }
 
-fn begin(take battle: Battle?, take name: Caption = "") {
-  @book.begin(battle, name: name)
+fn begin(take next: NamedBeast) {
+  @book.begin(next)
   jump()
   @jostle = Jostle.hatching(@at_rest.bones)
   save()
@@ -221,7 +216,7 @@ fn news_of(refusal: Refusal) -> News {
 pub fn draw(trail: [Point], slack: F64) {
   // A newly drawn body begins a beast of its own, which has no name.
   claim after pen.body_from(_) returned _ { Sketchbook.begin called }
-  claim before Sketchbook.begin(_, _, given) { given == "" }
+  claim before Sketchbook.begin(_, given) { given.name == "" }
   claim Sketchbook.rename never called
 
   @news = none
@@ -234,8 +229,10 @@ pub fn draw(trail: [Point], slack: F64) {
 }
 
 fn add_stroke(trail: [Point], slack: F64) {
-  var next =
-    @battle else return begin(Battle { hydra: Hydra(pen.body_from(trail)), is_drawn: true })
+  var next = @battle else {
+    body = pen.body_from(trail)
+    return begin(NamedBeast { battle: Battle { hydra: Hydra(body), is_drawn: true } })
+  }
 
   // A new head picks one of the three least popular dishes, which keeps the vote lively.
   lunch = @standings[@standings.size - 1 - Random.below(3)].lunch

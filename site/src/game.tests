@@ -131,7 +131,7 @@ fn Doing.finish(self, tab: BrowserTab, is_heard: Bool) {
 test "whatever this tab is doing, a beast that another tab saves is kept, or is an Undo away" {
   set_time_limit(300s)
   (doing, is_heard) = (each(Doing.all), each(true, false))
-  theirs = text_of(Saved { battle: Battle { hydra: stock.hydra_from(first_seed), slashes: 77 } })
+  theirs = NamedBeast { battle: Battle { hydra: stock.hydra_from(first_seed), slashes: 77 } }.text()
   tab = open_page()
   doing.start(tab)
   store_save(tab, theirs, is_heard: is_heard)
@@ -162,13 +162,13 @@ test "a save with too many necks isn't read" {
   for count in [500, 501] {
     necks = List.filled(count, Text(neck)).join(",")
     text = `{"battle":{"hydra":{"body":[{},{"x":90}],"necks":[` + necks + "]}}}"
-    expect (json.try_decode<Saved>(text) is not none) == (count == 500)
+    expect (json.try_decode<NamedBeast>(text) is not none) == (count == 500)
   }
 }
 
 test "the deepest beast that the pen allows can be read back" {
   hydra = hydra_of("(".repeat(most_joints - 1) + "o" + ")".repeat(most_joints - 1))
-  tab = open_save(text_of(Saved { battle: Battle { hydra } }))
+  tab = open_save(NamedBeast { battle: Battle { hydra } }.text())
   expect tab.count(css("#paper .neck")) == 24
 }
 
@@ -176,7 +176,7 @@ test "the deepest doodle can be read back" {
   hydra = hydra_of("(".repeat(most_joints - 1) + "o" + ")".repeat(most_joints - 1))
   var slashed = Battle { hydra }
   slashed.slash(List.filled(most_joints, 0), 2)
-  read_back = json.decode<Saved>(text_of(Saved { battle: slashed }))
+  read_back = json.decode<NamedBeast>(NamedBeast { battle: slashed }.text())
   expect read_back.battle == slashed and slashed.doodle?.hydra == hydra
 }
 

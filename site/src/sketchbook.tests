@@ -10,7 +10,7 @@ test "every beast has the name that it was last given, whatever is undone or red
   moves: [Move; 40],
 ) {
   first = Battle { hydra: hydra_of("o") }
-  var book = Sketchbook(first, "First")
+  var book = Sketchbook(NamedBeast { battle: first, name: "First" })
   var pages: List<Page> = [Page { battle: first, made_by: -1, name: "First" }], at = 0
   for turn, move in moves {
     page = copy pages[at]
@@ -20,15 +20,15 @@ test "every beast has the name that it was last given, whatever is undone or red
     var next: Page? = none
     match move {
       :clear => {
-        book.begin(none)
+        book.begin(NamedBeast {})
         if page.battle is not none { next = Page { battle: none, made_by: turn } }
       }
       :hatch => {
-        book.begin(battle)
+        book.begin(NamedBeast { battle })
         next = Page { battle, made_by: turn }
       }
       :open => {
-        book.begin(battle, name: "Card {turn}")
+        book.begin(NamedBeast { battle, name: "Card {turn}" })
         next = Page { battle, made_by: turn, name: "Card {turn}" }
       }
       :slash | :slash_on | :name | :unname if page.battle is none => {}
@@ -63,10 +63,10 @@ test "every beast has the name that it was last given, whatever is undone or red
 
 test "a beast that's left one Undo away has its own name, and is the only step" {
   (first, theirs) = (Battle { hydra: hydra_of("o") }, Battle { hydra: hydra_of("oo") })
-  var book = Sketchbook(first, "Otto")
+  var book = Sketchbook(NamedBeast { battle: first, name: "Otto" })
   for slashes in 1..=3 { book.change(Battle { ..first, slashes: u32(slashes) }) }
   _ = book.undo()
-  book.leave_one_undo_to(theirs, "Ida")
+  book.leave_one_undo_to(NamedBeast { battle: theirs, name: "Ida" })
   expect not book.can_redo() and book.undo() and not book.can_undo()
   expect book.battle() == theirs and book.name() == "Ida"
   expect book.redo() and book.battle()?.slashes == 2 and book.name() == "Otto"
@@ -74,7 +74,7 @@ test "a beast that's left one Undo away has its own name, and is the only step" 
 
 test "the last 100 steps can be undone, and the name outlasts them" {
   first = Battle { hydra: hydra_of("o") }
-  var book = Sketchbook(first, "Otto")
+  var book = Sketchbook(NamedBeast { battle: first, name: "Otto" })
   for slashes in 1..=120 { book.change(Battle { ..first, slashes: u32(slashes) }) }
   while book.undo() {}
   expect book.battle()?.slashes == 20 and book.name() == "Otto"
