@@ -18,6 +18,7 @@ import ./paper { Paper }
 import ./pen
 import ./print_shop { PrintShop }
 import ./question { Question }
+import ./saving
 import ./sketchbook { Sketchbook }
 import ./stock
 import ./toolbar { Toolbar }
@@ -48,7 +49,7 @@ claim never uses Sketchbook.begin except [
 ]
 
 // Nothing is saved without first taking in what another tab has saved.
-claim before game.save() { game.catch_up called }
+claim before saving.save(_) { saving.catch_up called }
 
 // A card is only removed after a yes, and only written if there's no objection to it.
 claim before Storage.set_file(_, file) {

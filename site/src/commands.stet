@@ -5,6 +5,7 @@ import ./game
 import ./hand
 import ./question
 import ./rampage
+import ./saving
 import ./sketchbook { Sketchbook }
 import ./viewpoint
 
@@ -93,7 +94,7 @@ pub fn run(command: Command) {
 action offer_to_replace(replacement: Replacement) {
   skip if running
 
-  game.catch_up()
+  saving.catch_up()
   if game.is_own() {
     beast = game.beast()
     edition = copy game.edition

@@ -1,7 +1,4 @@
 // The beast that's on the paper, and everything that changes it.
-import browser
-import json
-import storage
 import ./battle { Battle, Copies }
 import ./caption { Caption }
 import ./geometry { Point }
@@ -10,6 +7,7 @@ import ./jostle { Jostle }
 import ./named_beast { NamedBeast }
 import ./narrator { News, Outcome }
 import ./pen { Smudge }
+import ./saving
 import ./severed
 import ./shapes { face_frame }
 import ./skeleton { Figure }
@@ -17,26 +15,7 @@ import ./sketchbook { Sketchbook }
 import ./stock
 import ./vote
 
-const first_seed = 1
-const save_key = "hydra-pen"
-
-fn ready_made(seed: Int) -> NamedBeast {
-  NamedBeast { battle: Battle { hydra: stock.hydra_from(seed), is_drawn: false } }
-}
-
-live saved = storage.slot(
-  save_key,
-  ready_made(first_seed),
-  to_text: NamedBeast.text,
-  on.outside_change: follow_other_tab(),
-)
-
-// This tab's latest save, until another tab is known to have saved after it.
-data OwnSave { text: Text, is_by_hercules: Bool }
-
-var own_save: OwnSave? = none
-
-var book = Sketchbook(@saved.value)
+var book = Sketchbook(saving.load())
 
 // It's none while the paper is blank.
 pub live battle = @book.battle()
@@ -48,11 +27,9 @@ pub live can_redo = @book.can_redo()
 pub var edition = 0
 
 // A run of slashes that one Undo takes back. It's over once anything else changes the beast.
-pub type Spree { edition: Int, is_by_hercules: Bool, has_cut: Bool = false }
+pub type Spree { edition: Int, has_cut: Bool = false }
 
-pub fn new_spree(is_by_hercules: Bool = false) -> Spree {
-  Spree { edition: @edition, is_by_hercules }
-}
+pub fn new_spree() -> Spree { Spree { edition: @edition } }
 
 pub var copies: Copies = 2
 pub var newest_head: List<Int>? = none
@@ -101,96 +78,74 @@ pub fn is_own() -> Bool { @book.is_own() }
 
 pub fn clear_paper() { begin(NamedBeast {}) }
 
-pub fn hatch_surprise() { begin(ready_made(Random.below(1_000_000_000))) }
+pub fn hatch_surprise() { begin(stock.beast_from(Random.below(1_000_000_000))) }
 
 pub fn open(take opened: NamedBeast) { begin(opened) }
 
 // Every slash, neck and change of mind comes through here.
-fn commit(take battle: Battle, is_new_step: Bool = true, is_by_hercules: Bool = false) {
+fn commit(take battle: Battle, is_new_step: Bool = true) {
   @book.change(battle, is_new_step: is_new_step)
   @edition += 1
   @newest_head = none
-  save(is_by_hercules: is_by_hercules)
+  save()
 }
 
-fn save(is_by_hercules: Bool = false) {
-  @saved.set(beast())
-  @own_save = Storage.get(:local, save_key).map(text => OwnSave { text, is_by_hercules })
-}
+fn save() { saving.save(beast()) }
 
 pub fn rename(take name: Caption) {
-  catch_up()
+  saving.catch_up()
   @book.rename(name)
   @edition += 1
   save()
 }
 
 pub fn step_back() {
-  catch_up()
-  if @book.undo() { jump() }
+  saving.catch_up()
+  if @book.undo() { forget_previous_beast() }
   save()
 }
 
 pub fn step_forward() {
-  catch_up()
-  if @book.redo() { jump() }
+  saving.catch_up()
+  if @book.redo() { forget_previous_beast() }
   save()
 }
 
-// Takes in any change by another tab that this one hasn't heard of yet.
-pub fn catch_up() { @saved.read_again() }
-
 // Catches up, and says whether the beast is still as it was in that edition.
 pub fn is_still(edition: Int) -> Bool {
-  catch_up()
+  saving.catch_up()
   @edition == edition
 }
 
 // Undo would erase the other tab's work, so the history goes, unless that work is only a name.
-fn follow_other_tab() {
-  @own_save = none
-  if @saved.value.battle == @battle {
-    @book.rename(@saved.value.name)
+pub fn follow_other_tab(theirs: NamedBeast) {
+  if theirs.battle == @battle {
+    @book.rename(theirs.name)
     @edition += 1
   } else {
-    @book = Sketchbook(@saved.value)
-    jump()
-  }
-}
-
-// A browser has no lock on a save, and a busy tab can't see another's. So this tab can write over
-// one, even just after catching up. The slot only reads what's there now, but the event still has
-// what was lost.
-task watch_for_clashes {
-  window.on_storage(event => {
-    if event.key == save_key { hear_of_save(event.new_value, event.old_value) }
-  })
-
-  await until false
-}
-
-// Another tab saved `text` in place of `replaced`.
-fn hear_of_save(text: Text?, replaced: Text?) {
-  catch_up()
-  if replaced == @own_save?.text { @own_save = none }
-  own = @own_save else return
-  if text == own.text { return }
-  theirs = json.try_decode<NamedBeast>(text else return) else return
-
-  // The later beast stays, with the earlier one Undo away, but Hercules gives way to anyone.
-  if own.is_by_hercules {
-    his = beast()
     @book = Sketchbook(theirs)
-    @book.leave_one_undo_to(his)
-    jump()
-    save()
-  } else {
-    @book.leave_one_undo_to(theirs)
-    @edition += 1
+    forget_previous_beast()
   }
 }
 
-fn jump() {
+// This tab wrote over another's beast. Its own stays, and theirs is the only step for Undo.
+pub fn leave_one_undo_to(take theirs: NamedBeast) {
+  @book.leave_one_undo_to(theirs)
+  @edition += 1
+}
+
+// This tab wrote over another's beast. Theirs comes back, and its own is the only step for Undo.
+pub fn give_way_to(take theirs: NamedBeast) {
+  own = beast()
+  @book = Sketchbook(theirs)
+  @book.leave_one_undo_to(own)
+  forget_previous_beast()
+  save()
+}
+
+// The beast has been swapped whole, and not slashed or drawn on. So none of the routes, movements
+// and news that belonged to the one before can be carried over.
+fn forget_previous_beast() {
   @edition += 1
   @newest_head = none
   @jostle = Jostle(@at_rest.bones)
@@ -199,7 +154,7 @@ fn jump() {
 
 fn begin(take next: NamedBeast) {
   @book.begin(next)
-  jump()
+  forget_previous_beast()
   @jostle = Jostle.hatching(@at_rest.bones)
   save()
 }
@@ -214,11 +169,10 @@ fn news_of(refusal: Refusal) -> News {
 
 // The first stroke is the body, and the rest are necks.
 pub fn draw(trail: [Point], slack: F64) {
-  // A newly drawn body begins a beast of its own, which has no name.
-  claim after pen.body_from(_) returned _ { Sketchbook.begin called }
-  claim before Sketchbook.begin(_, given) { given.name == "" }
-  claim Sketchbook.rename never called
+  // Drawing names nothing, though catching up may bring a name from another tab.
+  claim never uses Sketchbook.rename except [follow_other_tab]
 
+  saving.catch_up()
   @news = none
   add_stroke(trail, slack) catch problem {
     @news = match problem {
@@ -229,6 +183,11 @@ pub fn draw(trail: [Point], slack: F64) {
 }
 
 fn add_stroke(trail: [Point], slack: F64) {
+  // A newly drawn body begins a beast of its own, which has no name.
+  claim after pen.body_from(_) returned _ { Sketchbook.begin called }
+  claim before Sketchbook.begin(_, given) { given.name == "" }
+  claim Sketchbook.rename never called
+
   var next = @battle else {
     body = pen.body_from(trail)
     return begin(NamedBeast { battle: Battle { hydra: Hydra(body), is_drawn: true } })
@@ -270,7 +229,7 @@ pub fn slash(head: [Int], edit spree: Spree) -> Outcome? {
   }
 
   (bones_before, heads_before) = (copy @at_rest.bones, @heads)
-  commit(next, is_new_step: not spree.has_cut, is_by_hercules: spree.is_by_hercules)
+  commit(next, is_new_step: not spree.has_cut)
   spree = Spree { ..spree, edition: @edition, has_cut: true }
   @jostle = @jostle.after_cut(bones_before, @at_rest.bones, head)
   outcome = Outcome {

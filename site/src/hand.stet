@@ -155,7 +155,6 @@ fn head_under(event: PointerEvent) -> List<Int>? {
 fn finish_stroke(trail: [Point], event: PointerEvent) {
   @chosen_tool = :pen
   viewpoint.stay()
-  game.catch_up()
   game.draw(trail, slack_at(event))
   if not (0.0 < event.x < event.width and 0.0 < event.y < event.height) { viewpoint.show_all() }
 }

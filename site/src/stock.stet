@@ -1,11 +1,18 @@
 // Ready-made hydras, for the first screen and for anyone who'd rather not draw.
 import math { pi, tau }
 import random { Rng }
+import ./battle { Battle }
 import ./geometry { Point }
 import ./hydra { Hydra }
 import ./lunch { Lunch }
+import ./named_beast { NamedBeast }
 import ./neck { Dot, Neck, Pose, Stroke }
 import ./skeleton { dot_near }
+
+// Nobody drew it, so it isn't anyone's own until the pen adds to it or it's named.
+pub fn beast_from(seed: Int) -> NamedBeast {
+  NamedBeast { battle: Battle { hydra: hydra_from(seed), is_drawn: false } }
+}
 
 // Every one has three trunks of different heights, so that each case of the rule can be tried.
 pub fn hydra_from(seed: Int) -> Hydra {
