@@ -1,19 +1,24 @@
 // The head that the pointer or the arrow keys have picked out, and what cutting it would do.
-import ./game
+import ./blade
+import ./game { Head }
 import ./geometry { Point }
 import ./narrator { News, Outcome }
+import ./pointer { Pointer }
 
 // A hand that's at rest can still nudge the mouse this far.
 const tremor_pixels = 2.0
 
-// The aim is lost when the beast changes, since the route might then name another head. `spot`
-// is where the pointer was in the window, and is none if the keys made the pick.
-data Pick { route: List<Int>, edition: Int, spot: Point? }
+// `spot` is where the pointer was in the window, and is none if the keys made the pick.
+data Pick { head: Head, spot: Point? }
 
 var pick: Pick? = none
 
-pub live head: Int? = if @pick is some(pick) and pick.edition == game.edition {
-  game.at_rest.find(pick.route)
+// The head that was previewed for the pointer when it last came down, if one was.
+var pressed: Head? = none
+
+// The picked head's bone. The aim is lost when the beast changes.
+pub live head: Int? = if @pick is some(pick) and pick.head.edition == game.edition {
+  game.at_rest.find(pick.head.route)
 } else {
   none
 }
@@ -52,14 +57,32 @@ pub fn would_copy(bone: Int) -> Bool {
   @head != bone and game.at_rest.bones[bone].route.starts_with(game.at_rest.bones[trunk].route)
 }
 
-pub fn at(head: List<Int>?, spot: Point? = none) {
-  @pick = head.map(route => Pick { route, edition: game.edition, spot })
+// The sword picks the face under it, and keeps to that head until the pointer really moves.
+pub fn hover(pointer: Pointer) {
+  if previewed_for(pointer) is not none { return }
+  @pick = face_under(pointer).map(head => Pick { head, spot: pointer.spot })
 }
 
-// The head that's previewed for a pointer at this spot, wherever its face has drifted since.
-pub fn held_from(spot: Point) -> List<Int>? {
-  if (try @pick?.spot).distance(spot) > tremor_pixels { return none }
-  game.at_rest.bones[try @head].route
+pub fn press(pointer: Pointer) { @pressed = previewed_for(pointer) }
+
+// A click is for the head that was previewed as the button went down, wherever its face has drifted
+// since. With no preview, as for a finger or the pen, it's for the face that's under it.
+pub fn head_tapped(pointer: Pointer) -> Head? { @pressed else face_under(pointer) }
+
+fn previewed_for(pointer: Pointer) -> Head? {
+  if (try @pick?.spot).distance(pointer.spot) > tremor_pixels { return none }
+  game.head_of(try @head)
+}
+
+fn face_under(pointer: Pointer) -> Head? {
+  game.head_of(try blade.head_at(game.figure(), pointer.point, pointer.slack))
+}
+
+pub fn clear() { @pick = none }
+
+// Picks a head for the keys.
+pub fn at(take route: List<Int>) {
+  @pick = Pick { head: Head { route, edition: game.edition }, spot: none }
 }
 
 // Goes to a neighboring head, from left to right and round again.

@@ -23,8 +23,13 @@ pub live name = @book.name()
 pub live can_undo = @book.can_undo()
 pub live can_redo = @book.can_redo()
 
-// It goes up at every change to the beast. A route only names a head in the edition that it's from.
+// It goes up at every change to the beast.
 pub var edition = 0
+
+// A route only names a head in the edition that it's from. In a later one, it might name another.
+pub data Head { route: List<Int>, edition: Int }
+
+pub fn head_of(bone: Int) -> Head { Head { route: @at_rest.bones[bone].route, edition: @edition } }
 
 // A run of slashes that one Undo takes back. It's over once anything else changes the beast.
 pub type Spree { edition: Int, has_cut: Bool = false }
@@ -202,13 +207,12 @@ fn add_stroke(trail: [Point], slack: F64) {
   @newest_head = head
 }
 
-pub fn change_mind(head: [Int]) {
-  // The route would name some other head in another tab's beast.
-  if not is_still(copy @edition) { return }
+pub fn change_mind(head: Head) {
+  if not is_still(head.edition) { return }
   var next = @battle else return
-  lunch = pen.change_mind(edit next.hydra, head) catch _ { panic("a new opinion takes no room") }
+  lunch = pen.change_mind(edit next.hydra, head.route) catch _ { panic("a new opinion takes no room") }
   commit(next)
-  @newest_head = head.list()
+  @newest_head = head.route
   @news = narrator.changed_mind(lunch)
 }
 
@@ -218,7 +222,13 @@ pub fn copies_for(head: [Int]) -> Size {
   current.hydra.count_copies(head, @copies) catch _ { panic("the head is on the beast") }
 }
 
-// Returns none if the head stayed on.
+// A slash that's a step for Undo by itself.
+pub fn slash_one(head: Head) {
+  var spree = Spree { edition: head.edition }
+  _ = slash(head.route, edit spree)
+}
+
+// Cuts nothing, and returns none, if something else has changed the beast during the spree.
 pub fn slash(head: [Int], edit spree: Spree) -> Outcome? {
   if not is_still(spree.edition) { return none }
   var next = try @battle

@@ -2,27 +2,20 @@
 import extra/gestures
 import ./aim
 import ./blade
-import ./camera { Screen }
 import ./game
 import ./geometry { Point }
 import ./haste
 import ./pen
+import ./pointer { Pointer, screen_of }
 import ./rampage
 import ./routes { route_after_cut }
 import ./viewpoint
 
-const slack_pixels = 16.0
 const blade_length = 9
 
 // A swipe can only cut the heads that were there when it began, which are its `targets`. Otherwise
-// it would mow down the copies as they sprouted. If it turns out to be a tap, it cuts the head that
-// was `previewed` for it.
-data Swipe {
-  trail: List<Point>,
-  targets: List<List<Int>>,
-  previewed: List<Int>?,
-  spree: game.Spree,
-}
+// it would mow down the copies as they sprouted.
+data Swipe { trail: List<Point>, targets: List<List<Int>>, spree: game.Spree }
 
 type Gesture = idle | drawing(List<Point>) | slashing(Swipe)
 
@@ -47,54 +40,43 @@ pub fn pick_up(tool: Tool) {
   viewpoint.make_room_to_draw(tool is :pen)
 }
 
-fn screen_of(event: PointerEvent) -> Screen { Screen { width: event.width, height: event.height } }
-
-fn point_of(event: PointerEvent) -> Point {
-  camera.point_under(viewpoint.shown, screen_of(event), Point(event.x, event.y))
-}
-
-fn spot_of(event: PointerEvent) -> Point { Point(event.client_x, event.client_y) }
-
-fn slack_at(event: PointerEvent) -> F64 {
-  slack_pixels * camera.units_per_pixel(viewpoint.shown, screen_of(event))
-}
-
 pub fn press(event: PointerEvent) {
   @pointers.press(event)
-  previewed = aim.held_from(spot_of(event))
+  pointer = Pointer(event)
+  aim.press(pointer)
   leave()
   rampage.stop()
   viewpoint.hold(true)
   if @pointers.count() > 1 or event.button != 0 { return interrupt() }
-  trail: List<Point> = [point_of(event)]
+  trail: List<Point> = [pointer.point]
   targets = game.at_rest.heads().map(i => game.at_rest.bones[i].route)
   @gesture = if @tool is :pen {
     :drawing(trail)
   } else {
-    :slashing(Swipe { trail, targets, previewed, spree: game.new_spree() })
+    :slashing(Swipe { trail, targets, spree: game.new_spree() })
   }
 }
 
 pub fn move(event: PointerEvent) {
-  if @pointers.count() == 0 { return hover(event) }
+  if @pointers.count() == 0 { return hover(Pointer(event)) }
   motion = @pointers.move(event) else return
   match @gesture {
     :idle => viewpoint.follow(motion, screen_of(event))
-    :drawing(trail) => @gesture = :drawing(trail + [point_of(event)])
-    :slashing(swipe) => @gesture = :slashing(swept(swipe, point_of(event)))
+    :drawing(trail) => @gesture = :drawing(trail + [Pointer(event).point])
+    :slashing(swipe) => @gesture = :slashing(swept(swipe, Pointer(event).point))
   }
 }
 
-fn hover(event: PointerEvent) {
-  if haste.would_ignore_press(spot_of(event)) { return leave() }
-  if aim.held_from(spot_of(event)) is not none { return }
-  if @tool is :sword { return aim.at(head_under(event), spot: spot_of(event)) }
-  (figure, point) = (game.figure(), point_of(event))
-  @nib = pen.anchor_at(figure, point, slack_at(event)).map(anchor => anchor.place(figure, point))
+fn hover(pointer: Pointer) {
+  if haste.would_ignore_press(pointer.spot) { return leave() }
+  if @tool is :sword { return aim.hover(pointer) }
+  figure = game.figure()
+  anchor = pen.anchor_at(figure, pointer.point, pointer.slack)
+  @nib = anchor.map(found => found.place(figure, pointer.point))
 }
 
 pub fn leave() {
-  aim.at(none)
+  aim.clear()
   @nib = none
 }
 
@@ -119,43 +101,33 @@ fn move_aim(step: Int) {
 
 // The pen stays on its head, so that Enter can go through the menu.
 fn tap_aimed_head() {
-  head = aim.head else return
-  route = copy game.at_rest.bones[head].route
-  tap(route)
-  if @tool is :pen { aim.at(route) }
+  head = game.head_of(aim.head else return)
+  tap(head)
+  if @tool is :pen { aim.at(head.route) }
 }
 
-fn tap(head: [Int]) {
-  if @tool is :pen { return game.change_mind(head) }
-  var spree = game.new_spree()
-  _ = game.slash(head, edit spree)
+fn tap(head: game.Head) {
+  if @tool is :pen { game.change_mind(head) } else { game.slash_one(head) }
 }
 
 pub fn lift(event: PointerEvent) {
   is_tap = @pointers.lift(event)
-  tapped = if is_tap { head_under(event) } else { none }
-  match (@gesture, tapped) {
-    (:slashing(swipe), _) if is_tap and swipe.previewed is some(head) => {
-      var spree = copy swipe.spree
-      _ = game.slash(head, edit spree)
+  match @gesture {
+    :drawing(_) | :slashing(_) if is_tap => if aim.head_tapped(Pointer(event)) is some(head) {
+      tap(head)
     }
-    (:slashing(_) | :drawing(_), some(head)) => tap(head)
-    (:drawing(trail), none) if not is_tap => finish_stroke(trail, event)
-    else => {}
+    :drawing(trail) => finish_stroke(trail, event)
+    :slashing(_) | :idle => {}
   }
 
   end_gesture()
-}
-
-fn head_under(event: PointerEvent) -> List<Int>? {
-  game.at_rest.bones[try blade.head_at(game.figure(), point_of(event), slack_at(event))].route
 }
 
 // The paper stays where it is between strokes, unless one has run off its edge.
 fn finish_stroke(trail: [Point], event: PointerEvent) {
   @chosen_tool = :pen
   viewpoint.stay()
-  game.draw(trail, slack_at(event))
+  game.draw(trail, Pointer(event).slack)
   if not (0.0 < event.x < event.width and 0.0 < event.y < event.height) { viewpoint.show_all() }
 }
 
