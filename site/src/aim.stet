@@ -1,4 +1,5 @@
 // The head that the pointer or the arrow keys have picked out, and what cutting it would do.
+import ./animation
 import ./blade
 import ./game { Head }
 import ./geometry { Point }
@@ -75,7 +76,7 @@ fn previewed_for(pointer: Pointer) -> Head? {
 }
 
 fn face_under(pointer: Pointer) -> Head? {
-  game.head_of(try blade.head_at(game.figure(), pointer.point, pointer.slack))
+  game.head_of(try blade.head_at(animation.figure(), pointer.point, pointer.slack))
 }
 
 pub fn clear() { @pick = none }

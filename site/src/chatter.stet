@@ -1,5 +1,6 @@
 // Speech bubbles. The heads take turns, unless one of them has the sword over it.
 import ./aim
+import ./animation
 import ./game
 import ./geometry { Point }
 import ./hand
@@ -43,7 +44,7 @@ pub view Chatter() {
     @speech
   }
 
-  if @shown is some(said) and game.limbs.get(said.head) is some(limb) {
+  if @shown is some(said) and animation.limbs.get(said.head) is some(limb) {
     <Bubble key={said.words} words={said.words} at={limb.tip.origin}/>
   }
 }

@@ -1,5 +1,6 @@
 // Everything that a button or a shortcut does.
 import widgets/shortcuts
+import ./animation
 import ./bestiary
 import ./game
 import ./hand
@@ -76,7 +77,7 @@ pub fn run(command: Command) {
     }
     :call_off => {}
     :make_poster => {
-      game.stand_still()
+      animation.stand_still()
       @overlay = :poster
     }
     :show_bestiary => {

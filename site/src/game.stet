@@ -1,9 +1,9 @@
 // The beast that's on the paper, and everything that changes it.
+import ./animation
 import ./battle { Battle, Copies }
 import ./caption { Caption }
 import ./geometry { Point }
 import ./hydra { Hydra, Refusal }
-import ./jostle { Jostle }
 import ./named_beast { NamedBeast }
 import ./narrator { News, Outcome }
 import ./pen { Smudge }
@@ -29,7 +29,9 @@ pub var edition = 0
 // A route only names a head in the edition that it's from. In a later one, it might name another.
 pub data Head { route: List<Int>, edition: Int }
 
-pub fn head_of(bone: Int) -> Head { Head { route: @at_rest.bones[bone].route, edition: @edition } }
+pub fn head_of(bone: Int) -> Head {
+  Head { route: @at_rest.bones[bone].route, edition: @edition }
+}
 
 // A run of slashes that one Undo takes back. It's over once anything else changes the beast.
 pub type Spree { edition: Int, has_cut: Bool = false }
@@ -41,9 +43,6 @@ pub var newest_head: List<Int>? = none
 pub var news: News? = none
 
 pub live at_rest = if @battle is some(battle) { Figure.at_rest(battle.hydra) } else { Figure {} }
-var jostle = Jostle.hatching(@at_rest.bones)
-pub live limbs = @jostle.limbs(@at_rest.bones)
-pub live are_fresh = List.filled_by(@at_rest.bones.size, i => @jostle.is_fresh(i))
 pub live heads = if @battle is some(battle) { vote.count_heads(battle.hydra.necks) } else { 0 }
 
 pub live standings = if @battle is some(battle) {
@@ -53,27 +52,6 @@ pub live standings = if @battle is some(battle) {
 }
 
 pub fn beast() -> NamedBeast { NamedBeast { battle: @battle, name: @name } }
-
-// The beast as it's drawn at this moment.
-pub fn figure() -> Figure {
-  Figure { body: @at_rest.body, bones: @at_rest.bones, limbs: @limbs }
-}
-
-pub fn wants_stillness() -> Bool { Window.matches_media("(prefers-reduced-motion: reduce)") }
-
-task animate {
-  run while @jostle.is_moving()
-
-  var last_frame = await Window.next_frame()
-  loop {
-    now = await Window.next_frame()
-    @jostle.advance(@at_rest.bones, (now - last_frame).clamp(1.0, 250.0) / 1000.0)
-    if wants_stillness() { stand_still() }
-    last_frame = now
-  }
-}
-
-pub fn stand_still() { @jostle.settle(@at_rest.bones) }
 
 pub fn set_copies(copies: Copies) { @copies = copies }
 
@@ -153,14 +131,14 @@ pub fn give_way_to(take theirs: NamedBeast) {
 fn forget_previous_beast() {
   @edition += 1
   @newest_head = none
-  @jostle = Jostle(@at_rest.bones)
+  animation.start_full_grown()
   @news = none
 }
 
 fn begin(take next: NamedBeast) {
   @book.begin(next)
   forget_previous_beast()
-  @jostle = Jostle.hatching(@at_rest.bones)
+  animation.start_hatching()
   save()
 }
 
@@ -200,17 +178,19 @@ fn add_stroke(trail: [Point], slack: F64) {
 
   // A new head picks one of the three least popular dishes, which keeps the vote lively.
   lunch = @standings[@standings.size - 1 - Random.below(3)].lunch
-  head = next.draw_neck(figure(), trail, slack, lunch)
+  head = next.draw_neck(animation.figure(), trail, slack, lunch)
   commit(next)
-  bone = @at_rest.find(head) else panic("the new head is on the beast")
-  @jostle = @jostle.after_drawing(@at_rest.bones, bone)
+  animation.follow_new_neck(head)
   @newest_head = head
 }
 
 pub fn change_mind(head: Head) {
   if not is_still(head.edition) { return }
   var next = @battle else return
-  lunch = pen.change_mind(edit next.hydra, head.route) catch _ { panic("a new opinion takes no room") }
+  lunch = pen.change_mind(edit next.hydra, head.route) catch _ {
+    panic("a new opinion takes no room")
+  }
+
   commit(next)
   @newest_head = head.route
   @news = narrator.changed_mind(lunch)
@@ -235,13 +215,16 @@ pub fn slash(head: [Int], edit spree: Spree) -> Outcome? {
   grown = copies_for(head)
   next.slash(head, @copies) catch _ { panic("any head can be cut off") }
   if @at_rest.find(head) is some(bone) {
-    severed.drop_head(@at_rest.bones[bone].lunch, face_frame(@at_rest.bones[bone], @limbs[bone]))
+    severed.drop_head(
+      @at_rest.bones[bone].lunch,
+      face_frame(@at_rest.bones[bone], animation.limbs[bone]),
+    )
   }
 
   (bones_before, heads_before) = (copy @at_rest.bones, @heads)
   commit(next, is_new_step: not spree.has_cut)
   spree = Spree { ..spree, edition: @edition, has_cut: true }
-  @jostle = @jostle.after_cut(bones_before, @at_rest.bones, head)
+  animation.follow_cut(bones_before, head)
   outcome = Outcome {
     depth: head.size,
     chosen: @copies,

@@ -1,6 +1,7 @@
 // What the pointer is doing on the paper.
 import extra/gestures
 import ./aim
+import ./animation
 import ./blade
 import ./game
 import ./geometry { Point }
@@ -70,7 +71,7 @@ pub fn move(event: PointerEvent) {
 fn hover(pointer: Pointer) {
   if haste.would_ignore_press(pointer.spot) { return leave() }
   if @tool is :sword { return aim.hover(pointer) }
-  figure = game.figure()
+  figure = animation.figure()
   anchor = pen.anchor_at(figure, pointer.point, pointer.slack)
   @nib = anchor.map(found => found.place(figure, pointer.point))
 }
@@ -96,7 +97,7 @@ pub fn press_key(event: KeyEvent) {
 
 fn move_aim(step: Int) {
   aim.move_by(step)
-  if aim.head is some(head) { viewpoint.show_face(game.limbs[head].tip.origin) }
+  if aim.head is some(head) { viewpoint.show_face(animation.limbs[head].tip.origin) }
 }
 
 // The pen stays on its head, so that Enter can go through the menu.
@@ -153,7 +154,7 @@ fn end_gesture() {
 
 // Carries a swipe on to a point, and cuts whatever is in the way.
 fn swept(take swipe: Swipe, to: Point) -> Swipe {
-  figure = game.figure()
+  figure = animation.figure()
   from = swipe.trail[swipe.trail.size - 1]
   var struck = blade.heads_across(figure, from, to)
     .map(i => figure.bones[i].route)

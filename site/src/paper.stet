@@ -1,6 +1,7 @@
 // The sheet of paper, where the beast is drawn and fought.
 import extra/zoomable/buttons as zoom
 import ./aim
+import ./animation
 import ./chatter { Chatter }
 import ./game
 import ./geometry { Point }
@@ -15,8 +16,10 @@ const most_heads_that_nod = 40
 
 pub view Paper() {
   live is_armed = hand.tool is :sword
-  live are_golden =
-    List.filled_by(game.are_fresh.size, i => game.are_fresh[i] or (@is_armed and aim.would_copy(i)))
+  live are_golden = List.filled_by(
+    animation.are_fresh.size,
+    i => animation.are_fresh[i] or (@is_armed and aim.would_copy(i)),
+  )
 
   <div class="paper">
     <svg
@@ -48,7 +51,7 @@ pub view Paper() {
           name="paper"
           body={game.at_rest.body}
           bones={game.at_rest.bones}
-          limbs={game.limbs}
+          limbs={animation.limbs}
           are_golden={@are_golden}
           scared={if @is_armed { aim.head } else { none }}
         />
@@ -72,10 +75,10 @@ pub view Paper() {
 // What the tool is about to do.
 view Marks() {
   if aim.head is some(head) {
-    <Ring class="target" at={game.limbs[head].tip.origin} radius={36.0}/>
+    <Ring class="target" at={animation.limbs[head].tip.origin} radius={36.0}/>
   }
   if hand.tool is :sword and aim.sprouting_joint is some(joint) {
-    <Ring class="sprouting" at={game.limbs[joint].tip.origin} radius={22.0}/>
+    <Ring class="sprouting" at={animation.limbs[joint].tip.origin} radius={22.0}/>
   }
   if hand.nib is some(nib) { <Ring class="nib" at={nib} radius={9.0}/> }
 }

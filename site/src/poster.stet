@@ -1,4 +1,5 @@
 // The poster. What's shown in its dialog is exactly what's saved.
+import ./animation
 import ./battle { Doodle }
 import ./camera { close_view_of }
 import ./caption { Caption, caption_of }
@@ -102,7 +103,7 @@ fn title_size(name: Str) -> Int {
 }
 
 view Portrait(has_inset: Bool) {
-  live figure = game.figure()
+  live figure = animation.figure()
   live all = close_view_of(@figure)
 
   // It's in the middle, unless it has to move over or shrink to keep clear of the inset.

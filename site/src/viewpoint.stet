@@ -1,5 +1,6 @@
 // The view keeps the whole beast in sight, until someone pans or zooms for themselves.
 import extra/gestures { Motion }
+import ./animation
 import ./camera { Screen }
 import ./game
 import ./geometry { Bounds, Point }
@@ -27,7 +28,7 @@ task glide {
   var last_frame = await Window.next_frame()
   loop {
     now = await Window.next_frame()
-    share = if game.wants_stillness() { 1.0 } else { 1.0 - ((last_frame - now) / 160.0).exp() }
+    share = if animation.wants_stillness() { 1.0 } else { 1.0 - ((last_frame - now) / 160.0).exp() }
     @shown = camera.glided(@shown, @wanted, share)
     last_frame = now
   }
