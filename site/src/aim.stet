@@ -5,6 +5,7 @@ import ./game { Head }
 import ./geometry { Point }
 import ./narrator { News, Outcome }
 import ./pointer { Pointer }
+import ./sword
 
 // A hand that's at rest can still nudge the mouse this far.
 const tremor_pixels = 2.0
@@ -25,7 +26,7 @@ pub live head: Int? = if @pick is some(pick) and pick.head.edition == game.editi
 }
 
 // The branch that would be copied. It's none if there wouldn't be any copies.
-live branch = if @head is some(head) and game.copies_for(game.at_rest.bones[head].route) > 0 {
+live branch = if @head is some(head) and sword.copies_for(game.at_rest.bones[head].route) > 0 {
   parent_of(head)
 } else {
   none
@@ -46,10 +47,10 @@ fn forecast_for(head: [Int]) -> News? {
   battle = try game.battle
   Outcome {
     depth: head.size,
-    chosen: game.copies,
-    copies: game.copies_for(head),
+    chosen: sword.copies,
+    copies: sword.copies_for(head),
     heads_before: game.heads,
-    heads_after: try battle.heads_after_slash(head, game.copies),
+    heads_after: try battle.heads_after_slash(head, sword.copies),
   }.forecast()
 }
 

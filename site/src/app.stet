@@ -8,6 +8,7 @@ import ./battle { Battle }
 import ./bestiary
 import ./cards
 import ./commands { run }
+import ./drawing
 import ./gallery { Gallery }
 import ./game
 import ./hand
@@ -21,6 +22,7 @@ import ./question { Question }
 import ./saving
 import ./sketchbook { Sketchbook }
 import ./stock
+import ./sword
 import ./toolbar { Toolbar }
 
 // No handler goes round the functions whose claims give the rules of the sword and the pen.
@@ -45,8 +47,15 @@ claim never uses Sketchbook.begin except [
   game.clear_paper,
   game.hatch_surprise,
   game.open,
-  game.add_stroke,
+  drawing.add_stroke,
 ]
+
+// Only the sword and the pen change the beast, and only another tab's save takes its place.
+claim never uses game.commit except [sword.slash, drawing.add_stroke, drawing.change_mind]
+claim never uses game.follow_other_tab except [saving.hear_of_change]
+claim never uses game.leave_one_undo_to except [saving.mend_any_clash]
+claim never uses game.give_way_to except [saving.mend_any_clash]
+claim never uses saving.save except [game.save]
 
 // Nothing is saved without first taking in what another tab has saved.
 claim before saving.save(_) { saving.catch_up called }

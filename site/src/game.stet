@@ -1,15 +1,12 @@
-// The beast that's on the paper, and everything that changes it.
+// The beast that's on the paper, with its Undo and Redo. Every change to it goes through here.
 import ./animation
-import ./battle { Battle, Copies }
+import ./battle { Battle }
 import ./caption { Caption }
-import ./geometry { Point }
-import ./hydra { Hydra, Refusal }
+import ./hydra { Hydra }
 import ./named_beast { NamedBeast }
-import ./narrator { News, Outcome }
-import ./pen { Smudge }
+import ./narrator { News }
+import ./neck { Stroke }
 import ./saving
-import ./severed
-import ./shapes { face_frame }
 import ./skeleton { Figure }
 import ./sketchbook { Sketchbook }
 import ./stock
@@ -33,13 +30,10 @@ pub fn head_of(bone: Int) -> Head {
   Head { route: @at_rest.bones[bone].route, edition: @edition }
 }
 
-// A run of slashes that one Undo takes back. It's over once anything else changes the beast.
-pub type Spree { edition: Int, has_cut: Bool = false }
-
-pub fn new_spree() -> Spree { Spree { edition: @edition } }
-
-pub var copies: Copies = 2
+// The head that the pen has just drawn or talked round.
 pub var newest_head: List<Int>? = none
+
+// What the line under the paper says of the latest stroke or slash.
 pub var news: News? = none
 
 pub live at_rest = if @battle is some(battle) { Figure.at_rest(battle.hydra) } else { Figure {} }
@@ -53,7 +47,7 @@ pub live standings = if @battle is some(battle) {
 
 pub fn beast() -> NamedBeast { NamedBeast { battle: @battle, name: @name } }
 
-pub fn set_copies(copies: Copies) { @copies = copies }
+pub fn announce(take news: News) { @news = news }
 
 pub fn forget_news() { @news = none }
 
@@ -65,11 +59,22 @@ pub fn hatch_surprise() { begin(stock.beast_from(Random.below(1_000_000_000))) }
 
 pub fn open(take opened: NamedBeast) { begin(opened) }
 
+pub fn begin_with_body(take body: Stroke) {
+  begin(NamedBeast { battle: Battle { hydra: Hydra(body), is_drawn: true } })
+}
+
+fn begin(take next: NamedBeast) {
+  @book.begin(next)
+  forget_previous_beast()
+  animation.start_hatching()
+  save()
+}
+
 // Every slash, neck and change of mind comes through here.
-fn commit(take battle: Battle, is_new_step: Bool = true) {
+pub fn commit(take battle: Battle, is_new_step: Bool = true, take newest_head: List<Int>? = none) {
   @book.change(battle, is_new_step: is_new_step)
   @edition += 1
-  @newest_head = none
+  @newest_head = newest_head
   save()
 }
 
@@ -133,106 +138,4 @@ fn forget_previous_beast() {
   @newest_head = none
   animation.start_full_grown()
   @news = none
-}
-
-fn begin(take next: NamedBeast) {
-  @book.begin(next)
-  forget_previous_beast()
-  animation.start_hatching()
-  save()
-}
-
-fn news_of(refusal: Refusal) -> News {
-  match refusal {
-    :paper_is_full => narrator.paper_is_full()
-    :too_many_joints => narrator.too_many_joints()
-    :no_such_neck => panic("the pen only names necks that are on the paper")
-  }
-}
-
-// The first stroke is the body, and the rest are necks.
-pub fn draw(trail: [Point], slack: F64) {
-  // Drawing names nothing, though catching up may bring a name from another tab.
-  claim never uses Sketchbook.rename except [follow_other_tab]
-
-  saving.catch_up()
-  @news = none
-  add_stroke(trail, slack) catch problem {
-    @news = match problem {
-      Smudge(smudge) => narrator.smudged(smudge)
-      Refusal(refusal) => news_of(refusal)
-    }
-  }
-}
-
-fn add_stroke(trail: [Point], slack: F64) {
-  // A newly drawn body begins a beast of its own, which has no name.
-  claim after pen.body_from(_) returned _ { Sketchbook.begin called }
-  claim before Sketchbook.begin(_, given) { given.name == "" }
-  claim Sketchbook.rename never called
-
-  var next = @battle else {
-    body = pen.body_from(trail)
-    return begin(NamedBeast { battle: Battle { hydra: Hydra(body), is_drawn: true } })
-  }
-
-  // A new head picks one of the three least popular dishes, which keeps the vote lively.
-  lunch = @standings[@standings.size - 1 - Random.below(3)].lunch
-  head = next.draw_neck(animation.figure(), trail, slack, lunch)
-  commit(next)
-  animation.follow_new_neck(head)
-  @newest_head = head
-}
-
-pub fn change_mind(head: Head) {
-  if not is_still(head.edition) { return }
-  var next = @battle else return
-  lunch = pen.change_mind(edit next.hydra, head.route) catch _ {
-    panic("a new opinion takes no room")
-  }
-
-  commit(next)
-  @newest_head = head.route
-  @news = narrator.changed_mind(lunch)
-}
-
-// How many copies would grow if this head were cut off.
-pub fn copies_for(head: [Int]) -> Size {
-  current = @battle else panic("blank paper has no heads")
-  current.hydra.count_copies(head, @copies) catch _ { panic("the head is on the beast") }
-}
-
-// A slash that's a step for Undo by itself.
-pub fn slash_one(head: Head) {
-  var spree = Spree { edition: head.edition }
-  _ = slash(head.route, edit spree)
-}
-
-// Cuts nothing, and returns none, if something else has changed the beast during the spree.
-pub fn slash(head: [Int], edit spree: Spree) -> Outcome? {
-  if not is_still(spree.edition) { return none }
-  var next = try @battle
-  grown = copies_for(head)
-  next.slash(head, @copies) catch _ { panic("any head can be cut off") }
-  if @at_rest.find(head) is some(bone) {
-    severed.drop_head(
-      @at_rest.bones[bone].lunch,
-      face_frame(@at_rest.bones[bone], animation.limbs[bone]),
-    )
-  }
-
-  (bones_before, heads_before) = (copy @at_rest.bones, @heads)
-  commit(next, is_new_step: not spree.has_cut)
-  spree = Spree { ..spree, edition: @edition, has_cut: true }
-  animation.follow_cut(bones_before, head)
-  outcome = Outcome {
-    depth: head.size,
-    chosen: @copies,
-    copies: grown,
-    heads_before,
-    heads_after: @heads,
-  }
-
-  @news = outcome.report()
-  outcome
 }

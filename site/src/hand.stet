@@ -3,6 +3,7 @@ import extra/gestures
 import ./aim
 import ./animation
 import ./blade
+import ./drawing
 import ./game
 import ./geometry { Point }
 import ./haste
@@ -10,13 +11,14 @@ import ./pen
 import ./pointer { Pointer, screen_of }
 import ./rampage
 import ./routes { route_after_cut }
+import ./sword
 import ./viewpoint
 
 const blade_length = 9
 
 // A swipe can only cut the heads that were there when it began, which are its `targets`. Otherwise
 // it would mow down the copies as they sprouted.
-data Swipe { trail: List<Point>, targets: List<List<Int>>, spree: game.Spree }
+data Swipe { trail: List<Point>, targets: List<List<Int>>, spree: sword.Spree }
 
 type Gesture = idle | drawing(List<Point>) | slashing(Swipe)
 
@@ -54,7 +56,7 @@ pub fn press(event: PointerEvent) {
   @gesture = if @tool is :pen {
     :drawing(trail)
   } else {
-    :slashing(Swipe { trail, targets, spree: game.new_spree() })
+    :slashing(Swipe { trail, targets, spree: sword.new_spree() })
   }
 }
 
@@ -108,7 +110,7 @@ fn tap_aimed_head() {
 }
 
 fn tap(head: game.Head) {
-  if @tool is :pen { game.change_mind(head) } else { game.slash_one(head) }
+  if @tool is :pen { drawing.change_mind(head) } else { sword.slash_one(head) }
 }
 
 pub fn lift(event: PointerEvent) {
@@ -128,7 +130,7 @@ pub fn lift(event: PointerEvent) {
 fn finish_stroke(trail: [Point], event: PointerEvent) {
   @chosen_tool = :pen
   viewpoint.stay()
-  game.draw(trail, Pointer(event).slack)
+  drawing.draw(trail, Pointer(event).slack)
   if not (0.0 < event.x < event.width and 0.0 < event.y < event.height) { viewpoint.show_all() }
 }
 
@@ -162,7 +164,7 @@ fn swept(take swipe: Swipe, to: Point) -> Swipe {
   var targets = swipe.targets.filter(route => not struck.has(route))
   while not struck.is_empty() {
     head = struck.remove(0)
-    if game.slash(head, edit swipe.spree) is none { continue }
+    if sword.slash(head, edit swipe.spree) is none { continue }
     struck = struck.filter_map(route => route_after_cut(route, head))
     targets = targets.filter_map(route => route_after_cut(route, head))
   }

@@ -4,6 +4,7 @@ import ./commands { run }
 import ./game
 import ./hand
 import ./rampage
+import ./sword
 
 pub view Toolbar() {
   <div class="tools">
@@ -60,8 +61,8 @@ view CopiesPicker() {
       for count in 1..=3 {
         <button
           aria-label={count.with_noun("copy", "copies")}
-          aria-pressed={game.copies == count}
-          on.click={game.set_copies(count)}
+          aria-pressed={sword.copies == count}
+          on.click={sword.set_copies(count)}
         >
           "{count}"
         </button>
