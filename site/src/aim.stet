@@ -3,7 +3,6 @@ import ./animation
 import ./blade
 import ./game { Head }
 import ./geometry { Point }
-import ./narrator { News, Outcome }
 import ./pointer { Pointer }
 import ./sword
 
@@ -25,34 +24,19 @@ pub live head: Int? = if @pick is some(pick) and pick.head.edition == game.editi
   none
 }
 
-// The branch that would be copied. It's none if there wouldn't be any copies.
-live branch = if @head is some(head) and sword.copies_for(game.at_rest.bones[head].route) > 0 {
-  parent_of(head)
+pub live outcome = if @head is some(head) {
+  sword.preview(game.at_rest.bones[head].route)
 } else {
   none
 }
+
+// The branch that would be copied. It's none if there wouldn't be any copies.
+live branch = if @outcome is some(outcome) and outcome.copies > 0 { parent_of(@head) } else { none }
 
 // It's none if the copies would sprout from the body, or if there wouldn't be any.
 pub live sprouting_joint = parent_of(@branch)
 
-pub live forecast = if @head is some(head) {
-  forecast_for(game.at_rest.bones[head].route)
-} else {
-  none
-}
-
 fn parent_of(bone: Int?) -> Int? { game.at_rest.bones[try bone].parent }
-
-fn forecast_for(head: [Int]) -> News? {
-  battle = try game.battle
-  Outcome {
-    depth: head.size,
-    chosen: sword.copies,
-    copies: sword.copies_for(head),
-    heads_before: game.heads,
-    heads_after: try battle.heads_after_slash(head, sword.copies),
-  }.forecast()
-}
 
 pub fn would_copy(bone: Int) -> Bool {
   trunk = @branch else return false

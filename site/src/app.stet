@@ -123,7 +123,7 @@ view NewsLine() {
     text: narrator.advice(game.battle is not none, game.heads, hand.tool is :pen),
   }
 
-  live forecast = if hand.tool is :sword { aim.forecast } else { none }
+  live forecast = if hand.tool is :sword { aim.outcome.map(narrator.forecast) } else { none }
   live news = @forecast else game.news else @advice
 
   <p class="news" class.alarming={@news.is_warning} role="status">{@news.text}</p>

@@ -2,45 +2,40 @@
 import ./cards { Objection, most_cards }
 import ./hydra { most_joints, most_necks }
 import ./lunch { Lunch }
+import ./outcome { Outcome }
 import ./pen { Smudge }
 
 pub data News { text: Text, is_warning: Bool = false }
 
-// What one slash does to the number of heads. `depth` counts the necks from the body to the head,
-// and `copies` is how many of the `chosen` number grow.
-pub data Outcome { depth: Int, chosen: Int, copies: Int, heads_before: Int, heads_after: Int }
-
-pub fn Outcome.is_short_of_room(self) -> Bool { @depth > 1 and @copies < @chosen }
-
-pub fn Outcome.report(self) -> News {
-  if @heads_after == 0 {
+pub fn report(outcome: Outcome) -> News {
+  if outcome.heads_after == 0 {
     return News { text: "That was the last head. Hercules lunches alone." }
   }
 
-  regrowth = match @depth {
+  regrowth = match outcome.depth {
     1 => "That head was on the body, so it's gone for good."
-    _ if @copies == 0 => "Nothing grew back."
-    2 => "{@copies.with_noun("copy", "copies")} of its branch sprouted from the body."
-    else => "{@copies.with_noun("copy", "copies")} of its branch sprouted one joint lower."
+    _ if outcome.copies == 0 => "Nothing grew back."
+    2 => "{outcome.copies.with_noun("copy", "copies")} of its branch sprouted from the body."
+    else => "{outcome.copies.with_noun("copy", "copies")} of its branch sprouted one joint lower."
   }
 
-  room = if @is_short_of_room() { "The paper ran out of room. " } else { "" }
-  heads = @heads_before.with_noun("head", "heads")
-  News { text: "Snick! {room}{regrowth} {heads} became {@heads_after}." }
+  room = if outcome.is_short_of_room() { "The paper ran out of room. " } else { "" }
+  heads = outcome.heads_before.with_noun("head", "heads")
+  News { text: "Snick! {room}{regrowth} {heads} became {outcome.heads_after}." }
 }
 
-pub fn Outcome.forecast(self) -> News {
-  copies = @copies.with_noun("copy", "copies")
-  regrowth = match @depth {
+pub fn forecast(outcome: Outcome) -> News {
+  copies = outcome.copies.with_noun("copy", "copies")
+  regrowth = match outcome.depth {
     1 => "This head is right on the body, so nothing will grow back."
-    _ if @copies == 0 => "Nothing will grow back."
+    _ if outcome.copies == 0 => "Nothing will grow back."
     2 => "{copies} of the golden branch will sprout from the body."
     else => "{copies} of the golden branch will sprout from the ringed joint."
   }
 
-  room = if @is_short_of_room() { "Room is short. " } else { "" }
-  heads = @heads_before.with_noun("head", "heads")
-  News { text: "{room}{regrowth} {heads} will become {@heads_after}." }
+  room = if outcome.is_short_of_room() { "Room is short. " } else { "" }
+  heads = outcome.heads_before.with_noun("head", "heads")
+  News { text: "{room}{regrowth} {heads} will become {outcome.heads_after}." }
 }
 
 pub fn paper_is_full() -> News {
