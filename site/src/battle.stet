@@ -1,7 +1,8 @@
 // A hydra, and the story of the fight so far.
 import json { Json }
+import ./cut { branch_of, necks_at_joint }
 import ./geometry { Point }
-import ./hydra { Hydra, can_slash, copies_made, is_head, is_slashed }
+import ./hydra { Hydra, slash_fits, copies_made, is_head, is_slashed }
 import ./lunch { Lunch }
 import ./neck { Neck, Pose, forks_at, size_of }
 import ./pen
@@ -28,68 +29,82 @@ pub Battle is Json
 // The poses of the newest necks at the joint where this head's copies grew.
 spec fn poses_of_copies(necks: [Neck], head: [Int], copies: Int) -> [Pose] {
   if head.size < 2 { return [] }
-  forks = forks_at(necks, head[..head.size - 2])
+  forks = necks_at_joint(necks, head)
   forks[max(forks.size - copies, 0)..].map(fork => fork.pose)
 }
 
-// Cuts off a head, and lets the copies that fit on the paper take the roomiest directions.
+// Cuts off a head, and lets the copies that fit on the paper take the roomiest directions. A route
+// of one step is a head on the body, and cut.stet has the words for the parts of any other.
 pub fn Battle.slash(edit self, head: [Int], chosen: Copies) {
   require head.size >= 1
-  spec copies = copies_made(old @hydra.necks, head, chosen)
-  claim succeeds == is_head(old @hydra.necks, head)
+  spec before = old @hydra.necks
+  spec copies = copies_made(before, head, chosen)
+
+  // Any head can be cut off, however full the paper is. A slash at anything else changes nothing.
+  claim succeeds == is_head(before, head)
   claim if fails { identical(self, old self) }
-  claim if succeeds { @slashes == min(Int(old @slashes) + 1, u32.max_value()) }
-  claim @hydra.body == old @hydra.body and @is_drawn == old @is_drawn
 
-  // The first slash keeps the beast as it was, and no other slash touches that.
-  claim if succeeds and old @slashes == 0 {
-    @doodle is some(doodle) and doodle.hydra == old @hydra and doodle.is_drawn == old @is_drawn
-  } else {
-    @doodle == old @doodle
-  }
-
+  // The head goes, what's left of its branch is copied one joint nearer the body, and no other neck
+  // changes.
   claim if succeeds {
-    is_slashed(old @hydra.necks, @hydra.necks, head, poses_of_copies(@hydra.necks, head, copies))
+    is_slashed(before, @hydra.necks, head, poses_of_copies(@hydra.necks, head, copies))
   }
 
+  // The joint gains one neck for each copy.
   claim if succeeds and head.size > 1 {
-    room.are_roomiest(old @hydra, head, poses_of_copies(@hydra.necks, head, copies))
+    necks_at_joint(@hydra.necks, head).size == necks_at_joint(before, head).size + copies
   }
 
-  claim if succeeds and head.size == 1 { @hydra.necks == (old @hydra.necks).without(head[0]) }
+  // Each copy has exactly the structure of the wounded branch, for whoever compares them afterward.
   claim if succeeds and head.size > 1 {
-    joint = head[..head.size - 2]
-    forks_at(@hydra.necks, joint).size == forks_at(old @hydra.necks, joint).size + copies
-  }
-
-  // If the chosen copies fit, they all grow. Fewer grow only if one more would overflow the paper.
-  claim if head.size > 1 and can_slash(old @hydra.necks, head, chosen) {
-    joint = head[..head.size - 2]
-    forks_at(@hydra.necks, joint).size == forks_at(old @hydra.necks, joint).size + chosen
-  }
-
-  claim if succeeds and head.size > 1 and copies < chosen {
-    wounded = forks_at(@hydra.necks, head[..head.size - 2])[head[head.size - 2]]
-    @hydra.necks.sum(size_of) + size_of(wounded) > 500
-  }
-
-  claim @hydra.necks.sum(size_of) <= 500
-
-  // It leaves as many heads as its preview said.
-  claim if succeeds {
-    (old self).heads_after_slash(head, chosen) == @hydra.necks.sum(vote.heads_of)
-  }
-
-  // Whoever compares a new branch with the wounded one, afterward, finds nothing added or lost.
-  claim if succeeds and head.size > 1 {
-    necks = forks_at(@hydra.necks, head[..head.size - 2])
-    wounded = necks[head[head.size - 2]]
+    necks = necks_at_joint(@hydra.necks, head)
+    wounded = necks[branch_of(head)]
     every i in necks.size - copies..necks.size {
       necks[i].stroke == wounded.stroke
         and necks[i].lunch == wounded.lunch
         and necks[i].forks == wounded.forks
     }
   }
+
+  // A head on the body never regrows.
+  claim if succeeds and head.size == 1 { @hydra.necks == before.without(head[0]) }
+
+  // Copies take the roomiest available directions.
+  claim if succeeds and head.size > 1 {
+    room.are_roomiest(old @hydra, head, poses_of_copies(@hydra.necks, head, copies))
+  }
+
+  // The paper never holds more than 500 necks.
+  claim @hydra.necks.sum(size_of) <= 500
+
+  // If the chosen copies fit, they all grow.
+  claim if head.size > 1 and slash_fits(before, head, chosen) {
+    necks_at_joint(@hydra.necks, head).size == necks_at_joint(before, head).size + chosen
+  }
+
+  // Fewer grow only if one more would overflow the paper.
+  claim if succeeds and head.size > 1 and copies < chosen {
+    wounded = necks_at_joint(@hydra.necks, head)[branch_of(head)]
+    @hydra.necks.sum(size_of) + size_of(wounded) > 500
+  }
+
+  // It leaves as many heads as its preview said.
+  claim if succeeds {
+    (old self).heads_after_slash(head, chosen) == @hydra.necks.sum(vote.heads_of)
+  }
+
+  // It's counted, until the count reaches its limit.
+  claim if succeeds { @slashes == min(Int(old @slashes) + 1, u32.max_value()) }
+
+  // The first slash keeps the beast as it was for its doodle, and no other slash touches that.
+  claim if succeeds and old @slashes == 0 {
+    @doodle is some(doodle) and doodle.hydra == old @hydra and doodle.is_drawn == old @is_drawn
+  } else {
+    @doodle == old @doodle
+  }
+
+  // It leaves the body, and has no bearing on whether the beast is the doodler's own.
+  claim @hydra.body == old @hydra.body and @is_drawn == old @is_drawn
 
   count = @hydra.count_copies(head, chosen)
   poses = if head.size > 1 { room.poses_for_copies(@hydra, head, count) } else { List<Pose>() }

@@ -216,7 +216,7 @@ test "a doodle is its beast before the first slash, whatever happens next" (
   }
 }
 
-test "a first slash that's refused leaves no doodle, and one that's short of room keeps it" {
+test "a first slash at what isn't a head leaves no doodle, and one that's short of room keeps it" {
   hydra = hydra_of("(" + "o".repeat(499) + ")")
   var battle = Battle { hydra }
   expect battle.slash([0], 1) fails :no_such_neck

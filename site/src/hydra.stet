@@ -1,4 +1,5 @@
 // The hydra, and the only two ways in which it changes: the pen adds to it, and the sword cuts it.
+import ./cut { Cut, branch_of, fork_of, forks_of_branch, joint_of, necks_at_joint }
 import ./neck {
   Neck, Pose, Stroke, are_within, count_necks, depth_after_graft, depth_left_at, differ_only_at,
   fit_within, find_forks, forks_at, graft, is_route, is_same_line, last_step, size_of,
@@ -126,12 +127,13 @@ pub spec fn is_head(necks: [Neck], route: [Int]) -> Bool {
   route.size >= 1 and is_route(necks, route) and forks_at(necks, route).is_empty()
 }
 
-// A slash is allowed on any head, so long as the paper has room for the copies.
-pub spec fn can_slash(necks: [Neck], head: [Int], copies: Int) -> Bool {
+// Whether this is a head, and the paper would hold what's left once it's cut, with this many
+// copies.
+pub spec fn slash_fits(necks: [Neck], head: [Int], copies: Int) -> Bool {
   is_head(necks, head)
     and if head.size > 1 {
       // A copy has the branch's own neck and lacks the head's, so it's as large as the old forks.
-      copy_size = forks_at(necks, head[..head.size - 1]).sum(size_of)
+      copy_size = forks_of_branch(necks, head).sum(size_of)
       necks.sum(size_of) - 1 + copies * copy_size <= most_necks
     }
 }
@@ -141,10 +143,10 @@ pub spec fn can_slash(necks: [Neck], head: [Int], copies: Int) -> Bool {
 pub spec fn copies_made(necks: [Neck], head: [Int], chosen: Int) -> Int {
   decreases chosen
   claim 0 <= result <= max(chosen, 0)
-  claim if head.size > 1 and result < chosen { not can_slash(necks, head, result + 1) }
+  claim if head.size > 1 and result < chosen { not slash_fits(necks, head, result + 1) }
 
   if head.size < 2 or chosen <= 0 { return 0 }
-  if can_slash(necks, head, chosen) { chosen } else { copies_made(necks, head, chosen - 1) }
+  if slash_fits(necks, head, chosen) { chosen } else { copies_made(necks, head, chosen - 1) }
 }
 
 // How many copies cutting off this head will make. Its own neck counts as room.
@@ -152,12 +154,18 @@ pub fn Hydra.count_copies(self, head: [Int], chosen: Size) -> Size {
   require head.size >= 1
   claim succeeds == is_head(@necks, head)
   claim if succeeds { result == copies_made(@necks, head, chosen) }
-  claim if succeeds { can_slash(@necks, head, result) }
+  claim if succeeds { slash_fits(@necks, head, result) }
 
   proof last_step(@necks, head)
-  forks = find_forks(@necks, head[..head.size - 1]) else fail Refusal.no_such_neck
-  copy_size = 1 + count_necks(without_head(forks, head[head.size - 1]))
-  if head.size == 1 { return 0 }
+  if head.size == 1 {
+    // This fails if that neck isn't a head.
+    _ = without_head(@necks, head[0])
+    return 0
+  }
+
+  cut = Cut(head)
+  forks = find_forks(@necks, cut.branch_route) else fail Refusal.no_such_neck
+  copy_size = 1 + count_necks(without_head(forks, cut.fork))
   room = most_necks - (count_necks(@necks) - 1)
   min(chosen, room / copy_size)
 }
@@ -171,8 +179,7 @@ pub spec fn is_slashed(before: [Neck], after: [Neck], head: [Int], poses: [Pose]
     return has_head(before, head[0]) and after == before.without(head[0])
   }
 
-  joint = head[..head.size - 2]
-  (branch, fork) = (head[head.size - 2], head[head.size - 1])
+  (joint, branch, fork) = (joint_of(head), branch_of(head), fork_of(head))
   necks = forks_at(before, joint)
   0 <= branch < necks.size
     and has_head(necks[branch].forks, fork)
@@ -181,10 +188,11 @@ pub spec fn is_slashed(before: [Neck], after: [Neck], head: [Int], poses: [Pose]
 }
 
 // Cuts off a head, with its neck. Unless it grew on the body, what's left of the branch that it
-// grew from is then copied once for each pose, onto the joint that the branch grows from.
+// grew from is then copied once for each pose, onto the joint that the branch grows from. The
+// caller chooses how many there are, and `count_copies` gives a number that always fits.
 pub fn Hydra.slash(edit self, head: [Int], poses: [Pose]) {
   require head.size >= 1
-  claim succeeds == can_slash(old @necks, head, poses.size)
+  claim succeeds == slash_fits(old @necks, head, poses.size)
   claim if fails and is_head(old @necks, head) { fails :paper_is_full }
   claim if succeeds {
     is_slashed(old @necks, @necks, head, poses)
@@ -192,9 +200,10 @@ pub fn Hydra.slash(edit self, head: [Int], poses: [Pose]) {
     identical(self, old self)
   }
 
+  // The beast loses one neck, and gains as many for each copy as the wounded branch has left.
   claim if succeeds and head.size > 1 {
-    copy_size = forks_at(old @necks, head[..head.size - 1]).sum(size_of)
-    wounded = forks_at(@necks, head[..head.size - 2])[head[head.size - 2]]
+    copy_size = forks_of_branch(old @necks, head).sum(size_of)
+    wounded = necks_at_joint(@necks, head)[branch_of(head)]
     size_of(wounded) == copy_size
       and @necks.sum(size_of) == old @necks.sum(size_of) - 1 + poses.size * copy_size
   }
@@ -202,19 +211,19 @@ pub fn Hydra.slash(edit self, head: [Int], poses: [Pose]) {
   claim @body == old @body
 
   proof last_step(@necks, head)
-  proof if head.size > 1 { last_step(@necks, head[..head.size - 1]) }
   if head.size == 1 { return @regrow([], without_head(@necks, head[0])) }
 
-  joint = head[..head.size - 2]
-  proof depth_left_at(@necks, joint, most_joints)
-  necks = find_forks(@necks, joint) else fail Refusal.no_such_neck
-  @regrow(joint, regrown(necks, head[head.size - 2], head[head.size - 1], poses))
+  cut = Cut(head)
+  proof last_step(@necks, cut.branch_route)
+  proof depth_left_at(@necks, cut.joint, most_joints)
+  necks = find_forks(@necks, cut.joint) else fail Refusal.no_such_neck
+  @regrow(cut.joint, regrown(necks, cut.branch, cut.fork, poses))
 }
 
 // The hydra as a slash would leave it.
 pub fn Hydra.slashed(self, head: [Int], poses: [Pose]) -> Hydra {
   require head.size >= 1
-  claim succeeds == can_slash(@necks, head, poses.size)
+  claim succeeds == slash_fits(@necks, head, poses.size)
   claim if fails and is_head(@necks, head) { fails :paper_is_full }
   claim if succeeds {
     is_slashed(@necks, result.necks, head, poses) and result.body == @body

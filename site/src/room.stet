@@ -1,6 +1,7 @@
 // Finds the roomiest direction for each copy of a branch.
+import ./cut { Cut, branch_of, joint_of }
 import ./geometry { Bounds, Frame, Point }
-import ./hydra { Hydra, Refusal, can_slash, is_head }
+import ./hydra { Hydra, Refusal, slash_fits, is_head }
 import ./neck { Dot, Neck, Percent, Pose, find_forks }
 import ./skeleton {
   Figure, Limb, Sway, bones_of, curve_of, dot_near, head_radius, limbs_of, point_of, radians,
@@ -42,7 +43,7 @@ pub spec fn are_roomiest(hydra: Hydra, head: [Int], poses: [Pose]) -> Bool {
 
   every i in 0..poses.size {
     hydra.slashed(head, poses[..i]) returns beast
-      and is_roomiest(beast, head[..head.size - 2], head[head.size - 2], poses[i])
+      and is_roomiest(beast, joint_of(head), branch_of(head), poses[i])
   }
 }
 
@@ -56,15 +57,16 @@ spec fn is_roomiest(hydra: Hydra, joint: [Int], branch: Int, pose: Pose) -> Bool
 // Chooses a pose for each copy that cutting off this head will make.
 pub fn poses_for_copies(hydra: Hydra, head: [Int], copies: Size) -> List<Pose> {
   require head.size >= 2
-  claim if can_slash(hydra.necks, head, copies) { succeeds }
+  claim if slash_fits(hydra.necks, head, copies) { succeeds }
   claim if fails and is_head(hydra.necks, head) { fails :paper_is_full }
   claim if succeeds { result.size == copies and are_roomiest(hydra, head, result) }
 
+  cut = Cut(head)
   var poses = List<Pose>()
   for _ in 0..copies {
     invariant are_roomiest(hydra, head, poses)
 
-    offer = offer_for(hydra.slashed(head, poses), head[..head.size - 2], head[head.size - 2])
+    offer = offer_for(hydra.slashed(head, poses), cut.joint, cut.branch)
     poses.push(roomiest(offer.shoot, offer.poses))
   }
 

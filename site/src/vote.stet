@@ -1,4 +1,5 @@
 // The lunch vote. Every head has one vote, and nothing else has any.
+import ./cut { forks_of_branch }
 import ./hydra { is_slashed }
 import ./lunch { Lunch }
 import ./neck { Neck, Pose, differ_only_at, forks_at, is_route, neck_at }
@@ -55,7 +56,7 @@ pub spec fn heads_left(necks: [Neck], head: [Int], copies: Int) -> Int {
   if head.size < 2 { return necks.sum(heads_of) - 1 }
 
   // A branch that loses its only head gets a face of its own.
-  forks = forks_at(necks, head[..head.size - 1])
+  forks = forks_of_branch(necks, head)
   on_stump = if forks.size == 1 { 1 } else { forks.sum(heads_of) - 1 }
   necks.sum(heads_of) - forks.sum(heads_of) + (1 + copies) * on_stump
 }
