@@ -107,10 +107,10 @@ view Masthead() {
       <Icon name={icons.book_open}/>"Bestiary"
     </button>
     <div class="actions">
-      <button class="primary" on.click={run(:draw_own)}>
+      <button class="primary" on.click={run(:replace(:draw_own))}>
         <Icon name={icons.signature}/>"Draw your own"
       </button>
-      <button on.click={run(:surprise)}><Icon name={icons.dices}/>"Surprise me"</button>
+      <button on.click={run(:replace(:surprise))}><Icon name={icons.dices}/>"Surprise me"</button>
       <button disabled={game.battle is none} on.click={run(:make_poster)}>
         <Icon name={icons.image}/>"Make a poster"
       </button>

@@ -57,10 +57,10 @@ fn catch_up() {
 }
 
 pub fn can_bring_back(beast: NamedBeast) -> Bool {
-  claim if result { cards.can_bring_back(beast: beast) returned true }
+  claim if result { cards.is_kept_on(beast: beast) returned true }
 
   await catch_up()
-  cards.can_bring_back(@cards, beast)
+  cards.is_kept_on(@cards, beast)
 }
 
 fn has_card(id: Str) -> Bool { @cards.any(card => card.id == id) }
@@ -121,7 +121,8 @@ pub action offer_to_let_go(id: Text, title: Text) {
   if is_agreed { remove_card(id) }
 }
 
-task withdraw_question {
+// The question goes if another tab removes its card.
+task stop_offer_to_let_go {
   run while @leaving is some(id) and not has_card(id)
 
   offer_to_let_go.stop()

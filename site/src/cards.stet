@@ -20,7 +20,8 @@ pub fn Card.read(take id: Text, text: Str) -> Card {
 
 fn Card.is_of(self, beast: NamedBeast) -> Bool { @beast is some(kept) and kept.value == beast }
 
-pub fn can_bring_back(cards: [Card], beast: NamedBeast) -> Bool {
+// Whether some card has exactly this beast, or has it as its doodle.
+pub fn is_kept_on(cards: [Card], beast: NamedBeast) -> Bool {
   claim result == any card in cards {
     card.beast is some(kept) and (kept.value == beast or kept.doodle() == beast)
   }

@@ -33,11 +33,11 @@ test "a card brings back its beast and its doodle, and no beast that's only like
   beast = trudy()
   doodle = NamedBeast { battle: Battle { hydra: hydra_of("(oo)") } }
   cards = [Card.read("2_b", "damaged"), card_of(beast)]
-  expect can_bring_back(cards, beast) and can_bring_back(cards, doodle)
+  expect is_kept_on(cards, beast) and is_kept_on(cards, doodle)
   expect objection_to(beast, cards) == :already_there and objection_to(doodle, cards) is none
   without_doodle = NamedBeast { ..beast, battle: Battle { ..battle_of(beast), doodle: none } }
   for other in lookalikes(beast) + lookalikes(doodle) + [without_doodle] {
-    expect not can_bring_back(cards, other) and objection_to(other, cards) is none
+    expect not is_kept_on(cards, other) and objection_to(other, cards) is none
   }
 }
 

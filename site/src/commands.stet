@@ -13,10 +13,7 @@ import ./viewpoint
 pub type Command =
   | take_pen
   | take_sword
-  | draw_own
-  | surprise
-  | open_card(id: Text)
-  | open_doodle(id: Text)
+  | replace(Replacement)
   | undo
   | redo
   | unleash
@@ -27,12 +24,13 @@ pub type Command =
 
 pub type Overlay = poster | bestiary | help
 
-type Replacement = blank_paper | surprise | card(id: Text) | doodle(id: Text)
+// The four buttons that put another beast on the paper, or clear it.
+pub type Replacement = draw_own | surprise | open_card(id: Text) | open_doodle(id: Text)
 
 fn Replacement.is_available(self) -> Bool {
   match self {
-    :blank_paper | :surprise => true
-    :card(id) | :doodle(id) => bestiary.beast_on(id) is not none
+    :draw_own | :surprise => true
+    :open_card(id) | :open_doodle(id) => bestiary.beast_on(id) is not none
   }
 }
 
@@ -65,10 +63,7 @@ pub fn run(command: Command) {
   match command {
     :take_pen => hand.pick_up(:pen)
     :take_sword => hand.pick_up(:sword)
-    :draw_own => offer_to_replace(:blank_paper)
-    :surprise => offer_to_replace(:surprise)
-    :open_card(id) => offer_to_replace(:card(id))
-    :open_doodle(id) => offer_to_replace(:doodle(id))
+    :replace(replacement) => offer_to_replace(replacement)
     :undo => game.step_back()
     :redo => game.step_forward()
     :unleash => {
@@ -119,14 +114,14 @@ action offer_to_replace(replacement: Replacement) {
 }
 
 // The question is about the beast as it was, so it goes if another tab changes that.
-task withdraw_question {
+task stop_offer_if_beast_changes {
   restart on game.edition
 
   offer_to_replace.stop()
 }
 
 // It also goes if another tab removes the card that was to be opened.
-task withdraw_offer {
+task stop_offer_if_card_goes {
   run while @wanted is some(replacement) and not replacement.is_available()
 
   offer_to_replace.stop()
@@ -134,14 +129,14 @@ task withdraw_offer {
 
 fn replace_beast(replacement: Replacement) {
   // Draw your own and Surprise me begin a beast of their own, which has no name.
-  spec is_new = replacement is :blank_paper | :surprise
+  spec is_new = replacement is :draw_own | :surprise
   claim if is_new { Sketchbook.begin called and Sketchbook.rename never called }
   claim before Sketchbook.begin(_, beast) {
     if is_new { beast.name == "" }
   }
 
   match replacement {
-    :blank_paper => {
+    :draw_own => {
       game.clear_paper()
       hand.pick_up(:pen)
     }
@@ -149,11 +144,11 @@ fn replace_beast(replacement: Replacement) {
       game.hatch_surprise()
       hand.pick_up(:sword)
     }
-    :card(id) => {
+    :open_card(id) => {
       game.open((bestiary.beast_on(id) else return).value)
       hand.pick_up(:sword)
     }
-    :doodle(id) => {
+    :open_doodle(id) => {
       game.open(bestiary.beast_on(id)?.doodle() else return)
       hand.pick_up(:pen)
     }

@@ -10,7 +10,12 @@ pub fn Cut.new(head: [Int]) -> Cut {
   require head.size >= 2
 
   last = head.size - 1
-  Cut { joint: head[..last - 1], branch: head[last - 1], branch_route: head[..last], fork: head[last] }
+  Cut {
+    joint: head[..last - 1],
+    branch: head[last - 1],
+    branch_route: head[..last],
+    fork: head[last],
+  }
 }
 
 // The claims use the names below, and never a Cut, so that one slip can't be in both them and the

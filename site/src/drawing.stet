@@ -49,7 +49,10 @@ fn add_stroke(trail: [Point], slack: F64) {
 pub fn change_mind(head: Head) {
   if not game.is_still(head.edition) { return }
   var next = game.battle else return
-  lunch = pen.change_mind(edit next.hydra, head.route) catch _ { panic("a new opinion takes no room") }
+  lunch = pen.change_mind(edit next.hydra, head.route) catch _ {
+    panic("a new opinion takes no room")
+  }
+
   game.commit(next, newest_head: head.route)
   game.announce(narrator.changed_mind(lunch))
 }

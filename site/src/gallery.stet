@@ -6,8 +6,8 @@ import ./cards { Card, most_cards }
 import ./commands { run }
 import ./game
 import ./hydra { Hydra }
-import ./picture { Miniature }
-import ./poster
+import ./naming
+import ./picture { Miniature, PictureId }
 import ./skeleton { Figure }
 import ./vote
 
@@ -54,7 +54,7 @@ pub view Gallery(on.close) {
 view CardFace(card: Card, place: Int) {
   live heading: HtmlName = "card-{place}"
   live title = if card.beast is some(beast) and beast.battle is some(battle) {
-    poster.title_of(beast.name, vote.standings(battle.hydra.necks))
+    naming.title_of(beast.name, vote.standings(battle.hydra.necks))
   } else {
     none
   }
@@ -72,11 +72,19 @@ view CardFace(card: Card, place: Int) {
     }
     <div class="choices">
       if card.beast is some(beast) {
-        <button class="small" aria-describedby={@heading} on.click={run(:open_card(card.id))}>
+        <button
+          class="small"
+          aria-describedby={@heading}
+          on.click={run(:replace(:open_card(card.id)))}
+        >
           "Open"
         </button>
         if beast.battle?.doodle is not none {
-          <button class="small" aria-describedby={@heading} on.click={run(:open_doodle(card.id))}>
+          <button
+            class="small"
+            aria-describedby={@heading}
+            on.click={run(:replace(:open_doodle(card.id)))}
+          >
             "Open its doodle"
           </button>
         }
@@ -95,5 +103,10 @@ view CardFace(card: Card, place: Int) {
 view Likeness(hydra: Hydra, place: Int, title: Str) {
   live figure = Figure.at_rest(hydra)
 
-  <Miniature class="picture" number={place} figure={@figure} aria-label="A picture of {title}"/>
+  <Miniature
+    class="picture"
+    picture_id={PictureId { kind: "card", number: place }}
+    figure={@figure}
+    aria-label="A picture of {title}"
+  />
 }

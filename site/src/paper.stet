@@ -6,7 +6,7 @@ import ./chatter { Chatter }
 import ./game
 import ./geometry { Point }
 import ./hand
-import ./picture { Beast }
+import ./picture { Beast, PictureId }
 import ./severed { FallingHeads }
 import ./shapes { smooth_line, view_box }
 import ./viewpoint
@@ -48,7 +48,7 @@ pub view Paper() {
     >
       if game.battle is not none {
         <Beast
-          name="paper"
+          id={PictureId { kind: "paper" }}
           body={game.at_rest.body}
           bones={game.at_rest.bones}
           limbs={animation.limbs}

@@ -3,11 +3,11 @@
 import ./camera { close_view_of }
 import ./faces { Face, ScaredFace, ink }
 import ./geometry { Bounds, Frame, Point }
-import ./shapes {
-  dots, face_frame, neck_outline, neck_radius, rough_line, smooth_line, smooth_loop, transform,
-  view_box, waterline,
-}
 import ./lunch { Lunch }
+import ./shapes {
+  dots, face_frame, neck_outline, neck_radius_at, pond_frame, rough_line, smooth_line, smooth_loop,
+  transform, view_box,
+}
 import ./skeleton { Bone, Figure, Limb, head_radius }
 
 const skin = "#6fb08a"
@@ -19,21 +19,23 @@ const ripple = "#7fb0b0"
 // Beyond this, a miniature's faces are too small to make out, and 24 of them are slow to draw.
 const most_necks_in_detail = 150
 
-// `name` and `number` keep one picture's ids apart from another's.
+// Several pictures can be on the page at once, so each puts this in the ids of its parts. The
+// number tells apart pictures of one kind, such as the cards'.
+pub data PictureId { kind: Literal, number: Int = 0 }
+
 pub view Beast(
-  name: Literal,
+  id: PictureId,
   body: [Point],
   bones: [Bone],
   limbs: [Limb],
   are_golden: [Bool] = [],
   scared: Int? = none,
-  number: Int = 0,
 ) {
   live around = Bounds.around(body)
 
   <defs>
     for lunch in Lunch.all {
-      <g id="face-{name}-{number}-{lunch.name}"><Face lunch={lunch}/></g>
+      <g id="face-{id.kind}-{id.number}-{lunch.name}"><Face lunch={lunch}/></g>
     }
   </defs>
   <g stroke={ink} stroke-linecap="round" stroke-linejoin="round">
@@ -45,7 +47,7 @@ pub view Beast(
         <NeckShape bone={bones[i]}/>
       </g>
     }
-    <Body name={name} number={number} outline={body} around={@around}/>
+    <Body id={id} outline={body} around={@around}/>
   </g>
   <g>
     for i, bone in bones if bone.is_head key i {
@@ -57,31 +59,25 @@ pub view Beast(
         if scared == i {
           <g class="scared"><ScaredFace lunch={bone.lunch}/></g>
         } else {
-          <use href="#face-{name}-{number}-{bone.lunch.name}"/>
+          <use href="#face-{id.kind}-{id.number}-{bone.lunch.name}"/>
         }
       </g>
     }
   </g>
 }
 
-pub view Miniature(number: Int, figure: Figure, ...svg) {
+pub view Miniature(picture_id: PictureId, figure: Figure, ...svg) {
   <svg role="img" viewBox={view_box(close_view_of(figure))} ...>
     if figure.bones.size <= most_necks_in_detail {
-      <Beast
-        name="card"
-        number={number}
-        body={figure.body}
-        bones={figure.bones}
-        limbs={figure.limbs}
-      />
+      <Beast id={picture_id} body={figure.body} bones={figure.bones} limbs={figure.limbs}/>
     } else {
-      <Thicket number={number} figure={figure}/>
+      <Thicket id={picture_id} figure={figure}/>
     }
   </svg>
 }
 
 // A beast in a few paths. Each neck is a plain line, and each face a dot of its color.
-view Thicket(number: Int, figure: Figure) {
+view Thicket(id: PictureId, figure: Figure) {
   live around = Bounds.around(figure.body)
   live necks = List.filled_by(figure.bones.size, i => rough_line(figure.line(i))).join("")
 
@@ -89,7 +85,7 @@ view Thicket(number: Int, figure: Figure) {
     <Pond around={@around}/>
     <path d={@necks} stroke-width="22"/>
     <path class="necks" d={@necks} stroke={skin} stroke-width="16"/>
-    <Body name="card" number={number} outline={figure.body} around={@around}/>
+    <Body id={id} outline={figure.body} around={@around}/>
     for lunch in Lunch.all {
       faces =
         dots(figure.heads().filter(i => figure.bones[i].lunch == lunch).map(i => figure.tip(i)))
@@ -111,7 +107,7 @@ fn skin_of(bone: Bone) -> Literal {
 }
 
 view NeckShape(bone: Bone) {
-  live radius = neck_radius(bone.route.size + 1)
+  live radius = neck_radius_at(bone.route.size + 1)
 
   <path
     class="skin"
@@ -139,7 +135,7 @@ view NeckShape(bone: Bone) {
 }
 
 view Pond(around: Bounds) {
-  <g transform={transform(waterline(around))} fill="none" stroke-width="2.5">
+  <g transform={transform(pond_frame(around))} fill="none" stroke-width="2.5">
     <path
       d="M-225 0c5-30 110-40 225-40s228 12 228 42s-110 38-230 38s-228-12-223-40z"
       fill={water}
@@ -157,12 +153,12 @@ view Pond(around: Bounds) {
   </g>
 }
 
-view Body(name: Literal, number: Int, outline: [Point], around: Bounds) {
+view Body(id: PictureId, outline: [Point], around: Bounds) {
   live shape = smooth_loop(outline)
 
-  <clipPath id="body-{name}-{number}"><path d={@shape}/></clipPath>
+  <clipPath id="body-{id.kind}-{id.number}"><path d={@shape}/></clipPath>
   <path class="body" d={@shape} fill={skin} stroke="none"/>
-  <g clip-path="url(#body-{name}-{number})">
+  <g clip-path="url(#body-{id.kind}-{id.number})">
     // The markings are drawn in a square from 0 to 100, which is stretched over the body.
     <g transform="translate({around.left} {around.top}) scale({around.width() / 100.0} {around.height() / 100.0})">
       <ellipse cx="50" cy="92" rx="30" ry="52" fill={pale_skin} stroke="none"/>

@@ -17,4 +17,6 @@ pub fn Pointer.new(event: PointerEvent) -> Pointer {
   }
 }
 
-pub fn screen_of(event: PointerEvent) -> Screen { Screen { width: event.width, height: event.height } }
+pub fn screen_of(event: PointerEvent) -> Screen {
+  Screen { width: event.width, height: event.height }
+}

@@ -2,13 +2,13 @@
 import ./animation
 import ./battle { Doodle }
 import ./camera { close_view_of }
-import ./caption { Caption, caption_of }
+import ./caption { Caption }
 import ./faces { Face, ink }
 import ./game
-import ./picture { Beast }
+import ./picture { Beast, PictureId }
 import ./shapes { view_box }
 import ./skeleton { Figure }
-import ./vote { Standing, Verdict }
+import ./vote { Standing }
 
 pub const width = 1400
 pub const height = 1200
@@ -17,21 +17,6 @@ const paper = "#fbf5e6"
 const faded_ink = "#665c4b"
 const red_ink = "#b8362c"
 const inset_left = 1050.0
-
-pub fn suggested_name(verdict: Verdict) -> Text {
-  match verdict {
-    :nobody_votes => "The Headless Hydra"
-    :winner(:hero) => "The Hero-Eating Hydra"
-    :winner(:noodles) => "The Great Noodle Hydra"
-    :winner(lunch) => "The Great {lunch.label} Hydra"
-    :tie(_) => "The Undecided Hydra"
-  }
-}
-
-// The name on a beast's poster.
-pub fn title_of(name: Caption, standings: [Standing]) -> Caption {
-  if name.is_empty() { caption_of(suggested_name(vote.verdict(standings))) } else { name }
-}
 
 pub view Poster(name: Caption) {
   live slashes = Int(game.battle?.slashes else 0)
@@ -112,7 +97,12 @@ view Portrait(has_inset: Bool) {
   live left = min(700.0 - @across / 2.0, @right - @across)
 
   <svg class="portrait" x={@left} y="268" width={@across} height="676" viewBox={view_box(@all)}>
-    <Beast name="poster" body={@figure.body} bones={@figure.bones} limbs={@figure.limbs}/>
+    <Beast
+      id={PictureId { kind: "poster" }}
+      body={@figure.body}
+      bones={@figure.bones}
+      limbs={@figure.limbs}
+    />
   </svg>
 }
 
@@ -122,7 +112,12 @@ view Inset(doodle: Frozen<Doodle>) {
   <g class="inset" transform="translate({inset_left} 654)">
     <rect width="270" height="290" rx="6" fill="#fffaf0" stroke={ink} stroke-width="1.5"/>
     <svg x="12" y="12" width="246" height="226" viewBox={view_box(close_view_of(@figure))}>
-      <Beast name="doodle" body={@figure.body} bones={@figure.bones} limbs={@figure.limbs}/>
+      <Beast
+        id={PictureId { kind: "doodle" }}
+        body={@figure.body}
+        bones={@figure.bones}
+        limbs={@figure.limbs}
+      />
     </svg>
     <text x="135" y="272" font-size="26" font-style="italic" fill={faded_ink}>
       "It began like this"

@@ -4,13 +4,14 @@ import icons { Icon }
 import widgets/dialog { Dialog }
 import ./caption { caption_of }
 import ./game
-import ./poster { Poster, suggested_name }
+import ./naming { suggested_name, title_of }
+import ./poster { Poster }
 import ./vote
 
 const pixels_per_unit = 2
 
 live suggestion = suggested_name(vote.verdict(game.standings))
-live name = poster.title_of(game.name, game.standings)
+live name = title_of(game.name, game.standings)
 
 fn svg_file() -> File {
   source = XMLSerializer().serialize_to_string(document.element("svg#poster"))

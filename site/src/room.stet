@@ -9,8 +9,10 @@ import ./skeleton {
 
 const direction_step = 10
 const bends = [0, -45, 45]
-const neck_radius = 8.0
 const most_feelers = 24
+
+// Room is measured as if every neck had this radius, however thick it's drawn.
+const neck_allowance = 8.0
 
 // A round part of a branch, which needs room: a head, or a spot along a neck.
 data Feeler { at: Point, radius: F64 }
@@ -116,7 +118,7 @@ fn choices(shoot: Shoot, stretch: Percent, is_on_body: Bool) -> List<Pose> {
 fn root_on(body: [Point], direction: F64) -> Dot {
   middle = Bounds.around(body).middle()
   edge = body.max_by(point => (point.minus(middle).angle() - direction).cos()) else middle
-  dot_near(edge.minus(Point.toward(direction).times(neck_radius)))
+  dot_near(edge.minus(Point.toward(direction).times(neck_allowance)))
 }
 
 // Only so many heads fit in one circle, so copies reach further as the crowd grows, as the seeds of
@@ -163,7 +165,7 @@ fn mean_clearance(shoot: Shoot, pose: Pose) -> Int {
 // It's negative where the feeler overlaps something, and it's never as low as -head_radius.
 fn Surroundings.clearance(self, feeler: Feeler) -> F64 {
   to_head = nearest(feeler.at, @heads) - head_radius
-  to_neck = nearest_line(feeler.at, @lines, max(to_head + neck_radius, 0.0)) - neck_radius
+  to_neck = nearest_line(feeler.at, @lines, max(to_head + neck_allowance, 0.0)) - neck_allowance
   gap = if feeler.at.is_inside(@body.points) {
     -feeler.radius
   } else {
@@ -219,7 +221,7 @@ fn limb_of(shoot: Shoot, pose: Pose) -> Limb {
 fn feelers_of(shoot: Shoot, pose: Pose) -> List<Feeler> {
   Limb { base, tip } = limb_of(shoot, pose)
   trunk = spread(curve_of(shoot.stroke, pose), 3)
-    .map(spot => Feeler { at: base.place(spot), radius: neck_radius })
+    .map(spot => Feeler { at: base.place(spot), radius: neck_allowance })
   trunk + shoot.crown.map(feeler => Feeler { ..feeler, at: tip.place(feeler.at) })
 }
 
@@ -242,10 +244,10 @@ fn crown_of(stump: Neck) -> List<Feeler> {
   var feelers = List<Feeler>()
   for i, bone in figure.bones {
     line = figure.line(i)
-    feelers.push(Feeler { at: line[line.size / 2], radius: neck_radius })
+    feelers.push(Feeler { at: line[line.size / 2], radius: neck_allowance })
     feelers.push(Feeler {
       at: figure.tip(i),
-      radius: if bone.is_head { head_radius } else { neck_radius },
+      radius: if bone.is_head { head_radius } else { neck_allowance },
     })
   }
 

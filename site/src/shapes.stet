@@ -34,11 +34,11 @@ pub fn smooth_loop(points: [Point]) -> Text {
 }
 
 // Necks get thinner at each joint.
-pub fn neck_radius(depth: Int) -> F64 { 4.0 + 12.0 / F64(depth) }
+pub fn neck_radius_at(depth: Int) -> F64 { 4.0 + 12.0 / F64(depth) }
 
 // The outline of a neck, which tapers from its joint to its tip.
 pub fn neck_outline(bone: Bone) -> Text {
-  (thick, thin) = (neck_radius(bone.route.size), neck_radius(bone.route.size + 1))
+  (thick, thin) = (neck_radius_at(bone.route.size), neck_radius_at(bone.route.size + 1))
   last = bone.curve.size - 1
   var left = List<Point>(), right = List<Point>()
   for i, point in bone.curve {
@@ -68,15 +68,15 @@ pub fn view_box(bounds: Bounds) -> Text {
   "{pair(Point(bounds.left, bounds.top))} {pair(Point(bounds.width(), bounds.height()))}"
 }
 
-// A frame in which any body is about 200 units wide, with the origin under its middle.
-pub fn waterline(around: Bounds) -> Frame {
+// The frame that the pond is drawn in. Any body is 200 units wide there, and stands on its origin.
+pub fn pond_frame(around: Bounds) -> Frame {
   Frame { origin: Point(around.middle().x, around.bottom), scale: around.width() / 200.0 }
 }
 
 // How much paper the pond covers.
 pub fn pond_bounds(around: Bounds) -> Bounds {
   Bounds.around(
-    [Point(-235.0, -75.0), Point(235.0, 42.0)].map(point => waterline(around).place(point))
+    [Point(-235.0, -75.0), Point(235.0, 42.0)].map(point => pond_frame(around).place(point))
   )
 }
 

@@ -18,12 +18,18 @@ pub fn preview(head: [Int]) -> Outcome? {
   outcome_of(head, try battle.heads_after_slash(head, @copies))
 }
 
-// The head has to be still on the paper. Working out `heads_after` takes a trial slash, which a real
-// one can do without.
+// The head has to be still on the paper. Working out `heads_after` takes a trial slash, which a
+// real one can do without.
 fn outcome_of(head: [Int], heads_after: Int) -> Outcome {
   battle = game.battle else panic("blank paper has no heads")
   grown = battle.hydra.count_copies(head, @copies) catch _ { panic("the head is on the beast") }
-  Outcome { depth: head.size, chosen: @copies, copies: grown, heads_before: game.heads, heads_after }
+  Outcome {
+    depth: head.size,
+    chosen: @copies,
+    copies: grown,
+    heads_before: game.heads,
+    heads_after,
+  }
 }
 
 // A run of slashes that one Undo takes back. It's over once anything else changes the beast.
