@@ -36,9 +36,12 @@ pub fn Jostle.new(bones: [Bone]) -> Jostle { Jostle { swings: bones.map(_ => Swi
 pub fn Jostle.after_drawing(self, bones: [Bone], head: Int) -> Jostle {
   var swings = copy @swings
 
-  // A fork splits a neck in two. The lower part keeps the lean, and the upper comes just after it.
-  is_fork = bones.size == swings.size + 2
-  if is_fork and bones[head].parent is some(lower) { swings.insert(lower + 1, Swing {}) }
+  // There's still a swing for each bone that there was before the stroke. A stroke adds one bone of
+  // its own, so any other comes from starting partway up a neck, which splits that neck in two.
+  has_split_a_neck = bones.size > swings.size + 1
+
+  // The lower part keeps the lean, and the upper comes just after it.
+  if has_split_a_neck and bones[head].parent is some(lower) { swings.insert(lower + 1, Swing {}) }
   swings.insert(head, Swing {})
   Jostle { swings }
 }

@@ -13,6 +13,11 @@ const dot_spacing = 11.0
 const shortest_neck = 30.0
 const smallest_body_area = 2000.0
 
+// A stroke that starts beside its joint may dither there, or head toward it at first. That would
+// put a hook in the neck, so it's left out until it's this much further from the joint than it
+// began.
+const setting_off_distance = 4.0
+
 // Why a stroke wasn't kept.
 pub type Smudge = body_too_thin | not_attached | too_short
 
@@ -174,7 +179,8 @@ fn attached(figure: Figure, trail: [Point], slack: F64) -> (Anchor, List<Point>)
   }
 
   joint = anchor.place(figure, start)
-  clear = trail.find_where(point => point.distance(joint) > start.distance(joint) + 4.0)
+  clear =
+    trail.find_where(point => point.distance(joint) > start.distance(joint) + setting_off_distance)
   (anchor, [joint] + trail[clear else trail.size..].list())
 }
 
@@ -239,6 +245,9 @@ fn fork_at(edit hydra: Hydra, bone: Bone, dot: Int, take fork: Neck) {
     pose: Pose { turn: whole.pose.bend },
   }
 
+  // The new joint has no face, but gets one if both its forks are cut off. The old neck's opinion
+  // has gone to the upper part, so it's given one of its own, which isn't just the new fork's
+  // again.
   lower = Neck {
     stroke: bone.curve[..dot + 1].map(dot_near),
     lunch: fork.lunch.next(),

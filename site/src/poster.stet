@@ -16,7 +16,14 @@ pub const height = 1200
 const paper = "#fbf5e6"
 const faded_ink = "#665c4b"
 const red_ink = "#b8362c"
+const middle = width / 2
 const inset_left = 1050.0
+
+// The portrait fills the height between the story and the verdict, and keeps inside the frame.
+const portrait_top = 268
+const portrait_height = 676.0
+const portrait_margin = 75.0
+const gap_to_inset = 15.0
 
 pub view Poster(name: Caption) {
   live slashes = Int(game.battle?.slashes else 0)
@@ -56,17 +63,19 @@ pub view Poster(name: Caption) {
       stroke={ink}
       stroke-width="1.5"
     />
-    <text x="700" y="104" font-size="24" letter-spacing="8" fill={red_ink}>
+    <text x={middle} y="104" font-size="24" letter-spacing="8" fill={red_ink}>
       "A SPECIMEN FROM THE HYDRA PEN"
     </text>
-    <text class="name" x="700" y="190" font-size={title_size(name)} font-weight="bold">{name}</text>
-    <text class="story" x="700" y="244" font-size="36" font-style="italic" fill={faded_ink}>
+    <text class="name" x={middle} y="190" font-size={title_size(name)} font-weight="bold">
+      {name}
+    </text>
+    <text class="story" x={middle} y="244" font-size="36" font-style="italic" fill={faded_ink}>
       "{game.heads.with_noun("head", "heads")}, {@story}"
     </text>
     <Portrait has_inset={game.battle?.doodle is not none}/>
     if game.battle?.doodle is some(doodle) { <Inset doodle={doodle}/> }
     <path d="M110 985H440M960 985H1290" stroke={ink} stroke-width="1.5"/>
-    <text class="verdict" x="700" y="997" font-size="40" font-weight="bold">
+    <text class="verdict" x={middle} y="997" font-size="40" font-weight="bold">
       {vote.verdict(game.standings).headline()}
     </text>
     for place, row in game.standings { <Result row={row} x={150 + 202 * place}/> }
@@ -92,11 +101,18 @@ view Portrait(has_inset: Bool) {
   live all = close_view_of(@figure)
 
   // It's in the middle, unless it has to move over or shrink to keep clear of the inset.
-  live right = if has_inset { inset_left - 15.0 } else { 1325.0 }
-  live across = min(676.0 * @all.width() / @all.height(), @right - 75.0)
-  live left = min(700.0 - @across / 2.0, @right - @across)
+  live right = if has_inset { inset_left - gap_to_inset } else { F64(width) - portrait_margin }
+  live across = min(portrait_height * @all.width() / @all.height(), @right - portrait_margin)
+  live left = min(F64(middle) - @across / 2.0, @right - @across)
 
-  <svg class="portrait" x={@left} y="268" width={@across} height="676" viewBox={view_box(@all)}>
+  <svg
+    class="portrait"
+    x={@left}
+    y={portrait_top}
+    width={@across}
+    height={portrait_height}
+    viewBox={view_box(@all)}
+  >
     <Beast
       id={PictureId { kind: "poster" }}
       body={@figure.body}

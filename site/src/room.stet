@@ -14,8 +14,22 @@ const most_feelers = 24
 // Room is measured as if every neck had this radius, however thick it's drawn.
 const neck_allowance = 8.0
 
-// A round part of a branch, which needs room: a head, or a spot along a neck.
-data Feeler { at: Point, radius: F64 }
+// `mean_clearance` divides by head_radius plus a clearance, so no clearance may be as low as
+// -head_radius. An overlap on land therefore counts as no deeper than this.
+const deepest_overlap = 0.8 * head_radius
+
+// Clearances in the pond are shrunk and lowered by these, to between -0.98 and -0.8 of head_radius.
+// The best place there is then no better than the worst on land, but still better than a crowded
+// one.
+const pond_shrinkage = 10.0
+const pond_penalty = 0.9 * head_radius
+
+// A round part of a branch, which needs room: a face, or a spot along a neck.
+data Feeler { at: Point, is_face: Bool }
+
+fn Feeler.radius(self) -> F64 {
+  if @is_face { head_radius } else { neck_allowance }
+}
 
 // A neck, or the body's outline.
 data Line { points: List<Point>, bounds: Bounds }
@@ -162,24 +176,24 @@ fn mean_clearance(shoot: Shoot, pose: Pose) -> Int {
   (1000.0 * F64(feelers.size) / crowding).to_int_clamped()
 }
 
-// It's negative where the feeler overlaps something, and it's never as low as -head_radius.
+// It's negative where the feeler overlaps something.
 fn Surroundings.clearance(self, feeler: Feeler) -> F64 {
   to_head = nearest(feeler.at, @heads) - head_radius
   to_neck = nearest_line(feeler.at, @lines, max(to_head + neck_allowance, 0.0)) - neck_allowance
   gap = if feeler.at.is_inside(@body.points) {
-    -feeler.radius
+    -feeler.radius()
   } else {
-    min(to_head, to_neck) - feeler.radius
+    min(to_head, to_neck) - feeler.radius()
   }
 
-  on_land = max(gap, -0.8 * head_radius)
+  on_land = max(gap, -deepest_overlap)
 
   // The pond counts as crowded, or else the beast would grow downward first.
-  height = @waterline - feeler.at.y - feeler.radius
+  height = @waterline - feeler.at.y - feeler.radius()
   if height > 0.0 {
     min(on_land, height)
   } else {
-    min(on_land, head_radius) / 10.0 - 0.9 * head_radius
+    min(on_land, head_radius) / pond_shrinkage - pond_penalty
   }
 }
 
@@ -221,7 +235,7 @@ fn limb_of(shoot: Shoot, pose: Pose) -> Limb {
 fn feelers_of(shoot: Shoot, pose: Pose) -> List<Feeler> {
   Limb { base, tip } = limb_of(shoot, pose)
   trunk = spread(curve_of(shoot.stroke, pose), 3)
-    .map(spot => Feeler { at: base.place(spot), radius: neck_allowance })
+    .map(spot => Feeler { at: base.place(spot), is_face: false })
   trunk + shoot.crown.map(feeler => Feeler { ..feeler, at: tip.place(feeler.at) })
 }
 
@@ -230,25 +244,22 @@ fn shoot_of(stump: Neck, figure: Figure, joint: [Int]) -> Shoot {
   Shoot {
     stroke: stump.stroke,
     crown: spread(crown, most_feelers),
-    faces: crown.filter(feeler => feeler.radius == head_radius).map(feeler => feeler.at),
+    faces: crown.filter(feeler => feeler.is_face).map(feeler => feeler.at),
     joint: figure.joint(joint),
     around: surroundings_of(figure, joint),
   }
 }
 
 fn crown_of(stump: Neck) -> List<Feeler> {
-  if stump.forks.is_empty() { return [Feeler { at: Point {}, radius: head_radius }] }
+  if stump.forks.is_empty() { return [Feeler { at: Point {}, is_face: true }] }
 
   bones = bones_of(stump.forks)
   figure = Figure { limbs: limbs_of(bones, _ => Sway {}), bones }
   var feelers = List<Feeler>()
   for i, bone in figure.bones {
     line = figure.line(i)
-    feelers.push(Feeler { at: line[line.size / 2], radius: neck_allowance })
-    feelers.push(Feeler {
-      at: figure.tip(i),
-      radius: if bone.is_head { head_radius } else { neck_allowance },
-    })
+    feelers.push(Feeler { at: line[line.size / 2], is_face: false })
+    feelers.push(Feeler { at: figure.tip(i), is_face: bone.is_head })
   }
 
   feelers

@@ -20,7 +20,7 @@ test "room is measured where a copy's heads will really be drawn, in every direc
     var hydra = crooked_hydra()
     hydra.sprout(joint, Neck { ..stump, pose })
     figure = Figure.at_rest(hydra)
-    felt = feelers_of(shoot, pose).filter(feeler => feeler.radius == head_radius)
+    felt = feelers_of(shoot, pose).filter(feeler => feeler.radius() == head_radius)
     expect felt.map(feeler => dot_near(feeler.at)) == [3, 4].map(i => dot_near(figure.tip(i)))
     degrees = figure.tip(2).minus(figure.line(2)[0]).angle().to_degrees()
     directions.add((degrees / 10.0).round().to_int_clamped().floor_mod(36))
@@ -34,7 +34,7 @@ test "a long neck is in the way all along its length" {
   hydra.sprout([], Neck { stroke: [Dot {}, Dot { y: -1000 }], lunch: :cake })
   around = surroundings_of(Figure.at_rest(hydra), [])
   for height in 200..900 by 50 {
-    face = Feeler { at: Point(40.0, -F64(height)), radius: head_radius }
+    face = Feeler { at: Point(40.0, -F64(height)), is_face: true }
     expect around.clearance(face).is_near(40.0 - 24.0 - 8.0, 1e-9)
   }
 }

@@ -24,7 +24,7 @@ pub fn hydra_from(seed: Int) -> Hydra {
   for (height, lean) in [(2, -52), (3, 4), (1, 56)] {
     turn = side * lean
     root = dot_near(Point(0.0, -56.0).turned(F64(turn).to_radians()))
-    trunk = branch(edit rng, edit lunches, height, Pose { root, turn })
+    trunk = branch(edit rng, edit lunches, height, Pose { root, turn }, is_trunk: true)
     hydra.sprout([], trunk) catch _ { panic("a dozen necks fit on the paper") }
   }
 
@@ -42,8 +42,15 @@ fn plump_body(edit rng: Rng) -> Stroke {
 }
 
 // The heads take their opinions from `lunches` in turn, so that the first vote is close.
-fn branch(edit rng: Rng, edit lunches: List<Lunch>, height: Int, pose: Pose) -> Neck {
-  is_lone_trunk = height == 1 and pose.root != Dot {}
+fn branch(
+  edit rng: Rng,
+  edit lunches: List<Lunch>,
+  height: Int,
+  pose: Pose,
+  is_trunk: Bool = false,
+) -> Neck {
+  // A trunk with no forks is longer, so that its face stands about as far out as the others.
+  is_lone_trunk = is_trunk and height == 1
   stroke = wobbly_line(edit rng, (if is_lone_trunk { 170.0 } else { 100.0 }) + 40.0 * rng.float())
   if height == 1 {
     lunches.rotate_left(1)
