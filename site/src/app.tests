@@ -1,5 +1,8 @@
-import test_tabs { BrowserTab, css, open_blank_tab, open_tab }
-import ./page_helpers { count_heads, news, open_page, paper, settle, tap_head, tool_in_hand }
+import test_tabs { BrowserTab, becomes_true, css, open_blank_tab, open_tab }
+import ./page_helpers {
+  click_here, count_heads, head_place, news, open_page, paper, point_to, settle, tap_head,
+  tool_in_hand,
+}
 
 with test_tabs
 
@@ -7,6 +10,24 @@ test "the page opens on a hydra, and says what to do" {
   tab = open_tab("/")
   expect tab.count(css("#paper .body")) == 1 and count_heads(tab) == 8
   expect news(tab) == "Swipe through a head, or tap one, and see what grows back."
+}
+
+test "the README's example runs as it's shown" {
+  tab = open_page()
+  expect count_heads(tab) == 8 and tool_in_hand(tab) == "Sword"
+  expect tab.attribute(css("#paper .head:nth-child(4)"), "data-lunch") == "noodles"
+  point_to(tab, head_place(tab, 3))
+  expect news(tab)
+    == "2 copies of the golden branch will sprout from the ringed joint. 8 heads will become 11."
+  click_here(tab)
+  expect count_heads(tab) == 11 and tab.texts(css(".ballot-box h2")) == ["Sushi or Cake?"]
+  expect tab.texts(css(".ballot-box li"))[..2] == ["Sushi 3", "Cake 3"]
+  tab.click("Make a poster")
+  tab.type("Name your beast", "Gertrude")
+  tab.click("Save as PNG")
+  expect becomes_true(30s, () => tab.downloads().map(file => file.name) == ["Gertrude.png"])
+  expect tab.texts(css("#poster .story")) == ["11 heads, after 1 slash"]
+  expect tab.count(css("#poster .inset .head")) == 8
 }
 
 test "the shortcuts do what the help says" {
