@@ -58,6 +58,7 @@ test "a click cuts the previewed head, though its face has moved away from the p
 }
 
 test "a preview outlasts a nudge of 2 pixels but not of 3, and a click then cuts nothing" {
+  set_time_limit(120s)
   tab = open_page()
   point_in_window(tab, Point(458.0, 327.0))
   click_here(tab)

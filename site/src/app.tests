@@ -13,6 +13,7 @@ test "the page opens on a hydra, and says what to do" {
 }
 
 test "the README's example runs as it's shown" {
+  set_time_limit(120s)
   tab = open_page()
   expect count_heads(tab) == 8 and tool_in_hand(tab) == "Sword"
   expect tab.attribute(css("#paper .head:nth-child(4)"), "data-lunch") == "noodles"

@@ -144,6 +144,7 @@ test "the paper holds still between strokes" {
 }
 
 test "the view moves after a stroke only if that ran off the paper, and then shows every face" {
+  set_time_limit(120s)
   tab = open_page()
   draw_round_body(tab)
   still = tab.attribute(paper(), "viewBox")

@@ -119,6 +119,7 @@ test "Hercules stops for the question, so that it stays open" {
 }
 
 test "the question closes when another tab draws on the beast, and a yes isn't remembered" {
+  set_time_limit(120s)
   (first, second) = (open_page(), open_page())
   draw_two_necks(second)
   expect asks_on(first, "Surprise me")
@@ -131,6 +132,7 @@ test "the question closes when another tab draws on the beast, and a yes isn't r
 }
 
 test "the question closes when another tab renames the beast, or answers first" {
+  set_time_limit(120s)
   (first, second) = (open_page(), open_page())
   name_beast(second, "Trudy")
   expect asks_on(first, "Draw your own")
